@@ -1,0 +1,75 @@
+const stool = Weight {}
+const high_backed = Weight { y: 1, above_seat: 2 }
+
+fn on_the_floor(legs: Steps, weight: Weight) -> Landing {
+  Stance { ground: Steps.even(0), legs, weight }.land()
+}
+
+test "legs that fit uneven ground stand level, and keep all the tea" {
+  landing =
+    Stance { ground: Steps(0, 3, 7, 2), legs: Steps(12, 9, 5, 10), weight: high_backed }.land()
+  expect landing.verdict == :stands and landing.seat == Steps.even(12)
+  expect landing.tea() == 100
+}
+
+test "two short legs on one side make a chair lean" {
+  landing = on_the_floor(Steps(9, 8, 8, 9), stool)
+  expect landing.verdict == :stands and landing.seat == Steps(9, 8, 8, 9)
+  expect landing.tea() == 80
+}
+
+test "one short leg makes a stool rock, and it ends up level" {
+  landing = on_the_floor(Steps(8, 9, 9, 9), stool)
+  expect landing == Landing { verdict: :rocks, seat: Steps.even(9), swing: Steps(8, 9, 10, 9) }
+  expect landing.tea() == 50
+}
+
+test "a heavy back settles onto a short back leg, and lifts the opposite foot" {
+  stance = Stance { ground: Steps.even(0), legs: Steps(9, 9, 8, 9), weight: high_backed }
+  landing = stance.land()
+  expect landing.verdict == :stands and landing.seat == Steps(10, 9, 8, 9)
+  expect Corner.all.filter(corner => not stance.touches(landing.seat, corner)) == [:front_left]
+}
+
+test "weight on the far corner holds a short leg in the air, and the cup stays full" {
+  landing = on_the_floor(Steps(5, 6, 6, 6), Weight { x: 2, y: 2 })
+  expect landing.verdict == :stands and landing.tea() == 100
+}
+
+test "a slope that a low chair survives tips a tall one" {
+  expect on_the_floor(Steps(10, 8, 8, 10), stool).verdict == :stands
+  expect on_the_floor(Steps(20, 18, 18, 20), stool).verdict == :tips
+}
+
+test "a weight that's exactly over the edge tips" {
+  // The weight is 16 steps up and the slope is 2 in 8, which carries it the 4 steps to the feet.
+  expect on_the_floor(Steps(17, 15, 15, 17), stool).verdict == :tips
+  expect on_the_floor(Steps(16, 14, 14, 16), stool).verdict == :stands
+}
+
+test "a chair can lean further away from its back than toward it" {
+  expect on_the_floor(Steps(10, 10, 12, 12), high_backed).verdict == :stands
+  expect on_the_floor(Steps(12, 12, 10, 10), high_backed).verdict == :tips
+}
+
+test "a chair tips if one end of its rocking is too far" {
+  landing = on_the_floor(Steps(10, 14, 14, 14), stool)
+  expect landing.verdict == :tips and landing.seat == Steps(10, 14, 18, 14)
+  expect landing.tea() == 0
+}
+
+type Length = Int where 6 <= it <= 10
+type Offset = Int where -2 <= it <= 2
+
+test "a chair seen in a mirror has the same fate" (
+  a: Length,
+  b: Length,
+  c: Length,
+  d: Length,
+  x: Offset,
+  y: Offset,
+) {
+  landing = on_the_floor(Steps(a, b, c, d), Weight { x, y })
+  mirrored = on_the_floor(Steps(b, a, d, c), Weight { x: -x, y })
+  expect landing.verdict == mirrored.verdict and landing.tea() == mirrored.tea()
+}
