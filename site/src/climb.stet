@@ -1,0 +1,172 @@
+// A night in progress: the chairs that have landed, and the one that's being made.
+import ./balance { Landing, Stance, full_cup }
+import ./chair { Chair }
+import ./corners { Corner, Steps }
+import ./night { Column, Night, seat_thickness }
+
+pub const spare_chairs = 3
+
+// A chair that has been dropped.
+pub data Attempt { place: Int, stance: Stance, landing: Landing, has_sugar: Bool }
+
+// The corner that the weight is nearest to, which is where a fallen chair folds itself flat.
+pub fn Attempt.low_corner(self) -> Corner {
+  plumb = @stance.plumb(@landing.seat)
+  match (plumb.x > 0, plumb.y >= 0) {
+    (false, false) => :front_left
+    (true, false) => :front_right
+    (true, true) => :back_right
+    (false, true) => :back_left
+  }
+}
+
+// The ground in this place, now that the chair has become part of it.
+pub fn Attempt.ground_after(self) -> Steps {
+  claim if @landing.verdict == :tips { result.total() == @stance.ground.total() + seat_thickness }
+  claim if @landing.verdict != :tips {
+    every corner: Corner {
+      result.at(corner) == @landing.seat.at(corner) + seat_thickness
+    }
+  }
+
+  if @landing.verdict == :tips { return @stance.ground.raised(@low_corner(), seat_thickness) }
+  @landing.seat.plus(Steps.even(seat_thickness))
+}
+
+pub fn Attempt.serves(self, night: Night) -> Bool {
+  claim result
+    == (@place == night.places.size - 1
+      and @landing.verdict == :stands
+      and @landing.seat.is_level()
+      and @landing.seat.lowest() + seat_thickness >= night.shelf())
+
+  @place == night.places.size - 1
+    and @landing.tea() == full_cup
+    and @ground_after().lowest() >= night.shelf()
+}
+
+pub type Outcome = climbing | served | out_of_chairs
+
+pub type Climb {
+  pub readonly night: Night,
+  pub readonly place: Int = 0,
+  pub readonly chair: Chair,
+  pub readonly attempts: List<Attempt> = [],
+  pub readonly spares: Int = spare_chairs,
+  pub readonly outcome: Outcome = :climbing,
+}
+  claim 0 <= @place < @night.places.size and 0 <= @spares <= spare_chairs
+  // The night is only won by a last chair that holds a full cup, as high as the shelf.
+  claim if @outcome == :served { @attempts.last() is some(last) and last.serves(@night) }
+  claim if @outcome != :climbing { @chair.is_ready() }
+  // Going for the aim is always enough to reach the shelf, however the earlier chairs turned out.
+  claim @chair.aim >= @night.places[@place].mark
+
+pub fn Climb.new(night: Night) -> Climb {
+  start = night.start
+  ground = ground_beside(start.front_height(), start.back_height(), night.places[0].column)
+  Climb { night, chair: chair_for(night, 0, ground) }
+}
+
+fn ground_beside(front_left: Int, back_left: Int, right: Column) -> Steps {
+  Steps {
+    front_left,
+    back_left,
+    front_right: right.front_height(),
+    back_right: right.back_height(),
+  }
+}
+
+fn chair_for(night: Night, place: Int, ground: Steps) -> Chair {
+  Chair(ground, night.places[place].mark, night.places[place].drop)
+}
+
+pub fn Climb.grow(edit self) -> Bool {
+  claim identical(self, Climb { ..old self, chair: @chair })
+
+  @chair.grow()
+}
+
+pub fn Climb.release(edit self) -> Bool {
+  claim identical(self, Climb { ..old self, chair: @chair })
+
+  @chair.release()
+}
+
+// How the chair will land. There's no answer until all four of its legs are set.
+pub fn Climb.attempt(self) -> Attempt? {
+  claim (result is not none) == (@outcome == :climbing and @chair.set_count == 4)
+  claim if result is some(attempt) {
+    attempt.place == @place
+      and attempt.stance.ground == @chair.ground
+      and attempt.stance.legs == @chair.legs
+      and attempt.landing == attempt.stance.land()
+  }
+
+  if @outcome != :climbing or not @chair.is_ready() { return none }
+  weight = @night.places[@place].model.weight()
+  stance = Stance { ground: @chair.ground, legs: @chair.legs, weight }
+  landing = stance.land()
+  has_sugar = landing.verdict != :tips and @chair.reach(@chair.first) == @chair.aim
+  Attempt { place: @place, stance, landing, has_sugar }
+}
+
+// Makes the chair part of the ground, and brings on the next. If it tipped, or was the last and
+// didn't serve the tea, that's a spare in the same place.
+pub fn Climb.drop_chair(edit self) {
+  claim match old @attempt() {
+    none => identical(self, old self)
+    some(attempt) => @attempts == old @attempts + [attempt]
+      and (@outcome == :served) == attempt.serves(@night)
+      and (if @outcome == :climbing { @chair.set_count == 0 and @stands_on(attempt) })
+  }
+
+  claim @night == old @night
+  claim if @outcome == :out_of_chairs { old @spares == 0 or old @outcome == :out_of_chairs }
+
+  attempt = @attempt() else return
+  @attempts.push(attempt)
+  ground = attempt.ground_after()
+  if attempt.serves(@night) {
+    @outcome = :served
+  } else if attempt.landing.verdict != :tips and @place + 1 < @night.places.size {
+    @place += 1
+    next_ground = ground_beside(ground.front_right, ground.back_right, @night.places[@place].column)
+    @chair = chair_for(@night, @place, next_ground)
+  } else if @spares > 0 {
+    @spares -= 1
+    @chair = chair_for(@night, @place, ground)
+  } else {
+    @outcome = :out_of_chairs
+  }
+}
+
+// Whether the floating chair has an earlier one under all four feet, or under its left two.
+spec fn Climb.stands_on(self, earlier: Attempt) -> Bool {
+  below = earlier.ground_after()
+  if @place == earlier.place { return @chair.ground == below }
+  @place == earlier.place + 1
+    and @chair.ground.front_left == below.front_right
+    and @chair.ground.back_left == below.back_right
+}
+
+pub fn Climb.has_sugar_at(self, place: Int) -> Bool {
+  @attempts.any(attempt => attempt.place == place and attempt.has_sugar)
+}
+
+pub fn Climb.sugar_count(self) -> Int {
+  List.filled_by(@night.places.size, place => @has_sugar_at(place)).count(is_caught => is_caught)
+}
+
+pub fn Climb.spill_count(self) -> Int {
+  @attempts.count(attempt => attempt.landing.tea() < full_cup)
+}
+
+// There's a star for serving the tea, one for spilling none on the way, and one for all the sugar.
+pub fn Climb.stars(self) -> Int {
+  claim 0 <= result <= 3
+  claim (result > 0) == (@outcome == :served)
+
+  if @outcome != :served { return 0 }
+  1 + Int(@spill_count() == 0) + Int(@sugar_count() == @night.places.size)
+}

@@ -1,0 +1,100 @@
+import ./night { Pile, Place }
+
+fn two_stairs() -> Climb {
+  Climb(Night {
+    day: "Someday",
+    title: "Two stairs",
+    story: "",
+    help: :rings,
+    step_ms: 300,
+    start: Column { stair: 0 },
+    places: [
+      Place { column: Column { stair: 2 }, model: :stool, mark: 9, drop: 3 },
+      Place {
+        column: Column { stair: 4, back: Pile { height: 3 } },
+        model: :stool,
+        mark: 18,
+        drop: 3,
+      },
+    ],
+  })
+}
+
+// Stretches each leg until it would hold its corner at the given height, and drops the chair.
+fn build(edit climb: Climb, reach: Steps) {
+  while climb.chair.current() is some(corner) {
+    while climb.chair.reach(corner) < reach.at(corner) { expect climb.grow() }
+    expect climb.release()
+  }
+
+  climb.drop_chair()
+}
+
+test "two level chairs serve the tea, for three stars" {
+  var climb = two_stairs()
+  expect climb.chair.ground == Steps(0, 2, 2, 0)
+  build(edit climb, Steps.even(9))
+  expect climb.chair.ground == Steps(10, 4, 7, 10) and climb.stars() == 0
+  build(edit climb, Steps.even(18))
+  expect climb.outcome == :served and climb.stars() == 3 and climb.spares == 3
+}
+
+test "a chair doesn't drop until all four legs are set" {
+  var climb = two_stairs()
+  for _ in 0..3 { expect climb.grow() and climb.release() }
+  expect climb.grow()
+  climb.drop_chair()
+  expect climb.attempts.is_empty()
+}
+
+test "a crooked chair makes crooked ground, and costs a star" {
+  var climb = two_stairs()
+  build(edit climb, Steps(9, 9, 10, 10))
+  expect climb.chair.ground == Steps(10, 4, 7, 11)
+  build(edit climb, Steps.even(18))
+  expect (climb.spill_count(), climb.sugar_count(), climb.stars()) == (1, 2, 2)
+}
+
+test "a level chair that's off its mark misses the sugar" {
+  var climb = two_stairs()
+  build(edit climb, Steps.even(10))
+  build(edit climb, Steps.even(18))
+  expect (climb.spill_count(), climb.sugar_count(), climb.stars()) == (0, 1, 2)
+}
+
+test "a fallen chair folds flat where it fell, and a spare tries the same place" {
+  var climb = two_stairs()
+  build(edit climb, Steps(14, 9, 9, 14))
+  expect (climb.place, climb.spares, climb.sugar_count()) == (0, 2, 0)
+  expect climb.chair.ground == Steps(0, 2, 3, 0)
+}
+
+test "a last chair that's level but too low becomes the ground for a spare" {
+  var climb = two_stairs()
+  build(edit climb, Steps.even(9))
+  build(edit climb, Steps.even(17))
+  expect climb.outcome == :climbing and climb.spares == 2
+  expect climb.chair.ground == Steps.even(18)
+  build(edit climb, Steps.even(24))
+  expect climb.outcome == :served and climb.stars() == 3
+}
+
+test "a last chair that rocks doesn't serve the tea, even if it ends up level" {
+  var climb = two_stairs()
+  build(edit climb, Steps.even(9))
+  build(edit climb, Steps(18, 17, 18, 18))
+  expect climb.attempts[1].landing.verdict == :rocks and climb.attempts[1].landing.seat.is_level()
+  expect climb.outcome == :climbing and climb.spares == 2
+}
+
+test "the fourth fall ends the night" {
+  var climb = two_stairs()
+  for _ in 0..4 {
+    expect climb.outcome == :climbing
+    build(edit climb, Steps.even(17).raised(climb.chair.first, -7))
+  }
+
+  expect climb.outcome == :out_of_chairs and climb.stars() == 0
+  climb.drop_chair()
+  expect not climb.grow() and climb.attempts.size == 4
+}
