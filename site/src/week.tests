@@ -1,0 +1,26 @@
+import ./climb { Climb }
+
+test "every night can be won with three stars" {
+  night = nights[each(0..7)]
+  var climb = Climb(night)
+  for place in night.places {
+    // The sugar hangs where it was planned, over ground that isn't flat.
+    expect climb.chair.aim == place.mark and not climb.chair.ground.is_level()
+    while climb.chair.current() is some(corner) {
+      while climb.chair.reach(corner) < climb.chair.target() { expect climb.grow() }
+      expect climb.release()
+    }
+
+    climb.drop_chair()
+  }
+
+  expect climb.stars() == 3
+}
+
+test "no pile hides the one behind it, and the stairs only go up" {
+  for night in nights {
+    columns = night.columns()
+    expect columns.all(column => column.front.height <= column.back.height + 1)
+    for i in 1..columns.size { expect columns[i].stair >= columns[i - 1].stair }
+  }
+}
