@@ -1,0 +1,20 @@
+// Puts the whole picture together, from the back to the front.
+import browser
+import ../camera { Camera }
+import ../climb { Climb }
+import ./pen { Pen, glow }
+import ./room
+import ./terrain
+
+pub fn draw(pen: Pen, camera: Camera, climb: Climb) {
+  frame = camera.frame(F64(pen.canvas.width), F64(pen.canvas.height))
+  scale = frame.pixels_per_step
+  pen.set_transform(scale, 0, 0, scale, -frame.left * scale, -frame.top * scale)
+  pen.line_cap = :round
+  pen.line_join = :round
+
+  room.draw(pen, frame)
+  glow(pen, "255 190 110", 0.3, camera.x, camera.y, 0.8 * camera.height)
+  terrain.draw(pen, climb.night)
+  room.draw_darkness(pen, frame, camera.x, camera.y)
+}
