@@ -11,11 +11,16 @@ pub view Stage() {
 
 fn animate(canvas: HTMLCanvasElement) {
   pen = canvas.get_context("2d") else return
-  climb = Climb(week.nights[6])
+  climb = Climb(week.nights[0])
   loop {
-    _ = await Window.next_frame()
+    now = await Window.next_frame()
     fit_to_screen(canvas)
-    scene.draw(pen, camera.overview(climb.night, 0), climb)
+    scene.draw(
+      pen,
+      camera.close_up(climb.place, climb.chair.ground.lowest(), climb.chair.hover),
+      climb,
+      now / 1000.0,
+    )
   }
 }
 

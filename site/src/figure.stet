@@ -1,0 +1,59 @@
+// Where the parts of a chair are in the room. The rules deal in whole steps, and this turns them
+// into the points that get drawn.
+import ./chair { Chair }
+import ./corners { Corner, Steps }
+import ./space { Point, cell, middle_of, mix, point, under }
+
+// A seat slides no further than this as it leans, which keeps each leg over its own cell.
+const furthest_lean = 3.0
+
+pub data Figure {
+  // The middle of the seat's underside.
+  middle: Point,
+  // One step across the seat, toward its back, and up from it.
+  right: Point,
+  back: Point,
+  up: Point,
+  // These are in the order of `Corner.all`.
+  feet: List<Point>,
+}
+
+pub fn Figure.foot(self, corner: Corner) -> Point { @feet[Int(corner)] }
+
+// Where a leg joins the seat.
+pub fn Figure.hip(self, corner: Corner) -> Point {
+  @at(F64(corner.x) * cell / 2.0, F64(corner.y) * cell / 2.0, 0.0)
+}
+
+// A point that's fixed to the seat.
+pub fn Figure.at(self, x: F64, y: F64, z: F64) -> Point {
+  @middle + @right * x + @back * y + @up * z
+}
+
+pub fn floating(place: Int, chair: Chair) -> Figure {
+  hover = Steps.even(chair.hover)
+  between(place, chair.legs, hover, hover, 0.0, 0.0)
+}
+
+// A chair whose seat is a `share` of the way from one set of heights to another. With no `lean`,
+// its legs are upright however the seat is tilted.
+pub fn between(place: Int, legs: Steps, from: Steps, to: Steps, share: F64, lean: F64) -> Figure {
+  slope_x = mix(F64(from.rise_x()), F64(to.rise_x()), share) / cell
+  slope_y = mix(F64(from.rise_y()), F64(to.rise_y()), share) / cell
+  slide = point(-slope_x, -slope_y, 0.0) * (lean * F64(legs.total()) / 4.0)
+  height = mix(F64(from.total()), F64(to.total()), share) / 4.0
+  Figure {
+    middle: middle_of(place, height) + slide.map(it => it.clamp(-furthest_lean, furthest_lean)),
+    right: point(1.0, 0.0, slope_x),
+    back: point(0.0, 1.0, slope_y),
+    up: point(-slope_x * lean, -slope_y * lean, 1.0).normalize_or_zero(),
+    feet: Corner.all.map(corner => {
+      hip = mix(F64(from.at(corner)), F64(to.at(corner)), share)
+      under(place, corner, hip - F64(legs.at(corner)))
+    }),
+  }
+}
+
+// The radius of the shadow of a foot with this much air under it. A step makes the most difference
+// near the ground, and even a high foot's shadow fits on its cell.
+pub fn shadow_radius(gap: F64) -> F64 { 0.35 + 4.6 * gap / (gap + 9.0) }
