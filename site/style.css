@@ -26,3 +26,35 @@ h1 { margin: 0; font-size: 1.35rem; font-style: italic; color: var(--gold); whit
 
 .stage { position: relative; overflow: hidden }
 canvas { position: absolute; inset: 0; width: 100%; height: 100% }
+
+.hold-area { touch-action: none; user-select: none; -webkit-user-select: none; -webkit-touch-callout: none }
+.stage > .hold-area { position: absolute; inset: 0; cursor: pointer }
+
+.cafe > footer {
+  display: grid;
+  grid-template: "report controls tally" 6rem / minmax(0, 1fr) 24rem minmax(0, 1fr);
+  align-items: center;
+  gap: 1.5rem;
+  padding: 0.6rem 1.25rem;
+}
+
+.controls { grid-area: controls; display: grid; gap: 0.45rem }
+
+#hold {
+  width: 100%;
+  height: 3.2rem;
+  border: 0;
+  font: italic bold 1.15rem var(--font-heading);
+  color: #2a1c08;
+  background: var(--gold);
+  box-shadow: 0 4px 0 #a87820;
+  touch-action: none;
+}
+
+#hold.held { translate: 0 3px; box-shadow: 0 1px 0 #a87820; background: #ffdf94 }
+#hold[aria-disabled="true"] { background: #2b3352; color: #b4bad2; box-shadow: none; opacity: 1 }
+
+.legs { display: grid; grid-template-columns: repeat(4, 1fr); gap: 0.3rem; margin: 0.2rem 0 0; padding: 0; list-style: none }
+.legs li { margin: 0; padding: 0.2rem 0; border: 1px dashed #454e73; border-radius: 6px; font-size: 0.78rem; text-align: center; white-space: nowrap; color: #a4abc6 }
+.legs li.set { border: 1px solid transparent; background: #2b3352; color: var(--cream) }
+.legs li[aria-current="true"] { border: 1px solid var(--gold); color: var(--gold) }

@@ -1,9 +1,8 @@
 // The canvas, which is painted afresh for every frame.
 import browser
 import ./camera
-import ./climb { Climb }
+import ./game
 import ./paint/scene
-import ./week
 
 pub view Stage() {
   <canvas role="img" aria-label="The café" on.mount={await animate(element)}></canvas>
@@ -11,10 +10,10 @@ pub view Stage() {
 
 fn animate(canvas: HTMLCanvasElement) {
   pen = canvas.get_context("2d") else return
-  climb = Climb(week.nights[0])
   loop {
     now = await Window.next_frame()
     fit_to_screen(canvas)
+    climb = game.climb
     scene.draw(
       pen,
       camera.close_up(climb.place, climb.chair.ground.lowest(), climb.chair.hover),

@@ -1,0 +1,53 @@
+// The state of the night that's being played, and all that can change it.
+import ./climb { Climb }
+import ./week
+
+// Only whatever began a hold can end it, so a stray second finger sets no leg.
+pub type Holder = key(Text) | pointer(Int)
+
+// A press that's shorter than this is a tap, and grows nothing.
+const tap_time = 200ms
+
+pub var climb = Climb(week.nights[0])
+pub var holder: Holder? = none
+pub var was_tapped = false
+
+pub live can_hold = @climb.chair.current() is not none
+
+pub fn press(by: Holder) {
+  if @holder is not none or not @can_hold { return }
+  @holder = by
+  @was_tapped = false
+  stretch()
+}
+
+pub fn release(by: Holder) {
+  if @holder == by { let_go() }
+}
+
+// Ends the hold, whoever began it. An interrupted hold sets its leg like any other.
+pub fn let_go() {
+  if @holder is none { return }
+  @holder = none
+  stretch.stop()
+  @was_tapped = not @climb.release()
+}
+
+action stretch() {
+  restart if running
+
+  await sleep(tap_time)
+  var steps = 0
+  while @climb.grow() {
+    await sleep(@climb.night.step_time(steps))
+    steps += 1
+  }
+}
+
+// A key that's let go in another window is never reported.
+task let_go_on_leaving {
+  loop {
+    await Window.wait_for(["blur", "visibilitychange"])
+    let_go()
+  }
+}
