@@ -1,0 +1,123 @@
+// How a dropped chair moves. The verdict is already decided, and this only acts it out. Times are
+// in milliseconds from when the last leg was set.
+import ./balance { full_cup }
+import ./climb { Attempt }
+import ./corners { Corner, Steps }
+import ./figure { Figure, between }
+import ./space { Point, point, progress, smooth }
+import ./surface { Surface }
+
+const let_go_at = 300.0
+pub const touches_at = 560.0
+pub const settled_at = 800.0
+pub const fallen_at = 1500.0
+
+// A chair spends its last moments pulling its legs upright, to be stood on.
+const bracing_time = 400.0
+
+pub fn duration(attempt: Attempt) -> F64 {
+  if attempt.landing.tea() == full_cup { 1900.0 } else { 2800.0 }
+}
+
+// A chair that has become part of the ground.
+pub fn braced(attempt: Attempt) -> Figure {
+  seat = attempt.landing.seat
+  between(attempt.place, attempt.stance.legs, seat, seat, 0.0, 0.0)
+}
+
+pub fn figure_at(attempt: Attempt, hover: Int, surface: Surface, time: F64) -> Figure {
+  (place, legs, seat) = (attempt.place, attempt.stance.legs, attempt.landing.seat)
+  first_touch = Steps.even(attempt.stance.reach().highest())
+  if time < touches_at {
+    fallen = progress(time, let_go_at, touches_at).powi(2)
+    return between(place, legs, Steps.even(hover), first_touch, fallen, 0.0)
+  }
+
+  settled = progress(time, touches_at, settled_at).powi(2)
+  if attempt.landing.verdict == :tips {
+    // A steep pose is never reached, since the chair is going over before then.
+    reached = min(1.0, 4.0 / F64(max(seat.highest() - seat.lowest(), 1)))
+    leaning = between(place, legs, first_touch, seat, settled * reached, 1.0)
+    return topple(leaning, attempt, surface, progress(time, settled_at, fallen_at).powi(2))
+  }
+
+  bracing_at = duration(attempt) - bracing_time
+  lean = 1.0 - smooth(progress(time, bracing_at, duration(attempt)))
+  if time < settled_at {
+    return between(place, legs, first_touch, seat, settled, lean)
+  }
+
+  between(
+    place,
+    legs,
+    seat,
+    attempt.landing.swing,
+    swing(progress(time, settled_at, bracing_at)),
+    lean,
+  )
+}
+
+// Out and back four times, and less far each time.
+fn swing(share: F64) -> F64 {
+  (share * 720.0).to_radians().sin().powi(2) * min(1.0, 1.8 * (1.0 - share))
+}
+
+const furthest_degrees = 60
+
+// Turns the chair over until a leg or the seat is about to hit something.
+fn topple(start: Figure, attempt: Attempt, surface: Surface, share: F64) -> Figure {
+  plumb = attempt.stance.plumb(attempt.landing.seat)
+  toward = point(F64(plumb.x), F64(plumb.y), 0.0).normalize_or_zero()
+  pivot = start.foot(attempt.low_corner())
+  var last_clear = start
+  for degrees in 1..=(share * F64(furthest_degrees)).to_int_clamped(0, furthest_degrees) {
+    next = kept_on(attempt.stance.ground, turned(start, pivot, toward, F64(degrees).to_radians()))
+    if hits(next, surface) { break }
+    last_clear = next
+  }
+
+  last_clear
+}
+
+fn turned(figure: Figure, pivot: Point, toward: Point, angle: F64) -> Figure {
+  Figure {
+    middle: pivot + turn(figure.middle - pivot, toward, angle),
+    right: turn(figure.right, toward, angle),
+    back: turn(figure.back, toward, angle),
+    up: turn(figure.up, toward, angle),
+    feet: figure.feet.map(foot => pivot + turn(foot - pivot, toward, angle)),
+  }
+}
+
+// Turns a vector so that straight up leans in the level direction `toward`.
+fn turn(vector: Point, toward: Point, angle: F64) -> Point {
+  along = vector.dot(toward)
+  turned_along = along * angle.cos() + vector.z * angle.sin()
+  turned_z = vector.z * angle.cos() - along * angle.sin()
+  vector + toward * (turned_along - along) + point(0.0, 0.0, turned_z - vector.z)
+}
+
+// Lifts the chair until no foot is below the ground that it stood on, and by a hair more.
+fn kept_on(ground: Steps, figure: Figure) -> Figure {
+  sunk = Corner.all.map(corner => F64(ground.at(corner)) - figure.foot(corner).z).max() else 0.0
+  lift = point(0.0, 0.0, max(sunk, 0.0) + 0.01)
+  Figure { ..figure, middle: figure.middle + lift, feet: figure.feet.map(foot => foot + lift) }
+}
+
+// Each leg is tried at points that are closer together than it is thick.
+fn hits(figure: Figure, surface: Surface) -> Bool {
+  for corner in Corner.all {
+    if is_buried(figure.at(F64(corner.x) * 6.0, F64(corner.y) * 6.0, 0.5), surface) { return true }
+    (foot, hip) = (figure.foot(corner), figure.hip(corner))
+    pieces = ((hip - foot).length() * 2.5).to_int_clamped(1, 1000)
+    for piece in 0..=pieces {
+      if is_buried(foot.mix(hip, F64(piece) / F64(pieces)), surface) { return true }
+    }
+  }
+
+  false
+}
+
+fn is_buried(at: Point, surface: Surface) -> Bool {
+  [-0.5, 0.5].any(dx => [-0.5, 0.5].any(dy => at.z < surface.height_at(at.x + dx, at.y + dy)))
+}

@@ -1,0 +1,75 @@
+import ./climb { Climb }
+import ./week
+
+type NightNumber = Int where 0 <= it < 7
+type Miss = Int where -9 <= it <= 9
+
+// Sets each leg this many steps off its target, or as near to that as it will go.
+fn stretch(edit climb: Climb, misses: [Miss]) {
+  for miss in misses {
+    corner = climb.chair.current() else return
+    _ = climb.grow()
+    while climb.chair.reach(corner) < climb.chair.target() + miss and climb.grow() {}
+    expect climb.release()
+  }
+}
+
+fn expect_legs_clear(climb: Climb) {
+  attempt = climb.attempt() else return
+  surface = Surface(climb)
+  for time in 0..=2800 by 100 {
+    figure = figure_at(attempt, climb.chair.hover, surface, F64(time))
+    for corner in Corner.all {
+      for hundredths in 0..=100 {
+        at = figure.foot(corner).mix(figure.hip(corner), F64(hundredths) / 100.0)
+        expect at.z > surface.height_at(at.x, at.y) - 0.001
+      }
+    }
+  }
+}
+
+test "no leg is ever drawn through a surface" (night: NightNumber, chairs: List<[Miss; 4]>) {
+  set_time_limit(120s)
+  var climb = Climb(week.nights[night])
+  for misses in chairs {
+    // A chair that fits is put in first, so that the later places get tried too.
+    stretch(edit climb, [0, 0, 0, 0])
+    climb.drop_chair()
+    stretch(edit climb, misses)
+    expect_legs_clear(climb)
+    climb.drop_chair()
+  }
+}
+
+fn first_chair(misses: [Miss], time: F64) -> Figure {
+  var climb = Climb(week.nights[0])
+  stretch(edit climb, misses)
+  attempt = climb.attempt() else panic("all four legs are set")
+  figure_at(attempt, climb.chair.hover, Surface(climb), time)
+}
+
+test "a chair that fits drops from where it floated onto all four feet" {
+  expect first_chair([0, 0, 0, 0], 0.0).feet.map(foot => foot.z) == [3.0, 5.0, 5.0, 3.0]
+  expect first_chair([0, 0, 0, 0], settled_at).feet.map(foot => foot.z) == [0.0, 2.0, 2.0, 0.0]
+}
+
+test "a rocking chair keeps its diagonal down, and lifts the other two feet in turn" {
+  // The front left leg is a step short.
+  expect first_chair([0, 0, 0, -1], settled_at).feet.map(foot => foot.z) == [1.0, 2.0, 2.0, 0.0]
+  expect first_chair([0, 0, 0, -1], 1000.0).feet.map(foot => foot.z) == [0.0, 2.0, 3.0, 0.0]
+}
+
+test "a chair whose left legs are far too short falls to the left" {
+  fallen = first_chair([0, 0, -4, -4], fallen_at)
+  expect fallen.middle.x < 4.0 and fallen.up.x < -0.7
+}
+
+test "the surface takes in the stairs, the piles and the chairs that have landed" {
+  var climb = Climb(week.nights[0])
+  stretch(edit climb, [0, 0, 0, 0])
+  climb.drop_chair()
+  surface = Surface(climb)
+  heights = [-4.0, 4.0, 12.0, 20.0, 28.0, 36.0].map(x => surface.height_at(x, 12.0))
+  expect heights == [0.0, 11.0, 11.0, 10.0, 20.0, 10.0]
+  expect surface.height_at(20.0, 4.0) == 6.0 and surface.height_at(20.0, -1.0) == 0.0
+}
