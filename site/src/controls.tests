@@ -1,5 +1,5 @@
 import test_tabs { css, open_blank_tab, wait }
-import ./player { prompt, leg_lengths, open_cafe }
+import ./player { leg_lengths, open_cafe, prompt, set_legs }
 
 with test_tabs
 
@@ -94,4 +94,16 @@ test "a leg that's held too long stops growing, and waits to be let go" {
   tab.key_down("space")
   wait(10s)
   expect leg_lengths(tab) == [4, 4, 4, 10] and prompt(tab) == "Let go to set it"
+}
+
+test "a hold does nothing while a chair lands, and the next chair starts afresh" {
+  tab = open_cafe()
+  set_legs(tab, [8, 8, 10, 10])
+  expect prompt(tab) == "All four legs are set"
+  tab.key_down("space")
+  wait(1s)
+  expect leg_lengths(tab) == [10, 10, 8, 8]
+  wait(2s)
+  tab.key_up("space")
+  expect leg_lengths(tab) == [4, 4, 4, 4] and prompt(tab) == "Hold to stretch the front left leg"
 }

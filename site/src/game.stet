@@ -1,5 +1,6 @@
 // The state of the night that's being played, and all that can change it.
-import ./climb { Climb }
+import ./climb { Attempt, Climb }
+import ./motion
 import ./week
 
 // Only whatever began a hold can end it, so a stray second finger sets no leg.
@@ -11,6 +12,9 @@ const tap_time = 200ms
 pub var climb = Climb(week.nights[0])
 pub var holder: Holder? = none
 pub var was_tapped = false
+
+// When the chair arrived, or began to drop, or when the night ended.
+pub var changed_at = Clock.monotonic()
 
 pub live can_hold = @climb.chair.current() is not none
 
@@ -31,6 +35,16 @@ pub fn let_go() {
   @holder = none
   stretch.stop()
   @was_tapped = not @climb.release()
+  if @climb.attempt() is some(attempt) { land(attempt) }
+}
+
+action land(attempt: Attempt) {
+  restart if running
+
+  @changed_at = Clock.monotonic()
+  await sleep(Duration.from_ms(motion.duration(attempt).to_int_clamped()))
+  @climb.drop_chair()
+  @changed_at = Clock.monotonic()
 }
 
 action stretch() {

@@ -15,3 +15,27 @@ pub fn leg_lengths(tab: BrowserTab) -> List<Int> {
 }
 
 pub fn prompt(tab: BrowserTab) -> Text { tab.texts(css("#hold"))[0] }
+
+fn current_length(tab: BrowserTab) -> Int {
+  tab.texts(css(".legs [aria-current=true] b"))[0].to_int() else panic("a length isn't a number")
+}
+
+// Holds Space for each leg in turn, and lets go when the page shows the given length.
+pub fn set_legs(tab: BrowserTab, lengths: [Int]) {
+  for length in lengths {
+    tab.key_down("space")
+    for _ in 0..100 {
+      if current_length(tab) >= length { break }
+      wait(170ms)
+    }
+
+    expect current_length(tab) == length
+    tab.key_up("space")
+  }
+}
+
+// Makes a chair, and waits for it to land and for the next to come.
+pub fn make_chair(tab: BrowserTab, lengths: [Int]) {
+  set_legs(tab, lengths)
+  wait(3s)
+}

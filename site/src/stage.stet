@@ -1,7 +1,9 @@
 // The canvas, which is painted afresh for every frame.
 import browser
-import ./camera
+import ./camera { Camera }
+import ./climb { Climb }
 import ./game
+import ./paint/actors { Timing }
 import ./paint/scene
 
 pub view Stage() {
@@ -10,17 +12,27 @@ pub view Stage() {
 
 fn animate(canvas: HTMLCanvasElement) {
   pen = canvas.get_context("2d") else return
+  var shot = framing(game.climb), last_frame = 0.0
   loop {
     now = await Window.next_frame()
+    shot = shot.toward(framing(game.climb), 1.0 - ((last_frame - now) / glide_ms).exp())
+    last_frame = now
+    timing = Timing {
+      seconds: now / 1000.0,
+      phase_ms: F64((Clock.monotonic() - game.changed_at).ms()),
+    }
+
     fit_to_screen(canvas)
-    climb = game.climb
-    scene.draw(
-      pen,
-      camera.close_up(climb.place, climb.chair.ground.lowest(), climb.chair.hover),
-      climb,
-      now / 1000.0,
-    )
+    scene.draw(pen, shot, game.climb, game.holder is not none, timing)
   }
+}
+
+// The camera covers about two thirds of the way to where it's going in this time.
+const glide_ms = 280.0
+
+fn framing(climb: Climb) -> Camera {
+  if climb.outcome != :climbing { return camera.overview(climb.night, climb.chair.hover) }
+  camera.close_up(climb.place, climb.chair.ground.lowest(), climb.chair.hover)
 }
 
 // More than two pixels to the point would cost a phone a lot, and hardly show.

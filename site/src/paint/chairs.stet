@@ -4,7 +4,8 @@ import ../camera { flatten }
 import ../corners { Corner, Steps }
 import ../figure { Figure }
 import ../night { Model }
-import ./pen { Pen, Tint, box, curve, disc, line, on_plane, oval, shape }
+import ../space { Point, point }
+import ./pen { Pen, Tint, box, curve, disc, line, on_plane, oval, plain_block, shape, upright }
 
 pub type Mood = curious | straining | glad | worried | asleep
 
@@ -14,6 +15,11 @@ pub data Look {
   mood: Mood,
   // The leg that's being stretched, which is picked out in gold.
   growing: Corner? = none,
+}
+
+// A chair that's asleep is duller, so that the one being made stands out.
+pub fn Look.dimmed(self) -> Look {
+  Look { ..self, tint: Tint(@tint.hue, @tint.saturation * 0.6, @tint.lightness - 12.0) }
 }
 
 const paints = [
@@ -70,16 +76,16 @@ fn draw_leg(pen: Pen, figure: Figure, corner: Corner, length: Int, look: Look) {
 // The seat is a stack of thin slices, which gives it a rounded edge at any tilt.
 fn draw_seat(pen: Pen, figure: Figure, tint: Tint) {
   size = 2.0 * half_seat
-  for slice in 0..=5 {
-    on_plane(pen, figure.at(0.0, 0.0, F64(slice) / 5.0), figure.right, figure.back, () => {
+  for slice in 0..=12 {
+    on_plane(pen, figure.at(0.0, 0.0, F64(slice) / 12.0), figure.right, figure.back, () => {
       light = match slice {
-        0 => -22.0
-        5 => 9.0
+        0..=1 => -22.0
+        12 => 9.0
         else => -8.0
       }
 
       box(pen, tint.lit(light), -half_seat, -half_seat, size, size, radius: 1.6)
-      if slice == 5 {
+      if slice == 12 {
         box(pen, "#ecdcb8", 0.6 - half_seat, 0.7 - half_seat, size - 1.2, size - 1.4, radius: 1.2)
       }
     })
@@ -160,4 +166,23 @@ fn draw_bag(pen: Pen) {
   shape(pen, "#8e3348", "M -2 0 H 2 L 1.6 2.9 H -1.6 Z")
   shape(pen, "#ad4660", "M -1.6 2.9 H 1.6 L 1.7 1.9 Q 0 1 -1.7 1.9 Z")
   disc(pen, "#f6c560", 0.0, 1.55, 0.25)
+}
+
+// What's left of a chair that fell. It's one step thick, and lies on the cell round `middle`.
+pub fn draw_folded(pen: Pen, middle: Point, tint: Tint) {
+  corner = middle - point(3.6, 3.6, 0.0)
+  plain_block(pen, tint, corner, point(7.2, 7.2, 1.0))
+  upright(
+    pen,
+    corner,
+    () => curve(pen, ink, 0.14, "M 2.3 0.6 q 0.4 -0.5 0.8 0 m 1 0 q 0.4 -0.5 0.8 0"),
+  )
+}
+
+// A folded napkin, wedged under a foot that doesn't reach. It's drawn on an upright surface.
+pub fn draw_napkin(pen: Pen, steps: Int) {
+  for fold in 0..2 * steps {
+    color = if fold % 2 == 0 { "#d9d3c6" } else { "#fffaf0" }
+    box(pen, color, -1.2 + 0.2 * F64(fold % 2), 0.5 * F64(fold) - 0.2, 2.2, 0.6, radius: 0.25)
+  }
 }

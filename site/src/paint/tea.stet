@@ -1,8 +1,8 @@
 // The teacup and the sugar.
 import browser
 import ../figure { Figure }
-import ../space { Point }
-import ./pen { Pen, Tint, curve, faded, glow, on_plane, oval, plain_block, shape, upright }
+import ../space { Point, point, scatter }
+import ./pen { Pen, Tint, curve, disc, faded, glow, on_plane, oval, plain_block, shape, upright }
 
 // Draws the cup on a chair's seat. `fullness` is from 0 to 1.
 pub fn draw_cup(pen: Pen, figure: Figure, fullness: F64, seconds: F64) {
@@ -40,7 +40,23 @@ fn draw_steam(pen: Pen, seconds: F64) {
   }
 }
 
+// Drops of tea, this many seconds after they began to leave the cup.
+pub fn draw_spill(pen: Pen, cup: Point, toward: Point, drops: Int, seconds: F64) {
+  for drop in 0..drops {
+    age = seconds - 0.5 * scatter(drop)
+    if not (0.0 < age < 0.9) { continue }
+    speed =
+      toward * (4.0 + 7.0 * scatter(drop + 50)) + point(6.0 * scatter(drop + 90) - 3.0, 0.0, 9.0)
+    at = cup + speed * age - point(0.0, 0.0, 26.0 * age * age)
+    upright(pen, at, () => disc(pen, "#d9822f", 0.0, 0.0, 0.4 * (1.0 - age)))
+  }
+}
+
 pub fn draw_sugar(pen: Pen, at: Point) {
-  upright(pen, at, () => glow(pen, "255 240 200", 0.55, 0.4, 0.8, 2.6))
+  upright(pen, at, () => {
+    glow(pen, "255 240 200", 0.6, 0.4, 0.8, 3.0)
+    shape(pen, "#3a2a3c", "M -0.05 -0.15 H 1.45 V 1.35 L 0.95 1.9 H -0.55 V 0.4 Z")
+  })
+
   plain_block(pen, Tint(40.0, 40.0, 88.0), at, Point { x: 1.3, y: 1.3, z: 1.3 })
 }
