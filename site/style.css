@@ -58,3 +58,20 @@ canvas { position: absolute; inset: 0; width: 100%; height: 100% }
 .legs li { margin: 0; padding: 0.2rem 0; border: 1px dashed #454e73; border-radius: 6px; font-size: 0.78rem; text-align: center; white-space: nowrap; color: #a4abc6 }
 .legs li.set { border: 1px solid transparent; background: #2b3352; color: var(--cream) }
 .legs li[aria-current="true"] { border: 1px solid var(--gold); color: var(--gold) }
+
+.report { grid-area: report; display: flex; align-items: center; gap: 0.8rem }
+.report h2 { margin: 0 0 0.1rem; font-size: 1.15rem; font-style: italic; color: var(--gold) }
+.report p { margin: 0; font-size: 0.85rem; line-height: 1.3; color: #c9cde0 }
+.report > p { max-width: 24rem; font: italic 1.05rem/1.35 var(--font-heading); color: var(--cream) }
+
+.plan { flex: none; width: 5rem; border-radius: 10px; background: #1c2340; --verdict: #7ddca4 }
+.plan.rocks { --verdict: #f6c560 }
+.plan.tips { --verdict: #ff8a7a }
+.plan polygon { fill: var(--verdict); fill-opacity: 0.2; stroke: var(--verdict); stroke-width: 7; stroke-linejoin: round }
+.plan .foot { fill: #1c2340; stroke: var(--cream); stroke-width: 9 }
+.plan .foot.planted { fill: var(--cream) }
+.plan .weight { fill: var(--verdict) }
+
+.tally { grid-area: tally; display: flex; justify-content: end; gap: clamp(0.8rem, 2.2vw, 2rem); margin: 0; text-align: center }
+.tally dt { font-size: 0.7rem; letter-spacing: 0.08em; text-transform: uppercase; color: #a4abc6 }
+.tally dd { margin: 0; font: bold 1.3rem var(--font-heading); white-space: nowrap }

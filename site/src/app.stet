@@ -1,6 +1,7 @@
 // Chairs After Closing, a game about stretching a chair's legs to meet an uneven floor.
 import ./controls { Controls, HoldArea, press_key }
 import ./game
+import ./report { Report, Tally }
 import ./stage { Stage }
 
 view Page() {
@@ -13,6 +14,6 @@ view Page() {
     <div class="stage">
       <HoldArea class="hold-area"><Stage/></HoldArea>
     </div>
-    <footer><Controls/></footer>
+    <footer><Report/><Controls/><Tally/></footer>
   </main>
 }

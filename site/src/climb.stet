@@ -6,8 +6,12 @@ import ./night { Column, Night, seat_thickness }
 
 pub const spare_chairs = 3
 
-// A chair that has been dropped.
-pub data Attempt { place: Int, stance: Stance, landing: Landing, has_sugar: Bool }
+// A chair that has been dropped. Its `first` leg was meant to bring it to the height `aim`.
+pub data Attempt { place: Int, first: Corner, aim: Int, stance: Stance, landing: Landing }
+
+pub fn Attempt.first_leg_miss(self) -> Int { @stance.reach().at(@first) - @aim }
+
+pub fn Attempt.has_sugar(self) -> Bool { @landing.verdict != :tips and @first_leg_miss() == 0 }
 
 // The corner that the weight is nearest to, which is where a fallen chair folds itself flat.
 pub fn Attempt.low_corner(self) -> Corner {
@@ -106,9 +110,7 @@ pub fn Climb.attempt(self) -> Attempt? {
   if @outcome != :climbing or not @chair.is_ready() { return none }
   weight = @night.places[@place].model.weight()
   stance = Stance { ground: @chair.ground, legs: @chair.legs, weight }
-  landing = stance.land()
-  has_sugar = landing.verdict != :tips and @chair.reach(@chair.first) == @chair.aim
-  Attempt { place: @place, stance, landing, has_sugar }
+  Attempt { place: @place, first: @chair.first, aim: @chair.aim, stance, landing: stance.land() }
 }
 
 // Makes the chair part of the ground, and brings on the next. If it tipped, or was the last and
@@ -151,7 +153,7 @@ spec fn Climb.stands_on(self, earlier: Attempt) -> Bool {
 }
 
 pub fn Climb.has_sugar_at(self, place: Int) -> Bool {
-  @attempts.any(attempt => attempt.place == place and attempt.has_sugar)
+  @attempts.any(attempt => attempt.place == place and attempt.has_sugar())
 }
 
 pub fn Climb.sugar_count(self) -> Int {

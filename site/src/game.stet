@@ -13,6 +13,9 @@ pub var climb = Climb(week.nights[0])
 pub var holder: Holder? = none
 pub var was_tapped = false
 
+// A verdict is shown from when its chair is down until the next chair's first hold.
+pub var reported: Attempt? = none
+
 // When the chair arrived, or began to drop, or when the night ended.
 pub var changed_at = Clock.monotonic()
 
@@ -22,6 +25,7 @@ pub fn press(by: Holder) {
   if @holder is not none or not @can_hold { return }
   @holder = by
   @was_tapped = false
+  @reported = none
   stretch()
 }
 
@@ -42,10 +46,14 @@ action land(attempt: Attempt) {
   restart if running
 
   @changed_at = Clock.monotonic()
-  await sleep(Duration.from_ms(motion.duration(attempt).to_int_clamped()))
+  await sleep(milliseconds(motion.settled_at))
+  @reported = attempt
+  await sleep(milliseconds(motion.duration(attempt) - motion.settled_at))
   @climb.drop_chair()
   @changed_at = Clock.monotonic()
 }
+
+fn milliseconds(count: F64) -> Duration { Duration.from_ms(count.to_int_clamped()) }
 
 action stretch() {
   restart if running

@@ -97,7 +97,7 @@ fn draw_spill(pen: Pen, attempt: Attempt, body: Figure, time: F64) {
 fn draw_sugar_leaving(pen: Pen, climb: Climb, attempt: Attempt, body: Figure, share: F64) {
   if share == 1.0 { return }
   from = sugar_spot(climb)
-  if attempt.has_sugar {
+  if attempt.has_sugar() {
     hop = upward * (22.0 * share * (1.0 - share))
     tea.draw_sugar(pen, from.mix(body.at(-0.5, -0.6, 3.2), share) + hop)
   } else {

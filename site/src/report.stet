@@ -1,0 +1,69 @@
+// The verdict on the latest chair, and the night's running totals.
+import ./balance { foot_offset }
+import ./climb { Attempt }
+import ./corners { Corner, Steps }
+import ./game
+import ./words
+
+pub view Report() {
+  <section class="report" role="status">
+    if game.reported is some(attempt) {
+      <Plan attempt={attempt}/>
+      <div>
+        <h2>{words.headline(attempt, game.climb.night)}</h2>
+        <p>"{words.footing(attempt)} {words.misses(attempt)}"</p>
+        <p>"Cup {attempt.landing.tea()}% full, {words.sugar(attempt)}."</p>
+      </div>
+    } else {
+      <p>{words.advice(game.climb)}</p>
+    }
+  </section>
+}
+
+// The chair from above, with the feet that touch and the point below its center of weight.
+view Plan(attempt: Attempt) {
+  <svg class="plan {attempt.landing.verdict.name}" viewBox="-200 -200 400 400" aria-hidden="true">
+    <polygon points={support(attempt, attempt.landing.seat)}/>
+    if attempt.landing.verdict == :rocks {
+      <polygon points={support(attempt, attempt.landing.swing)}/>
+    }
+    for corner in Corner.all {
+      <circle
+        class="foot"
+        class.planted={words.is_planted(attempt, corner)}
+        cx={corner.x * foot_offset}
+        cy={-corner.y * foot_offset}
+        r="26"
+      />
+    }
+    <WeightMark attempt={attempt} seat={attempt.landing.seat}/>
+    if attempt.landing.verdict == :rocks {
+      <WeightMark attempt={attempt} seat={attempt.landing.swing}/>
+    }
+  </svg>
+}
+
+// A weight that's far outside the feet is shown at the edge of the plan.
+view WeightMark(attempt: Attempt, seat: Steps) {
+  plumb = attempt.stance.plumb(seat)
+
+  <circle class="weight" cx={plumb.x.clamp(-175, 175)} cy={-plumb.y.clamp(-175, 175)} r="22"/>
+}
+
+fn support(attempt: Attempt, seat: Steps) -> Text {
+  Corner.all
+    .filter(corner => attempt.stance.touches(seat, corner))
+    .map(corner => "{corner.x * foot_offset},{-corner.y * foot_offset}")
+    .join(" ")
+}
+
+pub view Tally() {
+  places = game.climb.night.places.size
+
+  <dl class="tally">
+    <div><dt>"Chair"</dt><dd>"{game.climb.place + 1} of {places}"</dd></div>
+    <div><dt>"Sugar"</dt><dd>"{game.climb.sugar_count()} of {places}"</dd></div>
+    <div><dt>"Spills"</dt><dd>{game.climb.spill_count()}</dd></div>
+    <div><dt>"Spares"</dt><dd>{game.climb.spares}</dd></div>
+  </dl>
+}

@@ -1,0 +1,81 @@
+import test_tabs { BrowserTab, css, wait }
+import ./player { make_chair, open_cafe, set_legs }
+
+with test_tabs
+
+// Monday's first chair has its right feet on a stair of two steps, and its sugar is at ten. Its
+// legs go front right, back right, back left and front left.
+
+fn said(tab: BrowserTab) -> List<Text> { tab.texts(css(".report h2, .report p")) }
+
+// The chair, the sugar, the spills and the spares.
+fn totals(tab: BrowserTab) -> List<Text> { tab.texts(css(".tally dd")) }
+
+fn weight_mark(tab: BrowserTab) -> (Text?, Text?) {
+  (tab.attribute(css(".weight"), "cx"), tab.attribute(css(".weight"), "cy"))
+}
+
+test "a chair that fits stands level, and the verdict waits until it's down" {
+  tab = open_cafe()
+  expect totals(tab) == ["1 of 3", "0 of 3", "0", "3"]
+  set_legs(tab, [8, 8, 10, 10])
+  wait(500ms)
+  expect tab.count(css(".report h2")) == 0
+  wait(3s)
+  expect said(tab) == [
+    "It stands level!",
+    "Its weight is over 4 feet. All four legs match.",
+    "Cup 100% full, sugar caught.",
+  ]
+  expect tab.count(css(".planted")) == 4 and weight_mark(tab) == ("0", "-32")
+  expect totals(tab) == ["2 of 3", "1 of 3", "0", "3"]
+
+  tab.key_down("space")
+  expect tab.count(css(".report h2")) == 0
+}
+
+test "a short front leg rocks on the other diagonal" {
+  tab = open_cafe()
+  make_chair(tab, [9, 9, 11, 10])
+  expect said(tab) == [
+    "It rocks.",
+    "It swings on 2 feet. Legs: front left 1 short.",
+    "Cup 50% full, first leg 1 over the sugar.",
+  ]
+  expect tab.count(css(".planted[cx='128'][cy='128'], .planted[cx='-128'][cy='-128']")) == 2
+  expect tab.count(css(".planted")) == 2 and tab.count(css(".weight")) == 2
+  expect totals(tab) == ["2 of 3", "0 of 3", "1", "3"]
+}
+
+test "a short back leg leaves a chair standing crooked on three feet" {
+  tab = open_cafe()
+  make_chair(tab, [7, 7, 8, 9])
+  expect said(tab) == [
+    "It stands, but crooked.",
+    "Its weight is over 3 feet. Legs: back left 1 short.",
+    "Cup 60% full, first leg 1 under the sugar.",
+  ]
+  expect tab.attribute(css(".plan polygon"), "points") == "-128,128 128,-128 -128,-128"
+
+  // The legs add up to 31 and the weight is a step above the seat, so a step of tilt moves it 35.
+  expect weight_mark(tab) == ("-35", "-67")
+}
+
+test "long left legs tip a chair to the right, which costs a spare" {
+  tab = open_cafe()
+  make_chair(tab, [8, 8, 13, 13])
+  expect said(tab) == [
+    "It tips!",
+    "Its weight fell outside its feet. Legs: front left 3 long, back left 3 long.",
+    "Cup 0% full, no sugar.",
+  ]
+  expect weight_mark(tab) == ("138", "-32")
+  expect totals(tab) == ["1 of 3", "0 of 3", "1", "2"]
+}
+
+test "the advice follows the leg that's being made" {
+  tab = open_cafe()
+  expect said(tab)[0].starts_with("The first leg decides how high the seat lands.")
+  set_legs(tab, [8])
+  expect said(tab)[0].starts_with("The ring is the size of the first leg's shadow.")
+}

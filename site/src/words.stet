@@ -1,0 +1,67 @@
+// What the page says about a landing.
+import ./balance { full_cup }
+import ./climb { Attempt, Climb }
+import ./corners { Corner }
+import ./night { Night }
+
+pub fn headline(attempt: Attempt, night: Night) -> Str {
+  match attempt.landing.verdict {
+    :tips => "It tips!"
+    :rocks => "It rocks."
+    :stands if attempt.landing.tea() < full_cup => "It stands, but crooked."
+    :stands if attempt.place == night.places.size - 1 and not attempt.serves(night) =>
+      "It stands, but below the shelf."
+    :stands => "It stands level!"
+  }
+}
+
+// Whether a foot is on the ground, and stays there if the chair rocks.
+pub fn is_planted(attempt: Attempt, corner: Corner) -> Bool {
+  attempt.stance.touches(attempt.landing.seat, corner)
+    and attempt.stance.touches(attempt.landing.swing, corner)
+}
+
+pub fn footing(attempt: Attempt) -> Text {
+  feet = Corner.all.count(corner => is_planted(attempt, corner))
+  match attempt.landing.verdict {
+    :tips => "Its weight fell outside its feet."
+    :rocks => "It swings on {feet} feet."
+    :stands => "Its weight is over {feet} feet."
+  }
+}
+
+// Says how each leg compares with the first, so that the player can do better next time.
+pub fn misses(attempt: Attempt) -> Text {
+  reach = attempt.stance.reach()
+  notes = Corner.all.filter_map(corner => {
+    miss = reach.at(corner) - reach.at(attempt.first)
+    if miss == 0 { return none }
+    "{corner.label} {miss.abs()} {if miss > 0 { "long" } else { "short" }}"
+  })
+
+  if notes.is_empty() { "All four legs match." } else { "Legs: {notes.join(", ")}." }
+}
+
+pub fn sugar(attempt: Attempt) -> Text {
+  if attempt.has_sugar() { return "sugar caught" }
+  if attempt.landing.verdict == :tips { return "no sugar" }
+  miss = attempt.first_leg_miss()
+  "first leg {miss.abs()} {if miss > 0 { "over" } else { "under" }} the sugar"
+}
+
+// What to go by for the leg that's being stretched.
+pub fn advice(climb: Climb) -> Str {
+  if climb.chair.set_count == 0 {
+    if climb.place == climb.night.places.size - 1 {
+      return "This is the last chair. Fit the shadow to the ring, or it may not reach the shelf."
+    }
+
+    return "The first leg decides how high the seat lands. Fit its shadow to the ring to catch the sugar."
+  }
+
+  match climb.night.help {
+    :rings => "The ring is the size of the first leg's shadow. Let go when this shadow fits it."
+    :motes => "Let go when this foot has as many motes under it as the first one has."
+    :shadows_only => "Let go when this foot's shadow is the same size as the first one's."
+  }
+}
