@@ -60,7 +60,7 @@ canvas { position: absolute; inset: 0; width: 100%; height: 100% }
 .legs li[aria-current="true"] { border: 1px solid var(--gold); color: var(--gold) }
 
 .report { grid-area: report; display: flex; align-items: center; gap: 0.8rem }
-.report h2 { margin: 0 0 0.1rem; font-size: 1.15rem; font-style: italic; color: var(--gold) }
+.report h2 { margin: 0 0 0.1rem; font: italic bold 1.2rem var(--font-heading); color: var(--gold) }
 .report p { margin: 0; font-size: 0.85rem; line-height: 1.3; color: #c9cde0 }
 .report > p { max-width: 24rem; font: italic 1.05rem/1.35 var(--font-heading); color: var(--cream) }
 

@@ -17,7 +17,7 @@ pub data Camera { x: F64, y: F64, width: F64, height: F64 }
 // Frames a chair, from the lowest ground under it to the top of its back.
 pub fn close_up(place: Int, ground: Int, hover: Int) -> Camera {
   bottom = F64(ground) - 4.0
-  top = max(F64(hover) + 18.0, bottom + 38.0)
+  top = max(F64(hover) + 18.0, bottom + 37.0)
   Camera {
     x: flatten(middle_of(place, 0.0)).x + 1.5,
     y: -(top + bottom) / 2.0,

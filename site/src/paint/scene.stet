@@ -4,7 +4,9 @@ import ../camera { Camera }
 import ../climb { Climb }
 import ./actors { Timing }
 import ./pen { Pen, glow }
+import ./decor
 import ./room
+import ./shelf
 import ./terrain
 
 pub fn draw(pen: Pen, camera: Camera, climb: Climb, is_holding: Bool, timing: Timing) {
@@ -16,7 +18,9 @@ pub fn draw(pen: Pen, camera: Camera, climb: Climb, is_holding: Bool, timing: Ti
 
   room.draw(pen, frame)
   glow(pen, "255 190 110", 0.3, camera.x, camera.y, 0.8 * camera.height)
-  terrain.draw(pen, climb.night)
+  decor.draw(pen, frame, climb.night, timing.seconds)
+  shelf.draw(pen, climb.night, climb.outcome == :served, timing.seconds)
+  terrain.draw(pen, frame, climb.night)
   actors.draw_landed(pen, climb, timing)
   if climb.attempt() is some(attempt) {
     actors.draw_landing(pen, climb, attempt, timing)

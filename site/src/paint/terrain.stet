@@ -1,5 +1,6 @@
 // The stairs, and the crates, books and tins that are piled on them.
 import browser
+import ../camera { Frame }
 import ../night { Column, Night, Pile }
 import ../space { Point, cell, point, scatter, wall_y }
 import ./pen { Pen, Tint, block, box, disc, level, line, oval, plain_block, upright, upward }
@@ -8,10 +9,12 @@ const paneling = Tint(214.0, 26.0, 31.0)
 const tread = Tint(28.0, 36.0, 42.0)
 
 // Things further up the stairs are further from the player, so they're drawn first.
-pub fn draw(pen: Pen, night: Night) {
+pub fn draw(pen: Pen, frame: Frame, night: Night) {
   columns = night.columns()
   landing = columns[columns.size - 1].stair
-  draw_stair(pen, F64(columns.size) * cell, 16.0 * cell, landing)
+  route_end = F64(columns.size) * cell
+  bays_in_sight = ((frame.left + frame.width - route_end) / cell).ceil() + 1.0
+  if bays_in_sight > 0.0 { draw_stair(pen, route_end, bays_in_sight * cell, landing) }
   for index, column in reverse columns {
     left = F64(index) * cell
     draw_stair(pen, left, cell, column.stair)
@@ -24,20 +27,30 @@ fn draw_stair(pen: Pen, left: F64, width: F64, steps: Int) {
   if steps == 0 { return }
   height = F64(steps) - 0.7
   plain_block(pen, paneling, point(left, 0.0, 0.0), point(width + 0.05, wall_y, height))
-  if height > 3.0 {
-    upright(pen, point(left, 0.0, 0.0), () => {
-      for panel in 0..(width / cell).to_int_clamped() {
-        x = F64(panel) * cell + 1.1
-        box(pen, paneling.lit(-6.0), x, 1.1, cell - 2.2, height - 2.2, radius: 0.3)
-        box(pen, paneling.lit(-2.0), x, 1.1, cell - 2.5, height - 2.5, radius: 0.3)
-      }
-    })
+  for bay in 0..(width / cell).to_int_clamped() {
+    x = left + F64(bay) * cell
+    upright(pen, point(x, 0.0, 0.0), () => draw_cubbies(pen, height, x.to_int_clamped()))
   }
 
   plain_block(pen, tread, point(left - 0.3, 0.0, height), point(width + 0.3, wall_y, 0.7))
   level(pen, point(left, 0.0, F64(steps)), () => {
     line(pen, tread.lit(12.0), 0.25, 0.0, cell, width, cell)
   })
+}
+
+// The space under the stairs is a cupboard, with as many shelves of jars as will fit.
+fn draw_cubbies(pen: Pen, height: F64, seed: Int) {
+  for row in 0..((height - 0.6) / 6.0).floor().to_int_clamped() {
+    y = 6.0 * F64(row) + 0.9
+    box(pen, paneling.lit(-15.0), 0.6, y, cell - 1.2, 5.0, radius: 0.4)
+    for jar in 0..3 {
+      luck = scatter(seed + 31 * row + 7 * jar)
+      if luck < 0.25 { continue }
+      (x, tall) = (1.2 + 2.0 * F64(jar), 1.6 + 2.0 * (luck * 9.0).floor_mod(1.0))
+      box(pen, Tint(pick_hue(luck), 22.0, 33.0).lit(0.0), x, y, 1.6, tall, radius: 0.35)
+      box(pen, paneling.lit(12.0), x + 0.2, y + tall, 1.2, 0.35)
+    }
+  }
 }
 
 // A pile is split into as few things as will do, none of which is too tall to be believed.
@@ -79,10 +92,12 @@ fn draw_crate(pen: Pen, corner: Point, slats: Int, luck: F64) {
   })
 }
 
-const cover_hues = [4.0, 36.0, 96.0, 168.0, 204.0, 330.0]
+const hues = [4.0, 36.0, 96.0, 168.0, 204.0, 330.0]
+
+fn pick_hue(luck: F64) -> F64 { hues[(luck * 6.0).to_int_clamped(0, 5)] }
 
 fn draw_book(pen: Pen, corner: Point, height: F64, luck: F64) {
-  cover = Tint(cover_hues[(luck * 6.0).to_int_clamped(0, 5)], 36.0, 47.0)
+  cover = Tint(pick_hue(luck), 36.0, 47.0)
   nudged = corner + point(0.1 + 0.6 * (luck * 7.0).floor_mod(1.0), 0.3, 0.0)
   block(pen, cover, nudged, point(cell - 0.8, cell - 0.6, height), (width, shade) => {
     if shade < 0.0 {
@@ -99,7 +114,7 @@ fn draw_book(pen: Pen, corner: Point, height: F64, luck: F64) {
 }
 
 fn draw_tin(pen: Pen, corner: Point, height: F64, luck: F64) {
-  paint = Tint(cover_hues[(luck * 6.0).to_int_clamped(0, 5)], 42.0, 40.0)
+  paint = Tint(pick_hue(luck), 42.0, 40.0)
   upright(pen, corner + point(cell, cell, 0.0) * 0.5, () => {
     oval(pen, paint.lit(-14.0), 0.0, 0.0, 3.8, 1.25)
     draw_drum(pen, paint.lit(0.0), 0.2, height)
