@@ -28,7 +28,7 @@ h1 { margin: 0; font-size: 1.35rem; font-style: italic; color: var(--gold); whit
 canvas { position: absolute; inset: 0; width: 100%; height: 100% }
 
 .hold-area { touch-action: none; user-select: none; -webkit-user-select: none; -webkit-touch-callout: none }
-.stage > .hold-area { position: absolute; inset: 0; cursor: pointer }
+.picture { position: absolute; inset: 0; cursor: pointer }
 
 .cafe > footer {
   display: grid;
@@ -75,3 +75,31 @@ canvas { position: absolute; inset: 0; width: 100%; height: 100% }
 .tally { grid-area: tally; display: flex; justify-content: end; gap: clamp(0.8rem, 2.2vw, 2rem); margin: 0; text-align: center }
 .tally dt { font-size: 0.7rem; letter-spacing: 0.08em; text-transform: uppercase; color: #a4abc6 }
 .tally dd { margin: 0; font: bold 1.3rem var(--font-heading); white-space: nowrap }
+
+.over { position: absolute; z-index: 1; right: 1.5rem; bottom: 1.5rem; width: 21rem }
+
+.note {
+  display: grid;
+  gap: 0.7rem;
+  padding: 1.2rem 1.35rem;
+  border: 1px solid #f6c56055;
+  border-radius: 14px;
+  background: #11162af4;
+  box-shadow: 0 12px 40px #0007;
+  animation: appear 0.5s both;
+}
+
+.note p, .note h2 { margin: 0 }
+.note hgroup p { font-size: 0.75rem; letter-spacing: 0.12em; text-transform: uppercase; color: #a4abc6 }
+.note h2 { font: italic bold 1.9rem/1.15 var(--font-heading); color: var(--gold) }
+.note > p { font: 1.1rem/1.35 var(--font-heading) }
+.note .how { font: 0.9rem/1.4 var(--font-sans); color: #c9cde0 }
+.note b { color: var(--gold) }
+
+.awards { display: grid; gap: 0.35rem; margin: 0; padding: 0; list-style: none }
+.awards li { display: flex; align-items: center; gap: 0.6rem; margin: 0; color: #8f97b8 }
+.awards svg { width: 1.4rem; height: 1.4rem }
+.awards .won { color: var(--cream) }
+.won svg { fill: var(--gold); stroke: var(--gold) }
+
+@keyframes appear { from { opacity: 0 } }

@@ -1,4 +1,5 @@
 // Chairs After Closing, a game about stretching a chair's legs to meet an uneven floor.
+import ./cards { Ending, Opening }
 import ./controls { Controls, HoldArea, press_key }
 import ./game
 import ./report { Report, Tally }
@@ -7,13 +8,27 @@ import ./stage { Stage }
 view Page() {
   <main
     class="cafe dark"
-    on.keydown={if event.key == " " { press_key(event) }}
+    on.keydown={if event.key == " " { press_space(event) }}
     on.keyup={game.release(:key(event.key))}
   >
     <header><h1>"Chairs After Closing"</h1></header>
     <div class="stage">
-      <HoldArea class="hold-area"><Stage/></HoldArea>
+      if game.is_opening { <HoldArea class="hold-area over"><Opening/></HoldArea> }
+      if game.is_over { <div class="over"><Ending/></div> }
+      <HoldArea class="hold-area picture"><Stage/></HoldArea>
     </div>
     <footer><Report/><Controls/><Tally/></footer>
   </main>
+}
+
+// Space plays wherever the focus is, until the night is over and it's needed for the card's
+// buttons. Even then, a Space that's still down from the game mustn't press one.
+fn press_space(event: KeyEvent) {
+  if game.is_over {
+    if event.repeat { event.prevent_default() }
+    return
+  }
+
+  Window.focus("hold")
+  press_key(event)
 }

@@ -160,6 +160,8 @@ pub fn Climb.sugar_count(self) -> Int {
   List.filled_by(@night.places.size, place => @has_sugar_at(place)).count(is_caught => is_caught)
 }
 
+pub fn Climb.has_all_sugar(self) -> Bool { @sugar_count() == @night.places.size }
+
 pub fn Climb.spill_count(self) -> Int {
   @attempts.count(attempt => attempt.landing.tea() < full_cup)
 }
@@ -170,5 +172,5 @@ pub fn Climb.stars(self) -> Int {
   claim (result > 0) == (@outcome == :served)
 
   if @outcome != :served { return 0 }
-  1 + Int(@spill_count() == 0) + Int(@sugar_count() == @night.places.size)
+  1 + Int(@spill_count() == 0) + Int(@has_all_sugar())
 }

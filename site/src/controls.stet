@@ -30,6 +30,8 @@ pub view Controls() {
         class="primary"
         class.held={game.holder is not none}
         aria-disabled={not game.can_hold}
+        // A screen reader clicks without pressing.
+        on.click={game.begin()}
         on.keydown.enter={press_key(event)}
       >
         {instruction()}
@@ -40,6 +42,8 @@ pub view Controls() {
 }
 
 fn instruction() -> Text {
+  if game.is_opening { return "Start the climb" }
+  if game.is_over { return "The night is over" }
   corner = game.climb.chair.current() else return "All four legs are set"
   if game.holder is not none { return "Let go to set it" }
   if game.was_tapped { return "Hold a little longer" }

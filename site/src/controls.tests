@@ -66,6 +66,7 @@ test "a second finger sets no leg, but an interrupted touch does" {
   tab.add_touch_screen()
   tab.set_frame_rate(2)
   tab.visit("/")
+  tab.tap(css("canvas"))
   tab.finger_down(css("canvas"), 50.0, 50.0)
   wait(400ms)
   tab.finger_down(css("canvas"), 150.0, 50.0, finger: 2)

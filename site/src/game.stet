@@ -9,7 +9,11 @@ pub type Holder = key(Text) | pointer(Int)
 // A press that's shorter than this is a tap, and grows nothing.
 const tap_time = 200ms
 
-pub var climb = Climb(week.nights[0])
+pub var night_number = 0
+pub var climb = Climb(week.nights[@night_number])
+
+// A night opens on a view of the whole climb, which the first press dismisses.
+pub var is_opening = true
 pub var holder: Holder? = none
 pub var was_tapped = false
 
@@ -20,8 +24,29 @@ pub var reported: Attempt? = none
 pub var changed_at = Clock.monotonic()
 
 pub live can_hold = @climb.chair.current() is not none
+pub live is_over = @climb.outcome != :climbing
+
+pub fn open_night(number: Int) {
+  stretch.stop()
+  land.stop()
+  @night_number = number
+  @climb = Climb(week.nights[number])
+  @is_opening = true
+  @holder = none
+  @was_tapped = false
+  @reported = none
+  @changed_at = Clock.monotonic()
+}
+
+pub fn start_again() {
+  open_night(@night_number)
+  begin()
+}
+
+pub fn begin() { @is_opening = false }
 
 pub fn press(by: Holder) {
+  if @is_opening { return begin() }
   if @holder is not none or not @can_hold { return }
   @holder = by
   @was_tapped = false

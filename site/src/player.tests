@@ -2,10 +2,17 @@
 import test_tabs { BrowserTab, css, open_blank_tab, wait }
 
 // No rule depends on the frame rate, and a low one keeps a whole night quick to play.
-pub fn open_cafe() -> BrowserTab {
+pub fn visit_cafe() -> BrowserTab {
   tab = open_blank_tab()
   tab.set_frame_rate(2)
   tab.visit("/")
+  tab
+}
+
+// Goes on past the opening card, to Monday's first chair.
+pub fn open_cafe() -> BrowserTab {
+  tab = visit_cafe()
+  tab.press("space")
   tab
 }
 
@@ -16,26 +23,34 @@ pub fn leg_lengths(tab: BrowserTab) -> List<Int> {
 
 pub fn prompt(tab: BrowserTab) -> Text { tab.texts(css("#hold"))[0] }
 
-fn current_length(tab: BrowserTab) -> Int {
-  tab.texts(css(".legs [aria-current=true] b"))[0].to_int() else panic("a length isn't a number")
+// How long a hold has to be to bring a leg from four steps to this length, with a little to spare.
+fn hold_time(length: Int, step_ms: Int) -> Duration {
+  var total = 200 + 80
+  for step in 0..length - 5 { total += step_ms * (30 - min(step, 10)) / 30 }
+  Duration.from_ms(total)
 }
 
-// Holds Space for each leg in turn, and lets go when the page shows the given length.
-pub fn set_legs(tab: BrowserTab, lengths: [Int]) {
+// Holds Space for each leg in turn. `step_ms` is the night's pace, which by default is Monday's.
+pub fn set_legs(tab: BrowserTab, lengths: [Int], step_ms: Int = 480) {
   for length in lengths {
     tab.key_down("space")
-    for _ in 0..100 {
-      if current_length(tab) >= length { break }
-      wait(170ms)
-    }
-
-    expect current_length(tab) == length
+    wait(hold_time(length, step_ms))
     tab.key_up("space")
   }
 }
 
 // Makes a chair, and waits for it to land and for the next to come.
-pub fn make_chair(tab: BrowserTab, lengths: [Int]) {
-  set_legs(tab, lengths)
+pub fn make_chair(tab: BrowserTab, lengths: [Int], step_ms: Int = 480) {
+  set_legs(tab, lengths, step_ms: step_ms)
   wait(3s)
 }
+
+// These are Monday's three chairs, each level and on its mark.
+pub fn win_monday(tab: BrowserTab) {
+  make_chair(tab, [8, 8, 10, 10])
+  make_chair(tab, [8, 13, 9, 8])
+  make_chair(tab, [8, 11, 8, 8])
+}
+
+// The chair, the sugar, the spills and the spares.
+pub fn totals(tab: BrowserTab) -> List<Text> { tab.texts(css(".tally dd")) }

@@ -1,5 +1,5 @@
 import test_tabs { BrowserTab, css, wait }
-import ./player { make_chair, open_cafe, set_legs }
+import ./player { make_chair, open_cafe, set_legs, totals }
 
 with test_tabs
 
@@ -7,9 +7,6 @@ with test_tabs
 // legs go front right, back right, back left and front left.
 
 fn said(tab: BrowserTab) -> List<Text> { tab.texts(css(".report h2, .report p")) }
-
-// The chair, the sugar, the spills and the spares.
-fn totals(tab: BrowserTab) -> List<Text> { tab.texts(css(".tally dd")) }
 
 fn weight_mark(tab: BrowserTab) -> (Text?, Text?) {
   (tab.attribute(css(".weight"), "cx"), tab.attribute(css(".weight"), "cy"))

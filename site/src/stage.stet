@@ -1,7 +1,6 @@
 // The canvas, which is painted afresh for every frame.
 import browser
 import ./camera { Camera }
-import ./climb { Climb }
 import ./game
 import ./paint/actors { Timing }
 import ./paint/scene
@@ -12,10 +11,10 @@ pub view Stage() {
 
 fn animate(canvas: HTMLCanvasElement) {
   pen = canvas.get_context("2d") else return
-  var shot = framing(game.climb), last_frame = 0.0
+  var shot = framing(), last_frame = 0.0
   loop {
     now = await Window.next_frame()
-    shot = shot.toward(framing(game.climb), 1.0 - ((last_frame - now) / glide_ms).exp())
+    shot = shot.toward(framing(), 1.0 - ((last_frame - now) / glide_ms).exp())
     last_frame = now
     timing = Timing {
       seconds: now / 1000.0,
@@ -30,8 +29,9 @@ fn animate(canvas: HTMLCanvasElement) {
 // The camera covers about two thirds of the way to where it's going in this time.
 const glide_ms = 280.0
 
-fn framing(climb: Climb) -> Camera {
-  if climb.outcome != :climbing { return camera.overview(climb.night, climb.chair.hover) }
+fn framing() -> Camera {
+  climb = game.climb
+  if game.is_opening or game.is_over { return camera.overview(climb.night, climb.chair.hover) }
   camera.close_up(climb.place, climb.chair.ground.lowest(), climb.chair.hover)
 }
 

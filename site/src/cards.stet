@@ -1,0 +1,67 @@
+// The cards that open and close a night.
+import icons { Icon }
+import ./game
+import ./week
+
+pub view Opening() {
+  night = game.climb.night
+
+  <section class="note opening">
+    <hgroup><p>"{night.day} night"</p><h2>{night.title}</h2></hgroup>
+    <p>{night.story}</p>
+    <p class="how">
+      <b>"Hold"</b>
+      " to stretch a leg, and "
+      <b>"let go"</b>
+      " to set it for good. Make all four shadows the same size, and the chair will land level."
+    </p>
+    <p class="how">"Press Space, or anywhere, to start."</p>
+  </section>
+}
+
+pub view Ending() {
+  climb = game.climb
+  is_served = climb.outcome == :served
+  has_next = is_served and game.night_number + 1 < week.nights.size
+
+  <section class="note ending" aria-label="The end of the night">
+    <hgroup>
+      <p>"{climb.night.day} night"</p>
+      <h2>
+        if is_served { "Tea is served" } else { "No chairs left" }
+      </h2>
+    </hgroup>
+    if is_served {
+      <ul class="awards">
+        <Award is_won={true}>"A full cup at the shelf"</Award>
+        <Award is_won={climb.spill_count() == 0}>"Not a drop spilled"</Award>
+        <Award is_won={climb.has_all_sugar()}>"Every lump of sugar"</Award>
+      </ul>
+      if not has_next {
+        <p>"That's the week. The chairs will be back in their places by morning."</p>
+      }
+    } else {
+      <p>
+        "The cat will have to go without. The last chair has to stand level, as high as the shelf."
+      </p>
+    }
+    <div class="row">
+      if has_next {
+        <button class="primary" autofocus on.click={game.open_night(game.night_number + 1)}>
+          "On to {week.nights[game.night_number + 1].day}"
+        </button>
+      }
+      <button class.primary={not has_next} autofocus={not has_next} on.click={game.start_again()}>
+        "Climb again"
+      </button>
+    </div>
+  </section>
+}
+
+view Award(is_won: Bool, children: view()) {
+  <li class.won={is_won}>
+    <Icon name={icons.star}/>
+    children()
+    if not is_won { <span class="sr-only">", missed"</span> }
+  </li>
+}

@@ -1,0 +1,66 @@
+import test_tabs { css, wait }
+import ./player {
+  leg_lengths, make_chair, open_cafe, prompt, set_legs, totals, visit_cafe, win_monday,
+}
+
+with test_tabs
+
+test "the press that dismisses the opening card stretches nothing" {
+  tab = visit_cafe()
+  expect tab.is_visible("The Back Stairs") and prompt(tab) == "Start the climb"
+  tab.hover(css(each(".opening", "#hold")))
+  tab.pointer_down()
+  wait(2s)
+  tab.pointer_up()
+  expect not tab.is_visible("The Back Stairs") and leg_lengths(tab) == [4, 4, 4, 4]
+  expect prompt(tab) == "Hold to stretch the front right leg"
+}
+
+test "a perfect Monday wins three stars, and Space goes on to Tuesday" {
+  set_time_limit(120s)
+  tab = open_cafe()
+  win_monday(tab)
+  expect tab.is_visible("Tea is served") and tab.count(css(".awards .won")) == 3
+  expect totals(tab) == ["3 of 3", "3 of 3", "0", "3"]
+  tab.press("space")
+  expect tab.is_visible("Delivery Day") and totals(tab) == ["1 of 4", "0 of 4", "0", "3"]
+}
+
+test "a last chair that's below the shelf takes a spare on top of it, which can still win" {
+  set_time_limit(120s)
+  tab = open_cafe()
+  make_chair(tab, [9, 9, 11, 11])
+  make_chair(tab, [7, 13, 9, 7])
+  make_chair(tab, [7, 10, 7, 7])
+  expect tab.is_visible("It stands, but below the shelf.") and not tab.is_visible("Tea is served")
+  expect totals(tab) == ["3 of 3", "1 of 3", "0", "2"]
+  make_chair(tab, [5, 5, 5, 5])
+  expect tab.texts(css(".awards .won")) == ["A full cup at the shelf", "Not a drop spilled"]
+}
+
+test "four falls end the night, and it can be climbed again" {
+  set_time_limit(120s)
+  tab = open_cafe()
+
+  // Each falls to the back right, and adds a step to the ground there.
+  make_chair(tab, [5, 5, 14, 14])
+  for _ in 0..3 { make_chair(tab, [5, 15, 15, 10]) }
+  expect tab.is_visible("No chairs left") and not tab.is_visible("On to Tuesday")
+  expect prompt(tab) == "The night is over"
+  tab.click("Climb again")
+  expect totals(tab) == ["1 of 3", "0 of 3", "0", "3"]
+  expect prompt(tab) == "Hold to stretch the front right leg"
+}
+
+test "a Space that's held through the last landing doesn't skip the ending" {
+  set_time_limit(120s)
+  tab = open_cafe()
+  make_chair(tab, [8, 8, 10, 10])
+  make_chair(tab, [8, 13, 9, 8])
+  set_legs(tab, [8, 11, 8, 8])
+  tab.key_down("space")
+  wait(3s)
+  tab.key_repeat("space")
+  tab.key_up("space")
+  expect tab.is_visible("Tea is served")
+}
