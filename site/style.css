@@ -103,3 +103,18 @@ canvas { position: absolute; inset: 0; width: 100%; height: 100% }
 .won svg { fill: var(--gold); stroke: var(--gold) }
 
 @keyframes appear { from { opacity: 0 } }
+
+dialog { width: min(30rem, 100vw - 2rem); border: 1px solid #f6c56055; background: #171d36; color: var(--cream) }
+dialog h2 { margin: 0; outline: 0; font: italic bold 1.6rem var(--font-heading); color: var(--gold) }
+
+.nights { display: grid; gap: 0.3rem; margin: 1rem 0; padding: 0; list-style: none }
+.nights li { margin: 0 }
+.nights button { display: flex; align-items: center; gap: 0.2rem; width: 100%; padding: 0.45rem 0.8rem; border-radius: 10px; background: #1f2746 }
+.nights button:hover, .nights [aria-current="true"] { background: #2f3a64 }
+.nights span { flex: 1; display: grid; text-align: start; font: 1.1rem var(--font-heading) }
+.nights small { font: 0.75rem var(--font-sans); color: #b4bad2 }
+.nights i { color: #6d769c }
+
+.rules { display: block; margin: 1rem 0 }
+.rules dt { margin-top: 0.7rem; font: bold 1.05rem var(--font-heading); color: var(--cream) }
+.rules dd { margin: 0.1rem 0 0; font-size: 0.9rem; color: #c9cde0 }

@@ -2,6 +2,7 @@
 import ./cards { Ending, Opening }
 import ./controls { Controls, HoldArea, press_key }
 import ./game
+import ./header { Header }
 import ./report { Report, Tally }
 import ./stage { Stage }
 
@@ -11,7 +12,7 @@ view Page() {
     on.keydown={if event.key == " " { press_space(event) }}
     on.keyup={game.release(:key(event.key))}
   >
-    <header><h1>"Chairs After Closing"</h1></header>
+    <Header/>
     <div class="stage">
       if game.is_opening { <HoldArea class="hold-area over"><Opening/></HoldArea> }
       if game.is_over { <div class="over"><Ending/></div> }

@@ -1,6 +1,8 @@
 // The state of the night that's being played, and all that can change it.
+import storage
 import ./climb { Attempt, Climb }
 import ./motion
+import ./progress { Progress }
 import ./week
 
 // Only whatever began a hold can end it, so a stray second finger sets no leg.
@@ -9,7 +11,12 @@ pub type Holder = key(Text) | pointer(Int)
 // A press that's shorter than this is a tap, and grows nothing.
 const tap_time = 200ms
 
-pub var night_number = 0
+pub live progress = storage.slot("progress", Progress {})
+
+// A visit starts at the first night whose tea hasn't been served.
+pub var night_number =
+  week.nights.find_where(night => @progress.value.stars_on(night.day) == 0) else 0
+
 pub var climb = Climb(week.nights[@night_number])
 
 // A night opens on a view of the whole climb, which the first press dismisses.
@@ -76,6 +83,10 @@ action land(attempt: Attempt) {
   await sleep(milliseconds(motion.duration(attempt) - motion.settled_at))
   @climb.drop_chair()
   @changed_at = Clock.monotonic()
+  if @climb.outcome == :served {
+    (day, stars) = (@climb.night.day, @climb.stars())
+    @progress.change(it => it.record(day, stars))
+  }
 }
 
 fn milliseconds(count: F64) -> Duration { Duration.from_ms(count.to_int_clamped()) }

@@ -1,0 +1,100 @@
+// The bar along the top, and the two dialogs that it opens.
+import icons { Icon }
+import widgets/dialog { Dialog }
+import widgets/tooltips { Tooltips }
+import ./game
+import ./week
+
+type Panel = nights | rules
+
+var panel: Panel? = none
+
+// A key that's let go inside a dialog isn't heard outside it, so the hold ends here.
+fn open(which: Panel) {
+  game.let_go()
+  @panel = which
+}
+
+pub view Header() {
+  <header>
+    <h1>"Chairs After Closing"</h1>
+    <button
+      class="ghost end"
+      aria-label="{game.climb.night.day}: choose a night"
+      on.click={open(:nights)}
+    >
+      {game.climb.night.day}
+      <Icon name={icons.chevron_down}/>
+    </button>
+    <Tool label="Start this night again" on.click={game.start_again()}>
+      <Icon name={icons.rotate_ccw}/>
+    </Tool>
+    <Tool label="How to play" on.click={open(:rules)}><Icon name={icons.info}/></Tool>
+  </header>
+  <Tooltips/>
+  match @panel {
+    some(:nights) => <Nights/>
+    some(:rules) => <Rules/>
+    none => {}
+  }
+}
+
+view Tool(label: Str, children: view(), ...button) {
+  <button class="ghost icon" aria-label={label} data-tip={label} ...>children()</button>
+}
+
+view Nights() {
+  <Dialog aria-label="Choose a night" on.close={@panel = none}>
+    <h2>"Choose a night"</h2>
+    <ul class="nights">
+      for number, night in week.nights key number {
+        stars = game.progress.value.stars_on(night.day)
+        <li>
+          <button
+            class="plain"
+            aria-label="{night.day}, {night.title}, {stars.with_noun("star", "stars")}"
+            aria-current={number == game.night_number}
+            autofocus={number == game.night_number}
+            on.click={
+              game.open_night(number)
+              @panel = none
+            }
+          >
+            <span><small>{night.day}</small>{night.title}</span>
+            for star in 1..=3 {
+              <i class.won={star <= stars}><Icon name={icons.star}/></i>
+            }
+          </button>
+        </li>
+      }
+    </ul>
+    <button on.click={@panel = none}>"Close"</button>
+  </Dialog>
+}
+
+view Rules() {
+  <Dialog aria-label="How to play" on.close={@panel = none}>
+    <h2 tabindex="-1" autofocus>"How to play"</h2>
+    <dl class="rules">
+      <dt>"Hold, and let go"</dt>
+      <dd>
+        "Hold Space, the button or the picture, and the gold leg grows a step at a time. Letting go sets it for good. When all four are set, the chair drops."
+      </dd>
+      <dt>"Watch the shadows"</dt>
+      <dd>
+        "A shadow shrinks as its foot nears the ground. Four shadows of the same size make a level chair. Each band on a leg is one step, and so is each slat of a crate."
+      </dd>
+      <dt>"Stand, rock or tip"</dt>
+      <dd>
+        "A chair stands if its weight is over the feet that touch. It rocks if it could rest on either side of a diagonal. It tips if its weight falls outside its feet, which tall chairs do sooner."
+      </dd>
+      <dt>"Climb to the shelf"</dt>
+      <dd>
+        "Each chair is the ground for the next, crooked or not. The last has to stand level, as high as the shelf. A fall uses one of your three spares, and so does a last chair that fails."
+      </dd>
+      <dt>"Catch the sugar"</dt>
+      <dd>"The first leg sets the seat's height. Stop it when its shadow fits the ring."</dd>
+    </dl>
+    <button class="primary" on.click={@panel = none}>"Back to the chairs"</button>
+  </Dialog>
+}

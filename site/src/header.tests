@@ -1,0 +1,69 @@
+import test_tabs { css, role, wait }
+import ./player {
+  leg_lengths, make_chair, open_cafe, prompt, set_legs, totals, visit_cafe, win_monday,
+}
+
+with test_tabs
+
+test "stars outlast a reload and a worse climb, and the next visit starts on Tuesday" {
+  set_time_limit(120s)
+  tab = open_cafe()
+  win_monday(tab)
+  tab.click("Climb again")
+  make_chair(tab, [9, 9, 11, 11])
+  make_chair(tab, [7, 13, 9, 7])
+  make_chair(tab, [8, 11, 8, 8])
+  expect tab.count(css(".awards .won")) == 2
+
+  tab.reload()
+  expect tab.is_visible("Delivery Day")
+  tab.click("Tuesday: choose a night")
+  expect tab.is_visible("Monday, The Back Stairs, 3 stars") and tab.count(css(".nights .won")) == 3
+}
+
+test "saved progress that can't be read is treated as none" {
+  tab = visit_cafe()
+  tab.store(:local, "progress", `{"best":{"Monday":9}}`)
+  tab.reload()
+  expect tab.is_visible("The Back Stairs")
+}
+
+test "choosing a night while a chair is landing leaves nothing of it behind" {
+  tab = open_cafe()
+  set_legs(tab, [8, 8, 13, 13])
+  tab.click("Monday: choose a night")
+  tab.click("Sunday, The Highest Shelf, 0 stars")
+  wait(4s)
+  expect tab.is_visible("The Highest Shelf") and tab.count(css(".report h2")) == 0
+  expect totals(tab) == ["1 of 7", "0 of 7", "0", "3"]
+}
+
+test "starting again in the middle of a hold gives a fresh chair" {
+  tab = open_cafe()
+  tab.key_down("space")
+  wait(1s)
+  tab.click("Start this night again")
+  wait(2s)
+  tab.key_up("space")
+  expect leg_lengths(tab) == [4, 4, 4, 4] and prompt(tab) == "Hold to stretch the front right leg"
+}
+
+test "Space plays after a button has been clicked, and doesn't press that button" {
+  tab = open_cafe()
+  tab.click("Start this night again")
+  set_legs(tab, [6, 7])
+  expect leg_lengths(tab) == [4, 4, 7, 6]
+}
+
+test "opening the rules ends a hold, and Space stretches nothing behind them" {
+  tab = open_cafe()
+  tab.key_down("space")
+  wait(900ms)
+  tab.click("How to play")
+  wait(2s)
+  tab.key_up("space")
+  set_legs(tab, [7])
+  expect tab.is_visible(role(:dialog))
+  tab.click("Back to the chairs")
+  expect leg_lengths(tab) == [4, 4, 4, 6] and prompt(tab) == "Hold to stretch the back right leg"
+}

@@ -1,0 +1,17 @@
+// What's kept between visits.
+import json { Json }
+
+pub type Stars = Int where 0 <= it <= 3
+
+// The most stars that have been won on each day.
+pub data Progress { best: Map<Text, Stars> = Map() }
+pub Progress is Json
+
+pub fn Progress.stars_on(self, day: Str) -> Int { @best.get(day) else 0 }
+
+pub fn Progress.record(edit self, day: Str, stars: Stars) {
+  claim @stars_on(day) == max(old @stars_on(day), stars)
+  claim every other, earlier in old @best { @stars_on(other) >= earlier }
+
+  if stars > @stars_on(day) { @best[day] = stars }
+}
