@@ -3,6 +3,7 @@ import storage
 import ./climb { Attempt, Climb }
 import ./motion
 import ./progress { Progress }
+import ./sound
 import ./week
 
 // Only whatever began a hold can end it, so a stray second finger sets no leg.
@@ -71,6 +72,7 @@ pub fn let_go() {
   @holder = none
   stretch.stop()
   @was_tapped = not @climb.release()
+  if not @was_tapped { sound.set_leg() }
   if @climb.attempt() is some(attempt) { land(attempt) }
 }
 
@@ -80,10 +82,12 @@ action land(attempt: Attempt) {
   @changed_at = Clock.monotonic()
   await sleep(milliseconds(motion.settled_at))
   @reported = attempt
+  sound.land(attempt)
   await sleep(milliseconds(motion.duration(attempt) - motion.settled_at))
   @climb.drop_chair()
   @changed_at = Clock.monotonic()
   if @climb.outcome == :served {
+    sound.serve()
     (day, stars) = (@climb.night.day, @climb.stars())
     @progress.change(it => it.record(day, stars))
   }
@@ -97,6 +101,7 @@ action stretch() {
   await sleep(tap_time)
   var steps = 0
   while @climb.grow() {
+    sound.stretch(steps)
     await sleep(@climb.night.step_time(steps))
     steps += 1
   }

@@ -3,6 +3,7 @@ import icons { Icon }
 import widgets/dialog { Dialog }
 import widgets/tooltips { Tooltips }
 import ./game
+import ./sound
 import ./week
 
 type Panel = nights | rules
@@ -16,6 +17,8 @@ fn open(which: Panel) {
 }
 
 pub view Header() {
+  is_muted = sound.is_muted.value
+
   <header>
     <h1>"Chairs After Closing"</h1>
     <button
@@ -28,6 +31,12 @@ pub view Header() {
     </button>
     <Tool label="Start this night again" on.click={game.start_again()}>
       <Icon name={icons.rotate_ccw}/>
+    </Tool>
+    <Tool
+      label={if is_muted { "Turn sound on" } else { "Turn sound off" }}
+      on.click={sound.toggle()}
+    >
+      <Icon name={if is_muted { icons.volume_x } else { icons.volume_2 }}/>
     </Tool>
     <Tool label="How to play" on.click={open(:rules)}><Icon name={icons.info}/></Tool>
   </header>

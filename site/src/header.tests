@@ -67,3 +67,11 @@ test "opening the rules ends a hold, and Space stretches nothing behind them" {
   tab.click("Back to the chairs")
   expect leg_lengths(tab) == [4, 4, 4, 6] and prompt(tab) == "Hold to stretch the back right leg"
 }
+
+test "the choice of silence outlasts a reload" {
+  tab = visit_cafe()
+  tab.click("Turn sound off")
+  tab.reload()
+  tab.click("Turn sound on")
+  expect tab.is_visible("Turn sound off")
+}
