@@ -94,6 +94,7 @@ canvas { position: absolute; inset: 0; width: 100%; height: 100% }
 .note h2 { font: italic bold 1.9rem/1.15 var(--font-heading); color: var(--gold) }
 .note > p { font: 1.1rem/1.35 var(--font-heading) }
 .note .how { font: 0.9rem/1.4 var(--font-sans); color: #c9cde0 }
+.note .row { margin-top: 0.4rem }
 .note b { color: var(--gold) }
 
 .awards { display: grid; gap: 0.35rem; margin: 0; padding: 0; list-style: none }
@@ -118,3 +119,44 @@ dialog h2 { margin: 0; outline: 0; font: italic bold 1.6rem var(--font-heading);
 .rules { display: block; margin: 1rem 0 }
 .rules dt { margin-top: 0.7rem; font: bold 1.05rem var(--font-heading); color: var(--cream) }
 .rules dd { margin: 0.1rem 0 0; font-size: 0.9rem; color: #c9cde0 }
+
+/* On a narrow screen the footer stacks, and a card pushes the picture up in place of covering it. */
+@media (width < 62rem) and (height >= 32rem) {
+  .cafe > header { gap: 0; padding: 0.3rem 0.4rem 0.3rem 0.8rem }
+  h1 { font-size: clamp(0.85rem, 4vw, 1.35rem) }
+  .cafe > header button { padding-inline: 0.4rem }
+  .cafe > header .icon { width: 2.1rem; min-width: 0 }
+
+  .cafe > footer {
+    grid-template: "tally" auto "report" 5.6rem "controls" auto / minmax(0, 28rem);
+    justify-content: center;
+    gap: 0.2rem;
+    padding: 0.4rem 0.8rem 0.7rem;
+  }
+
+  .tally { justify-content: space-between; gap: 0.4rem }
+  .tally div { display: flex; align-items: baseline; gap: 0.3rem }
+  .tally dt { font-size: 0.62rem; letter-spacing: 0.03em }
+  .tally dd { font-size: 0.95rem }
+  .plan { width: 4.2rem }
+  .report h2 { font-size: 1.05rem }
+  .report div p { font-size: 0.78rem }
+
+  .stage { display: flex; flex-direction: column }
+  .picture { position: relative; flex: 1; min-height: 0 }
+  .over { position: static; order: 1; width: auto }
+  .note { justify-content: center; grid-template-columns: minmax(0, 28rem); gap: 0.45rem; padding: 0.8rem; border: 0; border-radius: 0 }
+  .note h2 { font-size: 1.5rem }
+  .cafe:has(.over) > footer { grid-template: "controls" auto / minmax(0, 28rem) }
+  .cafe:has(.over) :is(.report, .tally, .legs), .cafe:has(.ending) > footer { display: none }
+}
+
+/* On a phone that's held sideways, the footer moves beside the picture. */
+@media (height < 32rem) {
+  .cafe { grid-template: auto minmax(0, 1fr) / minmax(0, 1fr) 22rem }
+  .cafe > header { grid-column: 1 / -1; padding-block: 0 }
+  .cafe > footer { grid-template: "tally" auto "report" 1fr "controls" auto / minmax(0, 1fr); gap: 0.3rem; padding-inline: 0.7rem }
+  .tally { justify-content: space-around }
+  .over { position: fixed; inset: 2.75rem 0 0 auto; width: 22rem; overflow: auto }
+  .note { min-height: 100%; align-content: center; border: 0; border-radius: 0; background: var(--night); box-shadow: none }
+}

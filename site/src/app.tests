@@ -1,9 +1,30 @@
-import test_tabs { css, open_tab, wait }
+import test_tabs { BrowserTab, css }
+import ./player { open_cafe, start_night }
 
 with test_tabs
 
-test "the café is painted" {
-  tab = open_tab("/")
-  wait(100ms)
-  expect tab.color_at(css("canvas"), 100.0, 100.0).a == 255
+fn is_on_screen(tab: BrowserTab, selector: Str, width: Int, height: Int) -> Bool {
+  box = tab.bounding_box(css(selector))
+  box.x >= 0.0
+    and box.y >= 0.0
+    and box.x + box.width <= F64(width)
+    and box.y + box.height <= F64(height)
+}
+
+test "the picture and the controls fit on a phone, either way up" {
+  (width, height) = each((360, 640), (844, 390))
+  tab = open_cafe()
+  tab.resize(width, height)
+  start_night(tab, "Wednesday")
+  expect not tab.overflows_horizontally(css("html"))
+  for part in ["canvas", "#hold", ".legs", ".tally", "header"] {
+    expect is_on_screen(tab, part, width, height)
+  }
+
+  expect tab.bounding_box(css("canvas")).height > 320.0
+}
+
+test "a visitor who clicks at random breaks nothing" {
+  set_time_limit(120s)
+  open_cafe().run_random_steps(40)
 }

@@ -16,6 +16,12 @@ pub fn open_cafe() -> BrowserTab {
   tab
 }
 
+pub fn start_night(tab: BrowserTab, day: Str) {
+  tab.click(css("header .end"))
+  tab.click(css(".nights button", showing: day))
+  tab.press("space")
+}
+
 // The four lengths on the page: back left, front left, back right and front right.
 pub fn leg_lengths(tab: BrowserTab) -> List<Int> {
   tab.texts(css(".legs b")).map(length => length.to_int() else panic("a length isn't a number"))

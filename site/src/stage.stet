@@ -14,7 +14,7 @@ fn animate(canvas: HTMLCanvasElement) {
   var shot = framing(), last_frame = 0.0
   loop {
     now = await Window.next_frame()
-    shot = shot.toward(framing(), 1.0 - ((last_frame - now) / glide_ms).exp())
+    shot = shot.toward(framing(), glide(now - last_frame))
     last_frame = now
     timing = Timing {
       seconds: now / 1000.0,
@@ -28,6 +28,11 @@ fn animate(canvas: HTMLCanvasElement) {
 
 // The camera covers about two thirds of the way to where it's going in this time.
 const glide_ms = 280.0
+
+fn glide(elapsed_ms: F64) -> F64 {
+  if Window.matches_media("(prefers-reduced-motion: reduce)") { return 1.0 }
+  1.0 - (-elapsed_ms / glide_ms).exp()
+}
 
 fn framing() -> Camera {
   climb = game.climb
