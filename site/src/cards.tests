@@ -42,7 +42,7 @@ test "four falls end the night, and it can be climbed again" {
   set_time_limit(120s)
   tab = open_cafe()
 
-  // Each falls to the back right, and adds a step to the ground there.
+  // Two legs of each chair are far too long, wherever the one before it fell.
   make_chair(tab, [5, 5, 14, 14])
   for _ in 0..3 { make_chair(tab, [5, 15, 15, 10]) }
   expect tab.is_visible("No chairs left") and not tab.is_visible("On to Tuesday")

@@ -62,7 +62,7 @@ fn swing(share: F64) -> F64 {
   (share * 720.0).to_radians().sin().powi(2) * min(1.0, 1.8 * (1.0 - share))
 }
 
-const furthest_degrees = 60
+const furthest_degrees = 42
 
 // Turns the chair over until a leg or the seat is about to hit something.
 fn topple(start: Figure, attempt: Attempt, surface: Surface, share: F64) -> Figure {

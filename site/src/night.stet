@@ -20,7 +20,7 @@ pub table Model.weight(self) -> Weight {
   :stool      => Weight {}
   :bistro     => Weight { y: 1, above_seat: 1 }
   :ladderback => Weight { y: 1, above_seat: 3 }
-  :with_coat  => Weight { y: 2, above_seat: 3 }
+  :with_coat  => Weight { x: -1, y: 2, above_seat: 3 }
   :with_bag   => Weight { x: 2, y: 1, above_seat: 1 }
 }
 

@@ -4,9 +4,14 @@ import ./camera { Camera }
 import ./game
 import ./paint/actors { Timing }
 import ./paint/scene
+import ./words
 
 pub view Stage() {
-  <canvas role="img" aria-label="The café" on.mount={await animate(element)}></canvas>
+  <canvas
+    role="img"
+    aria-label={words.picture(game.climb)}
+    on.mount={await animate(element)}
+  ></canvas>
 }
 
 fn animate(canvas: HTMLCanvasElement) {

@@ -78,6 +78,9 @@ test "there's a mote for each step of air" {
   wait(1s)
   motes = [0.45, 1.45, 2.45, 3.45].map(up => is_white(shot.color(12.0, 12.0, 4.0 + up)))
   expect motes == [true, true, true, false]
+  expect shot.tab.name_of(css("canvas"))
+    .ends_with("front left 9, front right 8, back right 3, back left 8")
+  expect shot.tab.has_text(css(".report"), "as many motes under it as the back right one has")
 }
 
 test "the next chair's shadows fall on the seat of the last" {

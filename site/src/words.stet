@@ -50,7 +50,7 @@ pub fn sugar(attempt: Attempt) -> Text {
 }
 
 // What to go by for the leg that's being stretched.
-pub fn advice(climb: Climb) -> Str {
+pub fn advice(climb: Climb) -> Text {
   if climb.chair.set_count == 0 {
     if climb.place == climb.night.places.size - 1 {
       return "This is the last chair. Fit the shadow to the ring, or it may not reach the shelf."
@@ -59,9 +59,17 @@ pub fn advice(climb: Climb) -> Str {
     return "The first leg decides how high the seat lands. Fit its shadow to the ring to catch the sugar."
   }
 
+  first = climb.chair.first.label
   match climb.night.help {
     :rings => "The ring is the size of the first leg's shadow. Let go when this shadow fits it."
-    :motes => "Let go when this foot has as many motes under it as the first one has."
-    :shadows_only => "Let go when this foot's shadow is the same size as the first one's."
+    :motes => "Let go when this foot has as many motes under it as the {first} one has."
+    :shadows_only => "Let go when this foot's shadow is the same size as the {first} one's."
   }
+}
+
+// What the shadows show, for someone who can't see them.
+pub fn picture(climb: Climb) -> Text {
+  if climb.outcome != :climbing { return "The chairs, stacked up the café's stairs" }
+  gaps = Corner.all.map(corner => "{corner.label} {climb.chair.gap(corner)}")
+  "A floating chair. Steps of air under its feet: {gaps.join(", ")}"
 }

@@ -131,8 +131,8 @@ pub fn draw_landed(pen: Pen, climb: Climb, timing: Timing) {
     body = motion.braced(attempt)
     has_won = climb.outcome == :served
     look = look_of(climb, attempt.place, number, if has_won { :glad } else { :asleep })
-    draw_napkins(pen, attempt, body)
     shadows.draw(pen, attempt.place, attempt.stance.ground, body)
+    draw_napkins(pen, attempt, body)
     chairs.draw(pen, body, attempt.stance.legs, if has_won { look } else { look.dimmed() })
     if attempt.serves(climb.night) { tea.draw_cup(pen, body, 1.0, timing.seconds) }
   }

@@ -49,9 +49,6 @@ pub fn draw(pen: Pen, figure: Figure, legs: Steps, look: Look) {
     figure.up,
     () => draw_back(pen, look),
   )
-  if look.model == :with_bag {
-    on_plane(pen, figure.at(4.3, 3.0, 1.0), figure.right, figure.up, () => draw_bag(pen))
-  }
 }
 
 // Each band is one step long, so a leg's length can be read from it.
@@ -105,6 +102,7 @@ fn draw_back(pen: Pen, look: Look) {
       curve(pen, wood, 0.85, "M -4.6 0 C -6.6 12 6.6 12 4.6 0")
       oval(pen, wood, 0.0, 7.1, 3.7, 2.1)
       draw_face(pen, look.mood, 7.2)
+      if look.model == :with_bag { draw_bag(pen) }
     }
     :ladderback | :with_coat => {
       for y in [2.0, 4.2] { box(pen, dark, -4.8, y, 9.6, 0.9) }
@@ -162,10 +160,10 @@ fn draw_coat(pen: Pen) {
 }
 
 fn draw_bag(pen: Pen) {
-  curve(pen, "#5b2a35", 0.3, "M -1 2.6 C -1 4.8 1 4.8 1 2.6")
-  shape(pen, "#8e3348", "M -2 0 H 2 L 1.6 2.9 H -1.6 Z")
-  shape(pen, "#ad4660", "M -1.6 2.9 H 1.6 L 1.7 1.9 Q 0 1 -1.7 1.9 Z")
-  disc(pen, "#f6c560", 0.0, 1.55, 0.25)
+  curve(pen, "#d9a3b0", 0.25, "M 5.2 4 Q 4.6 7.4 3.8 7.4 Q 6.4 7.8 7.4 4")
+  shape(pen, "#8e3348", "M 4.2 1.2 H 8.4 L 8 4.2 H 4.6 Z")
+  shape(pen, "#b84b66", "M 4.6 4.2 H 8 L 8.1 3.2 Q 6.3 2.2 4.5 3.2 Z")
+  disc(pen, "#f6c560", 6.3, 2.8, 0.25)
 }
 
 // What's left of a chair that fell. It's one step thick, and lies on the cell round `middle`.

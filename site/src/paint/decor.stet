@@ -10,7 +10,7 @@ pub fn draw(pen: Pen, frame: Frame, night: Night, seconds: F64) {
   hang(pen, -39.0, 12.0, () => draw_menu(pen))
   for number, place in night.places {
     if number < 2 { continue }
-    hang(pen, F64(number) * cell - 18.0, F64(place.mark) + 3.0, () => draw_picture(pen, number))
+    hang(pen, F64(number) * cell - 18.0, F64(place.mark) + 3.5, () => draw_picture(pen, number))
   }
 
   for row in 0..3 { draw_lights(pen, frame, 28.5 + 27.0 * F64(row), seconds) }
@@ -59,9 +59,9 @@ fn draw_menu(pen: Pen) {
 }
 
 fn draw_picture(pen: Pen, number: Int) {
-  if number % 3 == 2 { return draw_clock(pen) }
+  if number == 2 { return draw_clock(pen) }
   box(pen, "#a9843f", 0.0, 0.0, 7.4, 6.0, radius: 0.2)
-  if number % 3 == 0 {
+  if number % 2 == 1 {
     box(pen, "#7fa3b5", 0.5, 0.5, 6.4, 5.0)
     disc(pen, "#f4e3b0", 5.2, 4.0, 0.8)
     shape(pen, "#47705f", "M 0.5 0.5 V 2 L 2.6 4.2 L 4.4 2 L 5.4 2.8 L 6.9 1.4 V 0.5 Z")

@@ -1,12 +1,15 @@
 // The teacup and the sugar.
 import browser
+import ../camera { flatten }
 import ../figure { Figure }
 import ../space { Point, point, scatter }
-import ./pen { Pen, Tint, curve, disc, faded, glow, on_plane, oval, plain_block, shape, upright }
+import ./pen { Pen, Tint, curve, disc, faded, glow, oval, plain_block, shape, upright }
 
 // Draws the cup on a chair's seat. `fullness` is from 0 to 1.
 pub fn draw_cup(pen: Pen, figure: Figure, fullness: F64, seconds: F64) {
-  on_plane(pen, figure.at(0.0, -0.6, 1.0), figure.right, figure.up, () => {
+  across = flatten(figure.right)
+  upright(pen, figure.at(0.0, -0.6, 1.0), () => {
+    pen.rotate(-across.y.atan2(across.x))
     oval(pen, "rgb(26 14 40 / 0.25)", 0.1, -0.15, 2.7, 0.8)
     oval(pen, "#3d6fb4", 0.0, 0.1, 2.55, 0.72)
     oval(pen, "#ffffff", 0.0, 0.18, 2.35, 0.62)
