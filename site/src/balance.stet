@@ -39,6 +39,8 @@ pub fn Stance.touches(self, seat: Steps, corner: Corner) -> Bool {
 }
 
 pub fn Stance.plumb(self, seat: Steps) -> Plumb {
+  claim result.x == weight_x(self, seat) and result.y == weight_y(self, seat)
+
   // This is four times the weight's height above the average foot. Dividing by four and by the
   // span is what makes 32 units to a step.
   height = @legs.total() + 4 * @weight.above_seat
@@ -51,41 +53,66 @@ pub fn Stance.plumb(self, seat: Steps) -> Plumb {
 // A weight that's exactly over the edge goes over.
 fn Plumb.is_inside_legs(self) -> Bool { @x.abs() < foot_offset and @y.abs() < foot_offset }
 
+// The spec functions below say what a verdict means. They share no sums with the code.
+
+// The steps of air under a foot.
+spec fn air(stance: Stance, seat: Steps, corner: Corner) -> Int {
+  seat.at(corner) - stance.legs.at(corner) - stance.ground.at(corner)
+}
+
 // A way for the chair to meet the ground: its seat is flat, no foot is below the surface, and at
 // least three feet are on it.
-pub spec fn is_pose(stance: Stance, seat: Steps) -> Bool {
-  seat.twist() == 0
-    and (every corner: Corner {
-      seat.at(corner) - stance.legs.at(corner) >= stance.ground.at(corner)
-    })
+spec fn is_pose(stance: Stance, seat: Steps) -> Bool {
+  seat.front_left + seat.back_right == seat.front_right + seat.back_left
+    and (every corner: Corner { air(stance, seat, corner) >= 0 })
     and (any loose: Corner {
-      every corner: Corner { corner == loose or stance.touches(seat, corner) }
+      every corner: Corner { corner == loose or air(stance, seat, corner) == 0 }
     })
 }
 
-// Whether the weight is over the feet that touch, for a pose. It has to be inside the square of the
-// four feet, and a foot that's in the air takes away its half of that square.
+// Where the weight is along one axis, given its offset on the seat and how much the seat climbs.
+spec fn weight_at(stance: Stance, offset: Int, rise: Int) -> Int {
+  Steps { front_left, front_right, back_right, back_left } = stance.legs
+  32 * offset
+    - (front_left + front_right + back_right + back_left + 4 * stance.weight.above_seat) * rise
+}
+
+spec fn weight_x(stance: Stance, seat: Steps) -> Int {
+  weight_at(stance, stance.weight.x, seat.front_right - seat.front_left)
+}
+
+spec fn weight_y(stance: Stance, seat: Steps) -> Int {
+  weight_at(stance, stance.weight.y, seat.back_left - seat.front_left)
+}
+
+// A pose that the chair can come down into. If a foot is in the air, the weight has to be on the
+// far side of the diagonal from it, or the chair would drop onto that foot.
+spec fn can_rest(stance: Stance, seat: Steps) -> Bool {
+  (x, y) = (weight_x(stance, seat), weight_y(stance, seat))
+  is_pose(stance, seat)
+    and (air(stance, seat, :front_left) == 0 or x + y >= 0)
+    and (air(stance, seat, :back_right) == 0 or x + y <= 0)
+    and (air(stance, seat, :front_right) == 0 or x <= y)
+    and (air(stance, seat, :back_left) == 0 or x >= y)
+}
+
+// Whether the weight is over the feet that touch.
 spec fn is_supported(stance: Stance, seat: Steps) -> Bool {
-  Plumb { x, y } = stance.plumb(seat)
-  -foot_offset < x < foot_offset
-    and -foot_offset < y < foot_offset
-    and (stance.touches(seat, :front_left) or x + y >= 0)
-    and (stance.touches(seat, :back_right) or x + y <= 0)
-    and (stance.touches(seat, :front_right) or x <= y)
-    and (stance.touches(seat, :back_left) or x >= y)
+  can_rest(stance, seat)
+    and -foot_offset < weight_x(stance, seat) < foot_offset
+    and -foot_offset < weight_y(stance, seat) < foot_offset
 }
 
 pub fn Stance.land(self) -> Landing {
-  claim is_pose(self, result.seat) and is_pose(self, result.swing)
+  claim can_rest(self, result.seat) and can_rest(self, result.swing)
   claim (result.verdict == :rocks) == (result.seat != result.swing)
   claim (result.verdict == :tips) == not is_supported(self, result.seat)
   claim if result.verdict == :rocks { is_supported(self, result.swing) }
-  claim if result.verdict == :tips { not @plumb(result.seat).is_inside_legs() }
 
-  // A chair is only said to stand if there's no second pose for it to rock into.
-  claim if result.verdict == :stands {
+  // A chair that stays up has no other pose to rock or fall into.
+  claim if result.verdict != :tips {
     every seat: Steps {
-      if is_pose(self, seat) and is_supported(self, seat) { seat == result.seat }
+      if can_rest(self, seat) { seat == result.seat or seat == result.swing }
     }
   }
 

@@ -71,7 +71,7 @@ pub fn Chair.reach(self, corner: Corner) -> Int { @ground.at(corner) + @legs.at(
 
 // The steps of air under a foot, which is what its shadow shows.
 pub fn Chair.gap(self, corner: Corner) -> Int {
-  claim result >= 0
+  claim result >= 0 and result == @hover - @legs.at(corner) - @ground.at(corner)
 
   @hover - @reach(corner)
 }

@@ -1,6 +1,6 @@
 // A night in progress: the chairs that have landed, and the one that's being made.
 import ./balance { Landing, Stance, full_cup }
-import ./chair { Chair }
+import ./chair { Chair, stub }
 import ./corners { Corner, Steps }
 import ./night { Column, Night, seat_thickness }
 
@@ -87,12 +87,20 @@ fn chair_for(night: Night, place: Int, ground: Steps) -> Chair {
 
 pub fn Climb.grow(edit self) -> Bool {
   claim identical(self, Climb { ..old self, chair: @chair })
+  claim every corner: Corner { @chair.legs.at(corner) >= old @chair.legs.at(corner) }
+  claim if old @chair.current() is some(corner) and old @chair.reach(corner) < old @chair.target() {
+    @chair.legs.at(corner) == old @chair.legs.at(corner) + 1
+  }
 
   @chair.grow()
 }
 
 pub fn Climb.release(edit self) -> Bool {
   claim identical(self, Climb { ..old self, chair: @chair })
+  claim @chair.legs == old @chair.legs
+  claim if old @chair.current() is some(corner) and @chair.legs.at(corner) > stub {
+    @chair.is_set(corner)
+  }
 
   @chair.release()
 }
