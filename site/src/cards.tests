@@ -1,6 +1,6 @@
 import test_tabs { css, wait }
 import ./player {
-  leg_lengths, make_chair, open_cafe, prompt, set_legs, totals, visit_cafe, win_monday,
+  leg_lengths, make_chair, open_cafe, prompt, set_legs, start_night, totals, visit_cafe, win_monday,
 }
 
 with test_tabs
@@ -63,4 +63,26 @@ test "a Space that's held through the last landing doesn't skip the ending" {
   tab.key_repeat("space")
   tab.key_up("space")
   expect tab.is_visible("Tea is served")
+}
+
+test "Sunday ends the week, and one crooked chair costs just the star for spilling" {
+  set_time_limit(240s)
+  tab = visit_cafe()
+  start_night(tab, "Sunday")
+  for lengths in [
+    [6, 9, 11, 9],
+    [7, 9, 9, 12],
+    [8, 14, 9, 8],
+    [8, 11, 11, 10],
+    [8, 17, 9, 8],
+    [9, 14, 11, 10],  // Both of this one's back legs are a step too long.
+    [9, 9, 10, 15],
+  ] {
+    make_chair(tab, lengths, step_ms: 270)
+  }
+
+  expect totals(tab) == ["7 of 7", "7 of 7", "1", "3"]
+  expect tab.texts(css(".awards .won")) == ["A full cup at the shelf", "Every lump of sugar"]
+  expect tab.has_text(css(".ending"), "That's the week.")
+  expect tab.texts(css(".ending button")) == ["Climb again"]
 }
