@@ -93,3 +93,17 @@ test "the next chair's shadows fall on the seat of the last" {
   shot = Shot { tab, x: 15.1, z: 21.0, height: 38.0 }
   expect shot.has_shadow(12.0, 4.0, 12.0, 2.19)
 }
+
+fn is_tea(color: TestColor) -> Bool { color.r > 160 and color.g < 110 and color.b < 50 }
+
+test "the cup comes down with its chair" {
+  set_time_limit(120s)
+  shot = first_chair("Monday", 14.5)
+
+  // The tea is 3.7 steps above the underside of the seat.
+  expect is_tea(shot.color(8.0, 7.4, 16.7)) and not is_tea(shot.color(8.0, 7.4, 13.7))
+  set_legs(shot.tab, [8, 8, 10, 10])
+  shot.tab.set_frame_rate(10)
+  wait(1s)
+  expect is_tea(shot.color(8.0, 7.4, 13.7)) and not is_tea(shot.color(8.0, 7.4, 16.7))
+}
