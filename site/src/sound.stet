@@ -16,6 +16,7 @@ fn pluck(pitch: Int, delay: F64 = 0.0, length: F64 = 0.3, loudness: F64 = 0.16) 
   if @is_muted.value { return }
   if @audio is none and window.supports("AudioContext") { @audio = AudioContext() }
   context = @audio else return
+  if context.state == :suspended { wake(context) }
   start = context.current_time + delay
   tone = OscillatorNode(context, frequency: 261.63 * (F64(pitch) / 12.0).exp2(), type: :triangle)
   volume = GainNode(context)
@@ -26,6 +27,14 @@ fn pluck(pitch: Int, delay: F64 = 0.0, length: F64 = 0.3, loudness: F64 = 0.16) 
   volume.connect(context.destination)
   tone.start(start)
   tone.stop(start + length)
+}
+
+// A phone may suspend the sound, and only lets it resume while a finger is being lifted. So every
+// note asks again.
+action wake(context: AudioContext) {
+  restart if running
+
+  _ = await context.resume() catch _ { return }
 }
 
 fn tune(pitches: [Int], beat: F64, length: F64) {
