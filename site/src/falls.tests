@@ -2,9 +2,10 @@
 import test_tabs { BrowserTab, TestColor, css, wait }
 import ./camera { Frame, close_up, flatten }
 import ./climb { Climb }
-import ./corners { Corner }
+import ./corners { Corner, Steps }
 import ./figure { Figure }
 import ./motion
+import ./paint/chairs { paint_of }
 import ./player { set_legs, start_night, totals, visit_cafe }
 import ./space { Point }
 import ./surface { Surface }
@@ -40,6 +41,14 @@ fn Play.drop(edit self, lengths: [Int]) {
   @time = 0
 }
 
+// Sets each corner's leg this many steps off the aim, or as short as it can be.
+fn Play.miss(edit self, misses: Steps) {
+  chair = @climb.chair
+  first = chair.first
+  turns = [first, first.next(), first.opposite(), first.opposite().next()]
+  @drop(turns.map(corner => max(chair.aim + misses.at(corner) - chair.ground.at(corner), 5)))
+}
+
 // Waits until this time in the landing, and returns the chair as it then is.
 fn Play.watch(edit self, time: Int) -> Figure {
   @tab.set_frame_rate(50)
@@ -67,10 +76,19 @@ fn Play.says(self, words: Str) -> Bool { @tab.has_text(css(".report"), words) }
 
 fn Play.has_air(self, gaps: Str) -> Bool { @tab.name_of(css("canvas")).ends_with(gaps) }
 
-fn is_cream(color: TestColor) -> Bool { color.r > 200 and color.g > 185 and 150 < color.b < 195 }
+fn is_cream(color: TestColor) -> Bool { has_hue(color, 42.0) and color.b > 140 }
 
-// This is the paint of a night's first chair.
-fn is_red(color: TestColor) -> Bool { color.r > 2 * color.g and color.g < color.b + 30 }
+fn has_hue(color: TestColor, hue: F64) -> Bool {
+  (r, g, b) = (F64(color.r), F64(color.g), F64(color.b))
+  degrees = ((g - b) * 3.0.sqrt()).atan2(2.0 * r - g - b).to_degrees()
+  ((degrees - hue + 180.0).floor_mod(360.0) - 180.0).abs() < 7.0
+}
+
+fn Play.is_paint(self, color: TestColor) -> Bool {
+  has_hue(color, paint_of(@climb.attempts.size).hue)
+}
+
+fn brightness(color: TestColor) -> Int { color.r + color.g + color.b }
 
 test "a chair that tips backward shows its underside, with its front legs in front of that" {
   set_time_limit(120s)
@@ -83,7 +101,7 @@ test "a chair that tips backward shows its underside, with its front legs in fro
   }
 
   underside = play.color(body.middle)
-  expect is_red(underside)
+  expect play.is_paint(underside)
 
   // The second band from the top of each of these legs is a pale one.
   for (corner, length) in [(Corner.front_left, 10.0), (Corner.front_right, 8.0)] {
@@ -94,4 +112,100 @@ test "a chair that tips backward shows its underside, with its front legs in fro
   play.finish()
   expect totals(play.tab)[3] == "2"
   expect play.has_air("front left 9, front right 7, back right 7, back left 8")
+}
+
+// How far apart two points are in the picture.
+fn gap(one: Point, other: Point) -> F64 {
+  spot = flatten(one - other)
+  spot.x.hypot(spot.y)
+}
+
+fn along_leg(body: Figure, corner: Corner) -> List<Point> {
+  List.filled_by(30, part => body.hip(corner).mix(body.foot(corner), (F64(part) + 0.5) / 30.0))
+}
+
+fn across_seat(body: Figure, z: F64) -> List<Point> {
+  [-4.6, -2.3, 0.0, 2.3, 4.6].flat_map(x => [-4.2, 0.0, 4.2].map(y => body.at(x, y, z)))
+}
+
+// The area that a square step of the seat's top has in the picture, which is negative if its
+// corners go round the other way there.
+fn top_area(body: Figure) -> F64 {
+  (right, back) = (flatten(body.right), flatten(body.back))
+  right.y * back.x - right.x * back.y
+}
+
+// Nothing covers the top but the cup and its tea.
+fn Play.expect_top(self, body: Figure) {
+  for spot in across_seat(body, 1.0) {
+    if gap(spot, body.at(0.0, -0.6, 2.5)) < 5.0 { continue }
+    color = @color(spot)
+    expect is_cream(color) or has_hue(color, 29.0)
+  }
+}
+
+// The underside is one even coat of paint, and nothing covers it but the legs.
+fn Play.expect_underside(self, body: Figure) {
+  legs = Corner.all.flat_map(corner => along_leg(body, corner))
+  bare = across_seat(body, 0.0).filter(spot => legs.all(leg => gap(spot, leg) > 1.2))
+  colors = bare.map(spot => @color(spot))
+  for color in colors {
+    expect @is_paint(color) and (brightness(color) - brightness(colors[0])).abs() < 25
+  }
+
+  for corner in Corner.all {
+    pale_band = along_leg(body, corner)[..12].any(spot => {
+      color = @color(spot)
+      @is_paint(color) and brightness(color) > brightness(colors[0]) + 60
+    })
+
+    expect pale_band
+  }
+}
+
+test "every kind of chair is seen from the side that faces the player, all through a fall" {
+  set_time_limit(120s)
+
+  // These are a bistro chair, a stool, a ladderback, and chairs with a coat and a handbag.
+  (day, place) =
+    each(("Monday", 0), ("Tuesday", 0), ("Wednesday", 0), ("Thursday", 0), ("Thursday", 1))
+  var play = Play(day)
+  for _ in 0..place {
+    play.miss(Steps.even(0))
+    play.finish()
+  }
+
+  // It goes backward, back to the left, to the right, and forward.
+  var tops = 0, undersides = 0
+  for misses in [
+    Steps(2, 2, -2, -2), Steps(0, 2, -1, -4), Steps(2, -2, -2, 2), Steps(-3, -3, 2, 2),
+  ] {
+    play.miss(misses)
+    for time in [860, 1100, 1300, 1600] {
+      body = play.watch(time)
+      if top_area(body) > 0.25 {
+        play.expect_top(body)
+        tops += 1
+      } else if top_area(body) < -0.25 {
+        play.expect_underside(body)
+        undersides += 1
+      }
+    }
+
+    expect play.says("It tips!")
+    play.finish()
+  }
+
+  expect tops >= 3 and undersides >= 3
+}
+
+test "a seat that's seen edge on is still a step thick" {
+  set_time_limit(120s)
+  var play = Play("Monday")
+  play.drop([8, 6, 10, 12])
+  body = play.watch(860)
+  expect top_area(body).abs() < 0.01
+  for tenths in 2..=8 {
+    expect play.is_paint(play.color(body.at(0.0, 0.0, F64(tenths) / 10.0)))
+  }
 }
