@@ -1,14 +1,16 @@
 // How the room is flattened into a picture, and which part of that is on the screen.
 import ./night { Night }
-import ./space { Point, cell, middle_of, mix }
+import ./space { Point, cell, middle_of, mix, point }
 
 // A point of the picture, in steps. As on a canvas, `y` points down.
 pub data Spot { x: F64, y: F64 }
 
-// The room is seen from the foot of the stairs, so that higher ground never hides a shadow. There's
-// no perspective, so a step is the same length on every leg.
-pub fn flatten(point: Point) -> Spot {
-  Spot { x: point.x - 0.3 * point.y, y: -point.z - 0.33 * point.y }
+// The room is seen from the foot of the stairs, so that higher ground never hides a shadow.
+pub const toward_player = point(-0.3, -1.0, 0.33)
+
+// There's no perspective, so a step is the same length on every leg.
+pub fn flatten(at: Point) -> Spot {
+  Spot { x: at.x + toward_player.x * at.y, y: -at.z - toward_player.z * at.y }
 }
 
 // The part of the picture that has to be on the screen.

@@ -41,18 +41,25 @@ fn Play.drop(edit self, lengths: [Int]) {
   @time = 0
 }
 
-// Sets each corner's leg this many steps off the aim, or as short as it can be.
+// Sets each corner's leg this many steps off the aim, or as near to that as it will go.
 fn Play.miss(edit self, misses: Steps) {
   chair = @climb.chair
   first = chair.first
   turns = [first, first.next(), first.opposite(), first.opposite().next()]
-  @drop(turns.map(corner => max(chair.aim + misses.at(corner) - chair.ground.at(corner), 5)))
+  @drop(turns.map(corner => {
+    miss = if corner == first { min(misses.at(corner), 2) } else { misses.at(corner) }
+    max(chair.aim + miss - chair.ground.at(corner), 5)
+  }))
 }
 
 // Waits until this time in the landing, and returns the chair as it then is.
 fn Play.watch(edit self, time: Int) -> Figure {
-  @tab.set_frame_rate(50)
-  wait(Duration.from_ms(time - @time))
+  // A hidden tab paints no frames, which saves painting all those on the way.
+  @tab.hide()
+  @tab.set_frame_rate(100)
+  wait(Duration.from_ms(time - @time - 20))
+  @tab.show()
+  wait(20ms)
   @time = time
   attempt = @climb.attempt() else panic("all four legs are set")
   motion.figure_at(attempt, @climb.chair.hover, Surface(@climb), F64(time))
@@ -60,7 +67,7 @@ fn Play.watch(edit self, time: Int) -> Figure {
 
 // Waits for the landing to end, and for the next chair to come.
 fn Play.finish(edit self) {
-  @tab.set_frame_rate(2)
+  @tab.set_frame_rate(1)
   wait(Duration.from_ms(3000 - @time))
   @climb.drop_chair()
 }
@@ -175,10 +182,10 @@ test "every kind of chair is seen from the side that faces the player, all throu
     play.finish()
   }
 
-  // It goes backward, back to the left, to the right, and forward.
+  // It goes backward, to the left, to the right, and forward.
   var tops = 0, undersides = 0
   for misses in [
-    Steps(2, 2, -2, -2), Steps(0, 2, -1, -4), Steps(2, -2, -2, 2), Steps(-3, -3, 2, 2),
+    Steps(4, 4, -2, -2), Steps(-3, 4, 4, -3), Steps(4, -3, -3, 4), Steps(-4, -4, 4, 4),
   ] {
     play.miss(misses)
     for time in [860, 1100, 1300, 1600] {
@@ -199,13 +206,14 @@ test "every kind of chair is seen from the side that faces the player, all throu
   expect tops >= 3 and undersides >= 3
 }
 
-test "a seat that's seen edge on is still a step thick" {
+test "a seat that's seen edge on is solid, and a step thick" {
   set_time_limit(120s)
   var play = Play("Monday")
   play.drop([8, 6, 10, 12])
   body = play.watch(860)
   expect top_area(body).abs() < 0.01
-  for tenths in 2..=8 {
-    expect play.is_paint(play.color(body.at(0.0, 0.0, F64(tenths) / 10.0)))
+  for tenths in 3..=8 {
+    color = play.color(body.at(-3.0, 0.0, F64(tenths) / 10.0))
+    expect play.is_paint(color) and color.r > 190
   }
 }

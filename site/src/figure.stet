@@ -1,5 +1,6 @@
 // Where the parts of a chair are in the room. The rules deal in whole steps, and this turns them
 // into the points that get drawn.
+import ./camera { toward_player }
 import ./chair { Chair }
 import ./corners { Corner, Steps }
 import ./space { Point, cell, middle_of, mix, point, under }
@@ -28,6 +29,20 @@ pub fn Figure.hip(self, corner: Corner) -> Point {
 // A point that's fixed to the seat.
 pub fn Figure.at(self, x: F64, y: F64, z: F64) -> Point {
   @middle + @right * x + @back * y + @up * z
+}
+
+// The two sides of a seat.
+pub type Side = top | underside
+
+// One step straight out of the seat's top. A chair that's braced keeps its `up` upright instead.
+pub fn Figure.normal(self) -> Point { @right.cross(@back).normalize_or_zero() }
+
+pub fn Figure.side_of(self, at: Point) -> Side {
+  if @normal().dot(at - @at(0.0, 0.0, 0.5)) > 0.0 { :top } else { :underside }
+}
+
+pub fn Figure.side_seen(self) -> Side {
+  if @normal().dot(toward_player) > 0.0 { :top } else { :underside }
 }
 
 pub fn floating(place: Int, chair: Chair) -> Figure {

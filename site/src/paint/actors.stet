@@ -3,7 +3,7 @@ import browser
 import ../balance { full_cup }
 import ../climb { Attempt, Climb }
 import ../corners { Corner }
-import ../figure { Figure, floating }
+import ../figure { Figure, Side, floating }
 import ../motion { fallen_at, settled_at, touches_at }
 import ../space { Point, middle_of, mix, point, progress, scatter, smooth, under }
 import ../surface { Surface }
@@ -31,8 +31,9 @@ pub fn draw_floating(pen: Pen, climb: Climb, is_holding: Bool, timing: Timing) {
     shadows.draw(pen, climb.place, chair.ground, body)
     shadows.draw_help(pen, climb.place, chair, climb.night.help)
     pen.translate(0, -5.0 * (1.0 - arrived))
-    chairs.draw(pen, body, chair.legs, look)
-    tea.draw_cup(pen, body, 1.0, timing.seconds)
+    chairs.draw(pen, body, chair.legs, look, side => {
+      if side == :top { tea.draw_cup(pen, body, 1.0, timing.seconds) }
+    })
   })
 }
 
@@ -64,45 +65,45 @@ pub fn draw_landing(pen: Pen, climb: Climb, attempt: Attempt, timing: Timing) {
   }
 
   faded(pen, folded, () => draw_folded(pen, attempt, climb.attempts.size))
+  look = look_of(climb, attempt.place, climb.attempts.size, mood)
+  spilled = progress(time, settled_at, fallen_at)
   faded(pen, 1.0 - folded, () => {
-    chairs.draw(
-      pen,
-      body,
-      attempt.stance.legs,
-      look_of(climb, attempt.place, climb.attempts.size, mood),
-    )
-    fullness = mix(1.0, kept, progress(time, settled_at, fallen_at))
-    faded(pen, cup_opacity, () => tea.draw_cup(pen, body, fullness, timing.seconds))
-  })
+    chairs.draw(pen, body, attempt.stance.legs, look, side => {
+      if side == :top {
+        fullness = mix(1.0, kept, spilled)
+        faded(pen, cup_opacity, () => tea.draw_cup(pen, body, fullness, timing.seconds))
+      } else {
+        draw_dust(pen, attempt, progress(time, settled_at - 100.0, settled_at + 500.0))
+      }
 
-  draw_dust(pen, attempt, progress(time, settled_at - 100.0, settled_at + 500.0))
-  draw_spill(pen, attempt, body, time)
-  draw_sugar_leaving(pen, climb, attempt, body, progress(time, settled_at, fallen_at))
+      draw_spill(pen, attempt, body, side, time)
+      draw_sugar_leaving(pen, climb, attempt, body, side, spilled)
+    })
+  })
 }
 
-fn draw_spill(pen: Pen, attempt: Attempt, body: Figure, time: F64) {
+fn draw_spill(pen: Pen, attempt: Attempt, body: Figure, side: Side, time: F64) {
   seat = attempt.landing.swing
   downhill = point(F64(-seat.rise_x()), F64(-seat.rise_y()), 0.0).normalize_or_zero()
-  drops = (full_cup - attempt.landing.tea()) / 2
-  tea.draw_spill(
-    pen,
-    body.at(0.0, -0.6, 3.7) + downhill * 1.6,
-    downhill,
-    drops,
-    (time - settled_at) / 1000.0,
-  )
+  count = (full_cup - attempt.landing.tea()) / 2
+  rim = body.at(0.0, -0.6, 3.7) + downhill * 1.6
+  for drop in tea.spill(rim, downhill, count, (time - settled_at) / 1000.0) {
+    if body.side_of(drop.at) == side { tea.draw_drop(pen, drop) }
+  }
 }
 
 // Sugar that's caught hops into the cup, and sugar that's missed is drawn up out of the way.
-fn draw_sugar_leaving(pen: Pen, climb: Climb, attempt: Attempt, body: Figure, share: F64) {
+fn draw_sugar_leaving(pen: Pen, climb: Climb, attempt: Attempt, body: Figure, side: Side, share: F64) {
   if share == 1.0 { return }
   from = sugar_spot(climb)
-  if attempt.has_sugar() {
+  (at, opacity) = if attempt.has_sugar() {
     hop = upward * (22.0 * share * (1.0 - share))
-    tea.draw_sugar(pen, from.mix(body.at(-0.5, -0.6, 3.2), share) + hop)
+    (from.mix(body.at(-0.5, -0.6, 3.2), share) + hop, 1.0)
   } else {
-    faded(pen, 1.0 - share, () => tea.draw_sugar(pen, from + upward * (8.0 * share * share)))
+    (from + upward * (8.0 * share * share), 1.0 - share)
   }
+
+  if body.side_of(at) == side { faded(pen, opacity, () => tea.draw_sugar(pen, at)) }
 }
 
 // Only the feet that really touch raise any dust.
@@ -133,8 +134,9 @@ pub fn draw_landed(pen: Pen, climb: Climb, timing: Timing) {
     look = look_of(climb, attempt.place, number, if has_won { :glad } else { :asleep })
     shadows.draw(pen, attempt.place, attempt.stance.ground, body)
     draw_napkins(pen, attempt, body)
-    chairs.draw(pen, body, attempt.stance.legs, if has_won { look } else { look.dimmed() })
-    if attempt.serves(climb.night) { tea.draw_cup(pen, body, 1.0, timing.seconds) }
+    chairs.draw(pen, body, attempt.stance.legs, if has_won { look } else { look.dimmed() }, side => {
+      if side == :top and attempt.serves(climb.night) { tea.draw_cup(pen, body, 1.0, timing.seconds) }
+    })
   }
 }
 

@@ -1,8 +1,8 @@
 // A chair, which has a face and a banded sock on each leg.
 import browser
-import ../camera { flatten }
+import ../camera { flatten, toward_player }
 import ../corners { Corner, Steps }
-import ../figure { Figure }
+import ../figure { Figure, Side }
 import ../night { Model }
 import ../space { Point, point }
 import ./pen { Pen, Tint, box, curve, disc, line, on_plane, oval, plain_block, shape, upright }
@@ -37,11 +37,10 @@ pub fn paint_of(number: Int) -> Tint { paints[number % paints.size] }
 
 const half_seat = 6.4
 const ink = "#20182a"
-const far_to_near: List<Corner> = [:back_right, :back_left, :front_right, :front_left]
 
-pub fn draw(pen: Pen, figure: Figure, legs: Steps, look: Look) {
-  for corner in far_to_near { draw_leg(pen, figure, corner, legs.at(corner), look) }
-  draw_seat(pen, figure, look.tint)
+// Draws from far to near. The back is behind all the rest, and the seat comes between the things
+// on its two sides. `draw_loose` draws whatever is on one side and isn't part of the chair.
+pub fn draw(pen: Pen, figure: Figure, legs: Steps, look: Look, draw_loose: fn(Side)) {
   on_plane(
     pen,
     figure.at(0.0, half_seat + 0.1, 1.0),
@@ -49,6 +48,19 @@ pub fn draw(pen: Pen, figure: Figure, legs: Steps, look: Look) {
     figure.up,
     () => draw_back(pen, look),
   )
+
+  seen = figure.side_seen()
+  far_to_near: List<Side> = if seen == :top { [:underside, :top] } else { [:top, :underside] }
+  for side in far_to_near {
+    if side == seen { draw_seat(pen, figure, look.tint) }
+    if side == :underside {
+      for corner in Corner.all.sorted_by(it => figure.hip(it).dot(toward_player)) {
+        draw_leg(pen, figure, corner, legs.at(corner), look)
+      }
+    }
+
+    draw_loose(side)
+  }
 }
 
 // Each band is one step long, so a leg's length can be read from it.
@@ -72,8 +84,17 @@ fn draw_leg(pen: Pen, figure: Figure, corner: Corner, length: Int, look: Look) {
 
 // The seat is a stack of thin slices, which gives it a rounded edge at any tilt.
 fn draw_seat(pen: Pen, figure: Figure, tint: Tint) {
+  // The slices vanish when they're seen edge on, and these two boards across the seat then show.
+  for diagonal in [figure.right + figure.back, figure.right - figure.back] {
+    on_plane(pen, figure.middle, diagonal, figure.up, () => {
+      box(pen, tint.lit(-8.0), 0.5 - half_seat, 0.0, 2.0 * half_seat - 1.0, 1.0)
+    })
+  }
+
   size = 2.0 * half_seat
-  for slice in 0..=12 {
+  is_top_seen = figure.side_seen() == :top
+  for layer in 0..=12 {
+    slice = if is_top_seen { layer } else { 12 - layer }
     on_plane(pen, figure.at(0.0, 0.0, F64(slice) / 12.0), figure.right, figure.back, () => {
       light = match slice {
         0..=1 => -22.0
@@ -82,8 +103,9 @@ fn draw_seat(pen: Pen, figure: Figure, tint: Tint) {
       }
 
       box(pen, tint.lit(light), -half_seat, -half_seat, size, size, radius: 1.6)
-      if slice == 12 {
-        box(pen, "#ecdcb8", 0.6 - half_seat, 0.7 - half_seat, size - 1.2, size - 1.4, radius: 1.2)
+      if layer == 12 {
+        panel: Text = if is_top_seen { "#ecdcb8" } else { tint.lit(-15.0) }
+        box(pen, panel, 0.6 - half_seat, 0.7 - half_seat, size - 1.2, size - 1.4, radius: 1.2)
       }
     })
   }

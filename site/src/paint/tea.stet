@@ -43,16 +43,25 @@ fn draw_steam(pen: Pen, seconds: F64) {
   }
 }
 
-// Drops of tea, this many seconds after they began to leave the cup.
-pub fn draw_spill(pen: Pen, cup: Point, toward: Point, drops: Int, seconds: F64) {
-  for drop in 0..drops {
+pub data Drop { at: Point, radius: F64 }
+
+// The drops of tea that are in the air, this many seconds after they began to leave the cup.
+pub fn spill(cup: Point, toward: Point, count: Int, seconds: F64) -> List<Drop> {
+  var drops = List<Drop>()
+  for drop in 0..count {
     age = seconds - 0.5 * scatter(drop)
     if not (0.0 < age < 0.9) { continue }
     speed =
       toward * (4.0 + 7.0 * scatter(drop + 50)) + point(6.0 * scatter(drop + 90) - 3.0, 0.0, 9.0)
     at = cup + speed * age - point(0.0, 0.0, 26.0 * age * age)
-    upright(pen, at, () => disc(pen, "#d9822f", 0.0, 0.0, 0.4 * (1.0 - age)))
+    drops.push(Drop { at, radius: 0.4 * (1.0 - age) })
   }
+
+  drops
+}
+
+pub fn draw_drop(pen: Pen, drop: Drop) {
+  upright(pen, drop.at, () => disc(pen, "#d9822f", 0.0, 0.0, drop.radius))
 }
 
 pub fn draw_sugar(pen: Pen, at: Point) {
