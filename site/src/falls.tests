@@ -7,7 +7,7 @@ import ./figure { Figure }
 import ./motion
 import ./paint/chairs { paint_of }
 import ./player { set_legs, start_night, totals, visit_cafe }
-import ./space { Point }
+import ./space { Point, point }
 import ./surface { Surface }
 import ./week
 
@@ -97,6 +97,12 @@ fn Play.is_paint(self, color: TestColor) -> Bool {
 
 fn brightness(color: TestColor) -> Int { color.r + color.g + color.b }
 
+// How far apart two points are in the picture.
+fn gap(one: Point, other: Point) -> F64 {
+  spot = flatten(one - other)
+  spot.x.hypot(spot.y)
+}
+
 test "a chair that tips backward shows its underside, with its front legs in front of that" {
   set_time_limit(120s)
   var play = Play("Monday")
@@ -121,10 +127,27 @@ test "a chair that tips backward shows its underside, with its front legs in fro
   expect play.has_air("front left 9, front right 7, back right 7, back left 8")
 }
 
-// How far apart two points are in the picture.
-fn gap(one: Point, other: Point) -> F64 {
-  spot = flatten(one - other)
-  spot.x.hypot(spot.y)
+fn is_china(color: TestColor) -> Bool { color.b > 210 and color.b >= color.r }
+
+test "a chair that tips forward keeps its back in sight, and its cup goes over" {
+  set_time_limit(120s)
+  var play = Play("Monday")
+  play.drop([8, 13, 15, 10])
+  body = play.watch(1600)
+  expect play.says("It tips!") and body.up.y < -0.6
+  expect is_cream(play.color(body.at(-4.0, 3.0, 1.0)))
+
+  // The whites of its eyes are well clear of the seat.
+  for x in [-1.95, 1.95] {
+    eye = body.at(x, 6.5, 8.35)
+    expect gap(eye, body.at(x, 6.5, 1.0)) > 3.0 and brightness(play.color(eye)) > 650
+  }
+
+  // There's no rim where an upright cup would have one, since the cup lies toward the front edge.
+  expect is_cream(play.color(body.at(0.0, -0.6, 1.0) + point(0.0, 0.0, 3.1)))
+  expect [-1.0, 0.0, 1.0].any(x => is_china(play.color(body.at(x, -4.5, 2.5))))
+  play.finish()
+  expect play.has_air("front left 8, front right 7, back right 7, back left 9")
 }
 
 fn along_leg(body: Figure, corner: Corner) -> List<Point> {
