@@ -1,3 +1,4 @@
+import ./camera { flatten }
 import ./climb { Climb }
 import ./week
 
@@ -41,11 +42,64 @@ test "no leg is ever drawn through a surface" (night: NightNumber, chairs: List<
   }
 }
 
+// Shows `look` each chair that can be made next with every leg up to two steps off. If
+// `is_first_exact`, the first leg fits.
+fn try_near_misses(climb: Climb, is_first_exact: Bool, look: fn(Climb, Attempt)) {
+  for code in 0..625 {
+    misses = [125, 25, 5, 1].map(unit => Miss.of(code / unit % 5 - 2) else panic("it's within two"))
+    if is_first_exact and misses[0] != 0 { continue }
+    var tried = copy climb
+    stretch(edit tried, misses)
+    look(tried, tried.attempt() else panic("all four legs are set"))
+  }
+}
+
+fn pose(climb: Climb, time: F64) -> Figure {
+  attempt = climb.attempt() else panic("all four legs are set")
+  figure_at(attempt, climb.chair.hover, Surface(climb), time)
+}
+
+// The share of an upright back's area that this one has in the picture. It's negative from behind.
+fn back_area(figure: Figure) -> F64 {
+  (right, up) = (flatten(figure.right), flatten(figure.up))
+  right.y * up.x - right.x * up.y
+}
+
+fn expect_readable(climb: Climb, attempt: Attempt) {
+  for time in [settled_at, 1000.0, 1300.0, fallen_at] { expect back_area(pose(climb, time)) > 0.4 }
+  if attempt.landing.verdict != :tips { return }
+
+  // It ends up leaning to within 30 degrees of the way that its weight went.
+  plumb = attempt.stance.plumb(attempt.landing.seat)
+  up = pose(climb, fallen_at).up
+  way = point(F64(plumb.x), F64(plumb.y), 0.0).normalize_or_zero()
+  expect point(up.x, up.y, 0.0).normalize_or_zero().dot(way) > 0.866
+}
+
+test "all week, a chair keeps its face in sight, and falls the way that its weight went" {
+  set_time_limit(120s)
+  var climb = Climb(week.nights[each(0..7)])
+  while climb.outcome == :climbing {
+    try_near_misses(climb, true, (tried, attempt) => expect_readable(tried, attempt))
+    stretch(edit climb, [0, 0, 0, 0])
+    climb.drop_chair()
+  }
+}
+
+test "so does a chair whose legs are far off" (night: NightNumber, chairs: List<[Miss; 4]>) {
+  set_time_limit(120s)
+  var climb = Climb(week.nights[night])
+  for misses in chairs {
+    stretch(edit climb, misses)
+    if climb.attempt() is some(attempt) { expect_readable(climb, attempt) }
+    climb.drop_chair()
+  }
+}
+
 fn first_chair(misses: [Miss], time: F64) -> Figure {
   var climb = Climb(week.nights[0])
   stretch(edit climb, misses)
-  attempt = climb.attempt() else panic("all four legs are set")
-  figure_at(attempt, climb.chair.hover, Surface(climb), time)
+  pose(climb, time)
 }
 
 test "a chair that fits drops from where it floated onto all four feet" {
