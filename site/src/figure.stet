@@ -45,6 +45,27 @@ pub fn Figure.side_seen(self) -> Side {
   if @normal().dot(toward_player) > 0.0 { :top } else { :underside }
 }
 
+// How much of the back's face is seen. It's 1 for an upright chair, and 0 when the back is edge on.
+pub fn Figure.face_seen(self) -> F64 { @right.cross(@up).dot(toward_player) }
+
+// `axis` is one step from the cup's foot toward its mouth.
+pub data Cup { foot: Point, axis: Point }
+
+pub fn Cup.mouth(self) -> Point { @foot + @axis * 2.7 }
+
+pub fn Figure.saucer(self) -> Point { @at(0.0, -0.6, 1.0) }
+
+// The cup stands on its saucer when `tipped` is 0, and at 1 it lies with its mouth down the seat.
+pub fn Figure.cup(self, tipped: F64) -> Cup {
+  normal = @normal()
+  downhill = (normal * normal.z - point(0.0, 0.0, 1.0)).normalize_or_zero()
+  angle = (75.0 * tipped).to_radians()
+  Cup {
+    foot: @saucer() + downhill * (1.5 * tipped) + normal * (1.2 * angle.sin()),
+    axis: normal * angle.cos() + downhill * angle.sin(),
+  }
+}
+
 pub fn floating(place: Int, chair: Chair) -> Figure {
   hover = Steps.even(chair.hover)
   between(place, chair.legs, hover, hover, 0.0, 0.0)

@@ -3,7 +3,7 @@
 import ./balance { full_cup }
 import ./climb { Attempt }
 import ./corners { Corner, Steps }
-import ./figure { Figure, between }
+import ./figure { Cup, Figure, between }
 import ./space { Point, point, progress, smooth }
 import ./surface { Surface }
 
@@ -57,12 +57,22 @@ pub fn figure_at(attempt: Attempt, hover: Int, surface: Surface, time: F64) -> F
   )
 }
 
+// The cup on a chair that's in the pose `body`. It only goes over if the chair does.
+pub fn cup_at(attempt: Attempt, body: Figure, time: F64) -> Cup {
+  has_fallen = attempt.landing.verdict == :tips
+  body.cup(if has_fallen { smooth(progress(time, settled_at, fallen_at)) } else { 0.0 })
+}
+
 // Out and back four times, and less far each time.
 fn swing(share: F64) -> F64 {
   (share * 720.0).to_radians().sin().powi(2) * min(1.0, 1.8 * (1.0 - share))
 }
 
 const furthest_degrees = 42
+
+// A chair that falls toward the player goes no further than leaves this much of its face in sight.
+// Past that it wouldn't look like a chair, and its back would soon be in front of its seat.
+const least_face_seen = 0.45
 
 // Turns the chair over until a leg or the seat is about to hit something.
 fn topple(start: Figure, attempt: Attempt, surface: Surface, share: F64) -> Figure {
@@ -72,7 +82,7 @@ fn topple(start: Figure, attempt: Attempt, surface: Surface, share: F64) -> Figu
   var last_clear = start
   for degrees in 1..=(share * F64(furthest_degrees)).to_int_clamped(0, furthest_degrees) {
     next = kept_on(attempt.stance.ground, turned(start, pivot, toward, F64(degrees).to_radians()))
-    if hits(next, surface) { break }
+    if next.face_seen() < least_face_seen or hits(next, surface) { break }
     last_clear = next
   }
 

@@ -67,13 +67,20 @@ fn back_area(figure: Figure) -> F64 {
 
 fn expect_readable(climb: Climb, attempt: Attempt) {
   for time in [settled_at, 1000.0, 1300.0, fallen_at] { expect back_area(pose(climb, time)) > 0.4 }
-  if attempt.landing.verdict != :tips { return }
+  body = pose(climb, fallen_at)
+  cup = cup_at(attempt, body, fallen_at)
+  if attempt.landing.verdict != :tips {
+    expect cup.foot == body.saucer() and cup.axis.dot(body.up) > 0.999
+    return
+  }
 
   // It ends up leaning to within 30 degrees of the way that its weight went.
   plumb = attempt.stance.plumb(attempt.landing.seat)
-  up = pose(climb, fallen_at).up
   way = point(F64(plumb.x), F64(plumb.y), 0.0).normalize_or_zero()
-  expect point(up.x, up.y, 0.0).normalize_or_zero().dot(way) > 0.866
+  expect point(body.up.x, body.up.y, 0.0).normalize_or_zero().dot(way) > 0.866
+
+  // Its cup lies on its side, too far over to hold any tea.
+  expect cup.axis.z < 0.1 and (cup.mouth() - cup.foot).dot(way) > 0.0
 }
 
 test "all week, a chair keeps its face in sight, and falls the way that its weight went" {

@@ -3,7 +3,7 @@ import browser
 import ../balance { full_cup }
 import ../climb { Attempt, Climb }
 import ../corners { Corner }
-import ../figure { Figure, Side, floating }
+import ../figure { Cup, Figure, Side, floating }
 import ../motion { fallen_at, settled_at, touches_at }
 import ../space { Point, middle_of, mix, point, progress, scatter, smooth, under }
 import ../surface { Surface }
@@ -32,7 +32,7 @@ pub fn draw_floating(pen: Pen, climb: Climb, is_holding: Bool, timing: Timing) {
     shadows.draw_help(pen, climb.place, chair, climb.night.help)
     pen.translate(0, -5.0 * (1.0 - arrived))
     chairs.draw(pen, body, chair.legs, look, side => {
-      if side == :top { tea.draw_cup(pen, body, 1.0, timing.seconds) }
+      if side == :top { tea.draw_cup(pen, body, body.cup(0.0), 1.0, timing.seconds) }
     })
   })
 }
@@ -53,6 +53,7 @@ fn draw_thread(pen: Pen, climb: Climb) {
 pub fn draw_landing(pen: Pen, climb: Climb, attempt: Attempt, timing: Timing) {
   time = timing.phase_ms
   body = motion.figure_at(attempt, climb.chair.hover, Surface(climb), time)
+  cup = motion.cup_at(attempt, body, time)
   kept = F64(attempt.landing.tea()) / F64(full_cup)
   mood: Mood = if time < touches_at { :curious } else if kept == 1.0 { :glad } else { :worried }
   has_fallen = attempt.landing.verdict == :tips
@@ -71,22 +72,22 @@ pub fn draw_landing(pen: Pen, climb: Climb, attempt: Attempt, timing: Timing) {
     chairs.draw(pen, body, attempt.stance.legs, look, side => {
       if side == :top {
         fullness = mix(1.0, kept, spilled)
-        faded(pen, cup_opacity, () => tea.draw_cup(pen, body, fullness, timing.seconds))
+        faded(pen, cup_opacity, () => tea.draw_cup(pen, body, cup, fullness, timing.seconds))
       } else {
         draw_dust(pen, attempt, progress(time, settled_at - 100.0, settled_at + 500.0))
       }
 
-      draw_spill(pen, attempt, body, side, time)
+      draw_spill(pen, attempt, body, cup, side, time)
       draw_sugar_leaving(pen, climb, attempt, body, side, spilled)
     })
   })
 }
 
-fn draw_spill(pen: Pen, attempt: Attempt, body: Figure, side: Side, time: F64) {
+fn draw_spill(pen: Pen, attempt: Attempt, body: Figure, cup: Cup, side: Side, time: F64) {
   seat = attempt.landing.swing
   downhill = point(F64(-seat.rise_x()), F64(-seat.rise_y()), 0.0).normalize_or_zero()
   count = (full_cup - attempt.landing.tea()) / 2
-  rim = body.at(0.0, -0.6, 3.7) + downhill * 1.6
+  rim = cup.mouth() + downhill * 1.6
   for drop in tea.spill(rim, downhill, count, (time - settled_at) / 1000.0) {
     if body.side_of(drop.at) == side { tea.draw_drop(pen, drop) }
   }
@@ -135,7 +136,7 @@ pub fn draw_landed(pen: Pen, climb: Climb, timing: Timing) {
     shadows.draw(pen, attempt.place, attempt.stance.ground, body)
     draw_napkins(pen, attempt, body)
     chairs.draw(pen, body, attempt.stance.legs, if has_won { look } else { look.dimmed() }, side => {
-      if side == :top and attempt.serves(climb.night) { tea.draw_cup(pen, body, 1.0, timing.seconds) }
+      if side == :top and attempt.serves(climb.night) { tea.draw_cup(pen, body, body.cup(0.0), 1.0, timing.seconds) }
     })
   }
 }

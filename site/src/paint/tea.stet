@@ -1,37 +1,56 @@
 // The teacup and the sugar.
 import browser
-import ../camera { flatten }
-import ../figure { Figure }
+import ../camera { flatten, toward_player }
+import ../figure { Cup, Figure }
 import ../space { Point, point, scatter }
 import ./pen { Pen, Tint, curve, disc, faded, glow, oval, plain_block, shape, upright }
 
-// Draws the cup on a chair's seat. `fullness` is from 0 to 1.
-pub fn draw_cup(pen: Pen, figure: Figure, fullness: F64, seconds: F64) {
-  across = flatten(figure.right)
-  upright(pen, figure.at(0.0, -0.6, 1.0), () => {
-    pen.rotate(-across.y.atan2(across.x))
+// Has `draw` work on something round, with `y` pointing along its axis. It's given how long a step
+// of that axis looks, and how wide open a circle round it looks. Both are 1 for an upright thing,
+// and the second is negative for one that's seen from below.
+fn along_axis(pen: Pen, origin: Point, axis: Point, draw: fn(F64, F64)) {
+  seen = flatten(axis)
+  upright(pen, origin, () => {
+    pen.rotate((-seen.x).atan2(-seen.y))
+    draw(seen.x.hypot(seen.y), axis.dot(toward_player) / toward_player.z)
+  })
+}
+
+// Draws the cup and saucer on a chair's seat. `fullness` is from 0 to 1.
+pub fn draw_cup(pen: Pen, figure: Figure, cup: Cup, fullness: F64, seconds: F64) {
+  along_axis(pen, figure.saucer(), figure.normal(), (_, open) => {
+    pen.scale(1, open)
     oval(pen, "rgb(26 14 40 / 0.25)", 0.1, -0.15, 2.7, 0.8)
     oval(pen, "#3d6fb4", 0.0, 0.1, 2.55, 0.72)
     oval(pen, "#ffffff", 0.0, 0.18, 2.35, 0.62)
+  })
+
+  along_axis(pen, cup.foot, cup.axis, (tall, open) => {
+    pen.save()
+    pen.scale(1, tall)
     curve(pen, "#ffffff", 0.36, "M 1.6 2.2 C 3.3 2.6 3.1 0.8 1.2 0.9")
     shape(pen, "#ffffff", "M -1.9 2.7 C -1.9 1 -1.2 0.1 0 0.1 C 1.2 0.1 1.9 1 1.9 2.7 Z")
     shape(pen, "#dcdfee", "M -1.9 2.7 C -1.9 1 -1.2 0.1 0 0.1 C -0.9 0.6 -1.2 1.4 -1.2 2.7 Z")
-    curve(pen, "#3d6fb4", 0.26, "M -1.7 1.9 Q 0 1.05 1.7 1.9")
-    oval(pen, "#3d6fb4", 0.0, 2.7, 1.95, 0.62)
-    oval(pen, "#e6e8f2", 0.0, 2.7, 1.82, 0.53)
-    if fullness > 0.0 {
-      oval(
-        pen,
-        "#b85c1e",
-        0.0,
-        2.25 + 0.45 * fullness,
-        0.6 + 1.1 * fullness,
-        0.08 + 0.39 * fullness,
-      )
+    pen.restore()
+    band = 1.9 * tall
+    if open < 0.0 { oval(pen, "#ffffff", 0.0, 2.7 * tall, 1.9, -0.62 * open) }
+    curve(pen, "#3d6fb4", 0.26, "M -1.7 {band} Q 0 {band - 0.85 * open} 1.7 {band}")
+    if open > 0.0 {
+      pen.translate(0, 2.7 * tall)
+      pen.scale(1, open)
+      draw_mouth(pen, fullness)
     }
-
-    faded(pen, fullness, () => draw_steam(pen, seconds))
   })
+
+  upright(pen, cup.mouth(), () => faded(pen, fullness, () => draw_steam(pen, seconds)))
+}
+
+fn draw_mouth(pen: Pen, fullness: F64) {
+  oval(pen, "#3d6fb4", 0.0, 0.0, 1.95, 0.62)
+  oval(pen, "#e6e8f2", 0.0, 0.0, 1.82, 0.53)
+  if fullness > 0.0 {
+    oval(pen, "#b85c1e", 0.0, 0.45 * (fullness - 1.0), 0.6 + 1.1 * fullness, 0.08 + 0.39 * fullness)
+  }
 }
 
 fn draw_steam(pen: Pen, seconds: F64) {
@@ -39,7 +58,7 @@ fn draw_steam(pen: Pen, seconds: F64) {
     age = (seconds * 0.35 + wisp * 0.4).floor_mod(1.0)
     sway = 0.7 * (seconds * 1.3 + wisp * 2.0).sin()
     color = "rgb(255 255 255 / {1.6 * age * (1.0 - age)})"
-    curve(pen, color, 0.22, "M {wisp} {3.0 + 1.6 * age} q {sway} 0.6 0 1.2 t 0 1.2")
+    curve(pen, color, 0.22, "M {wisp} {0.3 + 1.6 * age} q {sway} 0.6 0 1.2 t 0 1.2")
   }
 }
 
