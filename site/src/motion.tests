@@ -1,5 +1,6 @@
 import ./camera { flatten }
 import ./climb { Climb }
+import ./night { Night }
 import ./week
 
 type NightNumber = Int where 0 <= it < 7
@@ -101,6 +102,89 @@ test "so does a chair whose legs are far off" (night: NightNumber, chairs: List<
     if climb.attempt() is some(attempt) { expect_readable(climb, attempt) }
     climb.drop_chair()
   }
+}
+
+// Whether a straight line has any part strictly between two corners of a box.
+fn cuts(from: Point, to: Point, low: Point, high: Point) -> Bool {
+  var enters = 0.0, leaves = 1.0
+  for axis in 0..3 {
+    (start, run) = (from.component(axis), (to - from).component(axis))
+    (near, far) = (low.component(axis) - start, high.component(axis) - start)
+    if run == 0.0 {
+      if not (near < 0.0 < far) { return false }
+    } else {
+      enters = max(enters, min(near / run, far / run))
+      leaves = min(leaves, max(near / run, far / run))
+    }
+  }
+
+  enters < leaves
+}
+
+// Lines along the seat's two faces, and down the sides of each leg.
+fn outline(body: Figure) -> List<(Point, Point)> {
+  var lines = List<(Point, Point)>()
+  for z in [0.0, 1.0] {
+    for row in -4..=4 {
+      offset = 1.6 * F64(row)
+      lines.push((body.at(-6.4, offset, z), body.at(6.4, offset, z)))
+      lines.push((body.at(offset, -6.4, z), body.at(offset, 6.4, z)))
+    }
+  }
+
+  for corner in Corner.all {
+    for side in [body.right * 0.5, body.right * -0.5, body.back * 0.5, body.back * -0.5] {
+      lines.push((body.hip(corner) + side, body.foot(corner) + side))
+    }
+  }
+
+  lines
+}
+
+// Whether a leg or the seat is in the shelf's board, or within `margin` steps of it.
+fn is_in_shelf(body: Figure, night: Night, margin: F64 = 0.0) -> Bool {
+  low = point(F64(8 * night.places.size + 7), 3.0, F64(night.shelf() - 1))
+  high = low + point(21.0, 14.0, 1.0)
+  extra = point(margin, margin, margin)
+  outline(body).any(((from, to)) => cuts(from, to, low - extra, high + extra))
+}
+
+fn expect_out_of_shelf(climb: Climb, every_ms: Int) {
+  attempt = climb.attempt() else return
+  for frame in 0..=2800 / every_ms {
+    expect not is_in_shelf(pose(climb, F64(frame * every_ms)), climb.night)
+  }
+
+  expect attempt.landing.verdict == :tips or not is_in_shelf(braced(attempt), climb.night)
+}
+
+// Drops each chair but the last, whose legs are only set. The lengths are in the order of the
+// turns.
+fn play(night: Int, chairs: List<[Int; 4]>) -> Climb {
+  var climb = Climb(week.nights[night])
+  for lengths in chairs {
+    climb.drop_chair()
+    for length in lengths {
+      corner = climb.chair.current() else panic("a chair has four legs")
+      while climb.chair.legs.at(corner) < length { expect climb.grow() }
+      expect climb.release()
+    }
+  }
+
+  climb
+}
+
+const mondays_first_two: List<[Int; 4]> = [[8, 8, 10, 10], [8, 13, 9, 8]]
+
+test "a last chair that tips or rocks toward the shelf stays out of it" {
+  climb = each(
+    play(0, mondays_first_two + [[8, 9, 6, 10]]),
+    play(0, mondays_first_two + [[8, 11, 5, 8]]),
+    play(0, mondays_first_two + [[8, 11, 8, 11]]),
+    play(2, [[7, 9, 10, 9], [8, 11, 8, 8], [9, 11, 12, 9], [8, 15, 7, 8]]),
+  )
+
+  expect_out_of_shelf(climb, 10)
 }
 
 fn first_chair(misses: [Miss], time: F64) -> Figure {
