@@ -1,5 +1,6 @@
 import ./camera { flatten }
 import ./climb { Climb }
+import ./figure { floating }
 import ./night { Night }
 import ./week
 
@@ -156,6 +157,48 @@ fn expect_out_of_shelf(climb: Climb, every_ms: Int) {
   }
 
   expect attempt.landing.verdict == :tips or not is_in_shelf(braced(attempt), climb.night)
+}
+
+// A night whose chairs all fit, up to this many places before the last.
+fn near_the_top(night: Int, places_short: Int) -> Climb {
+  var climb = Climb(week.nights[night])
+  while climb.place + places_short < climb.night.places.size - 1 {
+    stretch(edit climb, [0, 0, 0, 0])
+    climb.drop_chair()
+  }
+
+  climb
+}
+
+test "no last chair enters the shelf, and nor does a spare on top of one" {
+  set_time_limit(120s)
+  var climb = near_the_top(each(0..7), 0)
+
+  // The earlier last chair is too low, or it's wedged at a slant.
+  if each(none, some([-2, 0, 0, 0]), some([0, 0, -1, 0])) is some(misses) {
+    stretch(edit climb, misses.map(it => Miss(it)))
+    climb.drop_chair()
+  }
+
+  try_near_misses(climb, false, (tried, _) => {
+    expect not is_in_shelf(floating(tried.place, tried.chair), tried.night)
+    expect_out_of_shelf(tried, 140)
+  })
+}
+
+test "near the shelf, no chair goes through anything, however far off its legs are" (
+  night: NightNumber,
+  is_last: Bool,
+  chairs: List<[Miss; 4]>,
+) {
+  set_time_limit(120s)
+  var climb = near_the_top(night, if is_last { 0 } else { 1 })
+  for misses in chairs {
+    stretch(edit climb, misses)
+    expect_out_of_shelf(climb, 50)
+    expect_legs_clear(climb)
+    climb.drop_chair()
+  }
 }
 
 // Drops each chair but the last, whose legs are only set. The lengths are in the order of the

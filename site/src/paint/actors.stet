@@ -94,7 +94,14 @@ fn draw_spill(pen: Pen, attempt: Attempt, body: Figure, cup: Cup, side: Side, ti
 }
 
 // Sugar that's caught hops into the cup, and sugar that's missed is drawn up out of the way.
-fn draw_sugar_leaving(pen: Pen, climb: Climb, attempt: Attempt, body: Figure, side: Side, share: F64) {
+fn draw_sugar_leaving(
+  pen: Pen,
+  climb: Climb,
+  attempt: Attempt,
+  body: Figure,
+  side: Side,
+  share: F64,
+) {
   if share == 1.0 { return }
   from = sugar_spot(climb)
   (at, opacity) = if attempt.has_sugar() {
@@ -135,9 +142,17 @@ pub fn draw_landed(pen: Pen, climb: Climb, timing: Timing) {
     look = look_of(climb, attempt.place, number, if has_won { :glad } else { :asleep })
     shadows.draw(pen, attempt.place, attempt.stance.ground, body)
     draw_napkins(pen, attempt, body)
-    chairs.draw(pen, body, attempt.stance.legs, if has_won { look } else { look.dimmed() }, side => {
-      if side == :top and attempt.serves(climb.night) { tea.draw_cup(pen, body, body.cup(0.0), 1.0, timing.seconds) }
-    })
+    chairs.draw(
+      pen,
+      body,
+      attempt.stance.legs,
+      if has_won { look } else { look.dimmed() },
+      side => {
+        if side == :top and attempt.serves(climb.night) {
+          tea.draw_cup(pen, body, body.cup(0.0), 1.0, timing.seconds)
+        }
+      },
+    )
   }
 }
 
