@@ -8,7 +8,6 @@ import ./motion
 import ./paint/chairs { paint_of }
 import ./player { set_legs, start_night, totals, visit_cafe }
 import ./space { Point, point }
-import ./surface { Surface }
 import ./week
 
 with test_tabs
@@ -62,7 +61,7 @@ fn Play.watch(edit self, time: Int) -> Figure {
   wait(20ms)
   @time = time
   attempt = @climb.attempt() else panic("all four legs are set")
-  motion.figure_at(attempt, @climb.chair.hover, Surface(@climb), F64(time))
+  motion.figure_at(@climb, attempt, F64(time))
 }
 
 // Waits for the landing to end, and for the next chair to come.
@@ -148,6 +147,40 @@ test "a chair that tips forward keeps its back in sight, and its cup goes over" 
   expect [-1.0, 0.0, 1.0].any(x => is_china(play.color(body.at(x, -4.5, 2.5))))
   play.finish()
   expect play.has_air("front left 8, front right 7, back right 7, back left 9")
+}
+
+fn mondays_last_chair(lengths: [Int]) -> Play {
+  var play = Play("Monday")
+  for earlier in [[8, 8, 10, 10], [8, 13, 9, 8]] {
+    play.drop(earlier)
+    play.finish()
+  }
+
+  play.drop(lengths)
+  play
+}
+
+fn Play.stars(self) -> Int { @tab.count(css(".awards .won")) }
+
+test "a last chair that tips toward the shelf costs a spare, which can serve the tea" {
+  set_time_limit(120s)
+  var play = mondays_last_chair([8, 9, 6, 10])
+  play.finish()
+  expect play.says("It tips!") and play.says("Cup 0% full")
+  expect totals(play.tab) == ["3 of 3", "2 of 3", "1", "2"]
+  play.drop([7, 8, 8, 11])
+  play.finish()
+  expect play.stars() == 2
+}
+
+test "a last chair that rocks toward the shelf is the ground for a spare, which can serve the tea" {
+  set_time_limit(120s)
+  var play = mondays_last_chair([8, 11, 8, 11])
+  play.finish()
+  expect play.says("It rocks.") and play.says("Cup 30% full")
+  play.drop([6, 9, 9, 6])
+  play.finish()
+  expect play.stars() == 2
 }
 
 fn along_leg(body: Figure, corner: Corner) -> List<Point> {
@@ -239,4 +272,26 @@ test "a seat that's seen edge on is solid, and a step thick" {
     color = play.color(body.at(-3.0, 0.0, F64(tenths) / 10.0))
     expect play.is_paint(color) and color.r > 190
   }
+}
+
+test "Monday's last chair shows its underside as it tips back against the shelf" {
+  set_time_limit(120s)
+  var play = mondays_last_chair([8, 11, 5, 8])
+  body = play.watch(1600)
+  expect play.says("It tips!") and body.up.x > 0.2 and body.up.y > 0.2
+  play.expect_underside(body)
+}
+
+test "so does Wednesday's" {
+  set_time_limit(120s)
+  var play = Play("Wednesday")
+  for earlier in [[7, 9, 10, 9], [8, 11, 8, 8], [9, 11, 12, 9]] {
+    play.drop(earlier)
+    play.finish()
+  }
+
+  play.drop([8, 15, 7, 8])
+  body = play.watch(1600)
+  expect play.says("It tips!") and play.says("Legs: front right 1 long, back right 1 short.")
+  play.expect_underside(body)
 }

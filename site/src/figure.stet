@@ -3,10 +3,14 @@
 import ./camera { toward_player }
 import ./chair { Chair }
 import ./corners { Corner, Steps }
+import ./night { Model }
+import ./solid { Solid }
 import ./space { Point, cell, middle_of, mix, point, under }
 
 // A seat slides no further than this as it leans, which keeps each leg over its own cell.
-const furthest_lean = 3.0
+pub const furthest_lean = 3.0
+
+pub const half_seat = 6.4
 
 pub data Figure {
   // The middle of the seat's underside.
@@ -29,6 +33,39 @@ pub fn Figure.hip(self, corner: Corner) -> Point {
 // A point that's fixed to the seat.
 pub fn Figure.at(self, x: F64, y: F64, z: F64) -> Point {
   @middle + @right * x + @back * y + @up * z
+}
+
+pub fn Figure.solid_seat(self) -> Solid {
+  Solid { middle: @at(0.0, 0.0, 0.5), arms: [@right * half_seat, @back * half_seat, @up * 0.5] }
+}
+
+pub fn Figure.solid_leg(self, corner: Corner) -> Solid {
+  (hip, foot) = (@hip(corner), @foot(corner))
+  Solid { middle: hip.mix(foot, 0.5), arms: [@right * 0.55, @back * 0.55, (hip - foot) * 0.5] }
+}
+
+// The middle of the back's bottom edge.
+pub fn Figure.spine(self) -> Point { @at(0.0, half_seat + 0.1, 1.0) }
+
+// This leaves out a coat or a handbag. A handbag hangs out past the seat, so even an upright chair
+// couldn't always keep it clear of the shelf.
+pub fn Figure.solid_back(self, model: Model) -> Solid {
+  (half_width, half_height) = match model {
+    :stool => (4.8, 2.8)
+    :bistro | :with_bag => (5.2, 4.7)
+    :ladderback | :with_coat => (5.4, 5.4)
+  }
+
+  Solid {
+    middle: @spine() + @up * half_height,
+    arms: [@right * half_width, @back * 0.1, @up * half_height],
+  }
+}
+
+pub fn Figure.meets(self, model: Model, other: Solid) -> Bool {
+  other.meets(@solid_seat())
+    or other.meets(@solid_back(model))
+    or Corner.all.any(corner => other.meets(@solid_leg(corner)))
 }
 
 // The two sides of a seat.

@@ -1,10 +1,12 @@
 // How a dropped chair moves. The verdict is already decided, and this only acts it out. Times are
 // in milliseconds from when the last leg was set.
 import ./balance { full_cup }
-import ./climb { Attempt }
+import ./climb { Attempt, Climb }
 import ./corners { Corner, Steps }
-import ./figure { Cup, Figure, between }
-import ./space { Point, point, progress, smooth }
+import ./figure { Cup, Figure, between, furthest_lean }
+import ./night { Model }
+import ./solid
+import ./space { Point, point, progress, smooth, under }
 import ./surface { Surface }
 
 const let_go_at = 300.0
@@ -25,37 +27,62 @@ pub fn braced(attempt: Attempt) -> Figure {
   between(attempt.place, attempt.stance.legs, seat, seat, 0.0, 0.0)
 }
 
-pub fn figure_at(attempt: Attempt, hover: Int, surface: Surface, time: F64) -> Figure {
+// Where the chair of this `attempt` is, which is the one that's landing in `climb`.
+pub fn figure_at(climb: Climb, attempt: Attempt, time: F64) -> Figure {
   (place, legs, seat) = (attempt.place, attempt.stance.legs, attempt.landing.seat)
   first_touch = Steps.even(attempt.stance.reach().highest())
   if time < touches_at {
     fallen = progress(time, let_go_at, touches_at).powi(2)
-    return between(place, legs, Steps.even(hover), first_touch, fallen, 0.0)
+    return between(place, legs, Steps.even(climb.chair.hover), first_touch, fallen, 0.0)
   }
 
   settled = progress(time, touches_at, settled_at).powi(2)
   if attempt.landing.verdict == :tips {
     // A steep pose is never reached, since the chair is going over before then.
     reached = min(1.0, 4.0 / F64(max(seat.highest() - seat.lowest(), 1)))
-    leaning = between(place, legs, first_touch, seat, settled * reached, 1.0)
-    return topple(leaning, attempt, surface, progress(time, settled_at, fallen_at).powi(2))
+    leaning = kept_off_shelf(
+      climb,
+      between(place, legs, first_touch, seat, settled * reached, 1.0),
+      [between(place, legs, first_touch, seat, reached, 1.0)],
+    )
+
+    return topple(climb, attempt, leaning, progress(time, settled_at, fallen_at).powi(2))
   }
 
   bracing_at = duration(attempt) - bracing_time
   lean = 1.0 - smooth(progress(time, bracing_at, duration(attempt)))
-  if time < settled_at {
-    return between(place, legs, first_touch, seat, settled, lean)
+  leaning = if time < settled_at {
+    between(place, legs, first_touch, seat, settled, lean)
+  } else {
+    swung = swing(progress(time, settled_at, bracing_at))
+    between(place, legs, seat, attempt.landing.swing, swung, lean)
   }
 
-  between(
-    place,
-    legs,
-    seat,
-    attempt.landing.swing,
-    swing(progress(time, settled_at, bracing_at)),
-    lean,
-  )
+  ends = [seat, attempt.landing.swing].map(end => between(place, legs, end, end, 0.0, 1.0))
+  kept_off_shelf(climb, leaning, ends)
 }
+
+// A chair is moved out of the shelf's way by this much at a time.
+const nudge = 0.05
+
+// Slides a leaning seat back to the left until the chair is clear of the shelf, with its feet where
+// they were. `ends` are the poses that it leans between.
+fn kept_off_shelf(climb: Climb, leaning: Figure, ends: [Figure]) -> Figure {
+  shelf = solid.shelf(climb.night)
+
+  // A seat that has to get down past the shelf's top stays beside it all the way, so that it
+  // doesn't lean over the shelf and then jump aside.
+  has_to_pass = ends.any(end => end.solid_seat().meets(shelf.swept(point(0.0, 0.0, -1.0))))
+  barrier = if has_to_pass { shelf.swept(point(0.0, 0.0, 1.0)) } else { copy shelf }
+  var figure = copy leaning
+  while barrier.meets(figure.solid_seat()) or figure.meets(model_in(climb), shelf) {
+    figure.middle.x -= nudge
+  }
+
+  figure
+}
+
+fn model_in(climb: Climb) -> Model { climb.night.places[climb.place].model }
 
 // The cup on a chair that's in the pose `body`. It only goes over if the chair does.
 pub fn cup_at(attempt: Attempt, body: Figure, time: F64) -> Cup {
@@ -74,19 +101,63 @@ const furthest_degrees = 42
 // Past that it wouldn't look like a chair, and its back would soon be in front of its seat.
 const least_face_seen = 0.45
 
-// Turns the chair over until a leg or the seat is about to hit something.
-fn topple(start: Figure, attempt: Attempt, surface: Surface, share: F64) -> Figure {
-  plumb = attempt.stance.plumb(attempt.landing.seat)
-  toward = point(F64(plumb.x), F64(plumb.y), 0.0).normalize_or_zero()
-  pivot = start.foot(attempt.low_corner())
-  var last_clear = start
-  for degrees in 1..=(share * F64(furthest_degrees)).to_int_clamped(0, furthest_degrees) {
-    next = kept_on(attempt.stance.ground, turned(start, pivot, toward, F64(degrees).to_radians()))
-    if next.face_seen() < least_face_seen or hits(next, surface) { break }
+// A last chair starts out all but touching the shelf. So that it's seen to fall, its feet skid out
+// from under it until it's this far from upright, by no more than `longest_skid` in a tick.
+const skidding_degrees = 45.0
+const longest_skid = 0.5
+
+// A chair that comes down on top of the shelf rests there, if it has turned this far. Otherwise it
+// skids off the edge and goes on falling.
+const resting_degrees = 15
+
+// Turns the chair over, by a degree in each tick, until it's about to hit something.
+fn topple(climb: Climb, attempt: Attempt, start: Figure, share: F64) -> Figure {
+  (surface, shelf, model) = (Surface(climb), solid.shelf(climb.night), model_in(climb))
+  var last_clear = start, degrees = 0, skid = 0.0
+  for _ in 0..(share * F64(furthest_degrees)).to_int_clamped(0, furthest_degrees) {
+    var next = toppled(attempt, start, degrees + 1, skid)
+    can_skid = next.up.z > skidding_degrees.to_radians().cos()
+    furthest = if can_skid { skid + longest_skid } else { skid }
+    while skid < furthest and next.meets(model, shelf) {
+      skid += nudge
+      next = toppled(attempt, start, degrees + 1, skid)
+    }
+
+    if degrees < resting_degrees and next.meets(model, shelf) {
+      next = toppled(attempt, start, degrees, skid)
+    } else {
+      degrees += 1
+    }
+
+    if next.face_seen() < least_face_seen or next.meets(model, shelf) or hits(next, surface) {
+      break
+    }
+
     last_clear = next
   }
 
   last_clear
+}
+
+// The chair once it has turned this far the way that its weight went, and skidded this far left.
+fn toppled(attempt: Attempt, start: Figure, degrees: Int, skid: F64) -> Figure {
+  plumb = attempt.stance.plumb(attempt.landing.seat)
+  toward = point(F64(plumb.x), F64(plumb.y), 0.0).normalize_or_zero()
+  over = turned(start, start.foot(attempt.low_corner()), toward, F64(degrees).to_radians())
+  skidded(kept_on(attempt.stance.ground, over), attempt.place, skid)
+}
+
+// Moves the chair to the left. No foot skids off its own cell, or into whatever is on the next.
+fn skidded(figure: Figure, place: Int, steps: F64) -> Figure {
+  Figure {
+    ..figure,
+    middle: figure.middle - point(steps, 0.0, 0.0),
+    feet: Corner.all.map(corner => {
+      foot = figure.foot(corner)
+      room = max(foot.x - under(place, corner, 0.0).x + furthest_lean, 0.0)
+      foot - point(min(steps, room), 0.0, 0.0)
+    }),
+  }
 }
 
 fn turned(figure: Figure, pivot: Point, toward: Point, angle: F64) -> Figure {

@@ -21,7 +21,7 @@ fn expect_legs_clear(climb: Climb) {
   attempt = climb.attempt() else return
   surface = Surface(climb)
   for time in 0..=2800 by 100 {
-    figure = figure_at(attempt, climb.chair.hover, surface, F64(time))
+    figure = figure_at(climb, attempt, F64(time))
     for corner in Corner.all {
       for hundredths in 0..=100 {
         at = figure.foot(corner).mix(figure.hip(corner), F64(hundredths) / 100.0)
@@ -58,7 +58,7 @@ fn try_near_misses(climb: Climb, is_first_exact: Bool, look: fn(Climb, Attempt))
 
 fn pose(climb: Climb, time: F64) -> Figure {
   attempt = climb.attempt() else panic("all four legs are set")
-  figure_at(attempt, climb.chair.hover, Surface(climb), time)
+  figure_at(climb, attempt, time)
 }
 
 // The share of an upright back's area that this one has in the picture. It's negative from behind.
@@ -122,7 +122,7 @@ fn cuts(from: Point, to: Point, low: Point, high: Point) -> Bool {
   enters < leaves
 }
 
-// Lines along the seat's two faces, and down the sides of each leg.
+// Lines along the seat's two faces, down the sides of each leg, and up the sides of the back.
 fn outline(body: Figure) -> List<(Point, Point)> {
   var lines = List<(Point, Point)>()
   for z in [0.0, 1.0] {
@@ -139,10 +139,12 @@ fn outline(body: Figure) -> List<(Point, Point)> {
     }
   }
 
+  for x in [-4.7, 4.7] { lines.push((body.at(x, 6.5, 1.0), body.at(x, 6.5, 6.5))) }
+
   lines
 }
 
-// Whether a leg or the seat is in the shelf's board, or within `margin` steps of it.
+// Whether the chair is in the shelf's board, or within `margin` steps of it.
 fn is_in_shelf(body: Figure, night: Night, margin: F64 = 0.0) -> Bool {
   low = point(F64(8 * night.places.size + 7), 3.0, F64(night.shelf() - 1))
   high = low + point(21.0, 14.0, 1.0)
@@ -183,6 +185,22 @@ test "no last chair enters the shelf, and nor does a spare on top of one" {
   try_near_misses(climb, false, (tried, _) => {
     expect not is_in_shelf(floating(tried.place, tried.chair), tried.night)
     expect_out_of_shelf(tried, 140)
+  })
+}
+
+test "the shelf keeps no last chair from falling, and makes none jump" {
+  set_time_limit(120s)
+  try_near_misses(near_the_top(each(0..7), 0), false, (tried, attempt) => {
+    expect_readable(tried, attempt)
+    poses = List.filled_by(36, frame => pose(tried, settled_at + 20.0 * F64(frame)))
+    for frame in 1..poses.size {
+      expect (poses[frame].middle - poses[frame - 1].middle).length() < 1.6
+    }
+
+    // It turns by 15 degrees or more, to end at least 40 degrees from upright.
+    if attempt.landing.verdict == :tips {
+      expect poses[0].up.dot(poses[35].up) < 0.97 and poses[35].up.z < 0.77
+    }
   })
 }
 
@@ -228,6 +246,29 @@ test "a last chair that tips or rocks toward the shelf stays out of it" {
   )
 
   expect_out_of_shelf(climb, 10)
+}
+
+// The middle of the seat's right edge, from the shelf's left end and from its top.
+fn edge_from_shelf(climb: Climb, time: F64) -> (F64, F64) {
+  edge = pose(climb, time).at(6.4, 0.0, 0.5)
+  (edge.x - F64(8 * climb.night.places.size + 7), edge.z - F64(climb.night.shelf()))
+}
+
+test "a winning chair ends up right beside the shelf" {
+  (x, z) = edge_from_shelf(play(0, mondays_first_two + [[8, 11, 8, 8]]), 1900.0)
+  expect x.is_near(-0.6, 0.001) and z.is_near(-0.5, 0.001)
+}
+
+test "a chair can lean under the shelf" {
+  (x, z) = edge_from_shelf(play(0, mondays_first_two + [[8, 9, 7, 8]]), settled_at)
+  expect x > 0.5 and z < -1.5
+}
+
+test "a spare can topple over the shelf, and comes to rest on it" {
+  climb = play(0, mondays_first_two + [[7, 10, 7, 7], [8, 5, 5, 11]])
+  (x, z) = edge_from_shelf(climb, fallen_at)
+  expect x > 2.0 and 0.0 < z < 1.0
+  expect is_in_shelf(pose(climb, fallen_at), climb.night, margin: 0.3)
 }
 
 fn first_chair(misses: [Miss], time: F64) -> Figure {

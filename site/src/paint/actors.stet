@@ -6,7 +6,6 @@ import ../corners { Corner }
 import ../figure { Cup, Figure, Side, floating }
 import ../motion { fallen_at, settled_at, touches_at }
 import ../space { Point, middle_of, mix, point, progress, scatter, smooth, under }
-import ../surface { Surface }
 import ./chairs { Look, Mood, paint_of }
 import ./pen { Pen, disc, faded, line, upright, upward }
 import ./shadows
@@ -52,7 +51,7 @@ fn draw_thread(pen: Pen, climb: Climb) {
 
 pub fn draw_landing(pen: Pen, climb: Climb, attempt: Attempt, timing: Timing) {
   time = timing.phase_ms
-  body = motion.figure_at(attempt, climb.chair.hover, Surface(climb), time)
+  body = motion.figure_at(climb, attempt, time)
   cup = motion.cup_at(attempt, body, time)
   kept = F64(attempt.landing.tea()) / F64(full_cup)
   mood: Mood = if time < touches_at { :curious } else if kept == 1.0 { :glad } else { :worried }

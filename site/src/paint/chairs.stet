@@ -2,7 +2,7 @@
 import browser
 import ../camera { flatten, toward_player }
 import ../corners { Corner, Steps }
-import ../figure { Figure, Side }
+import ../figure { Figure, Side, half_seat }
 import ../night { Model }
 import ../space { Point, point }
 import ./pen { Pen, Tint, box, curve, disc, line, on_plane, oval, plain_block, shape, upright }
@@ -35,19 +35,12 @@ const paints = [
 // The paint of the night's chair with this number, counting from 0.
 pub fn paint_of(number: Int) -> Tint { paints[number % paints.size] }
 
-const half_seat = 6.4
 const ink = "#20182a"
 
 // Draws from far to near. The back is behind all the rest, and the seat comes between the things
 // on its two sides. `draw_loose` draws whatever is on one side and isn't part of the chair.
 pub fn draw(pen: Pen, figure: Figure, legs: Steps, look: Look, draw_loose: fn(Side)) {
-  on_plane(
-    pen,
-    figure.at(0.0, half_seat + 0.1, 1.0),
-    figure.right,
-    figure.up,
-    () => draw_back(pen, look),
-  )
+  on_plane(pen, figure.spine(), figure.right, figure.up, () => draw_back(pen, look))
 
   seen = figure.side_seen()
   far_to_near: List<Side> = if seen == :top { [:underside, :top] } else { [:top, :underside] }

@@ -1,7 +1,8 @@
 // The high shelf, and the cat who's waiting on it.
 import browser
 import ../night { Night }
-import ../space { cell, point, wall_y }
+import ../solid { shelf_corner, shelf_size }
+import ../space { point, wall_y }
 import ./pen { Pen, Tint, box, curve, disc, faded, glow, oval, plain_block, shape, upright, write }
 
 const wood = Tint(24.0, 44.0, 40.0)
@@ -10,8 +11,8 @@ const stripes = "#c9752a"
 const ink = "#20182a"
 
 pub fn draw(pen: Pen, night: Night, is_served: Bool, seconds: F64) {
-  left = F64(night.places.size + 1) * cell - 1.0
-  top = F64(night.shelf())
+  corner = shelf_corner(night)
+  (left, top) = (corner.x, F64(night.shelf()))
   upright(pen, point(left, wall_y - 4.0, top), () => {
     glow(pen, "255 205 120", 0.3, 9.0, 3.0, 15.0)
     for x in [6.0, 19.0] {
@@ -19,7 +20,7 @@ pub fn draw(pen: Pen, night: Night, is_served: Bool, seconds: F64) {
     }
   })
 
-  plain_block(pen, wood, point(left, 3.0, top - 1.0), point(21.0, wall_y - 3.0, 1.0))
+  plain_block(pen, wood, corner, shelf_size)
   upright(pen, point(left + 17.5, 11.0, top), () => draw_plant(pen))
   upright(pen, point(left + 7.5, 8.0, top), () => {
     oval(pen, "rgb(26 14 40 / 0.3)", 0.2, 0.0, 5.0, 0.9)
