@@ -295,3 +295,29 @@ test "so does Wednesday's" {
   expect play.says("It tips!") and play.says("Legs: front right 1 long, back right 1 short.")
   play.expect_underside(body)
 }
+
+// Whether the shelf's board, less `margin` steps all round, is between this point and the player.
+fn Play.is_behind_shelf(self, at: Point, margin: F64) -> Bool {
+  (left, top) = (F64(8 * @climb.night.places.size + 7), F64(@climb.night.shelf()))
+  List.filled_by(200, step => at + point(-0.3, -1.0, 0.33) * (0.1 * F64(step))).any(it => {
+    it.x > left + margin and it.y > 3.0 + margin and top - 1.0 + margin < it.z < top - margin
+  })
+}
+
+test "the shelf hides just the part of a seat that's under it" {
+  set_time_limit(120s)
+  var play = mondays_last_chair(each([8, 9, 7, 8], [7, 9, 7, 9]))
+  body = play.watch(810)
+  var hidden = 0
+  for half_steps in -9..=9 {
+    spot = body.at(6.15, 0.5 * F64(half_steps), 1.0)
+    is_wood = has_hue(play.color(spot), 24.0)
+    if not play.is_behind_shelf(spot, -0.1) { expect not is_wood }
+    if play.is_behind_shelf(spot, 0.1) {
+      expect is_wood
+      hidden += 1
+    }
+  }
+
+  expect hidden > 0
+}
