@@ -1,4 +1,5 @@
-// The room that a thing takes up, for telling whether two things meet.
+// The room that a thing takes up, for telling whether two things meet and which is in front.
+import ./camera { toward_player }
 import ./night { Night }
 import ./space { Point, cell, point, wall_y }
 
@@ -43,3 +44,7 @@ pub fn Solid.meets(self, other: Solid) -> Bool {
 
   true
 }
+
+// Whether this is between the player and any of `other`. If the two don't meet, it's then in front
+// wherever they overlap in the picture.
+pub fn Solid.hides(self, other: Solid) -> Bool { @swept(toward_player * -1.0).meets(other) }

@@ -30,7 +30,7 @@ pub fn draw_floating(pen: Pen, climb: Climb, is_holding: Bool, timing: Timing) {
     shadows.draw(pen, climb.place, chair.ground, body)
     shadows.draw_help(pen, climb.place, chair, climb.night.help)
     pen.translate(0, -5.0 * (1.0 - arrived))
-    chairs.draw(pen, body, chair.legs, look, side => {
+    chairs.draw(pen, climb.night, body, chair.legs, look, side => {
       if side == :top { tea.draw_cup(pen, body, body.cup(0.0), 1.0, timing.seconds) }
     })
   })
@@ -68,7 +68,7 @@ pub fn draw_landing(pen: Pen, climb: Climb, attempt: Attempt, timing: Timing) {
   look = look_of(climb, attempt.place, climb.attempts.size, mood)
   spilled = progress(time, settled_at, fallen_at)
   faded(pen, 1.0 - folded, () => {
-    chairs.draw(pen, body, attempt.stance.legs, look, side => {
+    chairs.draw(pen, climb.night, body, attempt.stance.legs, look, side => {
       if side == :top {
         fullness = mix(1.0, kept, spilled)
         faded(pen, cup_opacity, () => tea.draw_cup(pen, body, cup, fullness, timing.seconds))
@@ -143,6 +143,7 @@ pub fn draw_landed(pen: Pen, climb: Climb, timing: Timing) {
     draw_napkins(pen, attempt, body)
     chairs.draw(
       pen,
+      climb.night,
       body,
       attempt.stance.legs,
       if has_won { look } else { look.dimmed() },

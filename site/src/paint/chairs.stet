@@ -3,9 +3,10 @@ import browser
 import ../camera { flatten, toward_player }
 import ../corners { Corner, Steps }
 import ../figure { Figure, Side, half_seat }
-import ../night { Model }
+import ../night { Model, Night }
 import ../space { Point, point }
 import ./pen { Pen, Tint, box, curve, disc, line, on_plane, oval, plain_block, shape, upright }
+import ./shelf { around_board }
 
 pub type Mood = curious | straining | glad | worried | asleep
 
@@ -39,16 +40,23 @@ const ink = "#20182a"
 
 // Draws from far to near. The back is behind all the rest, and the seat comes between the things
 // on its two sides. `draw_loose` draws whatever is on one side and isn't part of the chair.
-pub fn draw(pen: Pen, figure: Figure, legs: Steps, look: Look, draw_loose: fn(Side)) {
-  on_plane(pen, figure.spine(), figure.right, figure.up, () => draw_back(pen, look))
+pub fn draw(pen: Pen, night: Night, figure: Figure, legs: Steps, look: Look, draw_loose: fn(Side)) {
+  around_board(pen, night, figure.solid_back(look.model), () => {
+    on_plane(pen, figure.spine(), figure.right, figure.up, () => draw_back(pen, look))
+  })
 
   seen = figure.side_seen()
   far_to_near: List<Side> = if seen == :top { [:underside, :top] } else { [:top, :underside] }
   for side in far_to_near {
-    if side == seen { draw_seat(pen, figure, look.tint) }
+    if side == seen {
+      around_board(pen, night, figure.solid_seat(), () => draw_seat(pen, figure, look.tint))
+    }
+
     if side == :underside {
       for corner in Corner.all.sorted_by(it => figure.hip(it).dot(toward_player)) {
-        draw_leg(pen, figure, corner, legs.at(corner), look)
+        around_board(pen, night, figure.solid_leg(corner), () => {
+          draw_leg(pen, figure, corner, legs.at(corner), look)
+        })
       }
     }
 

@@ -1,7 +1,8 @@
 // The high shelf, and the cat who's waiting on it.
 import browser
+import ../camera { flatten }
 import ../night { Night }
-import ../solid { shelf_corner, shelf_size }
+import ../solid { Solid, shelf_corner, shelf_size }
 import ../space { point, wall_y }
 import ./pen { Pen, Tint, box, curve, disc, faded, glow, oval, plain_block, shape, upright, write }
 
@@ -27,6 +28,29 @@ pub fn draw(pen: Pen, night: Night, is_served: Bool, seconds: F64) {
     if is_served { draw_sitting_cat(pen, seconds) } else { draw_sleeping_cat(pen, seconds) }
   })
 }
+
+// The shelf is drawn before the chairs. This has `draw_part` leave the board showing, if the
+// board is in front of that part.
+pub fn around_board(pen: Pen, night: Night, part: Solid, draw_part: fn()) {
+  if not solid.shelf(night).hides(part) { return draw_part() }
+  pen.save()
+  pen.begin_path()
+  pen.rect(-1000, -1000, 2000, 2000)
+  for index, share in board_outline {
+    spot = flatten(shelf_corner(night) + shelf_size.times(share))
+    if index == 0 { pen.move_to(spot.x, spot.y) } else { pen.line_to(spot.x, spot.y) }
+  }
+
+  pen.clip(:evenodd)
+  draw_part()
+  pen.restore()
+}
+
+// The six corners of the board that go round its edge in the picture.
+const board_outline = [
+  point(0.0, 0.0, 0.0), point(1.0, 0.0, 0.0), point(1.0, 0.0, 1.0),
+  point(1.0, 1.0, 1.0), point(0.0, 1.0, 1.0), point(0.0, 1.0, 0.0),
+]
 
 fn draw_plant(pen: Pen) {
   for lean in [-2.6, -1.2, 0.3, 1.5, 2.8] {
