@@ -321,3 +321,15 @@ test "the shelf hides just the part of a seat that's under it" {
 
   expect hidden > 0
 }
+
+test "a spare that folds flat beside the shelf stays out of it" {
+  set_time_limit(120s)
+
+  // This seat is a step too low, so what lies on it is level with the shelf.
+  var play = mondays_last_chair([7, 10, 7, 7])
+  play.finish()
+  play.drop([8, 5, 5, 11])
+  _ = play.watch(2500)
+  expect play.is_paint(play.color(point(29.0, 12.0, 29.0)))
+  expect has_hue(play.color(point(31.3, 12.0, 29.0)), 24.0)
+}
