@@ -27,6 +27,15 @@ pub fn braced(attempt: Attempt) -> Figure {
   between(attempt.place, attempt.stance.legs, seat, seat, 0.0, 0.0)
 }
 
+pub const folded_size = point(7.2, 7.2, 1.0)
+
+// The nearest bottom corner of a chair that has fallen and folded flat.
+pub fn folded_corner(attempt: Attempt) -> Point {
+  corner = attempt.low_corner()
+  spot = under(attempt.place, corner, F64(attempt.stance.ground.at(corner)))
+  spot - point(folded_size.x, folded_size.y, 0.0) * 0.5
+}
+
 // Where the chair of this `attempt` is, which is the one that's landing in `climb`.
 pub fn figure_at(climb: Climb, attempt: Attempt, time: F64) -> Figure {
   (place, legs, seat) = (attempt.place, attempt.stance.legs, attempt.landing.seat)

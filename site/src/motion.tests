@@ -144,12 +144,15 @@ fn outline(body: Figure) -> List<(Point, Point)> {
   lines
 }
 
-// Whether the chair is in the shelf's board, or within `margin` steps of it.
-fn is_in_shelf(body: Figure, night: Night, margin: F64 = 0.0) -> Bool {
+// Whether a line goes into the shelf's board, or within `margin` steps of it.
+fn cuts_shelf(from: Point, to: Point, night: Night, margin: F64) -> Bool {
   low = point(F64(8 * night.places.size + 7), 3.0, F64(night.shelf() - 1))
-  high = low + point(21.0, 14.0, 1.0)
   extra = point(margin, margin, margin)
-  outline(body).any(((from, to)) => cuts(from, to, low - extra, high + extra))
+  cuts(from, to, low - extra, low + point(21.0, 14.0, 1.0) + extra)
+}
+
+fn is_in_shelf(body: Figure, night: Night, margin: F64 = 0.0) -> Bool {
+  outline(body).any(((from, to)) => cuts_shelf(from, to, night, margin))
 }
 
 fn expect_out_of_shelf(climb: Climb, every_ms: Int) {
@@ -158,7 +161,13 @@ fn expect_out_of_shelf(climb: Climb, every_ms: Int) {
     expect not is_in_shelf(pose(climb, F64(frame * every_ms)), climb.night)
   }
 
-  expect attempt.landing.verdict == :tips or not is_in_shelf(braced(attempt), climb.night)
+  if attempt.landing.verdict == :tips {
+    // This is the right edge of the folded chair, halfway up.
+    edge = folded_corner(attempt) + point(folded_size.x, 0.0, 0.5)
+    expect not cuts_shelf(edge, edge + point(0.0, folded_size.y, 0.0), climb.night, 0.0)
+  } else {
+    expect not is_in_shelf(braced(attempt), climb.night)
+  }
 }
 
 // A night whose chairs all fit, up to this many places before the last.
@@ -177,7 +186,7 @@ test "no last chair enters the shelf, and nor does a spare on top of one" {
   var climb = near_the_top(each(0..7), 0)
 
   // The earlier last chair is too low, or it's wedged at a slant.
-  if each(none, some([-2, 0, 0, 0]), some([0, 0, -1, 0])) is some(misses) {
+  if each(none, some([-1, 0, 0, 0]), some([-2, 0, 0, 0]), some([0, 0, -1, 0])) is some(misses) {
     stretch(edit climb, misses.map(it => Miss(it)))
     climb.drop_chair()
   }

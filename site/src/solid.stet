@@ -10,6 +10,15 @@ pub data Solid { middle: Point, arms: List<Point> }
 // This is longer than any way across the room.
 const far = 200.0
 
+// An upright box, from its nearest bottom corner.
+pub fn block(corner: Point, size: Point) -> Solid {
+  half = size * 0.5
+  Solid {
+    middle: corner + half,
+    arms: [point(half.x, 0.0, 0.0), point(0.0, half.y, 0.0), point(0.0, 0.0, half.z)],
+  }
+}
+
 // The shelf's board, as its nearest bottom corner and its size.
 pub const shelf_size = point(21.0, wall_y - 3.0, 1.0)
 
@@ -19,11 +28,7 @@ pub fn shelf_corner(night: Night) -> Point {
 
 // The wall stops nothing, so the board goes on into it, and no chair can slip round behind.
 pub fn shelf(night: Night) -> Solid {
-  half = (shelf_size + point(0.0, far, 0.0)) * 0.5
-  Solid {
-    middle: shelf_corner(night) + half,
-    arms: [point(half.x, 0.0, 0.0), point(0.0, half.y, 0.0), point(0.0, 0.0, half.z)],
-  }
+  block(shelf_corner(night), shelf_size + point(0.0, far, 0.0))
 }
 
 // All that this would pass through, if it went on and on in one direction.

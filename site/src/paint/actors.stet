@@ -157,9 +157,7 @@ pub fn draw_landed(pen: Pen, climb: Climb, timing: Timing) {
 }
 
 fn draw_folded(pen: Pen, attempt: Attempt, number: Int) {
-  corner = attempt.low_corner()
-  spot = under(attempt.place, corner, F64(attempt.stance.ground.at(corner)))
-  chairs.draw_folded(pen, spot, paint_of(number))
+  chairs.draw_folded(pen, motion.folded_corner(attempt), motion.folded_size, paint_of(number))
 }
 
 fn draw_napkins(pen: Pen, attempt: Attempt, body: Figure) {

@@ -189,10 +189,9 @@ fn draw_bag(pen: Pen) {
   disc(pen, "#f6c560", 6.3, 2.8, 0.25)
 }
 
-// What's left of a chair that fell. It's one step thick, and lies on the cell round `middle`.
-pub fn draw_folded(pen: Pen, middle: Point, tint: Tint) {
-  corner = middle - point(3.6, 3.6, 0.0)
-  plain_block(pen, tint, corner, point(7.2, 7.2, 1.0))
+// What's left of a chair that fell, from its nearest bottom corner.
+pub fn draw_folded(pen: Pen, corner: Point, size: Point, tint: Tint) {
+  plain_block(pen, tint, corner, size)
   upright(
     pen,
     corner,
