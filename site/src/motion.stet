@@ -4,7 +4,7 @@ import ./balance { full_cup }
 import ./climb { Attempt, Climb }
 import ./corners { Corner, Steps }
 import ./figure { Cup, Figure, between, furthest_lean }
-import ./night { Model }
+import ./night { Model, Night }
 import ./solid
 import ./space { Point, point, progress, smooth, under }
 import ./surface { Surface }
@@ -16,6 +16,9 @@ pub const fallen_at = 1500.0
 
 // A chair spends its last moments pulling its legs upright, to be stood on.
 const bracing_time = 400.0
+
+// A chair is moved out of the shelf's way by this much at a time.
+const nudge = 0.05
 
 pub fn duration(attempt: Attempt) -> F64 {
   if attempt.landing.tea() == full_cup { 1900.0 } else { 2800.0 }
@@ -29,11 +32,14 @@ pub fn braced(attempt: Attempt) -> Figure {
 
 pub const folded_size = point(7.2, 7.2, 1.0)
 
-// The nearest bottom corner of a chair that has fallen and folded flat.
-pub fn folded_corner(attempt: Attempt) -> Point {
+// The nearest bottom corner of a chair that has fallen and folded flat. It lies in the middle of
+// its cell, or up against the shelf's end if it would be in the shelf or behind it.
+pub fn folded_corner(night: Night, attempt: Attempt) -> Point {
   corner = attempt.low_corner()
   spot = under(attempt.place, corner, F64(attempt.stance.ground.at(corner)))
-  spot - point(folded_size.x, folded_size.y, 0.0) * 0.5
+  centered = spot - point(folded_size.x, folded_size.y, 0.0) * 0.5
+  if not solid.shelf(night).hides(solid.block(centered, folded_size)) { return centered }
+  Point { ..centered, x: solid.shelf_corner(night).x - folded_size.x - nudge }
 }
 
 // Where the chair of this `attempt` is, which is the one that's landing in `climb`.
@@ -70,9 +76,6 @@ pub fn figure_at(climb: Climb, attempt: Attempt, time: F64) -> Figure {
   ends = [seat, attempt.landing.swing].map(end => between(place, legs, end, end, 0.0, 1.0))
   kept_off_shelf(climb, leaning, ends)
 }
-
-// A chair is moved out of the shelf's way by this much at a time.
-const nudge = 0.05
 
 // Slides a leaning seat back to the left until the chair is clear of the shelf, with its feet where
 // they were. `ends` are the poses that it leans between.

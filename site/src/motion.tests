@@ -163,7 +163,7 @@ fn expect_out_of_shelf(climb: Climb, every_ms: Int) {
 
   if attempt.landing.verdict == :tips {
     // This is the right edge of the folded chair, halfway up.
-    edge = folded_corner(attempt) + point(folded_size.x, 0.0, 0.5)
+    edge = folded_corner(climb.night, attempt) + point(folded_size.x, 0.0, 0.5)
     expect not cuts_shelf(edge, edge + point(0.0, folded_size.y, 0.0), climb.night, 0.0)
   } else {
     expect not is_in_shelf(braced(attempt), climb.night)

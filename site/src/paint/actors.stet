@@ -64,7 +64,7 @@ pub fn draw_landing(pen: Pen, climb: Climb, attempt: Attempt, timing: Timing) {
     shadows.draw(pen, attempt.place, attempt.stance.ground, body)
   }
 
-  faded(pen, folded, () => draw_folded(pen, attempt, climb.attempts.size))
+  faded(pen, folded, () => draw_folded(pen, climb, attempt, climb.attempts.size))
   look = look_of(climb, attempt.place, climb.attempts.size, mood)
   spilled = progress(time, settled_at, fallen_at)
   faded(pen, 1.0 - folded, () => {
@@ -132,7 +132,7 @@ fn draw_dust(pen: Pen, attempt: Attempt, share: F64) {
 pub fn draw_landed(pen: Pen, climb: Climb, timing: Timing) {
   for number, attempt in climb.attempts {
     if attempt.landing.verdict == :tips {
-      draw_folded(pen, attempt, number)
+      draw_folded(pen, climb, attempt, number)
       continue
     }
 
@@ -156,8 +156,9 @@ pub fn draw_landed(pen: Pen, climb: Climb, timing: Timing) {
   }
 }
 
-fn draw_folded(pen: Pen, attempt: Attempt, number: Int) {
-  chairs.draw_folded(pen, motion.folded_corner(attempt), motion.folded_size, paint_of(number))
+fn draw_folded(pen: Pen, climb: Climb, attempt: Attempt, number: Int) {
+  corner = motion.folded_corner(climb.night, attempt)
+  chairs.draw_folded(pen, corner, motion.folded_size, paint_of(number))
 }
 
 fn draw_napkins(pen: Pen, attempt: Attempt, body: Figure) {
