@@ -213,6 +213,33 @@ test "the shelf keeps no last chair from falling, and makes none jump" {
   })
 }
 
+// This takes each seat as it's drawn, where Surface has only its height at each corner.
+fn expect_out_of_earlier_seats(climb: Climb) {
+  if climb.attempt() is none { return }
+  seats = climb.attempts.filter(earlier => earlier.landing.verdict != :tips).map(braced)
+  for time in 0..=2800 by 100 {
+    body = pose(climb, F64(time))
+    for seat in seats {
+      for corner in Corner.all {
+        ends = [body.foot(corner), body.hip(corner)].map(end => {
+          at = end - seat.middle
+          point(at.x, at.y, at.z - at.x * seat.right.z - at.y * seat.back.z)
+        })
+
+        expect not cuts(ends[0], ends[1], point(-6.4, -6.4, 0.0), point(6.4, 6.4, 0.999))
+      }
+    }
+  }
+}
+
+test "a chair that falls off a slanted seat keeps its legs out of it" {
+  var climb = near_the_top(0, 0)
+  stretch(edit climb, [0, 0, 2, 1])
+  climb.drop_chair()
+  stretch(edit climb, [0, 0, 0, 3])
+  expect_out_of_earlier_seats(climb)
+}
+
 test "near the shelf, no chair goes through anything, however far off its legs are" (
   night: NightNumber,
   is_last: Bool,
