@@ -240,6 +240,15 @@ test "a chair that falls off a slanted seat keeps its legs out of it" {
   expect_out_of_earlier_seats(climb)
 }
 
+test "no leg enters the seat of a chair that's wedged at a slant" {
+  set_time_limit(120s)
+  var climb = near_the_top(each(0, 3), each(0, 1))
+  misses = each([0, 0, 2, 1], [0, 1, 1, 0], [0, -1, -1, 0], [0, 1, 0, -1], [0, -1, -2, -1])
+  stretch(edit climb, misses.map(it => Miss(it)))
+  climb.drop_chair()
+  try_near_misses(climb, true, (tried, _) => expect_out_of_earlier_seats(tried))
+}
+
 test "near the shelf, no chair goes through anything, however far off its legs are" (
   night: NightNumber,
   is_last: Bool,
@@ -251,6 +260,7 @@ test "near the shelf, no chair goes through anything, however far off its legs a
     stretch(edit climb, misses)
     expect_out_of_shelf(climb, 50)
     expect_legs_clear(climb)
+    expect_out_of_earlier_seats(climb)
     climb.drop_chair()
   }
 }
