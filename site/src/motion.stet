@@ -127,16 +127,16 @@ fn topple(climb: Climb, attempt: Attempt, start: Figure, share: F64) -> Figure {
   (surface, shelf, model) = (Surface(climb), solid.shelf(climb.night), model_in(climb))
   var last_clear = start, degrees = 0, skid = 0.0
   for _ in 0..(share * F64(furthest_degrees)).to_int_clamped(0, furthest_degrees) {
-    var next = toppled(attempt, start, degrees + 1, skid)
+    var next = toppled(attempt, surface, start, degrees + 1, skid)
     can_skid = next.up.z > skidding_degrees.to_radians().cos()
     furthest = if can_skid { skid + longest_skid } else { skid }
     while skid < furthest and next.meets(model, shelf) {
       skid += nudge
-      next = toppled(attempt, start, degrees + 1, skid)
+      next = toppled(attempt, surface, start, degrees + 1, skid)
     }
 
     if degrees < resting_degrees and next.meets(model, shelf) {
-      next = toppled(attempt, start, degrees, skid)
+      next = toppled(attempt, surface, start, degrees, skid)
     } else {
       degrees += 1
     }
@@ -152,11 +152,11 @@ fn topple(climb: Climb, attempt: Attempt, start: Figure, share: F64) -> Figure {
 }
 
 // The chair once it has turned this far the way that its weight went, and skidded this far left.
-fn toppled(attempt: Attempt, start: Figure, degrees: Int, skid: F64) -> Figure {
+fn toppled(attempt: Attempt, surface: Surface, start: Figure, degrees: Int, skid: F64) -> Figure {
   plumb = attempt.stance.plumb(attempt.landing.seat)
   toward = point(F64(plumb.x), F64(plumb.y), 0.0).normalize_or_zero()
   over = turned(start, start.foot(attempt.low_corner()), toward, F64(degrees).to_radians())
-  skidded(kept_on(attempt.stance.ground, over), attempt.place, skid)
+  kept_on(surface, attempt.place, skidded(over, attempt.place, skid))
 }
 
 // Moves the chair to the left. No foot skids off its own cell, or into whatever is on the next.
@@ -191,8 +191,13 @@ fn turn(vector: Point, toward: Point, angle: F64) -> Point {
 }
 
 // Lifts the chair until no foot is below the ground that it stood on, and by a hair more.
-fn kept_on(ground: Steps, figure: Figure) -> Figure {
-  sunk = Corner.all.map(corner => F64(ground.at(corner)) - figure.foot(corner).z).max() else 0.0
+fn kept_on(surface: Surface, place: Int, figure: Figure) -> Figure {
+  depths = Corner.all.map(corner => {
+    (home, foot) = (under(place, corner, 0.0), figure.foot(corner))
+    surface.height_at(home.x, home.y) + surface.rise(home, foot) - foot.z
+  })
+
+  sunk = depths.max() else 0.0
   lift = point(0.0, 0.0, max(sunk, 0.0) + 0.01)
   Figure { ..figure, middle: figure.middle + lift, feet: figure.feet.map(foot => foot + lift) }
 }
@@ -212,5 +217,6 @@ fn hits(figure: Figure, surface: Surface) -> Bool {
 }
 
 fn is_buried(at: Point, surface: Surface) -> Bool {
+  if at.z < surface.height_at(at.x, at.y) + surface.rise(at, at) { return true }
   [-0.5, 0.5].any(dx => [-0.5, 0.5].any(dy => at.z < surface.height_at(at.x + dx, at.y + dy)))
 }
