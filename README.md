@@ -20,6 +20,16 @@ It's written in Stet, whose pages are experimental. It has only been tried in Ch
 - **Every chair becomes ground.** A crooked or rocking one is wedged as it is. One that tips folds flat, and raises one cell by a step.
 - **There are three spares** each night. A fall uses one, and so does a last chair that's crooked, rocking or too low, in which case the spare stands on top of it.
 
+## How a landing is drawn
+
+The verdict is decided first, and the picture only acts it out, so nothing here changes a score.
+
+- **Solid to a falling chair** are the floor, the stairs, the piles, the seats of earlier chairs and the space under them, folded chairs, and the shelf's board. They stop its legs, and the corners of its seat. The board stops all of the seat, and the back too. The air under the board and over it is free, and the board hides the part of a chair that's under it.
+- **Only scenery** are the wall and all that hangs on it, the shelf's brackets, the cat and her plant, the sugar, and the backs of earlier chairs. A chair's own coat or handbag, its cup and its tea are stopped by nothing.
+- **A chair that tips** goes the way that its weight went, until it hits something solid or has turned by 42 degrees. Its cup goes over with it. One that falls toward the player stops sooner, while its face can still be seen.
+- **Beside the shelf** there's no room to lean, so the seat is held back. If the chair tips that way, its feet skid out from under it until it's 45 degrees from upright, and it stops against the board. One that comes down on top of the board rests there, unless it has hardly begun to fall. A chair that would fold flat into the board folds up against its end.
+- **A seat shows the side that faces the player,** which is cream on top and the chair's own paint underneath, and hides whatever is behind it.
+
 ## What's proved
 
 These hold for every input, short of numbers that overflow 64 bits, where the code would panic.
@@ -36,9 +46,11 @@ These hold for every input, short of numbers that overflow 64 bits, where the co
 ## What's only tested
 
 - That the ground under a chair is the night's stairs and piles, that spares, sugar and stars are counted rightly, and that each night can be won with three stars.
-- That no leg is drawn through a surface while a chair falls, rocks or topples. That's tried on generated climbs, along the middle of each leg.
+- That no leg is drawn through the floor, a stair, a pile or an earlier chair's seat while a chair falls, rocks or topples. That's tried on generated climbs, along the middle of each leg.
+- That no leg, seat, back or folded chair enters the shelf. That's tried on every last chair whose legs are up to two steps off, on such spares over a low or slanted last chair, and on generated climbs.
+- That a chair falls the way its weight went, keeps its face toward the player, and still plainly falls beside the shelf.
 - That keys, the mouse and fingers drive the rules as described, even when a hold is interrupted.
-- What the page shows. Tests read back the words, the totals and the plan of the feet, and read the shadows, rings, motes, a leg and the cup from the canvas's pixels.
+- What the page shows. Tests read back the words, the totals and the plan of the feet, and read the shadows, rings, motes, a leg and the cup from the canvas's pixels. They also read which side of a falling seat is seen, for each kind of chair, and what the seat and the shelf hide.
 
 The scenery was checked by eye. The code for the sounds runs in the tests, but nobody has listened to them.
 
@@ -49,7 +61,7 @@ It's all in site/src.
 | | |
 |-|-|
 | The rules | corners, chair, balance, night, climb and progress. The seven nights are in week |
-| From steps to the screen | space, surface, figure, motion and camera |
+| From steps to the screen | space, surface, solid, figure, motion and camera |
 | The painting | paint/, starting from scene |
 | The state | game, and sound |
 | The views | app, stage, controls, report, cards and header, with their sentences in words |
