@@ -65,6 +65,12 @@ pub type Climb {
   claim if @outcome != :climbing { @chair.is_ready() }
   // Going for the aim is always enough to reach the shelf, however the earlier chairs turned out.
   claim @chair.aim >= @night.places[@place].mark
+  // Every chair that has landed was judged by the weight of the model that belongs in its place.
+  claim every attempt in @attempts {
+    0 <= attempt.place <= @place
+      and attempt.stance.weight == @night.places[attempt.place].model.weight()
+      and attempt.landing == attempt.stance.land()
+  }
 
 pub fn Climb.new(night: Night) -> Climb {
   start = night.start
@@ -105,13 +111,16 @@ pub fn Climb.release(edit self) -> Bool {
   @chair.release()
 }
 
-// How the chair will land. There's no answer until all four of its legs are set.
+// How the chair will land, by its own weight. There's no answer until all four of its legs are set.
 pub fn Climb.attempt(self) -> Attempt? {
   claim (result is not none) == (@outcome == :climbing and @chair.set_count == 4)
   claim if result is some(attempt) {
     attempt.place == @place
+      and attempt.first == @chair.first
+      and attempt.aim == @chair.aim
       and attempt.stance.ground == @chair.ground
       and attempt.stance.legs == @chair.legs
+      and attempt.stance.weight == @night.places[@place].model.weight()
       and attempt.landing == attempt.stance.land()
   }
 

@@ -1,6 +1,6 @@
-import ./night { Pile, Place }
+import ./night { Model, Pile, Place }
 
-fn two_stairs() -> Climb {
+fn two_stairs(second: Model = :stool) -> Climb {
   Climb(Night {
     day: "Someday",
     title: "Two stairs",
@@ -12,7 +12,7 @@ fn two_stairs() -> Climb {
       Place { column: Column { stair: 2 }, model: :stool, mark: 9, drop: 3 },
       Place {
         column: Column { stair: 4, back: Pile { height: 3 } },
-        model: :stool,
+        model: second,
         mark: 18,
         drop: 3,
       },
@@ -97,4 +97,14 @@ test "the fourth fall ends the night" {
   expect climb.outcome == :out_of_chairs and climb.stars() == 0
   climb.drop_chair()
   expect not climb.grow() and climb.attempts.size == 4
+}
+
+test "the same legs get a different verdict under a different chair" {
+  // The back legs are two steps short. They carry a stool's weight 2.3 steps back, a bistro chair's
+  // 3.6 and a ladderback's 4.1, and the back feet are at 4.
+  (model, stays_up) = each((Model.stool, true), (Model.bistro, true), (Model.ladderback, false))
+  var climb = two_stairs(second: model)
+  build(edit climb, Steps.even(9))
+  build(edit climb, Steps(18, 18, 16, 16))
+  expect climb.attempts[1].landing.verdict == if stays_up { :stands } else { :tips }
 }
