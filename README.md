@@ -13,7 +13,9 @@ It's written in Stet, whose pages are experimental. It has only been tried in Ch
 
 ## How the brief was filled in
 
-- **Legs** start four steps long. The one over the highest ground goes first, and the rest follow round the seat. A leg speeds up as it's held, and stops at a limit. One that meets the ground pushes the floating chair up.
+- **Legs** start four steps long. The one over the highest ground goes first, and the rest follow round the seat. If the highest ground is a tie, the earliest of front left, front right, back right and back left goes first. A leg speeds up for ten steps as it's held, until a step takes two thirds of the time. One that meets the ground pushes the floating chair up.
+- **The aim** is the height that a seat ought to land at, where its sugar hangs. It's the place's mark, or six steps above the highest ground under the chair if that's more.
+- **A leg's limits.** It can't be set at less than five steps. The first leg stops growing when it would hold its corner two steps above the aim, and the others at eight above the aim. So holding all four until they stop never keeps a full cup.
 - **The first leg** decides the seat's height, and gets a ring on every night. Fitting it catches the sugar, unless the chair falls, and on the last chair it's enough to reach the shelf.
 - **A tap** that's too short to grow a step sets nothing. A hold that's interrupted, as by leaving the tab, counts as letting go.
 - **Balance** is worked out in whole numbers. The seat is rigid, the feet stay where they land, and a tilt carries the center of weight sideways by its height times the slope. A chair *tips* if it can come down into a pose with its weight on or outside the edge of its feet. Otherwise it *rocks* if it can rest in two poses, and *stands* if it can rest in just one, which may be crooked or on three feet.

@@ -31,14 +31,24 @@ pub type Chair {
   // The first leg is over the highest ground, so that no other starts out too long to match it.
   claim every corner: Corner { @ground.at(corner) <= @ground.at(@first) }
   claim @ground.at(@first) + stub < @aim
-  claim @reach(@first) <= @aim + first_leg_slack
+  claim every corner: Corner { @reach(corner) <= @limit(corner) }
+
+// The furthest that a leg may reach. This has its own numbers, so that it checks the code's.
+pub spec fn Chair.limit(self, corner: Corner) -> Int {
+  if corner == @first { @aim + 2 } else { @aim + 8 }
+}
 
 // The chair aims for `mark`, or for higher if the ground has come too close to that. It floats
 // `drop` steps above its aim.
 pub fn Chair.new(ground: Steps, mark: Int, drop: Int) -> Chair {
   require drop >= 0
-  claim result.ground == ground and result.legs == Steps.even(stub) and result.set_count == 0
-  claim result.aim >= mark and result.hover == result.aim + drop
+  claim result.ground == ground and result.legs == Steps.even(4) and result.set_count == 0
+  claim result.aim == max(mark, ground.highest() + 6) and result.hover == result.aim + drop
+
+  // If the highest ground is a tie, the earliest corner round from the front left goes first.
+  claim every corner: Corner {
+    if ground.at(corner) == ground.highest() { Int(result.first) <= Int(corner) }
+  }
 
   aim = max(mark, ground.highest() + stub + 2)
   first = Corner.all.first_where(corner => ground.at(corner) == ground.highest())
@@ -79,6 +89,8 @@ pub fn Chair.gap(self, corner: Corner) -> Int {
 // The reach that the current leg should stop at. The first one goes for the aim, and the rest have
 // to match the first.
 pub fn Chair.target(self) -> Int {
+  claim result == if @is_set(@first) { @ground.at(@first) + @legs.at(@first) } else { @aim }
+
   // Every leg that's yet to grow is short of it.
   claim every corner: Corner {
     if @legs.at(corner) == stub { @reach(corner) < result }
@@ -100,7 +112,9 @@ pub fn Chair.grow(edit self) -> Bool {
   }
 
   claim identical(self, Chair { ..old self, legs: @legs, hover: @hover })
+  claim @hover == max(old @hover, @ground.plus(@legs).highest())
   claim @hover == old @hover or (any corner: Corner { @gap(corner) == 0 })
+  claim result == (old @current() is some(corner) and old @reach(corner) < @limit(corner))
 
   // The limit never keeps a leg from its target.
   claim if old @current() is some(corner) and old @reach(corner) < old @target() { result }

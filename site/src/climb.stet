@@ -91,9 +91,20 @@ fn chair_for(night: Night, place: Int, ground: Steps) -> Chair {
   Chair(ground, night.places[place].mark, night.places[place].drop)
 }
 
+spec fn has_same_job(one: Chair, other: Chair) -> Bool {
+  one.ground == other.ground and one.aim == other.aim and one.first == other.first
+}
+
 pub fn Climb.grow(edit self) -> Bool {
   claim identical(self, Climb { ..old self, chair: @chair })
-  claim every corner: Corner { @chair.legs.at(corner) >= old @chair.legs.at(corner) }
+  claim has_same_job(@chair, old @chair) and @chair.set_count == old @chair.set_count
+  claim result
+    == (old @chair.current() is some(corner) and old @chair.reach(corner) < @chair.limit(corner))
+  claim every corner: Corner {
+    is_stretched = result and old @chair.current() == corner
+    @chair.legs.at(corner) == old @chair.legs.at(corner) + Int(is_stretched)
+  }
+
   claim if old @chair.current() is some(corner) and old @chair.reach(corner) < old @chair.target() {
     @chair.legs.at(corner) == old @chair.legs.at(corner) + 1
   }
@@ -103,7 +114,10 @@ pub fn Climb.grow(edit self) -> Bool {
 
 pub fn Climb.release(edit self) -> Bool {
   claim identical(self, Climb { ..old self, chair: @chair })
+  claim has_same_job(@chair, old @chair) and @chair.hover == old @chair.hover
   claim @chair.legs == old @chair.legs
+  claim result == (old @chair.current() is some(corner) and @chair.legs.at(corner) > stub)
+  claim @chair.set_count == old @chair.set_count + Int(result)
   claim if old @chair.current() is some(corner) and @chair.legs.at(corner) > stub {
     @chair.is_set(corner)
   }
@@ -128,6 +142,12 @@ pub fn Climb.attempt(self) -> Attempt? {
   weight = @night.places[@place].model.weight()
   stance = Stance { ground: @chair.ground, legs: @chair.legs, weight }
   Attempt { place: @place, first: @chair.first, aim: @chair.aim, stance, landing: stance.land() }
+}
+
+// A player can't get by without judging, by holding every leg until it stops.
+pub proof fn legs_at_their_limits_spill(climb: Climb) {
+  require every corner: Corner { climb.chair.reach(corner) == climb.chair.limit(corner) }
+  claim if climb.attempt() is some(attempt) { attempt.landing.tea() < full_cup }
 }
 
 // Makes the chair part of the ground, and brings on the next. If it tipped, or was the last and

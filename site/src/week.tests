@@ -24,3 +24,8 @@ test "no pile hides the one behind it, and the stairs only go up" {
     for i in 1..columns.size { expect columns[i].stair >= columns[i - 1].stair }
   }
 }
+
+test "a leg speeds up for ten steps, until a step takes two thirds of the time" {
+  times = [0, 1, 5, 9, 10, 11, 40].map(steps_grown => nights[0].step_time(steps_grown).ms())
+  expect times == [480, 464, 400, 336, 320, 320, 320]
+}
