@@ -41,6 +41,10 @@ pub fn Stance.touches(self, seat: Steps, corner: Corner) -> Bool {
 pub fn Stance.plumb(self, seat: Steps) -> Plumb {
   claim result.x == weight_x(self, seat) and result.y == weight_y(self, seat)
 
+  // A tilt only ever carries the weight downhill.
+  claim moves_downhill(@weight.x, result.x, seat.front_right - seat.front_left)
+  claim moves_downhill(@weight.y, result.y, seat.back_left - seat.front_left)
+
   // This is four times the weight's height above the average foot. Dividing by four and by the
   // span is what makes 32 units to a step.
   height = @legs.total() + 4 * @weight.above_seat
@@ -50,10 +54,18 @@ pub fn Stance.plumb(self, seat: Steps) -> Plumb {
   }
 }
 
-// A weight that's exactly over the edge goes over.
+// A weight that's exactly over an outer edge, between two neighboring feet, goes over.
 fn Plumb.is_inside_legs(self) -> Bool { @x.abs() < foot_offset and @y.abs() < foot_offset }
 
-// The spec functions below say what a verdict means. They share no sums with the code.
+// The spec functions below say what a verdict means. They share no sums with the code, and no
+// number but the span, which the picture is drawn to as well.
+
+// A plumb line's units, for a distance in steps.
+spec fn in_units(steps: Int) -> Int { 4 * span * steps }
+
+spec fn moves_downhill(offset: Int, plumb: Int, rise: Int) -> Bool {
+  (plumb < in_units(offset)) == (rise > 0) and (plumb > in_units(offset)) == (rise < 0)
+}
 
 // The steps of air under a foot.
 spec fn air(stance: Stance, seat: Steps, corner: Corner) -> Int {
@@ -73,7 +85,7 @@ spec fn is_pose(stance: Stance, seat: Steps) -> Bool {
 // Where the weight is along one axis, given its offset on the seat and how much the seat climbs.
 spec fn weight_at(stance: Stance, offset: Int, rise: Int) -> Int {
   Steps { front_left, front_right, back_right, back_left } = stance.legs
-  32 * offset
+  in_units(offset)
     - (front_left + front_right + back_right + back_left + 4 * stance.weight.above_seat) * rise
 }
 
@@ -99,8 +111,19 @@ spec fn can_rest(stance: Stance, seat: Steps) -> Bool {
 // Whether the weight is over the feet that touch.
 spec fn is_supported(stance: Stance, seat: Steps) -> Bool {
   can_rest(stance, seat)
-    and -foot_offset < weight_x(stance, seat) < foot_offset
-    and -foot_offset < weight_y(stance, seat) < foot_offset
+    and -in_units(span) < 2 * weight_x(stance, seat) < in_units(span)
+    and -in_units(span) < 2 * weight_y(stance, seat) < in_units(span)
+}
+
+// Whether a foot is in the air, and the weight is exactly on the diagonal of the other three.
+spec fn is_on_diagonal(stance: Stance, seat: Steps) -> Bool {
+  (x, y) = (weight_x(stance, seat), weight_y(stance, seat))
+  (x == -y and air(stance, seat, :front_left) + air(stance, seat, :back_right) > 0)
+    or (x == y and air(stance, seat, :front_right) + air(stance, seat, :back_left) > 0)
+}
+
+spec fn lifts_a_front_foot(stance: Stance, seat: Steps) -> Bool {
+  air(stance, seat, :front_left) > 0 or air(stance, seat, :front_right) > 0
 }
 
 pub fn Stance.land(self) -> Landing {
@@ -116,12 +139,31 @@ pub fn Stance.land(self) -> Landing {
     }
   }
 
+  // A weight that's exactly on the diagonal of three feet isn't enough to stand on.
+  claim if result.verdict == :stands { not is_on_diagonal(self, result.seat) }
+
+  // A chair that rocks is wedged in its flatter pose. If they're as steep as each other, that's
+  // the one with a front foot in the air.
+  claim if result.verdict == :rocks {
+    steepness(result.seat) < steepness(result.swing)
+      or (steepness(result.seat) == steepness(result.swing)
+        and lifts_a_front_foot(self, result.seat))
+  }
+
+  // So is the pose that it goes over in, if it could go over in either.
+  claim every seat: Steps {
+    if can_rest(self, seat) and not is_supported(self, seat) and seat != result.seat {
+      lifts_a_front_foot(self, result.seat)
+    }
+  }
+
   // A player who fits all four legs is never robbed.
   claim if @reach().is_level() { result.verdict == :stands and result.seat == @reach() }
 
   // The chair rides on its higher diagonal, and one of the other two feet may be left in the air.
   loose: Corner = if @reach().twist() > 0 { :front_right } else { :front_left }
   proof one_pose_holds(self, loose)
+  proof one_pose_holds(self, loose.opposite())
   one = @pose_without(loose)
   other = @pose_without(loose.opposite())
   prove every seat: Steps {
@@ -150,8 +192,12 @@ fn Stance.stays_off(self, loose: Corner) -> Bool {
 }
 
 // Tilting toward a foot carries the weight toward it too, so one of the two poses always holds.
+// If only one does, its weight is clear of the diagonal.
 proof fn one_pose_holds(stance: Stance, loose: Corner) {
   claim stance.stays_off(loose) or stance.stays_off(loose.opposite())
+  claim if stance.stays_off(loose) and not stance.stays_off(loose.opposite()) {
+    not is_on_diagonal(stance, stance.pose_without(loose))
+  }
 
   one = stance.pose_without(loose)
   other = stance.pose_without(loose.opposite())
@@ -184,6 +230,13 @@ fn Stance.rock_between(self, one: Steps, other: Steps) -> Landing {
 }
 
 fn tilt(seat: Steps) -> Int { seat.highest() - seat.lowest() }
+
+// The steps from a seat's lowest corner up to its highest.
+spec fn steepness(seat: Steps) -> Int {
+  Steps { front_left, front_right, back_right, back_left } = seat
+  max(max(front_left, front_right), max(back_right, back_left))
+    - min(min(front_left, front_right), min(back_right, back_left))
+}
 
 pub const full_cup = 100
 

@@ -47,6 +47,21 @@ test "a weight that's exactly over the edge tips" {
   expect on_the_floor(Steps(16, 14, 14, 16), stool).verdict == :stands
 }
 
+test "a weight that's exactly on the diagonal of three feet rocks" {
+  legs = Steps(8, 9, 9, 9)
+  expect on_the_floor(legs, Weight { x: 1, y: -1 }).verdict == :rocks
+
+  // A step nearer to the short leg, the weight brings it down for good.
+  expect on_the_floor(legs, Weight { x: 0, y: -1 }).verdict == :stands
+}
+
+test "a chair that rocks as far each way is wedged with a front foot in the air" {
+  left = on_the_floor(Steps(8, 9, 8, 9), stool)
+  expect left == Landing { verdict: :rocks, seat: Steps(10, 9, 8, 9), swing: Steps(8, 9, 10, 9) }
+  right = on_the_floor(Steps(9, 8, 9, 8), stool)
+  expect right == Landing { verdict: :rocks, seat: Steps(9, 10, 9, 8), swing: Steps(9, 8, 9, 10) }
+}
+
 test "a chair can lean further away from its back than toward it" {
   expect on_the_floor(Steps(10, 10, 12, 12), high_backed).verdict == :stands
   expect on_the_floor(Steps(12, 12, 10, 10), high_backed).verdict == :tips
