@@ -246,10 +246,50 @@ pub fn Landing.tea(self) -> Int {
   claim 0 <= result <= full_cup
   claim (result == full_cup) == (@verdict == :stands and @seat.is_level())
   claim (result == 0) == (@verdict == :tips)
+  claim if @verdict == :stands { result == max(100 - 20 * steepness(@seat), 10) }
+  claim if @verdict == :rocks { result == max(90 - 20 * steepness(@swing), 10) }
 
   match @verdict {
     :stands => max(full_cup - 20 * tilt(@seat), 10)
     :rocks => max(full_cup - 20 * tilt(@swing) - 10, 10)
     :tips => 0
   }
+}
+
+// The rules below compare two chairs. They'd catch a slip that the code and its spec both made.
+
+spec fn mirrored(steps: Steps) -> Steps {
+  Steps(steps.front_right, steps.front_left, steps.back_left, steps.back_right)
+}
+
+spec fn is_mirror_image(one: Stance, other: Stance) -> Bool {
+  other.ground == mirrored(one.ground)
+    and other.legs == mirrored(one.legs)
+    and other.weight.x == -one.weight.x
+    and other.weight.y == one.weight.y
+    and other.weight.above_seat == one.weight.above_seat
+}
+
+// The left is treated no worse than the right.
+pub proof fn a_mirror_changes_no_verdict(one: Stance, other: Stance) {
+  require is_mirror_image(one, other)
+  claim one.land().verdict == other.land().verdict
+
+  a_mirror_changes_no_pose(one, other, one.land().seat)
+  a_mirror_changes_no_pose(one, other, one.land().swing)
+  a_mirror_changes_no_pose(other, one, other.land().seat)
+  a_mirror_changes_no_pose(other, one, other.land().swing)
+}
+
+proof fn a_mirror_changes_no_pose(one: Stance, other: Stance, seat: Steps) {
+  require is_mirror_image(one, other) and can_rest(one, seat)
+  claim can_rest(other, mirrored(seat))
+  claim is_supported(one, seat) == is_supported(other, mirrored(seat))
+}
+
+// Rocking never saves tea that standing still in either of its poses would spill.
+pub proof fn rocking_saves_no_tea(stance: Stance, still: Landing) {
+  require still.verdict == :stands
+  require still.seat == stance.land().seat or still.seat == stance.land().swing
+  claim stance.land().tea() <= still.tea()
 }

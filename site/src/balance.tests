@@ -73,6 +73,14 @@ test "a chair tips if one end of its rocking is too far" {
   expect landing.tea() == 0
 }
 
+test "each step of tilt spills a fifth of the tea, but a chair that stays up keeps a tenth" {
+  (steps, standing, rocking) =
+    each((1, 80, 70), (2, 60, 50), (3, 40, 30), (4, 20, 10), (5, 10, 10), (6, 10, 10))
+  tilted = Steps(9, 9, 9 + steps, 9 + steps)
+  expect Landing { verdict: :stands, seat: tilted, swing: tilted }.tea() == standing
+  expect Landing { verdict: :rocks, seat: Steps.even(9), swing: tilted }.tea() == rocking
+}
+
 type Length = Int where 6 <= it <= 10
 type Offset = Int where -2 <= it <= 2
 
