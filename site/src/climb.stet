@@ -13,8 +13,13 @@ pub fn Attempt.first_leg_miss(self) -> Int { @stance.reach().at(@first) - @aim }
 
 pub fn Attempt.has_sugar(self) -> Bool { @landing.verdict != :tips and @first_leg_miss() == 0 }
 
-// The corner that the weight is nearest to, which is where a fallen chair folds itself flat.
+// The corner that the weight is nearest to, which is where a fallen chair folds itself flat. A tie
+// goes to the left, and to the back.
 pub fn Attempt.low_corner(self) -> Corner {
+  spec weight = @stance.plumb(@landing.seat)
+  claim result.x * weight.x >= 0 and result.y * weight.y >= 0
+  claim (if weight.x == 0 { result.x < 0 }) and (if weight.y == 0 { result.y > 0 })
+
   plumb = @stance.plumb(@landing.seat)
   match (plumb.x > 0, plumb.y >= 0) {
     (false, false) => :front_left
@@ -26,11 +31,14 @@ pub fn Attempt.low_corner(self) -> Corner {
 
 // The ground in this place, now that the chair has become part of it.
 pub fn Attempt.ground_after(self) -> Steps {
-  claim if @landing.verdict == :tips { result.total() == @stance.ground.total() + seat_thickness }
-  claim if @landing.verdict != :tips {
+  claim if @landing.verdict == :tips {
     every corner: Corner {
-      result.at(corner) == @landing.seat.at(corner) + seat_thickness
+      result.at(corner) == @stance.ground.at(corner) + Int(corner == @low_corner())
     }
+  }
+
+  claim if @landing.verdict != :tips {
+    every corner: Corner { result.at(corner) == @landing.seat.at(corner) + 1 }
   }
 
   if @landing.verdict == :tips { return @stance.ground.raised(@low_corner(), seat_thickness) }
@@ -65,6 +73,10 @@ pub type Climb {
   claim if @outcome != :climbing { @chair.is_ready() }
   // Going for the aim is always enough to reach the shelf, however the earlier chairs turned out.
   claim @chair.aim >= @night.places[@place].mark
+  claim @chair.aim == max(@night.places[@place].mark, @chair.ground.highest() + 6)
+  // No chair's feet are judged against ground that's below the stairs and piles.
+  claim is_on_or_above(@chair.ground.front_left, @chair.ground.back_left, @left_column())
+  claim is_on_or_above(@chair.ground.front_right, @chair.ground.back_right, @right_column())
   // Every chair that has landed was judged by the weight of the model that belongs in its place.
   claim every attempt in @attempts {
     0 <= attempt.place <= @place
@@ -72,7 +84,36 @@ pub type Climb {
       and attempt.landing == attempt.stance.land()
   }
 
+spec fn Climb.left_column(self) -> Column {
+  if @place == 0 { @night.start } else { @night.places[@place - 1].column }
+}
+
+spec fn Climb.right_column(self) -> Column { @night.places[@place].column }
+
+spec fn is_on(front: Int, back: Int, column: Column) -> Bool {
+  front == column.stair + column.front.height and back == column.stair + column.back.height
+}
+
+spec fn is_on_or_above(front: Int, back: Int, column: Column) -> Bool {
+  front >= column.stair + column.front.height and back >= column.stair + column.back.height
+}
+
+// Whether the chair has just arrived, and floats where its place says.
+spec fn Climb.has_new_chair(self) -> Bool {
+  @chair.set_count == 0
+    and @chair.legs == Steps.even(stub)
+    and @chair.hover == @chair.aim + @night.places[@place].drop
+}
+
 pub fn Climb.new(night: Night) -> Climb {
+  claim result.night == night and result.place == 0 and result.has_new_chair()
+  claim is_on(result.chair.ground.front_left, result.chair.ground.back_left, night.start)
+  claim is_on(
+    result.chair.ground.front_right,
+    result.chair.ground.back_right,
+    result.right_column(),
+  )
+
   start = night.start
   ground = ground_beside(start.front_height(), start.back_height(), night.places[0].column)
   Climb { night, chair: chair_for(night, 0, ground) }
@@ -157,7 +198,7 @@ pub fn Climb.drop_chair(edit self) {
     none => identical(self, old self)
     some(attempt) => @attempts == old @attempts + [attempt]
       and (@outcome == :served) == attempt.serves(@night)
-      and (if @outcome == :climbing { @chair.set_count == 0 and @stands_on(attempt) })
+      and (if @outcome == :climbing { @has_new_chair() and @stands_on(attempt) })
   }
 
   claim @night == old @night
@@ -180,13 +221,15 @@ pub fn Climb.drop_chair(edit self) {
   }
 }
 
-// Whether the floating chair has an earlier one under all four feet, or under its left two.
+// Whether the floating chair has an earlier one under all four feet, or has it under its left two
+// and the next column under its right two.
 spec fn Climb.stands_on(self, earlier: Attempt) -> Bool {
   below = earlier.ground_after()
   if @place == earlier.place { return @chair.ground == below }
   @place == earlier.place + 1
     and @chair.ground.front_left == below.front_right
     and @chair.ground.back_left == below.back_right
+    and is_on(@chair.ground.front_right, @chair.ground.back_right, @right_column())
 }
 
 pub fn Climb.has_sugar_at(self, place: Int) -> Bool {

@@ -44,7 +44,11 @@ pub data Night {
 } where places.size > 0
 
 // The height of the top of the shelf, which the last seat has to come up to.
-pub fn Night.shelf(self) -> Int { @places[@places.size - 1].mark + seat_thickness }
+pub fn Night.shelf(self) -> Int {
+  claim @places.last() is some(last) and result == last.mark + 1
+
+  @places[@places.size - 1].mark + seat_thickness
+}
 
 pub fn Night.columns(self) -> List<Column> { [@start] + @places.map(place => place.column) }
 
