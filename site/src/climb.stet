@@ -77,6 +77,9 @@ pub type Climb {
   // No chair's feet are judged against ground that's below the stairs and piles.
   claim is_on_or_above(@chair.ground.front_left, @chair.ground.back_left, @left_column())
   claim is_on_or_above(@chair.ground.front_right, @chair.ground.back_right, @right_column())
+  // Each landing moves the climb on by a place, uses one of three spares, or ends the night.
+  claim @attempts.size == @place + (3 - @spares) + Int(@outcome != :climbing)
+  claim if @outcome == :out_of_chairs { @spares == 0 }
   // Every chair that has landed was judged by the weight of the model that belongs in its place.
   claim every attempt in @attempts {
     0 <= attempt.place <= @place
@@ -203,6 +206,27 @@ pub fn Climb.drop_chair(edit self) {
 
   claim @night == old @night
   claim if @outcome == :out_of_chairs { old @spares == 0 or old @outcome == :out_of_chairs }
+  claim if old @attempt() is some(attempt) {
+    is_last = old @place == @night.places.size - 1
+    has_failed = attempt.landing.verdict == :tips or (is_last and not attempt.serves(@night))
+    @place == old @place + Int(not has_failed and not is_last)
+      and @spares == max(old @spares - Int(has_failed), 0)
+      and (@outcome == :out_of_chairs) == (has_failed and old @spares == 0)
+  }
+
+  // A player who brings all four legs to the aim loses nothing, however the earlier chairs went.
+  claim if old @attempt() is some(attempt)
+      and attempt.stance.reach() == Steps.even(old @chair.aim) {
+    attempt.has_sugar()
+      and attempt.landing.tea() == full_cup
+      and @spares == old @spares
+      and (@outcome == :served or @place == old @place + 1)
+  }
+
+  // A last chair whose first leg fits is never too low, even if it's level on just three feet.
+  claim if old @attempt() is some(attempt) and old @place == @night.places.size - 1 {
+    if attempt.first_leg_miss() >= 0 and attempt.landing.tea() == full_cup { @outcome == :served }
+  }
 
   attempt = @attempt() else return
   @attempts.push(attempt)
@@ -232,17 +256,42 @@ spec fn Climb.stands_on(self, earlier: Attempt) -> Bool {
     and is_on(@chair.ground.front_right, @chair.ground.back_right, @right_column())
 }
 
+// These two say what's scored, without the code's helpers.
+spec fn Climb.caught_sugar_at(self, place: Int) -> Bool {
+  any attempt in @attempts {
+    Stance { ground, legs, .. } = attempt.stance
+    attempt.place == place
+      and attempt.landing.verdict != :tips
+      and ground.at(attempt.first) + legs.at(attempt.first) == attempt.aim
+  }
+}
+
+spec fn kept_its_tea(attempt: Attempt) -> Bool {
+  attempt.landing.verdict == :stands and attempt.landing.seat.is_level()
+}
+
 pub fn Climb.has_sugar_at(self, place: Int) -> Bool {
+  claim result == @caught_sugar_at(place)
+
   @attempts.any(attempt => attempt.place == place and attempt.has_sugar())
 }
 
+// A place has one lump, however many chairs catch it.
 pub fn Climb.sugar_count(self) -> Int {
+  claim result == range_list(0, @night.places.size).count(place => @caught_sugar_at(place))
+
   List.filled_by(@night.places.size, place => @has_sugar_at(place)).count(is_caught => is_caught)
 }
 
-pub fn Climb.has_all_sugar(self) -> Bool { @sugar_count() == @night.places.size }
+pub fn Climb.has_all_sugar(self) -> Bool {
+  claim result == every place in 0..@night.places.size { @caught_sugar_at(place) }
+
+  @sugar_count() == @night.places.size
+}
 
 pub fn Climb.spill_count(self) -> Int {
+  claim result == @attempts.count(attempt => not kept_its_tea(attempt))
+
   @attempts.count(attempt => attempt.landing.tea() < full_cup)
 }
 
@@ -250,6 +299,9 @@ pub fn Climb.spill_count(self) -> Int {
 pub fn Climb.stars(self) -> Int {
   claim 0 <= result <= 3
   claim (result > 0) == (@outcome == :served)
+  spec spilled_none = every attempt in @attempts { kept_its_tea(attempt) }
+  spec caught_all = every place in 0..@night.places.size { @caught_sugar_at(place) }
+  claim if @outcome == :served { result == 1 + Int(spilled_none) + Int(caught_all) }
 
   if @outcome != :served { return 0 }
   1 + Int(@spill_count() == 0) + Int(@has_all_sugar())
