@@ -1,0 +1,100 @@
+// What the page tests use to read the room back from the canvas.
+import test_tabs { BrowserTab, TestColor, css, wait }
+import ./camera { Frame, close_up, flatten }
+import ./climb { Climb }
+import ./corners { Steps }
+import ./figure { Figure }
+import ./motion
+import ./paint/chairs { paint_of }
+import ./player { set_legs, start_night, visit_cafe }
+import ./space { Point }
+import ./week
+
+// A night that's played on the page and by the rules side by side, so that a test knows where in
+// the picture to look. `time` counts the milliseconds since the last leg was set.
+pub type Play {
+  pub tab: BrowserTab,
+  pub readonly climb: Climb,
+  frame: Frame? = none,
+  time: Int = 0,
+}
+
+pub fn Play.new(day: Str) -> Play {
+  tab = visit_cafe()
+  tab.resize(640, 720)
+  tab.set_reduced_motion(true)
+  start_night(tab, day)
+  night = week.nights.first_where(night => night.day == day) else panic("there's no such night")
+  Play { tab, climb: Climb(night) }
+}
+
+// Sets the legs to these lengths, in the order that they take their turns.
+pub fn Play.drop(edit self, lengths: [Int]) {
+  set_legs(@tab, lengths, step_ms: @climb.night.step_ms)
+  for length in lengths {
+    corner = @climb.chair.current() else panic("a chair has four legs")
+    while @climb.chair.legs.at(corner) < length { expect @climb.grow() }
+    expect @climb.release()
+  }
+
+  canvas = @tab.bounding_box(css("canvas"))
+  camera = close_up(@climb.place, @climb.chair.ground.lowest(), @climb.chair.hover)
+  @frame = camera.frame(canvas.width, canvas.height)
+  @time = 0
+}
+
+// Sets each corner's leg this many steps off the aim, or as near to that as it will go.
+pub fn Play.miss(edit self, misses: Steps) {
+  chair = @climb.chair
+  first = chair.first
+  turns = [first, first.next(), first.opposite(), first.opposite().next()]
+  @drop(turns.map(corner => {
+    miss = if corner == first { min(misses.at(corner), 2) } else { misses.at(corner) }
+    max(chair.aim + miss - chair.ground.at(corner), 5)
+  }))
+}
+
+// Waits until this time in the landing, and returns the chair as it then is.
+pub fn Play.watch(edit self, time: Int) -> Figure {
+  // A hidden tab paints no frames, which saves painting all those on the way.
+  @tab.hide()
+  @tab.set_frame_rate(100)
+  wait(Duration.from_ms(time - @time - 20))
+  @tab.show()
+  wait(20ms)
+  @time = time
+  attempt = @climb.attempt() else panic("all four legs are set")
+  motion.figure_at(@climb, attempt, F64(time))
+}
+
+// Waits for the landing to end, and for the next chair to come.
+pub fn Play.finish(edit self) {
+  @tab.set_frame_rate(1)
+  wait(Duration.from_ms(3000 - @time))
+  @climb.drop_chair()
+}
+
+pub fn Play.color(self, at: Point) -> TestColor {
+  frame = @frame else panic("no chair has been dropped")
+  spot = flatten(at)
+  scale = frame.pixels_per_step
+  @tab.color_at(css("canvas"), (spot.x - frame.left) * scale, (spot.y - frame.top) * scale)
+}
+
+pub fn Play.says(self, words: Str) -> Bool { @tab.has_text(css(".report"), words) }
+
+pub fn Play.has_air(self, gaps: Str) -> Bool { @tab.name_of(css("canvas")).ends_with(gaps) }
+
+pub fn is_cream(color: TestColor) -> Bool { has_hue(color, 42.0) and color.b > 140 }
+
+pub fn has_hue(color: TestColor, hue: F64) -> Bool {
+  (r, g, b) = (F64(color.r), F64(color.g), F64(color.b))
+  degrees = ((g - b) * 3.0.sqrt()).atan2(2.0 * r - g - b).to_degrees()
+  ((degrees - hue + 180.0).floor_mod(360.0) - 180.0).abs() < 7.0
+}
+
+pub fn Play.is_paint(self, color: TestColor) -> Bool {
+  has_hue(color, paint_of(@climb.attempts.size).hue)
+}
+
+pub fn brightness(color: TestColor) -> Int { color.r + color.g + color.b }
