@@ -19,6 +19,7 @@ It's written in Stet, whose pages are experimental. It has only been tried in Ch
 - **The first leg** decides the seat's height, and gets a ring on every night. Fitting it catches the sugar, unless the chair falls, and on the last chair it's enough to reach the shelf.
 - **A tap** that's too short to grow a step sets nothing. A hold that's interrupted, as by leaving the tab, counts as letting go.
 - **Balance** is worked out in whole numbers. The seat is rigid, the feet stay where they land, and a tilt carries the center of weight sideways by its height times the slope. A chair *tips* if it can come down into a pose with its weight on or beyond an outer edge, which runs between two neighboring feet. Otherwise it *rocks* if it can rest in two poses, and *stands* if it can rest in just one, which may be crooked or on three feet. The diagonal of three feet isn't an outer edge: a chair whose weight is exactly on it can drop onto its fourth foot, so it rocks, unless that swings it too far.
+- **Each kind of chair has its own center of weight.** A taller back carries it higher. A coat pulls it to the left and a handbag to the right, which is where they're drawn.
 - **The tea** goes by tilt, which is the steps from the seat's lowest corner up to its highest. A chair that stands keeps 100%, less 20 for each step. One that rocks keeps 90%, less 20 for each step in its steeper pose. Neither keeps less than 10%, and one that tips keeps none.
 - **Every chair becomes ground.** A crooked one is wedged as it is. A rocking one is wedged in the flatter of its two poses, or in the one with a front foot in the air if they're equally steep. One that tips folds flat, and raises the cell that its weight is nearest to by a step, with a tie going to the left and the back. If it could go over in either of two poses, it takes the one with a front foot in the air.
 - **There are three spares** each night. A fall uses one, and so does a last chair that's crooked, rocking or too low, in which case the spare stands on top of it.

@@ -1,3 +1,4 @@
+import ./balance { Verdict }
 import ./night { Model, Pile, Place }
 
 fn two_stairs(second: Model = :stool) -> Climb {
@@ -118,4 +119,19 @@ test "the same legs get a different verdict under a different chair" {
   build(edit climb, Steps.even(9))
   build(edit climb, Steps(18, 18, 16, 16))
   expect climb.attempts[1].landing.verdict == if stays_up { :stands } else { :tips }
+}
+
+test "a chair tips sooner toward its load than away from it" {
+  // Two steps of slope carry the weight about three steps, and the load adds one or two to that.
+  (model, toward, away) = each(
+    (Model.with_bag, Steps(18, 16, 16, 18), Steps(16, 18, 18, 16)),
+    (Model.with_coat, Steps(16, 18, 18, 16), Steps(18, 16, 16, 18)),
+  )
+
+  for (reach, verdict) in [(toward, Verdict.tips), (away, Verdict.stands)] {
+    var climb = two_stairs(second: model)
+    build(edit climb, Steps.even(9))
+    build(edit climb, reach)
+    expect climb.attempts[1].landing.verdict == verdict
+  }
 }

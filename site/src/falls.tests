@@ -145,11 +145,7 @@ test "every kind of chair is seen from the side that faces the player, all throu
   // These are a bistro chair, a stool, a ladderback, and chairs with a coat and a handbag.
   (day, place) =
     each(("Monday", 0), ("Tuesday", 0), ("Wednesday", 0), ("Thursday", 0), ("Thursday", 1))
-  var play = Play(day)
-  for _ in 0..place {
-    play.miss(Steps.even(0))
-    play.finish()
-  }
+  var play = Play.at_place(day, place)
 
   // It goes backward, to the left, to the right, and forward.
   var tops = 0, undersides = 0

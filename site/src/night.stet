@@ -24,6 +24,18 @@ pub table Model.weight(self) -> Weight {
   :with_bag   => Weight { x: 2, y: 1, above_seat: 1 }
 }
 
+// The coat is drawn on the left of a chair's back, and the handbag on the right. Nothing else pulls
+// a chair to one side, and nothing pulls it forward.
+claim every model: Model {
+  (model.weight().x < 0) == (model == :with_coat)
+    and (model.weight().x > 0) == (model == :with_bag)
+    and model.weight().y >= 0
+}
+
+// A taller back carries the weight higher.
+claim Model.stool.weight().above_seat < Model.bistro.weight().above_seat
+  < Model.ladderback.weight().above_seat
+
 // One chair's place. Its right legs come down on `column`, its sugar lump hangs at the height
 // `mark`, and it floats `drop` steps above that.
 pub data Place { column: Column, model: Model, mark: Int, drop: Int } where drop >= 0

@@ -28,6 +28,17 @@ pub fn Play.new(day: Str) -> Play {
   Play { tab, climb: Climb(night) }
 }
 
+// A night whose chairs have all fitted, up to this place.
+pub fn Play.at_place(day: Str, place: Int) -> Play {
+  var play = Play(day)
+  for _ in 0..place {
+    play.miss(Steps.even(0))
+    play.finish()
+  }
+
+  play
+}
+
 // Sets the legs to these lengths, in the order that they take their turns.
 pub fn Play.drop(edit self, lengths: [Int]) {
   set_legs(@tab, lengths, step_ms: @climb.night.step_ms)
@@ -84,6 +95,10 @@ pub fn Play.color(self, at: Point) -> TestColor {
 pub fn Play.says(self, words: Str) -> Bool { @tab.has_text(css(".report"), words) }
 
 pub fn Play.has_air(self, gaps: Str) -> Bool { @tab.name_of(css("canvas")).ends_with(gaps) }
+
+pub fn is_close(color: TestColor, r: Int, g: Int, b: Int) -> Bool {
+  (color.r - r).abs() + (color.g - g).abs() + (color.b - b).abs() < 24
+}
 
 pub fn is_cream(color: TestColor) -> Bool { has_hue(color, 42.0) and color.b > 140 }
 
