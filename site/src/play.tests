@@ -1,12 +1,13 @@
 // What the page tests use to read the room back from the canvas.
 import test_tabs { BrowserTab, TestColor, css, wait }
-import ./camera { Frame, close_up, flatten }
+import ./camera { Frame, close_up, flatten, overview }
 import ./climb { Climb }
 import ./corners { Steps }
 import ./figure { Figure }
 import ./motion
+import ./night { Night }
 import ./paint/chairs { paint_of }
-import ./player { set_legs, start_night, visit_cafe }
+import ./player { choose_night, set_legs, start_night, visit_cafe }
 import ./space { Point }
 import ./week
 
@@ -26,6 +27,20 @@ pub fn Play.new(day: Str) -> Play {
   start_night(tab, day)
   night = week.nights.first_where(night => night.day == day) else panic("there's no such night")
   Play { tab, climb: Climb(night) }
+}
+
+// The view of the whole climb that a night opens on, before its first chair has faded in.
+pub fn Play.opening(night: Night) -> Play {
+  tab = visit_cafe()
+  tab.resize(1000, 1200)
+  tab.set_reduced_motion(true)
+  tab.hide()
+  tab.set_frame_rate(100)
+  tab.show()
+  choose_night(tab, night.day)
+  wait(20ms)
+  (climb, canvas) = (Climb(night), tab.bounding_box(css("canvas")))
+  Play { tab, frame: overview(night, climb.chair.hover).frame(canvas.width, canvas.height), climb }
 }
 
 // A night whose chairs have all fitted, up to this place.
@@ -48,10 +63,20 @@ pub fn Play.drop(edit self, lengths: [Int]) {
     expect @climb.release()
   }
 
+  @follow_camera()
+  @time = 0
+}
+
+fn Play.follow_camera(edit self) {
   canvas = @tab.bounding_box(css("canvas"))
   camera = close_up(@climb.place, @climb.chair.ground.lowest(), @climb.chair.hover)
   @frame = camera.frame(canvas.width, canvas.height)
-  @time = 0
+}
+
+// Waits for a frame of the floating chair, once it has faded in.
+pub fn Play.look(edit self) {
+  wait(1500ms)
+  @follow_camera()
 }
 
 // Sets each corner's leg this many steps off the aim, or as near to that as it will go.
@@ -86,7 +111,7 @@ pub fn Play.finish(edit self) {
 }
 
 pub fn Play.color(self, at: Point) -> TestColor {
-  frame = @frame else panic("no chair has been dropped")
+  frame = @frame else panic("nothing has been looked at")
   spot = flatten(at)
   scale = frame.pixels_per_step
   @tab.color_at(css("canvas"), (spot.x - frame.left) * scale, (spot.y - frame.top) * scale)

@@ -16,9 +16,13 @@ pub fn open_cafe() -> BrowserTab {
   tab
 }
 
-pub fn start_night(tab: BrowserTab, day: Str) {
+pub fn choose_night(tab: BrowserTab, day: Str) {
   tab.click(css("header .end"))
   tab.click(css(".nights button", showing: day))
+}
+
+pub fn start_night(tab: BrowserTab, day: Str) {
+  choose_night(tab, day)
   tab.press("space")
 }
 
