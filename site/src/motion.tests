@@ -348,3 +348,54 @@ test "the surface takes in the stairs, the piles and the chairs that have landed
   expect heights == [0.0, 11.0, 11.0, 10.0, 20.0, 10.0]
   expect surface.height_at(20.0, 4.0) == 6.0 and surface.height_at(20.0, -1.0) == 0.0
 }
+
+// The tests above go by Surface, as the falls do. This one checks it against a plain grid.
+test "the surface that stops a fall is the ground that the rules use" (
+  night: NightNumber,
+  chairs: List<[Miss; 4]>,
+) {
+  var climb = Climb(week.nights[night])
+  var grid =
+    climb.night.columns().map(it => [it.stair + it.front.height, it.stair + it.back.height])
+  for misses in chairs {
+    // Most chairs are near misses, so that they stay up and the later places get tried too.
+    stretch(edit climb, misses.map(miss => Miss(if misses[0] > 4 { miss } else { miss / 5 })))
+    attempt = climb.attempt() else return
+    for corner in Corner.all {
+      edit height = grid[climb.place + (corner.x + 1) / 2][(corner.y + 1) / 2]
+      expect height == climb.chair.ground.at(corner)
+      if attempt.landing.verdict != :tips {
+        height = attempt.landing.seat.at(corner) + 1
+      } else if corner == attempt.low_corner() {
+        height += 1
+      }
+    }
+
+    climb.drop_chair()
+    surface = Surface(climb)
+    for index, column in grid {
+      for row, height in column {
+        for (across, back) in [(0.1, 0.1), (7.9, 7.9)] {
+          expect surface.height_at(F64(8 * index) + across, F64(8 * row) + back) == F64(height)
+        }
+      }
+    }
+  }
+}
+
+fn is_at(one: Point, other: Point) -> Bool { (one - other).length() < 0.001 }
+
+test "a chair that stays up ends its landing in the pose that the rules wedge it in" {
+  set_time_limit(120s)
+  try_near_misses(near_the_top(each(0..7), each(0, 1)), true, (tried, attempt) => {
+    if attempt.landing.verdict == :tips { return }
+    for body in [pose(tried, duration(attempt)), braced(attempt)] {
+      for corner in Corner.all {
+        top = F64(attempt.ground_after().at(corner))
+        leg = F64(attempt.stance.legs.at(corner))
+        expect is_at(body.hip(corner) + body.up, under(attempt.place, corner, top))
+        expect is_at(body.foot(corner), under(attempt.place, corner, top - 1.0 - leg))
+      }
+    }
+  })
+}
