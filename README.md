@@ -31,6 +31,7 @@ The verdict is decided first, and the picture only acts it out, so nothing here 
 - **Solid to a falling chair** are the floor, the stairs, the piles, the seats of earlier chairs and the space under them, folded chairs, and the shelf's board. They stop its legs, and the corners of its seat. The board stops all of the seat, and the back too. The air under the board and over it is free, and the board hides the part of a chair that's under it.
 - **Only scenery** are the wall and all that hangs on it, the shelf's brackets, the cat and her plant, the sugar, and the backs of earlier chairs. A chair's own coat or handbag, its cup and its tea are stopped by nothing.
 - **A chair that tips** goes the way that its weight went, until it hits something solid or has turned by 42 degrees. Its cup goes over with it. One that falls toward the player stops sooner, while its face can still be seen.
+- **Beside a higher stair or pile,** a seat leans only until its corner touches, whether the chair stands, rocks or tips.
 - **Beside the shelf** there's no room to lean, so the seat is held back. If the chair tips that way, its feet skid out from under it until it's 45 degrees from upright, and it stops against the board. One that comes down on top of the board rests there, unless it has hardly begun to fall. A chair that would fold flat into the board folds up against its end.
 - **A seat shows the side that faces the player,** which is cream on top and the chair's own paint underneath, and hides whatever is behind it.
 

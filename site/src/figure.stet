@@ -30,6 +30,11 @@ pub fn Figure.hip(self, corner: Corner) -> Point {
   @at(F64(corner.x) * cell / 2.0, F64(corner.y) * cell / 2.0, 0.0)
 }
 
+// The tip of one of the seat's rounded corners.
+pub fn Figure.seat_corner(self, corner: Corner) -> Point {
+  @at(F64(corner.x) * 6.0, F64(corner.y) * 6.0, 0.5)
+}
+
 // A point that's fixed to the seat.
 pub fn Figure.at(self, x: F64, y: F64, z: F64) -> Point {
   @middle + @right * x + @back * y + @up * z

@@ -6,7 +6,7 @@ import ./corners { Corner, Steps }
 import ./figure { Cup, Figure, between, furthest_lean }
 import ./night { Model, Night }
 import ./solid
-import ./space { Point, point, progress, smooth, under }
+import ./space { Point, cell, point, progress, smooth, under }
 import ./surface { Surface }
 
 const let_go_at = 300.0
@@ -55,11 +55,9 @@ pub fn figure_at(climb: Climb, attempt: Attempt, time: F64) -> Figure {
   if attempt.landing.verdict == :tips {
     // A steep pose is never reached, since the chair is going over before then.
     reached = min(1.0, 4.0 / F64(max(seat.highest() - seat.lowest(), 1)))
-    leaning = kept_off_shelf(
-      climb,
-      between(place, legs, first_touch, seat, settled * reached, 1.0),
-      [between(place, legs, first_touch, seat, reached, 1.0)],
-    )
+    leaning = held_back(climb, between(place, legs, first_touch, seat, settled * reached, 1.0), [
+      between(place, legs, first_touch, seat, reached, 1.0),
+    ])
 
     return topple(climb, attempt, leaning, progress(time, settled_at, fallen_at).powi(2))
   }
@@ -74,11 +72,36 @@ pub fn figure_at(climb: Climb, attempt: Attempt, time: F64) -> Figure {
   }
 
   ends = [seat, attempt.landing.swing].map(end => between(place, legs, end, end, 0.0, 1.0))
-  kept_off_shelf(climb, leaning, ends)
+  held_back(climb, leaning, ends)
+}
+
+// `ends` are the poses that the chair leans between.
+fn held_back(climb: Climb, leaning: Figure, ends: [Figure]) -> Figure {
+  kept_off_shelf(climb, kept_off_next_column(climb, leaning, ends), ends)
+}
+
+// Slides a leaning seat back to the left until its corners are clear of the next stair and its
+// piles. A corner that has to get down past their top stays beside them all the way.
+fn kept_off_next_column(climb: Climb, leaning: Figure, ends: [Figure]) -> Figure {
+  next = climb.night.places.get(climb.place + 1) else return leaning
+  edge = F64(climb.place + 2) * cell - nudge
+  var figure = copy leaning
+  for (corner, top) in [
+    (Corner.front_right, next.column.front_height()),
+    (Corner.back_right, next.column.back_height()),
+  ] {
+    is_below = figure.seat_corner(corner).z < F64(top)
+      or ends.any(end => end.seat_corner(corner).z < F64(top))
+    if is_below {
+      figure.middle.x -= max(figure.seat_corner(corner).x - edge, 0.0)
+    }
+  }
+
+  figure
 }
 
 // Slides a leaning seat back to the left until the chair is clear of the shelf, with its feet where
-// they were. `ends` are the poses that it leans between.
+// they were.
 fn kept_off_shelf(climb: Climb, leaning: Figure, ends: [Figure]) -> Figure {
   shelf = solid.shelf(climb.night)
 
@@ -205,7 +228,7 @@ fn kept_on(surface: Surface, place: Int, figure: Figure) -> Figure {
 // Each leg is tried at points that are closer together than it is thick.
 fn hits(figure: Figure, surface: Surface) -> Bool {
   for corner in Corner.all {
-    if is_buried(figure.at(F64(corner.x) * 6.0, F64(corner.y) * 6.0, 0.5), surface) { return true }
+    if is_buried(figure.seat_corner(corner), surface) { return true }
     (foot, hip) = (figure.foot(corner), figure.hip(corner))
     pieces = ((hip - foot).length() * 2.5).to_int_clamped(1, 1000)
     for piece in 0..=pieces {

@@ -399,3 +399,57 @@ test "a chair that stays up ends its landing in the pose that the rules wedge it
     }
   })
 }
+
+// A seat's corners are rounded off at six steps from its middle.
+fn expect_corners_clear(climb: Climb, every_ms: Int) {
+  if climb.attempt() is none { return }
+  surface = Surface(climb)
+  for frame in 0..=2800 / every_ms {
+    body = pose(climb, F64(frame * every_ms))
+    for corner in Corner.all {
+      at = body.at(6.0 * F64(corner.x), 6.0 * F64(corner.y), 0.5)
+      expect at.z >= surface.height_at(at.x, at.y)
+    }
+  }
+}
+
+test "a chair that leans toward the next stair keeps its seat out of the crates on it" {
+  climb = each(
+    play(0, [[10, 8, 12, 14]]),
+    play(0, [[8, 8, 10, 10], [10, 16, 10, 11]]),
+    play(1, [[7, 11, 12, 8]]),
+  )
+
+  expect_corners_clear(climb, 10)
+
+  // It leans right up to them, and doesn't jump aside to do so.
+  edges = List.filled_by(280, frame => pose(climb, 10.0 * F64(frame)).at(6.0, 6.0, 0.5).x)
+  expect edges.any(edge => edge > F64(8 * climb.place + 16) - 0.1)
+  for frame in 1..edges.size { expect (edges[frame] - edges[frame - 1]).abs() < 0.5 }
+}
+
+test "all week, a seat's corners stay out of the stairs and piles" {
+  set_time_limit(120s)
+  var climb = Climb(week.nights[each(0..7)])
+  while climb.outcome == :climbing {
+    try_near_misses(climb, true, (tried, _) => expect_corners_clear(tried, 100))
+    stretch(edit climb, [0, 0, 0, 0])
+    climb.drop_chair()
+  }
+}
+
+type PlacesShort = Int where 0 <= it < 7
+
+test "so do those of a chair whose legs are far off" (
+  night: NightNumber,
+  places_short: PlacesShort,
+  chairs: List<[Miss; 4]>,
+) {
+  set_time_limit(120s)
+  var climb = near_the_top(night, places_short)
+  for misses in chairs {
+    stretch(edit climb, misses)
+    expect_corners_clear(climb, 100)
+    climb.drop_chair()
+  }
+}
