@@ -81,6 +81,9 @@ fn expect_readable(climb: Climb, attempt: Attempt) {
   way = point(F64(plumb.x), F64(plumb.y), 0.0).normalize_or_zero()
   expect point(body.up.x, body.up.y, 0.0).normalize_or_zero().dot(way) > 0.866
 
+  // It turns by no more than 42 degrees.
+  expect pose(climb, settled_at).up.dot(body.up) > 42.01.to_radians().cos()
+
   // Its cup lies on its side, too far over to hold any tea.
   expect cup.axis.z < 0.1 and (cup.mouth() - cup.foot).dot(way) > 0.0
 }
@@ -337,6 +340,13 @@ test "a rocking chair keeps its diagonal down, and lifts the other two feet in t
 test "a chair whose left legs are far too short falls to the left" {
   fallen = first_chair([0, 0, -4, -4], fallen_at)
   expect fallen.middle.x < 4.0 and fallen.up.x < -0.7
+}
+
+test "a chair with nothing in its way turns by the whole 42 degrees" {
+  // Friday's first chair is a stool, so it goes straight over to the left.
+  climb = play(4, [[9, 9, 6, 6]])
+  (start, end) = (pose(climb, settled_at), pose(climb, fallen_at))
+  expect start.up.dot(end.up).acos().to_degrees().is_near(42.0, 0.01)
 }
 
 test "the surface takes in the stairs, the piles and the chairs that have landed" {
