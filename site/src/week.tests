@@ -29,3 +29,9 @@ test "a leg speeds up for ten steps, until a step takes two thirds of the time" 
   times = [0, 1, 5, 9, 10, 11, 40].map(steps_grown => nights[0].step_time(steps_grown).ms())
   expect times == [480, 464, 400, 336, 320, 320, 320]
 }
+
+test "the help goes from rings to motes to shadows, and no two nights share a day's stars" {
+  expect nights.map(night => night.help.name).join(" ")
+    == "rings rings motes motes shadows_only shadows_only shadows_only"
+  expect Set.of(nights.map(night => night.day)).size == 7
+}

@@ -1,0 +1,56 @@
+// Reads back what the player judges a leg by, on every night.
+import test_tabs { TestColor }
+import ./corners { Corner, Steps }
+import ./figure { shadow_radius }
+import ./play { Play, brightness, is_close }
+import ./player { set_legs }
+import ./space { point, under }
+import ./week
+
+with test_tabs
+
+fn Play.on_ground(self, corner: Corner, across: F64, up: F64) -> TestColor {
+  ground = F64(@climb.chair.ground.at(corner))
+  @color(under(@climb.place, corner, ground) + point(across, 0.0, up))
+}
+
+// Whether there's a ring under this foot, as large as the shadow of a foot that's at the aim.
+fn Play.has_ring(self, corner: Corner) -> Bool {
+  radius = shadow_radius(F64(@climb.chair.hover - @climb.chair.aim))
+  [-radius, radius].all(across => brightness(@on_ground(corner, across, 0.0)) > 660)
+}
+
+fn Play.has_motes(self, corner: Corner) -> Bool {
+  [0.45, 1.45].all(up => is_close(@on_ground(corner, 0.0, up), 255, 243, 207))
+}
+
+test "the first leg always has a ring, and the rest have just the night's help" {
+  set_time_limit(120s)
+  night = week.nights[each(0..7)]
+  var play = Play(night.day)
+  play.tab.resize(900, 1100)
+  play.look()
+  (first, chair) = (play.climb.chair.first, play.climb.chair)
+  expect Corner.all.filter(corner => play.has_ring(corner)) == [first]
+
+  set_legs(play.tab, [chair.aim - chair.ground.at(first)], step_ms: night.step_ms)
+  play.look()
+  expect Corner.all.count(corner => play.has_ring(corner)) == Int(night.help == :rings)
+  expect play.has_ring(first.next()) == (night.help == :rings)
+  for corner in Corner.all { expect play.has_motes(corner) == (night.help == :motes) }
+}
+
+test "the sugar hangs at the aim, even when the ground has pushed that above the mark" {
+  set_time_limit(120s)
+
+  // Monday's second mark is 19. The second of these first chairs has its back right corner at 14.
+  (misses, aim) = each((Steps.even(0), 19.0), (Steps(2, 2, 3, 3), 20.0))
+  var play = Play("Monday")
+  play.miss(misses)
+  play.finish()
+  play.look()
+
+  // The lump is 1.3 steps high, and has a dark outline.
+  expect brightness(play.color(point(24.2, 1.6, aim + 0.6))) > 640
+  expect brightness(play.color(point(24.2, 1.6, aim - 0.08))) < 350
+}
