@@ -1,0 +1,62 @@
+// What the page keeps between visits, when it's shared with other tabs.
+import test_tabs { BrowserTab, css, wait }
+import ./player { make_chair, open_cafe, set_legs, start_night, visit_cafe, win_monday }
+
+with test_tabs
+
+fn stars_of_the_week(tab: BrowserTab) -> List<Int> {
+  tab.click(css("header .end"))
+  [1, 2, 3, 4, 5, 6, 7].map(row => tab.count(css(".nights li:nth-child({row}) .won")))
+}
+
+// Plays a night up to its very last leg, and then hides the tab, which saves painting it.
+fn nearly_won(day: Str, step_ms: Int, chairs: List<[Int; 4]>, last_chair: [Int; 3]) -> BrowserTab {
+  tab = visit_cafe()
+  tab.resize(360, 640)
+  tab.set_frame_rate(1)
+  start_night(tab, day)
+  for lengths in chairs { make_chair(tab, lengths, step_ms: step_ms) }
+  set_legs(tab, last_chair, step_ms: step_ms)
+  tab.hide()
+  tab
+}
+
+test "tabs that finish together keep each other's stars, each under its own day" {
+  set_time_limit(120s)
+
+  // Tuesday's first chair is a step over its sugar, and so is the worse Monday's.
+  tuesday =
+    nearly_won("Tuesday", 380, [[8, 10, 13, 9], [7, 13, 8, 7], [8, 10, 10, 12]], [8, 13, 10])
+  monday = nearly_won("Monday", 480, [[8, 8, 10, 10], [8, 13, 9, 8]], [8, 11, 8])
+  worse_monday = nearly_won("Monday", 480, [[9, 9, 11, 11], [7, 13, 9, 7]], [8, 11, 8])
+  tabs = [tuesday, monday, worse_monday]
+  for tab in tabs { tab.show() }
+
+  // Each last leg is held for four steps, and all three chairs drop at once.
+  for tab in [monday, worse_monday] { tab.key_down("space") }
+  wait(300ms)
+  tuesday.key_down("space")
+  wait(1400ms)
+  for tab in tabs { tab.key_up("space") }
+  wait(3s)
+  expect tabs.map(tab => tab.count(css(".awards .won"))) == [2, 3, 2]
+  for tab in tabs { expect stars_of_the_week(tab) == [3, 2, 0, 0, 0, 0, 0] }
+}
+
+test "a win doesn't wipe out stars that the tab never heard of" {
+  set_time_limit(120s)
+  tab = open_cafe()
+  tab.store(:local, "progress", `{"best":{"Friday":2}}`, is_heard: false)
+  win_monday(tab)
+  tab.reload()
+  expect stars_of_the_week(tab) == [3, 0, 0, 0, 2, 0, 0]
+}
+
+test "a visit starts at the first night that isn't won, or on Monday if they all are" {
+  most_days = `"Monday":1,"Tuesday":3,"Thursday":2,"Friday":1,"Saturday":1,"Sunday":3`
+  (more, title) = each(("", "Book Club"), (`,"Wednesday":1`, "The Back Stairs"))
+  tab = visit_cafe()
+  tab.store(:local, "progress", "\{\"best\":\{{most_days}{more}}}")
+  tab.reload()
+  expect tab.is_visible(title)
+}
