@@ -61,6 +61,16 @@ test "the gold leg is drawn as long as it is, and the ring turns green just when
   }
 }
 
+test "a leg has a band for each step, which are pale and dark in turn from its foot" {
+  shot = first_chair("Monday", 14.5)
+  set_legs(shot.tab, [9])
+  wait(1s)
+
+  // Its foot is at 4, and the seat hides its top band.
+  are_pale = List.filled_by(8, band => shot.color(12.0, 4.0, 4.5 + F64(band)).g > 120)
+  expect are_pale == [true, false, true, false, true, false, true, false]
+}
+
 test "a later leg's ring copies the first leg's shadow, except on a night of shadows only" {
   (day, step_ms, stair) = each(("Monday", 480, 2), ("Friday", 400, 3))
   shot = first_chair(day, 14.5)
@@ -106,4 +116,19 @@ test "the cup comes down with its chair" {
   shot.tab.set_frame_rate(10)
   wait(1s)
   expect is_tea(shot.color(8.0, 7.4, 13.7)) and not is_tea(shot.color(8.0, 7.4, 16.7))
+}
+
+test "a cup that has spilled is drawn with less tea in it" {
+  set_time_limit(120s)
+
+  // The second chair rocks, which spills half of its tea, and it ends up as level as the first.
+  (front_left, is_full) = each((10, true), (9, false))
+  shot = first_chair("Monday", 14.5)
+  set_legs(shot.tab, [8, 8, 10, front_left])
+  shot.tab.hide()
+  shot.tab.set_frame_rate(100)
+  wait(if is_full { 1550ms } else { 2450ms })
+  shot.tab.show()
+  wait(20ms)
+  expect is_tea(shot.color(8.0, 7.4, 13.5)) and is_tea(shot.color(9.45, 7.4, 13.7)) == is_full
 }
