@@ -39,25 +39,39 @@ The verdict is decided first, and the picture only acts it out, so nothing here 
 
 These hold for every input, short of numbers that overflow 64 bits, where the code would panic.
 
-- Growing adds exactly one step to the leg whose turn it is, or nothing. It changes no other leg, and no leg that's set. Letting go changes no length. (chair.stet)
-- No foot is below the ground under it, while a chair floats or in the poses that it lands in. (chair.stet, balance.stet)
-- The limit never stops the first leg short of the sugar, or a later leg short of matching the first. Four legs that match always stand level. (chair.stet, balance.stet)
-- The verdict is the one described above, and no pose is overlooked. The formula for where the weight falls is part of that definition, so it's only checked against examples that were worked by hand. (balance.stet)
-- The cup is full just when the chair stands level, and empty just when it tips. (balance.stet)
-- A chair has no landing until all four legs are set. The next chair then has it under two feet or all four. (climb.stet)
-- A night is won just when a chair in the last place stands level, at least as high as the shelf. (climb.stet)
-- Recording a night's stars never lowers a best score. (progress.stet)
+- **Growing** adds exactly one step to the leg whose turn it is, unless that's at its limit, and changes no other leg. Letting go changes no length, and sets the leg just if it has grown. The legs take their turns in the order given above. (chair.stet, climb.stet)
+- **The aim and a leg's limits** are the numbers given above. The limit never stops the first leg short of the sugar, or a later leg short of matching the first. Four legs at their limits always spill some tea. (chair.stet, climb.stet)
+- **No foot is below the ground** under it, while a chair floats or in the poses that it lands in. (chair.stet, balance.stet)
+- **The verdict** is the one described above, and no pose is overlooked. Four legs that match always stand level, no chair stands with its weight on the diagonal of three feet, and a chair's mirror image gets the same verdict. The formula for where the weight falls is part of that definition. It's proved to carry the weight downhill, but how far is only checked against examples that were worked by hand. (balance.stet)
+- **Each chair is judged by its own** legs, ground, first leg and aim, and by the weight of the kind of chair that belongs in its place. (climb.stet)
+- **A coat pulls left and a handbag pulls right,** and nothing else pulls sideways. A stool's weight is lower than a bistro chair's, and that's lower than a ladderback's. How far a load pulls, and where it's drawn, are only tested. (night.stet)
+- **The tea** that each landing leaves is the amount given above. So the cup is full just when the chair stands level, and empty just when it tips. (balance.stet)
+- **The pose that a rocking chair is wedged in,** the pose that a chair goes over in, and the cell that it folds on are the ones given above, ties included. (balance.stet, climb.stet)
+- **The ground under a chair** is the night's stairs and piles, or what the chair before left under two of its feet or all four. A chair has no landing until all four legs are set. (climb.stet)
+- **A spare** is used just for a fall or a last chair that fails, and a night is lost just at the fourth of those. It's won just when a chair in the last place stands level, at least as high as the shelf. (climb.stet)
+- **A chair with all four legs at its aim** catches the sugar, spills nothing and uses no spare, however the earlier ones went. A level last chair whose first leg fits always wins. (climb.stet)
+- **Sugar, spills and stars** are counted from the chairs that have landed, with one lump to a place. (climb.stet)
+- **Recording a night's stars** keeps the better score, and changes no other day's. (progress.stet)
+
+The proofs stop at those files. None covers the handlers that call them, the saving, or anything that's drawn.
 
 ## What's only tested
 
-- That the ground under a chair is the night's stairs and piles, that spares, sugar and stars are counted rightly, and that each night can be won with three stars.
-- That no leg is drawn through the floor, a stair, a pile or an earlier chair's seat while a chair falls, rocks or topples. That's tried on generated climbs, along the middle of each leg.
+- That each of the seven nights can be won with three stars on its own marks, which help each gives, and how a leg speeds up.
+- That the ground that's drawn is the ground that the rules use. The top of every stair and pile of the week, and the shelf, are read from the canvas's pixels, and so are one wedged chair and one folded chair. The pose that a landing ends in is checked for near misses in each night's last two places.
+- That a coat or a handbag is drawn on the side that it pulls toward. That's read from the pixels and from the plan of the feet, for each kind of chair.
+- That no leg is drawn through the floor, a stair, a pile or an earlier chair's seat while a chair falls, rocks or topples. That's tried on generated climbs, along the middle of each leg. The four corners of the seat are tried in the same way, and on near misses in every place. The surface that stops them is compared with a plain grid of heights.
 - That no leg, seat, back or folded chair enters the shelf. That's tried on every last chair whose legs are up to two steps off, on such spares over a low or slanted last chair, and on generated climbs.
-- That a chair falls the way its weight went, keeps its face toward the player, and still plainly falls beside the shelf.
-- That keys, the mouse and fingers drive the rules as described, even when a hold is interrupted.
-- What the page shows. Tests read back the words, the totals and the plan of the feet, and read the shadows, rings, motes, a leg and the cup from the canvas's pixels. They also read which side of a falling seat is seen, for each kind of chair, and what the seat and the shelf hide.
+- That a chair falls the way its weight went, by no more than 42 degrees, keeps its face toward the player, and still plainly falls beside the shelf.
+- That keys, the mouse and fingers drive the rules as described, even when a touch is canceled, a dialog opens or the tab is hidden. A hold also ends when the window loses the focus and stays in sight, but no test makes that happen.
+- That stars are saved under the right day and outlast a reload, even when several tabs finish together.
+- What the page shows. Tests read back the words, the totals and the plan of the feet, and read the shadows, each night's rings and motes, the sugar, a leg's bands, a crate's slats and the tea from the canvas's pixels. They also read which side of a falling seat is seen, for each kind of chair, and what the seat and the shelf hide.
 
 The scenery was checked by eye. The code for the sounds runs in the tests, but nobody has listened to them.
+
+## What's checked as it runs
+
+Saved stars have to be from 0 to 3 when they're read. Progress that can't be read counts as none.
 
 ## The code
 
