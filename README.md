@@ -44,7 +44,7 @@ These hold for every input, short of numbers that overflow 64 bits, where the co
 - **No foot is below the ground** under it, while a chair floats or in the poses that it lands in. (chair.stet, balance.stet)
 - **The verdict** is the one described above, and no pose is overlooked. Four legs that match always stand level, no chair stands with its weight on the diagonal of three feet, and a chair's mirror image gets the same verdict. The formula for where the weight falls is part of that definition. It's proved to carry the weight downhill, but how far is only checked against examples that were worked by hand. (balance.stet)
 - **Each chair is judged by its own** legs, ground, first leg and aim, and by the weight of the kind of chair that belongs in its place. (climb.stet)
-- **A coat pulls left and a handbag pulls right,** and nothing else pulls sideways. A stool's weight is lower than a bistro chair's, and that's lower than a ladderback's. How far a load pulls, and where it's drawn, are only tested. (night.stet)
+- **A coat pulls left and a handbag pulls right,** and nothing else pulls sideways. A stool's weight is lower than a bistro chair's, and that's lower than a ladderback's, with or without a load. How far a load pulls, and where it's drawn, are only tested. (night.stet)
 - **The tea** that each landing leaves is the amount given above. So the cup is full just when the chair stands level, and empty just when it tips. (balance.stet)
 - **The pose that a rocking chair is wedged in,** the pose that a chair goes over in, and the cell that it folds on are the ones given above, ties included. (balance.stet, climb.stet)
 - **The ground under a chair** is the night's stairs and piles, or what the chair before left under two of its feet or all four. A chair has no landing until all four legs are set. (climb.stet)

@@ -32,9 +32,13 @@ claim every model: Model {
     and model.weight().y >= 0
 }
 
-// A taller back carries the weight higher.
-claim Model.stool.weight().above_seat < Model.bistro.weight().above_seat
+// A taller back carries the weight higher, and a load doesn't change its height.
+claim Model.stool.weight().above_seat
+  < Model.bistro.weight().above_seat
   < Model.ladderback.weight().above_seat
+
+claim Model.with_bag.weight().above_seat == Model.bistro.weight().above_seat
+claim Model.with_coat.weight().above_seat == Model.ladderback.weight().above_seat
 
 // One chair's place. Its right legs come down on `column`, its sugar lump hangs at the height
 // `mark`, and it floats `drop` steps above that.
