@@ -63,7 +63,7 @@ The proofs stop at those files. None covers the handlers that call them, the sav
 - That no leg is drawn through the floor, a stair, a pile or an earlier chair's seat while a chair falls, rocks or topples. That's tried on generated climbs, along the middle of each leg. The four corners of the seat are tried in the same way, and on near misses in every place. The surface that stops them is compared with a plain grid of heights.
 - That no leg, seat, back or folded chair enters the shelf. That's tried on every last chair whose legs are up to two steps off, on such spares over a low or slanted last chair, and on generated climbs.
 - That a chair falls the way its weight went, by no more than 42 degrees, keeps its face toward the player, and still plainly falls beside the shelf.
-- That keys, the mouse and fingers drive the rules as described, even when a touch is canceled, a dialog opens or the tab is hidden. A hold also ends when the window loses the focus and stays in sight, but no test makes that happen.
+- That keys, the mouse and fingers drive the rules as described, even when a touch is canceled, a dialog opens, the tab is hidden or the window loses the focus.
 - That stars are saved under the right day and outlast a reload, even when several tabs finish together.
 - What the page shows. Tests read back the words, the totals and the plan of the feet, and read the shadows, each night's rings and motes, the sugar, a leg's bands, a crate's slats and the tea from the canvas's pixels. They also read which side of a falling seat is seen, for each kind of chair, and what the seat and the shelf hide.
 

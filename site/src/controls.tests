@@ -90,6 +90,17 @@ test "leaving the tab ends the hold, and the key's repeats don't start another" 
   expect leg_lengths(tab) == [4, 4, 4, 6]
 }
 
+test "a hold ends when the window loses the focus, though it stays in sight" {
+  tab = open_cafe()
+  tab.key_down("space")
+  wait(900ms)
+
+  // The button is the page's last control, so Tab goes on to the browser's own.
+  tab.press("tab")
+  wait(2s)
+  expect tab.texts(css(".legs .set")) == ["front right 6"]
+}
+
 test "a leg that's held too long stops growing, and waits to be let go" {
   tab = open_cafe()
   tab.key_down("space")
