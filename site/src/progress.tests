@@ -60,3 +60,15 @@ test "a visit starts at the first night that isn't won, or on Monday if they all
   tab.reload()
   expect tab.is_visible(title)
 }
+
+test "starting again as soon as the last chair stands level keeps the night's stars" {
+  set_time_limit(120s)
+  tab = open_cafe()
+  make_chair(tab, [8, 8, 10, 10])
+  make_chair(tab, [8, 13, 9, 8])
+  set_legs(tab, [8, 11, 8, 8])
+  wait(1500ms)
+  expect tab.is_visible("It stands level!")
+  tab.click("Start this night again")
+  expect stars_of_the_week(tab) == [3, 0, 0, 0, 0, 0, 0]
+}
