@@ -72,3 +72,30 @@ test "starting again as soon as the last chair stands level keeps the night's st
   tab.click("Start this night again")
   expect stars_of_the_week(tab) == [3, 0, 0, 0, 0, 0, 0]
 }
+
+type Exit = start_again | choose_another | reload | close
+
+test "a night's stars are settled by its last leg, however soon the player leaves" {
+  set_time_limit(120s)
+
+  // The shorter of these holds leaves the last leg two steps short, which wins nothing.
+  (hold, stay, stars) = each((1700ms, 0ms, 3), (1700ms, 1800ms, 3), (800ms, 0ms, 0))
+  var tab = nearly_won("Monday", 480, [[8, 8, 10, 10], [8, 13, 9, 8]], [8, 11, 8])
+  tab.show()
+  tab.key_down("space")
+  wait(hold)
+  tab.key_up("space")
+  wait(stay)
+  match each(Exit.start_again, Exit.choose_another, Exit.reload, Exit.close) {
+    :start_again => tab.click("Start this night again")
+    :choose_another => start_night(tab, "Friday")
+    :reload => tab.reload()
+    :close => {
+      tab.close()
+      tab = visit_cafe()
+    }
+  }
+
+  wait(3s)
+  expect stars_of_the_week(tab) == [stars, 0, 0, 0, 0, 0, 0]
+}
