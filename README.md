@@ -2,7 +2,7 @@
 
 When the café closes, the chairs stretch their legs and climb over stairs, crates and one another, to bring a full cup of tea to the cat on the top shelf. It's a one-button game on a 2D canvas, with seven nights to play.
 
-**Hold** Space, the button or the picture, and one leg grows a step at a time. **Let go** to set it for good. A foot's shadow shrinks as it nears the ground, so four shadows of one size make a level chair. The first nights give you a chalk ring to fit each shadow to, the next give you motes of dust to count, and the last give you only the shadows. Each night has three stars: for serving the tea, for spilling none, and for catching all the sugar. They're kept in the browser.
+**Hold** Space, the button or the picture, and one leg grows a step at a time. **Let go** to set it for good. A foot's shadow shrinks as it nears the ground, so four shadows of one size make a level chair. The first nights give you a chalk ring to fit each shadow to, the next give you motes of dust to count, and the last give you only the shadows. Each night has three stars: for serving the tea, for spilling none, and for catching all the sugar. They're kept in the browser, from the moment that the winning chair's last leg is set.
 
 It's written in Stet, whose pages are experimental. It has only been tried in Chromium.
 
@@ -64,7 +64,7 @@ The proofs stop at those files. None covers the handlers that call them, the sav
 - That no leg, seat, back or folded chair enters the shelf. That's tried on every last chair whose legs are up to two steps off, on such spares over a low or slanted last chair, and on generated climbs.
 - That a chair falls the way its weight went, by no more than 42 degrees, keeps its face toward the player, and still plainly falls beside the shelf.
 - That keys, the mouse and fingers drive the rules as described, even when a touch is canceled, a dialog opens, the tab is hidden or the window loses the focus.
-- That stars are saved under the right day and outlast a reload, even when several tabs finish together.
+- That stars are saved under the right day and outlast a reload, even when the player leaves during the last landing, or several tabs finish together. A browser has no lock on its storage, so two saves within a few milliseconds could still lose one, and a browser that's killed can lose its last minute of saves.
 - What the page shows. Tests read back the words, the totals and the plan of the feet, and read the shadows, each night's rings and motes, the sugar, a leg's bands, a crate's slats and the tea from the canvas's pixels. They also read which side of a falling seat is seen, for each kind of chair, and what the seat and the shelf hide.
 
 The scenery was checked by eye. The code for the sounds runs in the tests, but nobody has listened to them.

@@ -79,18 +79,22 @@ pub fn let_go() {
 action land(attempt: Attempt) {
   restart if running
 
+  // The stars are saved before the landing is acted out, since the player may not stay to watch.
+  var landed = copy @climb
+  landed.drop_chair()
+  if landed.outcome == :served {
+    (day, stars) = (landed.night.day, landed.stars())
+    @progress.change(it => it.record(day, stars))
+  }
+
   @changed_at = Clock.monotonic()
   await sleep(milliseconds(motion.settled_at))
   @reported = attempt
   sound.land(attempt)
   await sleep(milliseconds(motion.duration(attempt) - motion.settled_at))
-  @climb.drop_chair()
+  @climb = landed
   @changed_at = Clock.monotonic()
-  if @climb.outcome == :served {
-    sound.serve()
-    (day, stars) = (@climb.night.day, @climb.stars())
-    @progress.change(it => it.record(day, stars))
-  }
+  if @climb.outcome == :served { sound.serve() }
 }
 
 fn milliseconds(count: F64) -> Duration { Duration.from_ms(count.to_int_clamped()) }

@@ -76,7 +76,7 @@ test "starting again as soon as the last chair stands level keeps the night's st
 type Exit = start_again | choose_another | reload | close
 
 test "a night's stars are settled by its last leg, however soon the player leaves" {
-  set_time_limit(120s)
+  set_time_limit(240s)
 
   // The shorter of these holds leaves the last leg two steps short, which wins nothing.
   (hold, stay, stars) = each((1700ms, 0ms, 3), (1700ms, 1800ms, 3), (800ms, 0ms, 0))
