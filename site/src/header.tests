@@ -75,3 +75,18 @@ test "the choice of silence outlasts a reload" {
   tab.click("Turn sound on")
   expect tab.is_visible("Turn sound off")
 }
+
+test "a Space that's still down when the list of nights opens doesn't wipe out the climb" {
+  tab = open_cafe()
+  make_chair(tab, [8, 8, 10, 10])
+  tab.key_down("space")
+  wait(900ms)
+  tab.click("Monday: choose a night")
+  tab.key_repeat("space")
+  tab.key_up("space")
+  expect totals(tab) == ["2 of 3", "1 of 3", "0", "3"]
+
+  // A fresh press still chooses a night.
+  tab.press_in("Friday, Spring Cleaning, 0 stars", "space")
+  expect totals(tab) == ["1 of 4", "0 of 4", "0", "3"]
+}
