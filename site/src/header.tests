@@ -90,3 +90,27 @@ test "a Space that's still down when the list of nights opens doesn't wipe out t
   tab.press_in("Friday, Spring Cleaning, 0 stars", "space")
   expect totals(tab) == ["1 of 4", "0 of 4", "0", "3"]
 }
+
+test "a Space that went down in the game presses no button, wherever the focus goes" {
+  set_time_limit(120s)
+  (opener, buttons) = each<(Text?, List<Text>)>(
+    (none, [2, 3, 4, 5].map(child => "header button:nth-child({child})")),
+    (some("How to play"), ["dialog button"]),
+    (
+      some("Monday: choose a night"),
+      [1, 2, 3, 4, 5, 6, 7].map(row => ".nights li:nth-child({row}) button") + [".nights + button"],
+    ),
+  )
+
+  tab = open_cafe()
+  for button in buttons {
+    tab.key_down("space")
+    if opener is some(label) { tab.click(label) }
+    tab.focus(css(button))
+    tab.key_repeat("space")
+    tab.key_up("space")
+    expect tab.stored(:local, "muted") is none and prompt(tab) == "Hold a little longer"
+    expect tab.is_visible(role(:dialog)) == (opener is not none)
+    tab.press("escape")
+  }
+}
