@@ -1,6 +1,6 @@
 // Chairs After Closing, a game about stretching a chair's legs to meet an uneven floor.
 import ./cards { Ending, Opening }
-import ./controls { Controls, HoldArea, press_key }
+import ./controls { Controls, HoldArea, ignore_held_space, press_key }
 import ./game
 import ./header { Header }
 import ./report { Report, Tally }
@@ -23,13 +23,9 @@ view Page() {
 }
 
 // Space plays wherever the focus is, until the night is over and it's needed for the card's
-// buttons. Even then, a Space that's still down from the game mustn't press one.
+// buttons.
 fn press_space(event: KeyEvent) {
-  if game.is_over {
-    if event.repeat { event.prevent_default() }
-    return
-  }
-
+  if game.is_over { return ignore_held_space(event) }
   Window.focus("hold")
   press_key(event)
 }

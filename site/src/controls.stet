@@ -22,6 +22,11 @@ pub fn press_key(event: KeyEvent) {
   if not event.repeat { game.press(:key(event.key)) }
 }
 
+// A Space that's still down from the game mustn't press a button that has since taken the focus.
+pub fn ignore_held_space(event: KeyEvent) {
+  if event.key == " " and event.repeat { event.prevent_default() }
+}
+
 pub view Controls() {
   <section class="controls" aria-label="Controls">
     <HoldArea class="hold-area">

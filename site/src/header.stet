@@ -2,6 +2,7 @@
 import icons { Icon }
 import widgets/dialog { Dialog }
 import widgets/tooltips { Tooltips }
+import ./controls { ignore_held_space }
 import ./game
 import ./sound
 import ./week
@@ -53,7 +54,11 @@ view Tool(label: Str, children: view(), ...button) {
 }
 
 view Nights() {
-  <Dialog aria-label="Choose a night" on.close={@panel = none}>
+  <Dialog
+    aria-label="Choose a night"
+    on.close={@panel = none}
+    on.keydown={ignore_held_space(event)}
+  >
     <h2>"Choose a night"</h2>
     <ul class="nights">
       for number, night in week.nights key number {
@@ -82,7 +87,7 @@ view Nights() {
 }
 
 view Rules() {
-  <Dialog aria-label="How to play" on.close={@panel = none}>
+  <Dialog aria-label="How to play" on.close={@panel = none} on.keydown={ignore_held_space(event)}>
     <h2 tabindex="-1" autofocus>"How to play"</h2>
     <dl class="rules">
       <dt>"Hold, and let go"</dt>
