@@ -28,3 +28,9 @@ test "a visitor who clicks at random breaks nothing" {
   set_time_limit(120s)
   open_cafe().run_random_steps(40)
 }
+
+test "a short upright window still shows the picture" {
+  tab = open_cafe()
+  tab.resize(360, 500)
+  expect tab.bounding_box(css("canvas")).width == 360.0
+}
