@@ -1,5 +1,5 @@
 import test_tabs { BrowserTab, css }
-import ./player { open_cafe, start_night }
+import ./player { choose_night, open_cafe, start_night, visit_cafe }
 
 with test_tabs
 
@@ -33,4 +33,27 @@ test "a short upright window still shows the picture" {
   tab = open_cafe()
   tab.resize(360, 500)
   expect tab.bounding_box(css("canvas")).width == 360.0
+}
+
+// These have each side of every size at which the layout changes.
+const widths = [320, 360, 480, 559, 560, 667, 991, 992, 1280]
+const heights = [256, 320, 454, 511, 512, 568, 800]
+
+test "a window of any shape has room for the picture, and cuts nothing off at its sides" {
+  set_time_limit(120s)
+  tab = visit_cafe()
+  choose_night(tab, "Wednesday")
+  for part in [".opening", ".controls"] {
+    for width in widths {
+      for height in heights {
+        tab.resize(width, height)
+        (picture, box) = (tab.bounding_box(css("canvas")), tab.bounding_box(css(part)))
+        expect picture.width >= 200.0 and picture.height >= 130.0
+        expect box.x >= 0.0 and box.x + box.width <= F64(width)
+        expect not tab.overflows_horizontally(css("html"))
+      }
+    }
+
+    tab.press("space")
+  }
 }
