@@ -121,9 +121,11 @@ dialog h2 { margin: 0; outline: 0; font: italic bold 1.6rem var(--font-heading);
 .rules dd { margin: 0.1rem 0 0; font-size: 0.9rem; color: #c9cde0 }
 
 /* On a narrow screen the footer stacks, and a card pushes the picture up in place of covering it. */
-@media (width < 62rem) and (height >= 32rem) {
+@media (width < 62rem) and (height >= 32rem), (width < 35rem) {
+  /* A window that's shorter than this scrolls, so that the picture isn't squeezed out. */
+  .cafe { min-height: 29rem }
   .cafe > header { gap: 0; padding: 0.3rem 0.4rem 0.3rem 0.8rem }
-  h1 { font-size: clamp(0.85rem, 4vw, 1.35rem) }
+  h1 { font-size: clamp(0.85rem, 4vw, 1.35rem); line-height: 1.1; white-space: normal }
   .cafe > header button { padding-inline: 0.4rem }
   .cafe > header .icon { width: 2.1rem; min-width: 0 }
 
@@ -152,7 +154,7 @@ dialog h2 { margin: 0; outline: 0; font: italic bold 1.6rem var(--font-heading);
 }
 
 /* On a phone that's held sideways, the footer moves beside the picture. */
-@media (height < 32rem) {
+@media (width >= 35rem) and (height < 32rem) {
   .cafe { grid-template: auto minmax(0, 1fr) / minmax(0, 1fr) 22rem }
   .cafe > header { grid-column: 1 / -1; padding-block: 0 }
   .cafe > footer { grid-template: "tally" auto "report" 1fr "controls" auto / minmax(0, 1fr); gap: 0.3rem; padding-inline: 0.7rem }
