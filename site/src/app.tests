@@ -1,5 +1,5 @@
 import test_tabs { BrowserTab, css }
-import ./player { choose_night, open_cafe, start_night, visit_cafe }
+import ./player { choose_night, make_chair, open_cafe, start_night, visit_cafe }
 
 with test_tabs
 
@@ -56,4 +56,15 @@ test "a window of any shape has room for the picture, and cuts nothing off at it
 
     tab.press("space")
   }
+}
+
+// This chair stands crooked and misses with every leg, which takes the most words to say.
+const wordiest_chair = [7, 6, 7, 8]
+
+test "on a narrow phone, a long verdict stays clear of the button" {
+  tab = open_cafe()
+  tab.resize(320, 568)
+  make_chair(tab, wordiest_chair)
+  expect tab.is_visible("It stands, but crooked.")
+  expect not tab.bounding_box(css(".report div")).overlaps(tab.bounding_box(css("#hold")))
 }
