@@ -68,3 +68,19 @@ test "on a narrow phone, a long verdict stays clear of the button" {
   expect tab.is_visible("It stands, but crooked.")
   expect not tab.bounding_box(css(".report div")).overlaps(tab.bounding_box(css("#hold")))
 }
+
+test "in a window of any shape, the verdict is inside the footer and covers nothing" {
+  set_time_limit(120s)
+  tab = open_cafe()
+  make_chair(tab, wordiest_chair)
+  for width in widths {
+    for height in heights {
+      tab.resize(width, height)
+      (verdict, footer) = (tab.bounding_box(css(".report div")), tab.bounding_box(css("footer")))
+      expect verdict.y >= footer.y and verdict.y + verdict.height <= footer.y + footer.height
+      for part in ["canvas", ".tally", ".controls"] {
+        expect not verdict.overlaps(tab.bounding_box(css(part)))
+      }
+    }
+  }
+}
