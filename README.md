@@ -65,6 +65,7 @@ The proofs stop at those files. None covers the handlers that call them, the sav
 - That a chair falls the way its weight went, by no more than 42 degrees, keeps its face toward the player, and still plainly falls beside the shelf.
 - That keys, the mouse and fingers drive the rules as described, even when a touch is canceled, a dialog opens, the tab is hidden or the window loses the focus.
 - That stars are saved under the right day and outlast a reload, even when the player leaves during the last landing, or several tabs finish together. A browser has no lock on its storage, so two saves within a few milliseconds could still lose one, and a browser that's killed can lose its last minute of saves.
+- That the picture has room and the verdict covers nothing, in windows from 320 by 256 pixels up.
 - What the page shows. Tests read back the words, the totals and the plan of the feet, and read the shadows, each night's rings and motes, the sugar, a leg's bands, a crate's slats and the tea from the canvas's pixels. They also read which side of a falling seat is seen, for each kind of chair, and what the seat and the shelf hide.
 
 The scenery was checked by eye. The code for the sounds runs in the tests, but nobody has listened to them.

@@ -32,7 +32,7 @@ canvas { position: absolute; inset: 0; width: 100%; height: 100% }
 
 .cafe > footer {
   display: grid;
-  grid-template: "report controls tally" 6rem / minmax(0, 1fr) 24rem minmax(0, 1fr);
+  grid-template: "report controls tally" minmax(6rem, auto) / minmax(0, 1fr) 24rem minmax(0, 1fr);
   align-items: center;
   gap: 1.5rem;
   padding: 0.6rem 1.25rem;
@@ -130,7 +130,7 @@ dialog h2 { margin: 0; outline: 0; font: italic bold 1.6rem var(--font-heading);
   .cafe > header .icon { width: 2.1rem; min-width: 0 }
 
   .cafe > footer {
-    grid-template: "tally" auto "report" 5.6rem "controls" auto / minmax(0, 28rem);
+    grid-template: "tally" auto "report" minmax(5.6rem, auto) "controls" auto / minmax(0, 28rem);
     justify-content: center;
     gap: 0.2rem;
     padding: 0.4rem 0.8rem 0.7rem;
