@@ -463,3 +463,10 @@ test "so do those of a chair whose legs are far off" (
     climb.drop_chair()
   }
 }
+
+test "a chair with one very short leg falls on the ground, and not in the air" {
+  climb = play(0, [[8, 14, 12, 5]])
+  body = pose(climb, fallen_at)
+  air = Corner.all.map(corner => body.foot(corner).z - F64(climb.chair.ground.at(corner)))
+  expect air.any(steps => steps < 0.05)
+}
