@@ -470,3 +470,37 @@ test "a chair with one very short leg falls on the ground, and not in the air" {
   air = Corner.all.map(corner => body.foot(corner).z - F64(climb.chair.ground.at(corner)))
   expect air.any(steps => steps < 0.05)
 }
+
+fn expect_a_foot_down(climb: Climb) {
+  if climb.attempt() is none { return }
+  surface = Surface(climb)
+  for time in [touches_at, 650.0, 730.0, settled_at, 950.0, 1100.0, 1300.0, fallen_at, 2600.0] {
+    air = pose(climb, time).feet
+      .map(it => it.z - surface.height_at(it.x, it.y) - surface.rise(it, it))
+    expect air.any(steps => steps.abs() < 0.05)
+  }
+}
+
+test "all week, a chair that has come down keeps a foot on the ground" {
+  set_time_limit(120s)
+  var climb = Climb(week.nights[each(0..7)])
+  while climb.outcome == :climbing {
+    try_near_misses(climb, true, (tried, _) => expect_a_foot_down(tried))
+    stretch(edit climb, [0, 0, 0, 0])
+    climb.drop_chair()
+  }
+}
+
+test "a chair whose legs are far off keeps a foot on the ground too" (
+  night: NightNumber,
+  places_short: PlacesShort,
+  chairs: List<[Miss; 4]>,
+) {
+  set_time_limit(120s)
+  var climb = near_the_top(night, places_short)
+  for misses in chairs {
+    stretch(edit climb, misses)
+    expect_a_foot_down(climb)
+    climb.drop_chair()
+  }
+}
