@@ -55,17 +55,15 @@ pub fn figure_at(climb: Climb, attempt: Attempt, time: F64) -> Figure {
   if attempt.landing.verdict == :tips {
     // A steep pose is never reached, since the chair is going over before then.
     reached = min(1.0, 4.0 / F64(max(seat.highest() - seat.lowest(), 1)))
-    leaning = held_back(climb, between(place, legs, first_touch, seat, settled * reached, 1.0), [
-      between(place, legs, first_touch, seat, reached, 1.0),
-    ])
-
+    end = settling(attempt, reached)
+    leaning = held_back(climb, settling(attempt, settled * reached), [end])
     return topple(climb, attempt, leaning, progress(time, settled_at, fallen_at).powi(2))
   }
 
   bracing_at = duration(attempt) - bracing_time
   lean = 1.0 - smooth(progress(time, bracing_at, duration(attempt)))
   leaning = if time < settled_at {
-    between(place, legs, first_touch, seat, settled, lean)
+    settling(attempt, settled)
   } else {
     swung = swing(progress(time, settled_at, bracing_at))
     between(place, legs, seat, attempt.landing.swing, swung, lean)
@@ -73,6 +71,21 @@ pub fn figure_at(climb: Climb, attempt: Attempt, time: F64) -> Figure {
 
   ends = [seat, attempt.landing.swing].map(end => between(place, legs, end, end, 0.0, 1.0))
   held_back(climb, leaning, ends)
+}
+
+// The chair when it has tilted this `share` of the way to its pose, on whichever foot is lowest.
+fn settling(attempt: Attempt, share: F64) -> Figure {
+  Attempt { place, stance, landing, .. } = attempt
+  first_touch = Steps.even(stance.reach().highest())
+  figure = between(place, stance.legs, first_touch, landing.seat, share, 1.0)
+  set_down(figure, corner => F64(stance.ground.at(corner)))
+}
+
+// Moves the chair up or down until one foot is at the height of its `ground`, and none is below.
+fn set_down(figure: Figure, ground: fn(Corner) -> F64) -> Figure {
+  depths = Corner.all.map(corner => ground(corner) - figure.foot(corner).z)
+  lift = point(0.0, 0.0, depths.max() else panic("a chair has four feet"))
+  Figure { ..figure, middle: figure.middle + lift, feet: figure.feet.map(foot => foot + lift) }
 }
 
 // `ends` are the poses that the chair leans between.
@@ -168,6 +181,8 @@ fn topple(climb: Climb, attempt: Attempt, start: Figure, share: F64) -> Figure {
       break
     }
 
+    // The foot that it stands on may be about to slide off an edge.
+    if next.feet.all(foot => is_in_the_air(foot, surface)) { break }
     last_clear = next
   }
 
@@ -213,16 +228,14 @@ fn turn(vector: Point, toward: Point, angle: F64) -> Point {
   vector + toward * (turned_along - along) + point(0.0, 0.0, turned_z - vector.z)
 }
 
-// Lifts the chair until no foot is below the ground that it stood on, and by a hair more.
-fn kept_on(surface: Surface, place: Int, figure: Figure) -> Figure {
-  depths = Corner.all.map(corner => {
-    (home, foot) = (under(place, corner, 0.0), figure.foot(corner))
-    surface.height_at(home.x, home.y) + surface.rise(home, foot) - foot.z
-  })
+const hair = 0.01
 
-  sunk = depths.max() else 0.0
-  lift = point(0.0, 0.0, max(sunk, 0.0) + 0.01)
-  Figure { ..figure, middle: figure.middle + lift, feet: figure.feet.map(foot => foot + lift) }
+// Keeps the chair a hair above the ground that it stood on, so that no foot counts as buried.
+fn kept_on(surface: Surface, place: Int, figure: Figure) -> Figure {
+  set_down(figure, corner => {
+    home = under(place, corner, 0.0)
+    surface.height_at(home.x, home.y) + surface.rise(home, figure.foot(corner)) + hair
+  })
 }
 
 // Each leg is tried at points that are closer together than it is thick.
@@ -237,6 +250,10 @@ fn hits(figure: Figure, surface: Surface) -> Bool {
   }
 
   false
+}
+
+fn is_in_the_air(foot: Point, surface: Surface) -> Bool {
+  foot.z > surface.height_at(foot.x, foot.y) + surface.rise(foot, foot) + 2.0 * hair
 }
 
 fn is_buried(at: Point, surface: Surface) -> Bool {
