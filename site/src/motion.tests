@@ -504,3 +504,9 @@ test "a chair whose legs are far off keeps a foot on the ground too" (
     climb.drop_chair()
   }
 }
+
+test "a chair that tips straight into the next crate is seen to fall" {
+  climb = play(3, [[7, 8, 11, 10], [6, 8, 8, 7]])
+  expect pose(climb, settled_at).up.dot(pose(climb, fallen_at).up) < 0.97
+  expect_readable(climb, climb.attempt() else panic("all four legs are set"))
+}
