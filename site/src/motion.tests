@@ -510,3 +510,21 @@ test "a chair that tips straight into the next crate is seen to fall" {
   expect pose(climb, settled_at).up.dot(pose(climb, fallen_at).up) < 0.97
   expect_readable(climb, climb.attempt() else panic("all four legs are set"))
 }
+
+test "all week, a near miss that tips turns by 14 degrees or more, and doesn't jump" {
+  set_time_limit(120s)
+  var climb = Climb(week.nights[each(0..7)])
+  while climb.outcome == :climbing {
+    try_near_misses(climb, true, (tried, attempt) => {
+      if attempt.landing.verdict != :tips { return }
+      poses = List.filled_by(36, frame => pose(tried, settled_at + 20.0 * F64(frame)))
+      expect poses[0].up.dot(poses[35].up) < 0.97
+      for frame in 1..poses.size {
+        expect (poses[frame].middle - poses[frame - 1].middle).length() < 1.6
+      }
+    })
+
+    stretch(edit climb, [0, 0, 0, 0])
+    climb.drop_chair()
+  }
+}
