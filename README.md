@@ -31,7 +31,7 @@ The verdict is decided first, and the picture only acts it out, so nothing here 
 - **Solid to a falling chair** are the floor, the stairs, the piles, the seats of earlier chairs and the space under them, folded chairs, and the shelf's board. They stop its legs, and the corners of its seat. The board stops all of the seat, and the back too. The air under the board and over it is free, and the board hides the part of a chair that's under it.
 - **Only scenery** are the wall and all that hangs on it, the shelf's brackets, the cat and her plant, the sugar, and the backs of earlier chairs. A chair's own coat or handbag, its cup and its tea are stopped by nothing.
 - **A chair that tips** goes the way that its weight went, until it hits something solid or has turned by 42 degrees. It keeps a foot on the ground, and stops if that's about to slide off an edge. Its cup goes over with it. One that falls toward the player stops sooner, while its face can still be seen.
-- **Beside a higher stair or pile,** a seat leans only until its corner touches, whether the chair stands, rocks or tips.
+- **Beside a higher stair or pile,** a seat leans only until its corner touches, whether the chair stands, rocks or tips. If it tips that way, its feet skid out from under it, as they do beside the shelf.
 - **Beside the shelf** there's no room to lean, so the seat is held back. If the chair tips that way, its feet skid out from under it until it's 45 degrees from upright, and it stops against the board. One that comes down on top of the board rests there, unless it has hardly begun to fall. A chair that would fold flat into the board folds up against its end.
 - **A seat shows the side that faces the player,** which is cream on top and the chair's own paint underneath, and hides whatever is behind it.
 
@@ -62,7 +62,7 @@ The proofs stop at those files. None covers the handlers that call them, the sav
 - That a coat or a handbag is drawn on the side that it pulls toward. That's read from the pixels and from the plan of the feet, for each kind of chair.
 - That no leg is drawn through the floor, a stair, a pile or an earlier chair's seat while a chair falls, rocks or topples. That's tried on generated climbs, along the middle of each leg. The four corners of the seat are tried in the same way, and on near misses in every place. The surface that stops them is compared with a plain grid of heights.
 - That no leg, seat, back or folded chair enters the shelf. That's tried on every last chair whose legs are up to two steps off, on such spares over a low or slanted last chair, and on generated climbs.
-- That a chair falls the way its weight went, by no more than 42 degrees, keeps a foot on the ground and its face toward the player, and still plainly falls beside the shelf.
+- That a chair falls the way its weight went, by no more than 42 degrees, keeps a foot on the ground and its face toward the player, and still plainly falls beside the shelf or a pile. That last is tried on near misses, and a rare chair with worse legs is stopped within a few degrees.
 - That keys, the mouse and fingers drive the rules as described, even when a touch is canceled, a dialog opens, the tab is hidden or the window loses the focus.
 - That stars are saved under the right day and outlast a reload, even when the player leaves during the last landing, or several tabs finish together. A browser has no lock on its storage, so two saves within a few milliseconds could still lose one, and a browser that's killed can lose its last minute of saves.
 - That the picture has room and the verdict covers nothing, in windows from 320 by 256 pixels up.

@@ -149,12 +149,13 @@ const furthest_degrees = 42
 // Past that it wouldn't look like a chair, and its back would soon be in front of its seat.
 const least_face_seen = 0.45
 
-// A last chair starts out all but touching the shelf. So that it's seen to fall, its feet skid out
-// from under it until it's this far from upright, by no more than `longest_skid` in a tick.
+// A chair may start out all but touching the shelf or the next column. So that it's seen to fall,
+// its feet skid out from under it until it's this far from upright, by no more than `longest_skid`
+// in a tick.
 const skidding_degrees = 45.0
 const longest_skid = 0.5
 
-// A chair that comes down on top of the shelf rests there, if it has turned this far. Otherwise it
+// A chair that comes down on top of either rests there, if it has turned this far. Otherwise it
 // skids off the edge and goes on falling.
 const resting_degrees = 15
 
@@ -166,12 +167,12 @@ fn topple(climb: Climb, attempt: Attempt, start: Figure, share: F64) -> Figure {
     var next = toppled(attempt, surface, start, degrees + 1, skid)
     can_skid = next.up.z > skidding_degrees.to_radians().cos()
     furthest = if can_skid { skid + longest_skid } else { skid }
-    while skid < furthest and next.meets(model, shelf) {
+    while skid < furthest and is_barred(climb, surface, next) {
       skid += nudge
       next = toppled(attempt, surface, start, degrees + 1, skid)
     }
 
-    if degrees < resting_degrees and next.meets(model, shelf) {
+    if degrees < resting_degrees and is_barred(climb, surface, next) {
       next = toppled(attempt, surface, start, degrees, skid)
     } else {
       degrees += 1
@@ -187,6 +188,12 @@ fn topple(climb: Climb, attempt: Attempt, start: Figure, share: F64) -> Figure {
   }
 
   last_clear
+}
+
+// Whether the chair has run into the shelf, or into the next stair or its piles.
+fn is_barred(climb: Climb, surface: Surface, figure: Figure) -> Bool {
+  figure.meets(model_in(climb), solid.shelf(climb.night))
+    or hits(figure, surface, right_of: F64(climb.place + 2) * cell - clearance)
 }
 
 // The chair once it has turned this far the way that its weight went, and skidded this far left.
@@ -238,14 +245,17 @@ fn kept_on(surface: Surface, place: Int, figure: Figure) -> Figure {
   })
 }
 
-// Each leg is tried at points that are closer together than it is thick.
-fn hits(figure: Figure, surface: Surface) -> Bool {
+// Each leg is tried at points that are closer together than it is thick. With `right_of`, only the
+// part of the room from there on is tried.
+fn hits(figure: Figure, surface: Surface, right_of: F64 = -1000.0) -> Bool {
   for corner in Corner.all {
-    if is_buried(figure.seat_corner(corner), surface) { return true }
+    tip = figure.seat_corner(corner)
+    if tip.x >= right_of and is_buried(tip, surface) { return true }
     (foot, hip) = (figure.foot(corner), figure.hip(corner))
     pieces = ((hip - foot).length() * 2.5).to_int_clamped(1, 1000)
     for piece in 0..=pieces {
-      if is_buried(foot.mix(hip, F64(piece) / F64(pieces)), surface) { return true }
+      at = foot.mix(hip, F64(piece) / F64(pieces))
+      if at.x >= right_of and is_buried(at, surface) { return true }
     }
   }
 
@@ -256,7 +266,11 @@ fn is_in_the_air(foot: Point, surface: Surface) -> Bool {
   foot.z > surface.height_at(foot.x, foot.y) + surface.rise(foot, foot) + 2.0 * hair
 }
 
+// A falling chair keeps this far from the side of a stair or a pile.
+const clearance = 0.5
+
 fn is_buried(at: Point, surface: Surface) -> Bool {
   if at.z < surface.height_at(at.x, at.y) + surface.rise(at, at) { return true }
-  [-0.5, 0.5].any(dx => [-0.5, 0.5].any(dy => at.z < surface.height_at(at.x + dx, at.y + dy)))
+  sides = [-clearance, clearance]
+  sides.any(dx => sides.any(dy => at.z < surface.height_at(at.x + dx, at.y + dy)))
 }
