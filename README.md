@@ -42,7 +42,7 @@ These hold for every input, short of numbers that overflow 64 bits, where the co
 - **Growing** adds exactly one step to the leg whose turn it is, unless that's at its limit, and changes no other leg. Letting go changes no length, and sets the leg just if it has grown. The legs take their turns in the order given above. (chair.stet, climb.stet)
 - **The aim and a leg's limits** are the numbers given above. The limit never stops the first leg short of the sugar, or a later leg short of matching the first. Four legs at their limits always spill some tea. (chair.stet, climb.stet)
 - **No foot is below the ground** under it, while a chair floats or in the poses that it lands in. (chair.stet, balance.stet)
-- **The verdict** is the one described above, and no pose is overlooked. Four legs that match always stand level, no chair stands with its weight on the diagonal of three feet, and a chair's mirror image gets the same verdict. The formula for where the weight falls is part of that definition. It's proved to carry the weight downhill, but how far is only checked against examples that were worked by hand. (balance.stet)
+- **The verdict** is the one described above, and no pose is overlooked. Four legs that match always stand level, no chair stands with its weight on the diagonal of three feet, and a chair's mirror image gets the same verdict. The formula for where the weight falls is part of that definition. It's proved to carry the weight downhill, but how far is only tested, against the geometry of the drawn seat and examples that were worked by hand. (balance.stet)
 - **Each chair is judged by its own** legs, ground, first leg and aim, and by the weight of the kind of chair that belongs in its place. (climb.stet)
 - **A coat pulls left and a handbag pulls right,** and nothing else pulls sideways. A stool's weight is lower than a bistro chair's, and that's lower than a ladderback's, with or without a load. How far a load pulls, and where it's drawn, are only tested. (night.stet)
 - **The tea** that each landing leaves is the amount given above. So the cup is full just when the chair stands level, and empty just when it tips. (balance.stet)
