@@ -11,6 +11,14 @@ It's written in Stet, whose pages are experimental. It has only been tried in Ch
     stet test           # runs the tests, and those of the page need Chromium
     stet release        # writes the site to site/dist
 
+## Questions for the owner
+
+1. **Should a chair that lands level on three feet, with its weight well inside them, ever tip?** Today it does if it would go over once it was pushed onto its short leg, though nothing pushes it. Monday's first chair with legs of 8, 8, 10 and 6 tips and costs a spare, and with a last leg of 7, 8 or 9 it rocks. It could rock in all of those cases, or stand with a full cup. Either would change scores.
+2. **Should a night that's under way be kept?** Today only stars are saved. A reload, starting again or choosing a night, even the same one, drops the climb without asking.
+3. **Should a spare get a lump when its place's sugar has been caught?** Today one is drawn, and reported as caught or missed, but it counts for nothing. It could be left out.
+4. **Should an earlier chair hide a later one's foot and shadow?** Today later chairs are painted over earlier ones. So behind a seat that's wedged steeply backward, such as Friday's first with 9, 5, 5 and 9, the next back leg shows through. Hiding it would hide the shadow that the player judges by.
+5. **Should there be a way to play without holding?** Today a click with no press, as some screen readers and voice controls send, starts a night but stretches nothing. One such click could start a leg, and a second could set it.
+
 ## How the brief was filled in
 
 - **Legs** start four steps long. The one over the highest ground goes first, and the rest follow round the seat. If the highest ground is a tie, the earliest of front left, front right, back right and back left goes first. A leg speeds up for ten steps as it's held, until a step takes two thirds of the time. One that meets the ground pushes the floating chair up.
@@ -33,7 +41,7 @@ The verdict is decided first, and the picture only acts it out, so nothing here 
 - **A chair that tips** goes the way that its weight went, until it hits something solid or has turned by 42 degrees. It keeps a foot on the ground, and stops if that's about to slide off an edge. Its cup goes over with it. One that falls toward the player stops sooner, while its face can still be seen.
 - **Beside a higher stair or pile,** a seat leans only until its corner touches, whether the chair stands, rocks or tips. If it tips that way, its feet skid out from under it, as they do beside the shelf.
 - **Beside the shelf** there's no room to lean, so the seat is held back. If the chair tips that way, its feet skid out from under it until it's 45 degrees from upright, and it stops against the board. One that comes down on top of the board rests there, unless it has hardly begun to fall. A chair that would fold flat into the board folds up against its end.
-- **A seat shows the side that faces the player,** which is cream on top and the chair's own paint underneath, and hides whatever is behind it.
+- **A seat shows the side that faces the player,** which is cream on top and the chair's own paint underneath, and hides whatever part of its own chair, cup and tea is behind it.
 
 ## What's proved
 
