@@ -410,6 +410,24 @@ test "a chair that stays up ends its landing in the pose that the rules wedge it
   })
 }
 
+// To the left of a chair's own cells is the seat before, which may slope. Surface has only the
+// height of each cell's middle, so this takes that seat as it's drawn.
+fn height_under(climb: Climb, surface: Surface, at: Point) -> F64 {
+  edge = F64(8 * climb.place)
+  if climb.place == 0 or at.y < 0.0 or not (edge - cell <= at.x < edge) {
+    return surface.height_at(at.x, at.y)
+  }
+
+  before = climb.attempts.last_where(earlier => earlier.place == climb.place - 1)
+  seat = braced(before else panic("every earlier place has a chair"))
+  offset = at - seat.middle
+  if offset.x.abs() <= 6.4 and offset.y.abs() <= 6.4 { return seat.at(offset.x, offset.y, 1.0).z }
+
+  // Past that seat's edge, its column has only the stair and the piles.
+  column = climb.night.columns()[climb.place - 1]
+  F64(if at.y < cell { column.front_height() } else { column.back_height() })
+}
+
 // A seat's corners are rounded off at six steps from its middle.
 fn expect_corners_clear(climb: Climb, every_ms: Int) {
   if climb.attempt() is none { return }
@@ -418,9 +436,13 @@ fn expect_corners_clear(climb: Climb, every_ms: Int) {
     body = pose(climb, F64(frame * every_ms))
     for corner in Corner.all {
       at = body.at(6.0 * F64(corner.x), 6.0 * F64(corner.y), 0.5)
-      expect at.z >= surface.height_at(at.x, at.y)
+      expect at.z >= height_under(climb, surface, at)
     }
   }
+}
+
+test "a chair that leans back over a sloping seat keeps its corners above that" {
+  expect_corners_clear(play(0, [[8, 8, 10, 10], [7, 8, 7, 7], [7, 5, 5, 6]]), 10)
 }
 
 test "a chair that leans toward the next stair keeps its seat out of the crates on it" {
