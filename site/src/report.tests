@@ -44,6 +44,16 @@ test "a short front leg rocks on the other diagonal" {
   expect totals(tab) == ["2 of 3", "0 of 3", "1", "3"]
 }
 
+test "a chair that lands level, with its weight inside three feet, rocks and costs no spare" {
+  (front_left, tea) = each((6, 10), (9, 50))
+  tab = open_cafe()
+  make_chair(tab, [8, 8, 10, front_left])
+  expect said(tab)[0] == "It rocks." and said(tab)[2] == "Cup {tea}% full, sugar caught."
+  expect totals(tab) == ["2 of 3", "1 of 3", "1", "3"]
+  expect tab.name_of(css("canvas"))
+    .ends_with("front left 7, front right 12, back right 8, back left 7")
+}
+
 test "a short back leg leaves a chair standing crooked on three feet" {
   tab = open_cafe()
   make_chair(tab, [7, 7, 8, 9])
