@@ -97,8 +97,8 @@ spec fn weight_y(stance: Stance, seat: Steps) -> Int {
   weight_at(stance, stance.weight.y, seat.back_left - seat.front_left)
 }
 
-// A pose that the chair can come down into. If a foot is in the air, the weight has to be on the
-// far side of the diagonal from it, or the chair would drop onto that foot.
+// A pose that the chair can rest in. If a foot is in the air, the weight has to be on the far side
+// of the diagonal from it, or the chair would drop onto that foot.
 spec fn can_rest(stance: Stance, seat: Steps) -> Bool {
   (x, y) = (weight_x(stance, seat), weight_y(stance, seat))
   is_pose(stance, seat)
@@ -122,6 +122,23 @@ spec fn is_on_diagonal(stance: Stance, seat: Steps) -> Bool {
     or (x == y and air(stance, seat, :front_right) + air(stance, seat, :back_left) > 0)
 }
 
+// Whether the weight takes the chair to this pose and to no other. A foot is in the air, and the
+// weight is clear of the diagonal on the far side from it, both on the seat and in the pose.
+spec fn is_pulled_into(stance: Stance, seat: Steps) -> Bool {
+  is_pose(stance, seat)
+    and (any loose: Corner {
+      air(stance, seat, loose) > 0
+        and loose.x * stance.weight.x + loose.y * stance.weight.y < 0
+        and loose.x * weight_x(stance, seat) + loose.y * weight_y(stance, seat) < 0
+    })
+}
+
+// A pose that the chair's own weight can bring it down in.
+spec fn can_come_down_in(stance: Stance, seat: Steps) -> Bool {
+  can_rest(stance, seat)
+    and (every other: Steps { other == seat or not is_pulled_into(stance, other) })
+}
+
 spec fn lifts_a_front_foot(stance: Stance, seat: Steps) -> Bool {
   air(stance, seat, :front_left) > 0 or air(stance, seat, :front_right) > 0
 }
@@ -131,6 +148,9 @@ pub fn Stance.land(self) -> Landing {
   claim (result.verdict == :rocks) == (result.seat != result.swing)
   claim (result.verdict == :tips) == not is_supported(self, result.seat)
   claim if result.verdict == :rocks { is_supported(self, result.swing) }
+
+  // A chair tips only from a pose that its own weight can bring it down in.
+  claim if result.verdict == :tips { can_come_down_in(self, result.seat) }
 
   // A chair that stays up has no other pose to rock or fall into.
   claim if result.verdict != :tips {
@@ -159,6 +179,13 @@ pub fn Stance.land(self) -> Landing {
 
   // A player who fits all four legs is never robbed.
   claim if @reach().is_level() { result.verdict == :stands and result.seat == @reach() }
+
+  // Nor does a chair tip if it can land level, with its weight inside the feet that touch.
+  claim every seat: Steps {
+    if seat.is_level() and is_supported(self, seat) and not is_on_diagonal(self, seat) {
+      result.verdict != :tips
+    }
+  }
 
   // The chair rides on its higher diagonal, and one of the other two feet may be left in the air.
   loose: Corner = if @reach().twist() > 0 { :front_right } else { :front_left }
