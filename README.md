@@ -13,11 +13,10 @@ It's written in Stet, whose pages are experimental. It has only been tried in Ch
 
 ## Questions for the owner
 
-1. **Should a chair that lands level on three feet, with its weight well inside them, ever tip?** Today it does if it would go over once it was pushed onto its short leg, though nothing pushes it. Monday's first chair with legs of 8, 8, 10 and 6 tips and costs a spare, and with a last leg of 7, 8 or 9 it rocks. It could rock in all of those cases, or stand with a full cup. Either would change scores.
-2. **Should a night that's under way be kept?** Today only stars are saved. A reload, starting again or choosing a night, even the same one, drops the climb without asking.
-3. **Should a spare get a lump when its place's sugar has been caught?** Today one is drawn, and reported as caught or missed, but it counts for nothing. It could be left out.
-4. **Should an earlier chair hide a later one's foot and shadow?** Today later chairs are painted over earlier ones. So behind a seat that's wedged steeply backward, such as Friday's first with 9, 5, 5 and 9, the next back leg shows through. Hiding it would hide the shadow that the player judges by.
-5. **Should there be a way to play without holding?** Today a click with no press, as some screen readers and voice controls send, starts a night but stretches nothing. One such click could start a leg, and a second could set it.
+1. **Should a night that's under way be kept?** Today only stars are saved. A reload, starting again or choosing a night, even the same one, drops the climb without asking.
+2. **Should a spare get a lump when its place's sugar has been caught?** Today one is drawn, and reported as caught or missed, but it counts for nothing. It could be left out.
+3. **Should an earlier chair hide a later one's foot and shadow?** Today later chairs are painted over earlier ones. So behind a seat that's wedged steeply backward, such as Friday's first with 9, 5, 5 and 9, the next back leg shows through. Hiding it would hide the shadow that the player judges by.
+4. **Should there be a way to play without holding?** Today a click with no press, as some screen readers and voice controls send, starts a night but stretches nothing. One such click could start a leg, and a second could set it.
 
 ## How the brief was filled in
 
@@ -26,10 +25,12 @@ It's written in Stet, whose pages are experimental. It has only been tried in Ch
 - **A leg's limits.** It can't be set at less than five steps. The first leg stops growing when it would hold its corner two steps above the aim, and the others at eight above the aim. So holding all four until they stop never keeps a full cup.
 - **The first leg** decides the seat's height, and gets a ring on every night. Fitting it catches the sugar, unless the chair falls, and on the last chair it's enough to reach the shelf.
 - **A tap** that's too short to grow a step sets nothing. A hold that's interrupted, as by leaving the tab, counts as letting go.
-- **Balance** is worked out in whole numbers. The seat is rigid, the feet stay where they land, and a tilt carries the center of weight sideways by its height times the slope. A chair *tips* if it can come down into a pose with its weight on or beyond an outer edge, which runs between two neighboring feet. Otherwise it *rocks* if it can rest in two poses, and *stands* if it can rest in just one, which may be crooked or on three feet. The diagonal of three feet isn't an outer edge: a chair whose weight is exactly on it can drop onto its fourth foot, so it rocks, unless that swings it too far.
+- **Balance** is worked out in whole numbers. The seat is rigid, the feet stay where they land, and a tilt carries the center of weight sideways by its height times the slope. A pose *holds* a chair unless its weight is on or beyond an outer edge, which runs between two neighboring feet. A chair that can rest in just one pose *stands* if that holds it, perhaps crooked or on three feet, and otherwise *tips*. The diagonal of three feet isn't an outer edge: a chair whose weight is exactly on it can drop onto its fourth foot, so it has two poses.
+- **A chair with two poses** keeps the feet of one diagonal down in both. It comes down in the pose whose third foot is on the side of that diagonal where the weight sits on the seat. It *rocks* if that pose holds it, and otherwise goes over in that pose. So a chair tips only from a pose that its own weight can bring it down in.
+- **A weight that's exactly on that diagonal,** on the seat as a stool's is or in that pose, may bring the chair down in either. It rocks if both hold it, and otherwise tips.
 - **Each kind of chair has its own center of weight.** A taller back carries it higher. A coat pulls it to the left and a handbag to the right, which is where they're drawn.
-- **The tea** goes by tilt, which is the steps from the seat's lowest corner up to its highest. A chair that stands keeps 100%, less 20 for each step. One that rocks keeps 90%, less 20 for each step in its steeper pose. Neither keeps less than 10%, and one that tips keeps none.
-- **Every chair becomes ground.** A crooked one is wedged as it is. A rocking one is wedged in the flatter of its two poses, or in the one with a front foot in the air if they're equally steep. One that tips folds flat, and raises the cell that its weight is nearest to by a step, with a tie going to the left and the back. If it could go over in either of two poses, it takes the one with a front foot in the air.
+- **The tea** goes by tilt, which is the steps from the seat's lowest corner up to its highest. A chair that stands keeps 100%, less 20 for each step. One that rocks keeps 90%, less 20 for each step in its steeper pose. Neither keeps less than 10%, and one that tips keeps none. So only a chair that stands level keeps a full cup.
+- **Every chair becomes ground.** A crooked one is wedged as it is. A rocking one is wedged in the pose that holds it. If both do, it's wedged in the flatter, or in the one with a front foot in the air if they're equally steep. One that tips folds flat, and raises the cell that its weight is nearest to by a step, with a tie going to the left and the back. If it could go over in either of two poses, it takes the one with a front foot in the air.
 - **There are three spares** each night. A fall uses one, and so does a last chair that's crooked, rocking or too low, in which case the spare stands on top of it.
 
 ## How a landing is drawn
@@ -39,6 +40,7 @@ The verdict is decided first, and the picture only acts it out, so nothing here 
 - **Solid to a falling chair** are the floor, the stairs, the piles, the seats of earlier chairs and the space under them, folded chairs, and the shelf's board. They stop its legs, and the corners of its seat. The board stops all of the seat, and the back too. The air under the board and over it is free, and the board hides the part of a chair that's under it.
 - **Only scenery** are the wall and all that hangs on it, the shelf's brackets, the cat and her plant, the sugar, and the backs of earlier chairs. A chair's own coat or handbag, its cup and its tea are stopped by nothing.
 - **A chair that tips** goes the way that its weight went, until it hits something solid or has turned by 42 degrees. It keeps a foot on the ground, and stops if that's about to slide off an edge. Its cup goes over with it. One that falls toward the player stops sooner, while its face can still be seen.
+- **A chair that rocks** swings to its other pose and back. If that pose wouldn't hold it, it goes half as far as would carry its weight out to its feet, but always lifts a foot by 0.3 of a step. The plan of its feet then shows only the pose that holds it.
 - **Beside a higher stair or pile,** a seat leans only until its corner touches, whether the chair stands, rocks or tips. If it tips that way, its feet skid out from under it, as they do beside the shelf.
 - **Beside the shelf** there's no room to lean, so the seat is held back. If the chair tips that way, its feet skid out from under it until it's 45 degrees from upright, and it stops against the board. One that comes down on top of the board rests there, unless it has hardly begun to fall. A chair that would fold flat into the board folds up against its end.
 - **A seat shows the side that faces the player,** which is cream on top and the chair's own paint underneath, and hides whatever part of its own chair, cup and tea is behind it.
@@ -50,7 +52,7 @@ These hold for every input, short of numbers that overflow 64 bits, where the co
 - **Growing** adds exactly one step to the leg whose turn it is, unless that's at its limit, and changes no other leg. Letting go changes no length, and sets the leg just if it has grown. The legs take their turns in the order given above. (chair.stet, climb.stet)
 - **The aim and a leg's limits** are the numbers given above. The limit never stops the first leg short of the sugar, or a later leg short of matching the first. Four legs at their limits always spill some tea. (chair.stet, climb.stet)
 - **No foot is below the ground** under it, while a chair floats or in the poses that it lands in. (chair.stet, balance.stet)
-- **The verdict** is the one described above, and no pose is overlooked. Four legs that match always stand level, no chair stands with its weight on the diagonal of three feet, and a chair's mirror image gets the same verdict. The formula for where the weight falls is part of that definition. It's proved to carry the weight downhill, but how far is only tested, against the geometry of the drawn seat and examples that were worked by hand. (balance.stet)
+- **The verdict** is the one described above, and no pose is overlooked. A chair tips just when its own weight can bring it down in a pose that doesn't hold it, and never if it can land level with its weight inside its feet and off their diagonal. Four legs that match always stand level, no chair stands with its weight on the diagonal of three feet, and a chair's mirror image gets the same verdict. The formula for where the weight falls is part of that definition. It's proved to carry the weight downhill, but how far is only tested, against the geometry of the drawn seat and examples that were worked by hand. (balance.stet)
 - **Each chair is judged by its own** legs, ground, first leg and aim, and by the weight of the kind of chair that belongs in its place. (climb.stet)
 - **A coat pulls left and a handbag pulls right,** and nothing else pulls sideways. A stool's weight is lower than a bistro chair's, and that's lower than a ladderback's, with or without a load. How far a load pulls, and where it's drawn, are only tested. (night.stet)
 - **The tea** that each landing leaves is the amount given above. So the cup is full just when the chair stands level, and empty just when it tips. (balance.stet)
@@ -71,6 +73,7 @@ The proofs stop at those files. None covers the handlers that call them, the sav
 - That no leg is drawn through the floor, a stair, a pile or an earlier chair's seat while a chair falls, rocks or topples. That's tried on generated climbs, along the middle of each leg. The four corners of the seat are tried in the same way, and on near misses in every place. The surface that stops them is compared with a plain grid of heights.
 - That no leg, seat, back or folded chair enters the shelf. That's tried on every last chair whose legs are up to two steps off, on such spares over a low or slanted last chair, and on generated climbs.
 - That a chair falls the way its weight went, by no more than 42 degrees, keeps a foot on the ground and its face toward the player, and still plainly falls beside the shelf or a pile. That last is tried on near misses, and a rare chair with worse legs is stopped within a few degrees.
+- That a rocking chair is seen to swing, and stops partway if its other pose wouldn't hold it. That's tried on near misses in every place.
 - That keys, the mouse and fingers drive the rules as described, even when a touch is canceled, a dialog opens, the tab is hidden or the window loses the focus.
 - That stars are saved under the right day and outlast a reload, even when the player leaves during the last landing, or several tabs finish together. A browser has no lock on its storage, so two saves within a few milliseconds could still lose one, and a browser that's killed can lose its last minute of saves.
 - That the picture has room and the verdict covers nothing, in windows from 320 by 256 pixels up.

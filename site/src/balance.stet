@@ -26,7 +26,8 @@ pub data Plumb { x: Int, y: Int }
 pub type Verdict = stands | rocks | tips
 
 // `seat` has the heights of the seat's corners once the chair is down, or as it starts to go over.
-// A chair that rocks swings between that and `swing`. For any other, the two are the same.
+// A chair that rocks swings from that toward `swing`, and gets there if that pose holds it too. For
+// any other, the two are the same.
 pub data Landing { verdict: Verdict, seat: Steps, swing: Steps }
 
 // The height that each leg would hold its corner at, if its foot were on the ground.
@@ -54,8 +55,14 @@ pub fn Stance.plumb(self, seat: Steps) -> Plumb {
   }
 }
 
-// A weight that's exactly over an outer edge, between two neighboring feet, goes over.
-fn Plumb.is_inside_legs(self) -> Bool { @x.abs() < foot_offset and @y.abs() < foot_offset }
+// Whether one of the chair's poses holds it up. A weight that's exactly over an outer edge, between
+// two neighboring feet, goes over.
+pub fn Stance.holds(self, seat: Steps) -> Bool {
+  claim if can_rest(self, seat) { result == is_supported(self, seat) }
+
+  Plumb { x, y } = @plumb(seat)
+  x.abs() < foot_offset and y.abs() < foot_offset
+}
 
 // The spec functions below say what a verdict means. They share no sums with the code, and no
 // number but the span, which the picture is drawn to as well.
@@ -125,12 +132,12 @@ spec fn is_on_diagonal(stance: Stance, seat: Steps) -> Bool {
 // Whether the weight takes the chair to this pose and to no other. A foot is in the air, and the
 // weight is clear of the diagonal on the far side from it, both on the seat and in the pose.
 spec fn is_pulled_into(stance: Stance, seat: Steps) -> Bool {
+  (x, y, load) = (weight_x(stance, seat), weight_y(stance, seat), stance.weight)
   is_pose(stance, seat)
-    and (any loose: Corner {
-      air(stance, seat, loose) > 0
-        and loose.x * stance.weight.x + loose.y * stance.weight.y < 0
-        and loose.x * weight_x(stance, seat) + loose.y * weight_y(stance, seat) < 0
-    })
+    and ((air(stance, seat, :front_left) > 0 and load.x + load.y > 0 and x + y > 0)
+      or (air(stance, seat, :back_right) > 0 and load.x + load.y < 0 and x + y < 0)
+      or (air(stance, seat, :front_right) > 0 and load.x < load.y and x < y)
+      or (air(stance, seat, :back_left) > 0 and load.x > load.y and x > y))
 }
 
 // A pose that the chair's own weight can bring it down in.
@@ -147,10 +154,18 @@ pub fn Stance.land(self) -> Landing {
   claim can_rest(self, result.seat) and can_rest(self, result.swing)
   claim (result.verdict == :rocks) == (result.seat != result.swing)
   claim (result.verdict == :tips) == not is_supported(self, result.seat)
-  claim if result.verdict == :rocks { is_supported(self, result.swing) }
 
   // A chair tips only from a pose that its own weight can bring it down in.
   claim if result.verdict == :tips { can_come_down_in(self, result.seat) }
+
+  // It stays up only if every such pose holds it.
+  claim if result.verdict == :rocks and not is_supported(self, result.swing) {
+    is_pulled_into(self, result.seat)
+  }
+
+  claim every seat: Steps {
+    if can_come_down_in(self, seat) and not is_supported(self, seat) { result.verdict == :tips }
+  }
 
   // A chair that stays up has no other pose to rock or fall into.
   claim if result.verdict != :tips {
@@ -162,17 +177,18 @@ pub fn Stance.land(self) -> Landing {
   // A weight that's exactly on the diagonal of three feet isn't enough to stand on.
   claim if result.verdict == :stands { not is_on_diagonal(self, result.seat) }
 
-  // A chair that rocks is wedged in its flatter pose. If they're as steep as each other, that's
-  // the one with a front foot in the air.
-  claim if result.verdict == :rocks {
-    steepness(result.seat) < steepness(result.swing)
-      or (steepness(result.seat) == steepness(result.swing)
-        and lifts_a_front_foot(self, result.seat))
+  // A chair that rocks is wedged in a pose that holds it, and the other is never flatter. So the
+  // tea can go by `swing`.
+  claim steepness(result.seat) <= steepness(result.swing)
+
+  // If both hold it and they're as steep as each other, it's the one with a front foot in the air.
+  claim if result.verdict == :rocks and is_supported(self, result.swing) {
+    steepness(result.seat) < steepness(result.swing) or lifts_a_front_foot(self, result.seat)
   }
 
   // So is the pose that it goes over in, if it could go over in either.
   claim every seat: Steps {
-    if can_rest(self, seat) and not is_supported(self, seat) and seat != result.seat {
+    if can_come_down_in(self, seat) and not is_supported(self, seat) and seat != result.seat {
       lifts_a_front_foot(self, result.seat)
     }
   }
@@ -189,8 +205,8 @@ pub fn Stance.land(self) -> Landing {
 
   // The chair rides on its higher diagonal, and one of the other two feet may be left in the air.
   loose: Corner = if @reach().twist() > 0 { :front_right } else { :front_left }
-  proof one_pose_holds(self, loose)
-  proof one_pose_holds(self, loose.opposite())
+  proof rests_in_a_pose(self, loose)
+  proof rests_in_a_pose(self, loose.opposite())
   one = @pose_without(loose)
   other = @pose_without(loose.opposite())
   prove every seat: Steps {
@@ -199,6 +215,10 @@ pub fn Stance.land(self) -> Landing {
 
   if one == other or not @stays_off(loose.opposite()) { return @come_down_to(one) }
   if not @stays_off(loose) { return @come_down_to(other) }
+  proof a_pose_that_holds_is_no_steeper(self, one, other)
+  proof a_pose_that_holds_is_no_steeper(self, other, one)
+  if @is_pulled_off(loose) and not @holds(other) { return @rock_toward(one, other) }
+  if @is_pulled_off(loose.opposite()) and not @holds(one) { return @rock_toward(other, one) }
   @rock_between(one, other)
 }
 
@@ -218,9 +238,25 @@ fn Stance.stays_off(self, loose: Corner) -> Bool {
   }
 }
 
-// Tilting toward a foot carries the weight toward it too, so one of the two poses always holds.
-// If only one does, its weight is clear of the diagonal.
-proof fn one_pose_holds(stance: Stance, loose: Corner) {
+// Whether the chair can only come down with that foot in the air. It takes a weight that's clear of
+// the diagonal on the far side, both where it sits on the seat and once the seat has tilted.
+fn Stance.is_pulled_off(self, loose: Corner) -> Bool {
+  Plumb { x, y } = @plumb(@pose_without(loose))
+  is_past_diagonal(loose, @weight.x, @weight.y) and is_past_diagonal(loose, x, y)
+}
+
+fn is_past_diagonal(from: Corner, x: Int, y: Int) -> Bool {
+  match from {
+    :front_left => x + y > 0
+    :back_right => x + y < 0
+    :front_right => x < y
+    :back_left => x > y
+  }
+}
+
+// Tilting toward a foot carries the weight toward it too, so the chair can always rest in one of
+// the two poses. If it can in only one, its weight is clear of the diagonal.
+proof fn rests_in_a_pose(stance: Stance, loose: Corner) {
   claim stance.stays_off(loose) or stance.stays_off(loose.opposite())
   claim if stance.stays_off(loose) and not stance.stays_off(loose.opposite()) {
     not is_on_diagonal(stance, stance.pose_without(loose))
@@ -232,23 +268,57 @@ proof fn one_pose_holds(stance: Stance, loose: Corner) {
   steeper_carries_further(stance, other, one)
 }
 
+// The weight starts out nearer to the third foot of the pose that it's pulled into. So it takes
+// more of a tilt to carry it out past the other's.
+proof fn a_pose_that_holds_is_no_steeper(stance: Stance, seat: Steps, swing: Steps) {
+  require can_rest(stance, seat) and can_rest(stance, swing)
+  claim if is_pulled_into(stance, seat)
+      and is_supported(stance, seat)
+      and not is_supported(stance, swing) {
+    steepness(seat) <= steepness(swing)
+  }
+
+  if seat != swing {
+    prove (seat.front_left == swing.front_left and seat.back_right == swing.back_right)
+      or (seat.front_right == swing.front_right and seat.back_left == swing.back_left)
+    carries_downhill(stance, seat, swing)
+  }
+}
+
+// How the two poses carry the weight along each diagonal, taken apart and taken together.
+proof fn carries_downhill(stance: Stance, one: Steps, other: Steps) {
+  spec x = weight_x(stance, one) + weight_x(stance, other) - 2 * in_units(stance.weight.x)
+  spec y = weight_y(stance, one) + weight_y(stance, other) - 2 * in_units(stance.weight.y)
+  spec rise_x = one.front_right - one.front_left + other.front_right - other.front_left
+  spec rise_y = one.back_left - one.front_left + other.back_left - other.front_left
+  claim moves_downhill(0, x + y, rise_x + rise_y) and moves_downhill(0, x - y, rise_x - rise_y)
+
+  spec dx = weight_x(stance, one) - weight_x(stance, other)
+  spec dy = weight_y(stance, one) - weight_y(stance, other)
+  spec drise_x = one.front_right - other.front_right + other.front_left - one.front_left
+  spec drise_y = one.back_left - other.back_left + other.front_left - one.front_left
+  claim moves_downhill(0, dx + dy, drise_x + drise_y)
+    and moves_downhill(0, dx - dy, drise_x - drise_y)
+}
+
 proof fn steeper_carries_further(stance: Stance, one: Steps, other: Steps) {
   claim if one.rise_x() <= other.rise_x() { stance.plumb(one).x >= stance.plumb(other).x }
   claim if one.rise_y() <= other.rise_y() { stance.plumb(one).y >= stance.plumb(other).y }
 }
 
 fn Stance.come_down_to(self, seat: Steps) -> Landing {
-  Landing {
-    verdict: if @plumb(seat).is_inside_legs() { :stands } else { :tips },
-    seat,
-    swing: seat,
-  }
+  Landing { verdict: if @holds(seat) { :stands } else { :tips }, seat, swing: seat }
+}
+
+// The chair comes down in `seat`, and never gets as far as `swing`, which wouldn't hold it.
+fn Stance.rock_toward(self, seat: Steps, swing: Steps) -> Landing {
+  if @holds(seat) { Landing { verdict: :rocks, seat, swing } } else { @come_down_to(seat) }
 }
 
 // The chair goes over if either end of its swing is too far. Otherwise it ends at the flatter one.
 fn Stance.rock_between(self, one: Steps, other: Steps) -> Landing {
-  if not @plumb(one).is_inside_legs() { return @come_down_to(one) }
-  if not @plumb(other).is_inside_legs() { return @come_down_to(other) }
+  if not @holds(one) { return @come_down_to(one) }
+  if not @holds(other) { return @come_down_to(other) }
   if tilt(one) <= tilt(other) {
     Landing { verdict: :rocks, seat: one, swing: other }
   } else {
@@ -302,16 +372,33 @@ pub proof fn a_mirror_changes_no_verdict(one: Stance, other: Stance) {
   require is_mirror_image(one, other)
   claim one.land().verdict == other.land().verdict
 
+  a_mirror_saves_no_fall(one, other)
+  a_mirror_saves_no_fall(other, one)
   a_mirror_changes_no_pose(one, other, one.land().seat)
   a_mirror_changes_no_pose(one, other, one.land().swing)
   a_mirror_changes_no_pose(other, one, other.land().seat)
   a_mirror_changes_no_pose(other, one, other.land().swing)
 }
 
+proof fn a_mirror_saves_no_fall(one: Stance, other: Stance) {
+  require is_mirror_image(one, other)
+  claim if one.land().verdict == :tips { other.land().verdict == :tips }
+
+  (fall, landing) = (one.land(), other.land())
+  if fall.verdict == :tips and landing.verdict != :tips {
+    a_mirror_changes_no_pose(one, other, fall.seat)
+    a_mirror_changes_no_pose(other, one, landing.seat)
+    prove landing.swing == mirrored(fall.seat) and not is_supported(other, landing.swing)
+    prove is_pulled_into(other, landing.seat)
+    prove is_pulled_into(one, mirrored(landing.seat))
+  }
+}
+
 proof fn a_mirror_changes_no_pose(one: Stance, other: Stance, seat: Steps) {
   require is_mirror_image(one, other) and can_rest(one, seat)
   claim can_rest(other, mirrored(seat))
   claim is_supported(one, seat) == is_supported(other, mirrored(seat))
+  claim is_pulled_into(one, seat) == is_pulled_into(other, mirrored(seat))
 }
 
 // Rocking never saves tea that standing still in either of its poses would spill.

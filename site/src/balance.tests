@@ -67,7 +67,14 @@ test "a chair can lean further away from its back than toward it" {
   expect on_the_floor(Steps(12, 12, 10, 10), high_backed).verdict == :tips
 }
 
-test "a chair tips if one end of its rocking is too far" {
+test "a weight that's on the diagonal once the seat has tilted may bring a chair down either way" {
+  // The weight is toward the back, so it favors the pose that lifts the front left foot. There it's
+  // three steps left and three back, and in the other pose it's five steps left.
+  landing = on_the_floor(Steps(5, 10, 8, 5), Weight { y: 1, above_seat: 1 })
+  expect landing.verdict == :tips and landing.seat == Steps(5, 10, 10, 5)
+}
+
+test "a stool tips if one end of its rocking is too far" {
   landing = on_the_floor(Steps(10, 14, 14, 14), stool)
   expect landing.verdict == :tips and landing.seat == Steps(10, 14, 18, 14)
   expect landing.tea() == 0

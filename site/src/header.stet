@@ -100,7 +100,7 @@ view Rules() {
       </dd>
       <dt>"Stand, rock or tip"</dt>
       <dd>
-        "A chair stands if its weight is over the feet that touch. It rocks if it could rest on either side of a diagonal. It tips if its weight falls outside its feet, which tall chairs do sooner."
+        "A chair stands if its weight is over the feet that touch. If it could rest on either side of a diagonal, it comes down on the side where its weight is, and rocks. It tips if its weight falls outside the feet that it comes down on, which tall chairs do sooner. A weight that's right on the diagonal, as a stool's is, may take it to either side."
       </dd>
       <dt>"Climb to the shelf"</dt>
       <dd>

@@ -1,6 +1,6 @@
 // How a dropped chair moves. The verdict is already decided, and this only acts it out. Times are
 // in milliseconds from when the last leg was set.
-import ./balance { full_cup }
+import ./balance { foot_offset, full_cup }
 import ./climb { Attempt, Climb }
 import ./corners { Corner, Steps }
 import ./figure { Cup, Figure, between, furthest_lean }
@@ -62,14 +62,15 @@ pub fn figure_at(climb: Climb, attempt: Attempt, time: F64) -> Figure {
 
   bracing_at = duration(attempt) - bracing_time
   lean = 1.0 - smooth(progress(time, bracing_at, duration(attempt)))
+  furthest = furthest_swing(attempt)
   leaning = if time < settled_at {
     settling(attempt, settled)
   } else {
-    swung = swing(progress(time, settled_at, bracing_at))
+    swung = furthest * swing(progress(time, settled_at, bracing_at))
     between(place, legs, seat, attempt.landing.swing, swung, lean)
   }
 
-  ends = [seat, attempt.landing.swing].map(end => between(place, legs, end, end, 0.0, 1.0))
+  ends = [0.0, furthest].map(end => between(place, legs, seat, attempt.landing.swing, end, 1.0))
   held_back(climb, leaning, ends)
 }
 
@@ -141,6 +142,24 @@ pub fn cup_at(attempt: Attempt, body: Figure, time: F64) -> Cup {
 // Out and back four times, and less far each time.
 fn swing(share: F64) -> F64 {
   (share * 720.0).to_radians().sin().powi(2) * min(1.0, 1.8 * (1.0 - share))
+}
+
+// A rocking chair lifts a foot by at least this many steps, so that it's seen to swing.
+const least_lift = 0.3
+
+// The share of the way to its other pose that a chair swings. If that pose wouldn't hold it, it
+// goes half as far as would carry its weight out to its feet.
+fn furthest_swing(attempt: Attempt) -> F64 {
+  Attempt { stance, landing, .. } = attempt
+  if stance.holds(landing.swing) { return 1.0 }
+  (from, to) = (stance.plumb(landing.seat), stance.plumb(landing.swing))
+  to_edge = min(share_to_edge(from.x, to.x), share_to_edge(from.y, to.y))
+  max(to_edge / 2.0, least_lift / F64(stance.reach().twist().abs()))
+}
+
+// How far along one axis a plumb line gets from `from` toward `to`, before it passes the feet.
+fn share_to_edge(from: Int, to: Int) -> F64 {
+  F64(to.clamp(-foot_offset, foot_offset) - from) / F64(to - from)
 }
 
 const furthest_degrees = 42

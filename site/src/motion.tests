@@ -56,6 +56,26 @@ fn try_near_misses(climb: Climb, is_first_exact: Bool, look: fn(Climb, Attempt))
   }
 }
 
+test "of the week's chairs whose later legs are up to two steps off, 1,230 fall" {
+  // Another 157 have a pose that's too far, but their weight keeps them out of it.
+  var falls = 0, saved = 0
+  for night in week.nights {
+    var climb = Climb(night)
+    while climb.outcome == :climbing {
+      try_near_misses(climb, true, (_, attempt) => {
+        Attempt { stance, landing, .. } = attempt
+        falls += Int(landing.verdict == :tips)
+        saved += Int(landing.verdict == :rocks and not stance.holds(landing.swing))
+      })
+
+      stretch(edit climb, [0, 0, 0, 0])
+      climb.drop_chair()
+    }
+  }
+
+  expect (falls, saved) == (1230, 157)
+}
+
 fn pose(climb: Climb, time: F64) -> Figure {
   attempt = climb.attempt() else panic("all four legs are set")
   figure_at(climb, attempt, time)
@@ -335,6 +355,45 @@ test "a rocking chair keeps its diagonal down, and lifts the other two feet in t
   // The front left leg is a step short.
   expect first_chair([0, 0, 0, -1], settled_at).feet.map(foot => foot.z) == [1.0, 2.0, 2.0, 0.0]
   expect first_chair([0, 0, 0, -1], 1000.0).feet.map(foot => foot.z) == [0.0, 2.0, 3.0, 0.0]
+}
+
+// Every rocking chair is seen to lift a foot. Just one that both poses hold gets to its other.
+fn expect_a_fitting_swing(climb: Climb) {
+  Attempt { stance, landing, .. } = climb.attempt() else return
+  if landing.verdict != :rocks { return }
+  third = Corner.all.max_by(corner => landing.swing.at(corner) - landing.seat.at(corner)) else never
+  full_lift = F64(landing.swing.at(third) - landing.seat.at(third))
+  lifts = List.filled_by(80, frame => {
+    pose(climb, settled_at + 20.0 * F64(frame)).foot(third).z - F64(stance.ground.at(third))
+  })
+
+  lift = lifts.max() else never
+  if stance.holds(landing.swing) {
+    expect lift.is_near(full_lift, 0.001)
+    return
+  }
+
+  expect 0.29 < lift <= full_lift / 2.0 + 0.001
+
+  // Its weight stays over its feet, whose outer sides are 4.55 steps from the middle.
+  (from, to) = (stance.plumb(landing.seat), stance.plumb(landing.swing))
+  for (start, end) in [(from.x, to.x), (from.y, to.y)] {
+    expect (F64(start) + F64(end - start) * lift / full_lift).abs() < 4.55 * 32.0
+  }
+}
+
+test "all week, a rocking chair swings all the way just if its other pose holds it" {
+  set_time_limit(120s)
+  var climb = Climb(week.nights[each(0..7)])
+  while climb.outcome == :climbing {
+    try_near_misses(climb, true, (tried, _) => expect_a_fitting_swing(tried))
+    stretch(edit climb, [0, 0, 0, 0])
+    climb.drop_chair()
+  }
+}
+
+test "a chair whose weight is all but over an edge is still seen to swing" {
+  expect_a_fitting_swing(play(3, [[9, 8, 7, 7]]))
 }
 
 test "a chair whose left legs are far too short falls to the left" {

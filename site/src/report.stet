@@ -22,9 +22,13 @@ pub view Report() {
 
 // The chair from above, with the feet that touch and the point below its center of weight.
 view Plan(attempt: Attempt) {
+  // A chair never gets to a second pose that wouldn't hold it.
+  has_second_pose =
+    attempt.landing.verdict == :rocks and attempt.stance.holds(attempt.landing.swing)
+
   <svg class="plan {attempt.landing.verdict.name}" viewBox="-200 -200 400 400" aria-hidden="true">
     <polygon points={support(attempt, attempt.landing.seat)}/>
-    if attempt.landing.verdict == :rocks {
+    if has_second_pose {
       <polygon points={support(attempt, attempt.landing.swing)}/>
     }
     for corner in Corner.all {
@@ -37,7 +41,7 @@ view Plan(attempt: Attempt) {
       />
     }
     <WeightMark attempt={attempt} seat={attempt.landing.seat}/>
-    if attempt.landing.verdict == :rocks {
+    if has_second_pose {
       <WeightMark attempt={attempt} seat={attempt.landing.swing}/>
     }
   </svg>
