@@ -80,6 +80,18 @@ test "long left legs tip a chair to the right, which costs a spare" {
   expect totals(tab) == ["1 of 3", "0 of 3", "1", "2"]
 }
 
+test "a spare isn't told of sugar that its place has already caught" {
+  set_time_limit(120s)
+  tab = open_cafe()
+  for lengths in [[8, 8, 10, 10], [8, 13, 9, 8], [8, 11, 8, 11]] { make_chair(tab, lengths) }
+  expect said(tab)[2] == "Cup 30% full, sugar caught." and totals(tab)[1] == "3 of 3"
+
+  // The first of these is at its aim, and the second is a step over.
+  make_chair(tab, each([6, 9, 9, 6], [7, 10, 10, 7]))
+  expect said(tab)[2] == "Cup 100% full." and totals(tab)[1] == "3 of 3"
+  expect tab.texts(css(".awards .won")) == ["A full cup at the shelf", "Every lump of sugar"]
+}
+
 test "the advice follows the leg that's being made" {
   tab = open_cafe()
   expect said(tab)[0].starts_with("The first leg decides how high the seat lands.")
