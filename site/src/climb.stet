@@ -182,6 +182,9 @@ pub fn Climb.attempt(self) -> Attempt? {
       and attempt.landing == attempt.stance.land()
   }
 
+  // Sugar that's seen, heard and said to be caught always counts.
+  claim if result is some(attempt) and attempt.has_sugar() { not @caught_sugar_at(@place) }
+
   if @outcome != :climbing or not @chair.is_ready() { return none }
   weight = @night.places[@place].model.weight()
   stance = Stance { ground: @chair.ground, legs: @chair.legs, weight }
