@@ -14,9 +14,8 @@ It's written in Stet, whose pages are experimental. It has only been tried in Ch
 ## Questions for the owner
 
 1. **Should a night that's under way be kept?** Today only stars are saved. A reload, starting again or choosing a night, even the same one, drops the climb without asking.
-2. **Should a spare get a lump when its place's sugar has been caught?** Today one is drawn, and reported as caught or missed, but it counts for nothing. It could be left out.
-3. **Should an earlier chair hide a later one's foot and shadow?** Today later chairs are painted over earlier ones. So behind a seat that's wedged steeply backward, such as Friday's first with 9, 5, 5 and 9, the next back leg shows through. Hiding it would hide the shadow that the player judges by.
-4. **Should there be a way to play without holding?** Today a click with no press, as some screen readers and voice controls send, starts a night but stretches nothing. One such click could start a leg, and a second could set it.
+2. **Should an earlier chair hide a later one's foot and shadow?** Today later chairs are painted over earlier ones. So behind a seat that's wedged steeply backward, such as Friday's first with 9, 5, 5 and 9, the next back leg shows through. Hiding it would hide the shadow that the player judges by.
+3. **Should there be a way to play without holding?** Today a click with no press, as some screen readers and voice controls send, starts a night but stretches nothing. One such click could start a leg, and a second could set it.
 
 ## How the brief was filled in
 
@@ -24,6 +23,7 @@ It's written in Stet, whose pages are experimental. It has only been tried in Ch
 - **The aim** is the height that a seat ought to land at, where its sugar hangs. It's the place's mark, or six steps above the highest ground under the chair if that's more.
 - **A leg's limits.** It can't be set at less than five steps. The first leg stops growing when it would hold its corner two steps above the aim, and the others at eight above the aim. So holding all four until they stop never keeps a full cup.
 - **The first leg** decides the seat's height, and gets a ring on every night. Fitting it catches the sugar, unless the chair falls, and on the last chair it's enough to reach the shelf.
+- **A place has one lump of sugar.** Missed sugar is offered again. Once it's caught, a later chair there gets no lump, no sound of one and no word of sugar in its verdict, but it keeps its ring.
 - **A tap** that's too short to grow a step sets nothing. A hold that's interrupted, as by leaving the tab, counts as letting go.
 - **Balance** is worked out in whole numbers. The seat is rigid, the feet stay where they land, and a tilt carries the center of weight sideways by its height times the slope. A pose *holds* a chair unless its weight is on or beyond an outer edge, which runs between two neighboring feet. A chair that can rest in just one pose *stands* if that holds it, perhaps crooked or on three feet, and otherwise *tips*. The diagonal of three feet isn't an outer edge: a chair whose weight is exactly on it can drop onto its fourth foot, so it has two poses.
 - **A chair with two poses** keeps the feet of one diagonal down in both. It comes down in the pose whose third foot is on the side of that diagonal where the weight sits on the seat. It *rocks* if that pose holds it, and otherwise goes over in that pose. So a chair tips only from a pose that its own weight can bring it down in.
@@ -59,8 +59,8 @@ These hold for every input, short of numbers that overflow 64 bits, where the co
 - **The pose that a rocking chair is wedged in,** the pose that a chair goes over in, and the cell that it folds on are the ones given above, ties included. (balance.stet, climb.stet)
 - **The ground under a chair** is the night's stairs and piles, or what the chair before left under two of its feet or all four. A chair has no landing until all four legs are set. (climb.stet)
 - **A spare** is used just for a fall or a last chair that fails, and a night is lost just at the fourth of those. It's won just when a chair in the last place stands level, at least as high as the shelf. (climb.stet)
-- **A chair with all four legs at its aim** catches the sugar, spills nothing and uses no spare, however the earlier ones went. A level last chair whose first leg fits always wins. (climb.stet)
-- **Sugar, spills and stars** are counted from the chairs that have landed, with one lump to a place. (climb.stet)
+- **A chair with all four legs at its aim** catches any sugar that's there, spills nothing and uses no spare, however the earlier ones went. A level last chair whose first leg fits always wins. (climb.stet)
+- **Sugar, spills and stars** are counted from the chairs that have landed, with one lump to a place. A chair is offered a lump just if its place's hasn't been caught. That the picture and the words follow this is only tested. (climb.stet)
 - **Recording a night's stars** keeps the better score, and changes no other day's. (progress.stet)
 
 The proofs stop at those files. None covers the handlers that call them, the saving, or anything that's drawn.

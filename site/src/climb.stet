@@ -7,11 +7,21 @@ import ./night { Column, Night, seat_thickness }
 pub const spare_chairs = 3
 
 // A chair that has been dropped. Its `first` leg was meant to bring it to the height `aim`.
-pub data Attempt { place: Int, first: Corner, aim: Int, stance: Stance, landing: Landing }
+pub data Attempt {
+  place: Int,
+  first: Corner,
+  aim: Int,
+  // Whether a lump of sugar hung there for it to catch.
+  has_lump: Bool,
+  stance: Stance,
+  landing: Landing,
+}
 
 pub fn Attempt.first_leg_miss(self) -> Int { @stance.reach().at(@first) - @aim }
 
-pub fn Attempt.has_sugar(self) -> Bool { @landing.verdict != :tips and @first_leg_miss() == 0 }
+pub fn Attempt.has_sugar(self) -> Bool {
+  @has_lump and @landing.verdict != :tips and @first_leg_miss() == 0
+}
 
 // The corner that the weight is nearest to, which is where a fallen chair folds itself flat. A tie
 // goes to the left, and to the back.
@@ -85,6 +95,11 @@ pub type Climb {
     0 <= attempt.place <= @place
       and attempt.stance.weight == @night.places[attempt.place].model.weight()
       and attempt.landing == attempt.stance.land()
+  }
+  // A chair went without a lump only if another caught that place's.
+  claim every attempt in @attempts {
+    attempt.has_lump
+      or (any other in @attempts { other.place == attempt.place and other.has_sugar() })
   }
 
 spec fn Climb.left_column(self) -> Column {
@@ -176,6 +191,7 @@ pub fn Climb.attempt(self) -> Attempt? {
     attempt.place == @place
       and attempt.first == @chair.first
       and attempt.aim == @chair.aim
+      and attempt.has_lump == not @caught_sugar_at(@place)
       and attempt.stance.ground == @chair.ground
       and attempt.stance.legs == @chair.legs
       and attempt.stance.weight == @night.places[@place].model.weight()
@@ -188,7 +204,14 @@ pub fn Climb.attempt(self) -> Attempt? {
   if @outcome != :climbing or not @chair.is_ready() { return none }
   weight = @night.places[@place].model.weight()
   stance = Stance { ground: @chair.ground, legs: @chair.legs, weight }
-  Attempt { place: @place, first: @chair.first, aim: @chair.aim, stance, landing: stance.land() }
+  Attempt {
+    place: @place,
+    first: @chair.first,
+    aim: @chair.aim,
+    has_lump: @has_lump(),
+    stance,
+    landing: stance.land(),
+  }
 }
 
 // A player can't get by without judging, by holding every leg until it stops.
@@ -220,7 +243,8 @@ pub fn Climb.drop_chair(edit self) {
   // A player who brings all four legs to the aim loses nothing, however the earlier chairs went.
   claim if old @attempt() is some(attempt)
       and attempt.stance.reach() == Steps.even(old @chair.aim) {
-    attempt.has_sugar()
+    attempt.has_sugar() == attempt.has_lump
+      and @caught_sugar_at(attempt.place)
       and attempt.landing.tea() == full_cup
       and @spares == old @spares
       and (@outcome == :served or @place == old @place + 1)
@@ -228,7 +252,8 @@ pub fn Climb.drop_chair(edit self) {
 
   // A last chair whose first leg fits is never too low, even if it's level on just three feet.
   claim if old @attempt() is some(attempt) and old @place == @night.places.size - 1 {
-    if attempt.first_leg_miss() >= 0 and attempt.landing.tea() == full_cup { @outcome == :served }
+    reach = attempt.stance.ground.at(attempt.first) + attempt.stance.legs.at(attempt.first)
+    if reach >= attempt.aim and kept_its_tea(attempt) { @outcome == :served }
   }
 
   attempt = @attempt() else return
@@ -279,7 +304,14 @@ pub fn Climb.has_sugar_at(self, place: Int) -> Bool {
   @attempts.any(attempt => attempt.place == place and attempt.has_sugar())
 }
 
-// A place has one lump, however many chairs catch it.
+// Whether a lump hangs beside the floating chair. Missed sugar is offered again.
+pub fn Climb.has_lump(self) -> Bool {
+  claim result == not @caught_sugar_at(@place)
+
+  not @has_sugar_at(@place)
+}
+
+// A place has one lump, however many chairs come up to its aim.
 pub fn Climb.sugar_count(self) -> Int {
   claim result == range_list(0, @night.places.size).count(place => @caught_sugar_at(place))
 

@@ -80,14 +80,15 @@ test "a last chair that's level but too low becomes the ground for a spare" {
   expect climb.outcome == :served and climb.stars() == 3
 }
 
-test "a spare can catch the sugar that a fall missed, and a lump that's caught twice counts once" {
+test "a spare can catch the sugar that a fall missed, but gets no lump once that's caught" {
   var climb = two_stairs()
   build(edit climb, Steps(14, 9, 9, 14))
   build(edit climb, Steps.even(9))
   expect climb.sugar_count() == 1
   build(edit climb, Steps(18, 17, 18, 18))
   build(edit climb, Steps.even(25))
-  expect climb.attempts[2].has_sugar() and climb.attempts[3].has_sugar()
+  expect climb.attempts.map(attempt => attempt.has_lump) == [true, true, true, false]
+  expect climb.attempts.map(attempt => attempt.has_sugar()) == [false, true, true, false]
   expect (climb.spill_count(), climb.sugar_count(), climb.stars()) == (2, 2, 2)
 }
 

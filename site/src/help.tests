@@ -54,3 +54,25 @@ test "the sugar hangs at the aim, even when the ground has pushed that above the
   expect brightness(play.color(point(24.2, 1.6, aim + 0.6))) > 640
   expect brightness(play.color(point(24.2, 1.6, aim - 0.08))) < 350
 }
+
+// Whether a lump hangs at this height beside Monday's last chair.
+fn Play.shows_lump(self, aim: F64) -> Bool { brightness(@color(point(32.2, 1.6, aim + 0.6))) > 640 }
+
+test "a spare keeps its ring, and has a lump just if its place's sugar was missed" {
+  set_time_limit(120s)
+
+  // The first of these last chairs rocks and catches the sugar. The others tip, and land too low.
+  (lengths, has_lump) = each(([8, 11, 8, 11], false), ([8, 9, 6, 10], true), ([7, 10, 7, 7], true))
+  var play = Play.at_place("Monday", 2)
+  play.drop(lengths)
+  play.finish()
+  play.tab.resize(900, 1100)
+  play.look()
+  aim = F64(play.climb.chair.aim)
+  expect play.has_ring(play.climb.chair.first) and play.shows_lump(aim) == has_lump
+
+  // Nor does one turn up as the spare drops.
+  play.miss(Steps.even(0))
+  _ = play.watch(400)
+  expect play.shows_lump(aim) == has_lump
+}

@@ -12,7 +12,7 @@ pub view Report() {
       <div>
         <h2>{words.headline(attempt, game.climb.night)}</h2>
         <p>"{words.footing(attempt)} {words.misses(attempt)}"</p>
-        <p>"Cup {attempt.landing.tea()}% full, {words.sugar(attempt)}."</p>
+        <p>{words.cup(attempt)}</p>
       </div>
     } else {
       <p>{words.advice(game.climb)}</p>

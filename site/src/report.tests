@@ -92,6 +92,19 @@ test "a spare isn't told of sugar that its place has already caught" {
   expect tab.texts(css(".awards .won")) == ["A full cup at the shelf", "Every lump of sugar"]
 }
 
+test "nor is one that tips, or the spare after that" {
+  set_time_limit(120s)
+  tab = open_cafe()
+  for lengths in [[8, 8, 10, 10], [8, 13, 9, 8], [8, 11, 8, 11]] { make_chair(tab, lengths) }
+  for _ in 0..2 {
+    make_chair(tab, [5, 5, 14, 14])
+    expect said(tab)[2] == "Cup 0% full."
+  }
+
+  set_legs(tab, [6])
+  expect not tab.has_text(css(".report"), "sugar")
+}
+
 test "the advice follows the leg that's being made" {
   tab = open_cafe()
   expect said(tab)[0].starts_with("The first leg decides how high the seat lands.")

@@ -42,7 +42,12 @@ pub fn misses(attempt: Attempt) -> Text {
   if notes.is_empty() { "All four legs match." } else { "Legs: {notes.join(", ")}." }
 }
 
-pub fn sugar(attempt: Attempt) -> Text {
+pub fn cup(attempt: Attempt) -> Text {
+  tea = "Cup {attempt.landing.tea()}% full"
+  if attempt.has_lump { "{tea}, {sugar(attempt)}." } else { "{tea}." }
+}
+
+fn sugar(attempt: Attempt) -> Text {
   if attempt.has_sugar() { return "sugar caught" }
   if attempt.landing.verdict == :tips { return "no sugar" }
   miss = attempt.first_leg_miss()

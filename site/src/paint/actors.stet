@@ -25,8 +25,11 @@ pub fn draw_floating(pen: Pen, climb: Climb, is_holding: Bool, timing: Timing) {
   look = Look { ..look_of(climb, climb.place, climb.attempts.size, mood), growing: chair.current() }
   arrived = smooth(progress(timing.phase_ms, 0.0, 400.0))
   faded(pen, arrived, () => {
-    draw_thread(pen, climb)
-    tea.draw_sugar(pen, sugar_spot(climb))
+    if climb.has_lump() {
+      draw_thread(pen, climb)
+      tea.draw_sugar(pen, sugar_spot(climb))
+    }
+
     shadows.draw(pen, climb.place, chair.ground, body)
     shadows.draw_help(pen, climb.place, chair, climb.night.help)
     pen.translate(0, -5.0 * (1.0 - arrived))
@@ -77,7 +80,7 @@ pub fn draw_landing(pen: Pen, climb: Climb, attempt: Attempt, timing: Timing) {
       }
 
       draw_spill(pen, attempt, body, cup, side, time)
-      draw_sugar_leaving(pen, climb, attempt, body, side, spilled)
+      if attempt.has_lump { draw_sugar_leaving(pen, climb, attempt, body, side, spilled) }
     })
   })
 }
