@@ -11,12 +11,6 @@ It's written in Stet, whose pages are experimental. It has only been tried in Ch
     stet test           # runs the tests, and those of the page need Chromium
     stet release        # writes the site to site/dist
 
-## Questions for the owner
-
-1. **Should a night that's under way be kept?** Today only stars are saved. A reload, starting again or choosing a night, even the same one, drops the climb without asking.
-2. **Should an earlier chair hide a later one's foot and shadow?** Today later chairs are painted over earlier ones. So behind a seat that's wedged steeply backward, such as Friday's first with 9, 5, 5 and 9, the next back leg shows through. Hiding it would hide the shadow that the player judges by.
-3. **Should there be a way to play without holding?** Today a click with no press, as some screen readers and voice controls send, starts a night but stretches nothing. One such click could start a leg, and a second could set it.
-
 ## How the brief was filled in
 
 - **Legs** start four steps long. The one over the highest ground goes first, and the rest follow round the seat. If the highest ground is a tie, the earliest of front left, front right, back right and back left goes first. A leg speeds up for ten steps as it's held, until a step takes two thirds of the time. One that meets the ground pushes the floating chair up.
@@ -24,7 +18,7 @@ It's written in Stet, whose pages are experimental. It has only been tried in Ch
 - **A leg's limits.** It can't be set at less than five steps. The first leg stops growing when it would hold its corner two steps above the aim, and the others at eight above the aim. So holding all four until they stop never keeps a full cup.
 - **The first leg** decides the seat's height, and gets a ring on every night. Fitting it catches the sugar, unless the chair falls, and on the last chair it's enough to reach the shelf.
 - **A place has one lump of sugar.** Missed sugar is offered again. Once it's caught, a later chair there gets no lump, no sound of one and no word of sugar in its verdict, but it keeps its ring.
-- **A tap** that's too short to grow a step sets nothing. A hold that's interrupted, as by leaving the tab, counts as letting go.
+- **A hold** that's too short to grow a step sets nothing. One that's interrupted, as by leaving the tab, opening a dialog or a canceled touch, counts as letting go.
 - **Balance** is worked out in whole numbers. The seat is rigid, the feet stay where they land, and a tilt carries the center of weight sideways by its height times the slope. A pose *holds* a chair unless its weight is on or beyond an outer edge, which runs between two neighboring feet. A chair that can rest in just one pose *stands* if that holds it, perhaps crooked or on three feet, and otherwise *tips*. The diagonal of three feet isn't an outer edge: a chair whose weight is exactly on it can drop onto its fourth foot, so it has two poses.
 - **A chair with two poses** keeps the feet of one diagonal down in both. It comes down in the pose whose third foot is on the side of that diagonal where the weight sits on the seat. It *rocks* if that pose holds it, and otherwise goes over in that pose. So a chair tips only from a pose that its own weight can bring it down in.
 - **A weight that's exactly on that diagonal,** on the seat as a stool's is or in that pose, may bring the chair down in either. It rocks if both hold it, and otherwise tips.
@@ -32,6 +26,16 @@ It's written in Stet, whose pages are experimental. It has only been tried in Ch
 - **The tea** goes by tilt, which is the steps from the seat's lowest corner up to its highest. A chair that stands keeps 100%, less 20 for each step. One that rocks keeps 90%, less 20 for each step in its steeper pose. Neither keeps less than 10%, and one that tips keeps none. So only a chair that stands level keeps a full cup.
 - **Every chair becomes ground.** A crooked one is wedged as it is. A rocking one is wedged in the pose that holds it. If both do, it's wedged in the flatter, or in the one with a front foot in the air if they're equally steep. One that tips folds flat, and raises the cell that its weight is nearest to by a step, with a tie going to the left and the back. If it could go over in either of two poses, it takes the one with a front foot in the air.
 - **There are three spares** each night. A fall uses one, and so does a last chair that's crooked, rocking or too low, in which case the spare stands on top of it.
+- **A night that's under way isn't saved,** since it's short. A reload, starting again or choosing a night drops the climb without asking.
+
+## Playing without holding
+
+"How to play" has a checkbox, "Tap to start, tap to set". It's off at first, and is remembered as the sound is. While it's on:
+
+- A press of Space, the button or the picture starts the leg, and letting go does nothing. The next press, of any of them, sets it. Enter on the button counts too, as does a click with no press, which some screen readers and voice controls send.
+- A press and its own click count once, and a held key's repeats count for nothing. A click is a press's own if it's the first within 0.3 seconds of that press ending.
+- The time between the two taps is the hold, so tapping and holding for the same times give the same legs and scores. A second tap before the first step sets nothing, and the line of advice says why. Whatever interrupts a hold still sets the leg, and so does changing the checkbox in another tab.
+- The button reads "Tap to stretch the front right leg", and then "Tap to set it". No words on the page tell the player to hold or let go.
 
 ## How a landing is drawn
 
@@ -43,6 +47,7 @@ The verdict is decided first, and the picture only acts it out, so nothing here 
 - **A chair that rocks** swings to its other pose and back. If that pose wouldn't hold it, it goes half as far as would carry its weight out to its feet, but always lifts a foot by 0.3 of a step. The plan of its feet then shows only the pose that holds it.
 - **Beside a higher stair or pile,** a seat leans only until its corner touches, whether the chair stands, rocks or tips. If it tips that way, its feet skid out from under it, as they do beside the shelf.
 - **Beside the shelf** there's no room to lean, so the seat is held back. If the chair tips that way, its feet skid out from under it until it's 45 degrees from upright, and it stops against the board. One that comes down on top of the board rests there, unless it has hardly begun to fall. A chair that would fold flat into the board folds up against its end.
+- **A later chair's foot and shadow are painted over earlier chairs,** since the player judges by them. So a back leg can show through a seat that's wedged steeply backward.
 - **A seat shows the side that faces the player,** which is cream on top and the chair's own paint underneath, and hides whatever part of its own chair, cup and tea is behind it.
 
 ## What's proved
