@@ -116,6 +116,7 @@ dialog h2 { margin: 0; outline: 0; font: italic bold 1.6rem var(--font-heading);
 .nights small { font: 0.75rem var(--font-sans); color: #b4bad2 }
 .nights i { color: #6d769c }
 
+.choice { margin-top: 1rem }
 .rules { display: block; margin: 1rem 0 }
 .rules dt { margin-top: 0.7rem; font: bold 1.05rem var(--font-heading); color: var(--cream) }
 .rules dd { margin: 0.1rem 0 0; font-size: 0.9rem; color: #c9cde0 }

@@ -2,14 +2,33 @@
 import ./corners { Corner }
 import ./game
 
-// A surface that stretches a leg for as long as it's pressed.
+// A press's own click comes within this many milliseconds of its end, if it comes at all.
+const click_delay_ms = 300.0
+
+// A surface that stretches a leg for as long as it's pressed, or from one tap to the next.
 pub view HoldArea(children: view(), ...div) {
+  // When the last press ended, until its click has come.
+  var lifted_at: F64? = none
+
+  fn lift(event: PointerEvent) {
+    @lifted_at = event.time_stamp
+    game.release(:pointer(event.id))
+  }
+
+  fn click(event: PointerEvent) {
+    had_press = @lifted_at is some(time) and event.time_stamp - time <= click_delay_ms
+    @lifted_at = none
+    if not had_press { game.click() }
+  }
+
   <div
+    role="presentation"
     on.pointerdown={if event.button == 0 { game.press(:pointer(event.id)) }}
     // With this handler, the pointer is followed even if it slides off.
     on.pointermove={}
-    on.pointerup={game.release(:pointer(event.id))}
-    on.pointercancel={game.release(:pointer(event.id))}
+    on.pointerup={lift(event)}
+    on.pointercancel={game.interrupt(:pointer(event.id))}
+    on.click={click(event)}
     on.contextmenu={event.prevent_default()}
     ...
   >
@@ -35,8 +54,6 @@ pub view Controls() {
         class="primary"
         class.held={game.holder is not none}
         aria-disabled={not game.can_hold}
-        // A screen reader clicks without pressing.
-        on.click={game.begin()}
         on.keydown.enter={press_key(event)}
       >
         {instruction()}
@@ -50,6 +67,14 @@ fn instruction() -> Text {
   if game.is_opening { return "Start the climb" }
   if game.is_over { return "The night is over" }
   corner = game.climb.chair.current() else return "All four legs are set"
+  if game.is_tapping.value {
+    return if game.holder is none {
+      "Tap to stretch the {corner.label} leg"
+    } else {
+      "Tap to set it"
+    }
+  }
+
   if game.holder is not none { return "Let go to set it" }
   if game.was_tapped { return "Hold a little longer" }
   "Hold to stretch the {corner.label} leg"

@@ -6,13 +6,16 @@ import ./progress { Progress }
 import ./sound
 import ./week
 
-// Only whatever began a hold can end it, so a stray second finger sets no leg.
-pub type Holder = key(Text) | pointer(Int)
+// What began a hold. Only letting go of that ends it, so a stray second finger sets no leg.
+pub type Holder = key(Text) | pointer(Int) | click
 
 // A press that's shorter than this is a tap, and grows nothing.
 const tap_time = 200ms
 
 pub live progress = storage.slot("progress", Progress {})
+
+// With this on, a hold runs from one press to the next, and letting go does nothing.
+pub live is_tapping = storage.slot("tapping", false, on.outside_change: let_go())
 
 // A visit starts at the first night whose tea hasn't been served.
 pub var night_number =
@@ -51,10 +54,13 @@ pub fn start_again() {
   begin()
 }
 
-pub fn begin() { @is_opening = false }
+fn begin() { @is_opening = false }
+
+pub fn set_tapping(is_on: Bool) { @is_tapping.set(is_on) }
 
 pub fn press(by: Holder) {
   if @is_opening { return begin() }
+  if @holder is not none and @is_tapping.value { return let_go() }
   if @holder is not none or not @can_hold { return }
   @holder = by
   @was_tapped = false
@@ -62,7 +68,16 @@ pub fn press(by: Holder) {
   stretch()
 }
 
+// A screen reader or a voice control may click without pressing, which can't hold anything.
+pub fn click() {
+  if @is_tapping.value { press(:click) } else { begin() }
+}
+
 pub fn release(by: Holder) {
+  if not @is_tapping.value { interrupt(by) }
+}
+
+pub fn interrupt(by: Holder) {
   if @holder == by { let_go() }
 }
 

@@ -89,6 +89,10 @@ view Nights() {
 view Rules() {
   <Dialog aria-label="How to play" on.close={@panel = none} on.keydown={ignore_held_space(event)}>
     <h2 tabindex="-1" autofocus>"How to play"</h2>
+    <label class="choice">
+      <input type="checkbox" checked={game.is_tapping.value} on.change={game.set_tapping(checked)}/>
+      "Tap to start, tap to set"
+    </label>
     <dl class="rules">
       <dt>"Hold, and let go"</dt>
       <dd>

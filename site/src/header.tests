@@ -95,7 +95,7 @@ test "a Space that went down in the game presses no button, wherever the focus g
   set_time_limit(120s)
   (opener, buttons) = each<(Text?, List<Text>)>(
     (none, [2, 3, 4, 5].map(child => "header button:nth-child({child})")),
-    (some("How to play"), ["dialog button"]),
+    (some("How to play"), ["dialog button", "dialog input"]),
     (
       some("Monday: choose a night"),
       [1, 2, 3, 4, 5, 6, 7].map(row => ".nights li:nth-child({row}) button") + [".nights + button"],
@@ -110,6 +110,7 @@ test "a Space that went down in the game presses no button, wherever the focus g
     tab.key_repeat("space")
     tab.key_up("space")
     expect tab.stored(:local, "muted") is none and prompt(tab) == "Hold a little longer"
+    expect tab.stored(:local, "tapping") is none
     expect tab.is_visible(role(:dialog)) == (opener is not none)
     tab.press("escape")
   }
