@@ -2,7 +2,7 @@
 
 When the café closes, the chairs stretch their legs and climb over stairs, crates and one another, to bring a full cup of tea to the cat on the top shelf. It's a one-button game on a 2D canvas, with seven nights to play.
 
-**Hold** Space, the button or the picture, and one leg grows a step at a time. **Let go** to set it for good. A foot's shadow shrinks as it nears the ground, so four shadows of one size make a level chair. The first nights give you a chalk ring to fit each shadow to, the next give you motes of dust to count, and the last give you only the shadows. Each night has three stars: for serving the tea, for spilling none, and for catching all the sugar. They're kept in the browser, from the moment that the winning chair's last leg is set.
+**Hold** Space, the button or the picture, and one leg grows a step at a time. **Let go** to set it for good. If you'd rather tap twice, "How to play" has a checkbox for that. A foot's shadow shrinks as it nears the ground, so four shadows of one size make a level chair. The first nights give you a chalk ring to fit each shadow to, the next give you motes of dust to count, and the last give you only the shadows. Each night has three stars: for serving the tea, for spilling none, and for catching all the sugar. They're kept in the browser, from the moment that the winning chair's last leg is set.
 
 It's written in Stet, whose pages are experimental. It has only been tried in Chromium.
 
@@ -80,9 +80,10 @@ The proofs stop at those files. None covers the handlers that call them, the sav
 - That a chair falls the way its weight went, by no more than 42 degrees, keeps a foot on the ground and its face toward the player, and still plainly falls beside the shelf or a pile. That last is tried on near misses, and a rare chair with worse legs is stopped within a few degrees.
 - That a rocking chair is seen to swing, and stops partway if its other pose wouldn't hold it. That's tried on near misses in every place.
 - That keys, the mouse and fingers drive the rules as described, even when a touch is canceled, a dialog opens, the tab is hidden or the window loses the focus.
+- That each kind of tap starts or sets a leg once, that the page then says nothing of holding, and that tapping and holding give the same legs and scores. That last is tried on times each side of a step, and on a whole night. No real screen reader or voice control has been tried.
 - That stars are saved under the right day and outlast a reload, even when the player leaves during the last landing, or several tabs finish together. A browser has no lock on its storage, so two saves within a few milliseconds could still lose one, and a browser that's killed can lose its last minute of saves.
 - That the picture has room and the verdict covers nothing, in windows from 320 by 256 pixels up.
-- What the page shows. Tests read back the words, the totals and the plan of the feet, and read the shadows, each night's rings and motes, the sugar, a leg's bands, a crate's slats and the tea from the canvas's pixels. They also read which side of a falling seat is seen, for each kind of chair, and what the seat and the shelf hide.
+- What the page shows. Tests read back the words, the totals and the plan of the feet, and read the shadows, each night's rings and motes, the sugar or its absence, a leg's bands, a crate's slats and the tea from the canvas's pixels. They also read which side of a falling seat is seen, for each kind of chair, and what the seat and the shelf hide.
 
 The scenery was checked by eye. The code for the sounds runs in the tests, but nobody has listened to them.
 
@@ -102,4 +103,4 @@ It's all in site/src.
 | The state | game, and sound |
 | The views | app, stage, controls, report, cards and header, with their sentences in words |
 
-The page uses Stet's look, icons, dialogs and tooltips. It leaves widgets/shortcuts, which runs a command when a key goes down, since the game's one key is held and let go. It leaves extra/gestures, since the picture is never panned or zoomed by hand.
+The page uses Stet's look, icons, dialogs and tooltips. It leaves widgets/shortcuts, which runs a command when a key goes down, since the game's one key is usually held and let go. It leaves extra/gestures, since the picture is never panned or zoomed by hand.

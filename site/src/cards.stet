@@ -5,14 +5,15 @@ import ./week
 
 pub view Opening() {
   night = game.climb.night
+  (start, stop) = if game.is_tapping.value { ("Tap", "tap again") } else { ("Hold", "let go") }
 
   <section class="note opening">
     <hgroup><p>"{night.day} night"</p><h2>{night.title}</h2></hgroup>
     <p>{night.story}</p>
     <p class="how">
-      <b>"Hold"</b>
+      <b>{start}</b>
       " to stretch a leg, and "
-      <b>"let go"</b>
+      <b>{stop}</b>
       " to set it for good. Make all four shadows the same size, and the chair will land level."
     </p>
     <p class="how">"Press Space, or anywhere, to start."</p>

@@ -94,10 +94,17 @@ view Rules() {
       "Tap to start, tap to set"
     </label>
     <dl class="rules">
-      <dt>"Hold, and let go"</dt>
-      <dd>
-        "Hold Space, the button or the picture, and the gold leg grows a step at a time. Letting go sets it for good. When all four are set, the chair drops."
-      </dd>
+      if game.is_tapping.value {
+        <dt>"Tap, and tap again"</dt>
+        <dd>
+          "Tap Space, the button or the picture, and the gold leg grows a step at a time. The next tap sets it for good. When all four are set, the chair drops."
+        </dd>
+      } else {
+        <dt>"Hold, and let go"</dt>
+        <dd>
+          "Hold Space, the button or the picture, and the gold leg grows a step at a time. Letting go sets it for good. When all four are set, the chair drops."
+        </dd>
+      }
       <dt>"Watch the shadows"</dt>
       <dd>
         "A shadow shrinks as its foot nears the ground. Four shadows of the same size make a level chair. Each band on a leg is one step, and so is each slat of a crate."

@@ -14,8 +14,10 @@ pub view Report() {
         <p>"{words.footing(attempt)} {words.misses(attempt)}"</p>
         <p>{words.cup(attempt)}</p>
       </div>
+    } else if game.was_tapped and game.is_tapping.value {
+      <p>"That was too quick to set it. Wait for the leg to grow before the second tap."</p>
     } else {
-      <p>{words.advice(game.climb)}</p>
+      <p>{words.advice(game.climb, game.is_tapping.value)}</p>
     }
   </section>
 }

@@ -90,6 +90,7 @@ test "one tap starts a leg, and the next sets it" {
   wait(2s)
   expect legs_set(tab) == ["back right 8", "front right 8"] and leg_lengths(tab) == [4, 4, 8, 8]
   expect prompt(tab) == "Tap to stretch the back left leg"
+  expect tab.has_text(css(".report"), "That was too quick")
 }
 
 test "any kind of tap starts a leg, and any kind sets it" {
@@ -223,6 +224,39 @@ test "unticked, a tap sets nothing, and nor does a click with no press" {
   expect leg_lengths(tab) == [4, 4, 4, 4] and prompt(tab) == "Hold a little longer"
 }
 
+fn speaks_of_holding(tab: BrowserTab) -> Bool {
+  words = tab.screen().lower_ascii()
+  ["hold", "held", "let go", "letting go", "release"].any(word => words.contains(word))
+}
+
+test "the page tells a player to hold or let go just when the checkbox is off" {
+  set_time_limit(120s)
+
+  // These nights have rings, motes and only shadows, and each has its own advice.
+  (day, is_tapping) = (each("Monday", "Wednesday", "Friday"), each(true, false))
+  tab = if is_tapping { visit_tapping() } else { visit_cafe() }
+  choose_night(tab, day)
+  expect tab.has_text(css(".opening"), if is_tapping { "tap again" } else { "let go" })
+  expect speaks_of_holding(tab) != is_tapping
+  tab.press("space")
+
+  // The first hold is too short, and the second sets the first leg.
+  for time in [100ms, 900ms] {
+    expect speaks_of_holding(tab) != is_tapping
+    tab.key_down("space")
+    wait(time)
+    expect speaks_of_holding(tab) != is_tapping
+    tab.key_up("space")
+    if is_tapping { tab.press("space") }
+  }
+
+  expect tab.has_text(css(".report"), if is_tapping { "Set the leg when" } else { "Let go when" })
+  expect speaks_of_holding(tab) != is_tapping
+  tab.click("How to play")
+  expect tab.is_visible(if is_tapping { "Tap, and tap again" } else { "Hold, and let go" })
+  expect speaks_of_holding(tab) != is_tapping
+}
+
 test "a click with no press starts a night, even for a player who holds" {
   tab = visit_cafe()
   tab.fire_event(css("#hold"), "click")
@@ -252,7 +286,7 @@ fn play_times(tab: BrowserTab, times: [Int], start: fn(), stop: fn()) -> List<Li
     wait(Duration.from_ms(time))
     stop()
     if prompt(tab) == "All four legs are set" { wait(3s) }
-    seen.push(legs_set(tab) + tab.texts(css(".legs b, .report div, .tally dd")))
+    seen.push(legs_set(tab) + tab.texts(css(".legs b, .report div, .tally dd, .awards .won")))
   }
 
   tab.close()
@@ -276,4 +310,8 @@ test "tapping and holding for the same times give the same legs and scores" {
   start_night(tapper, "Monday")
   tapped = play_times(tapper, times, () => tap(tapper, :space), () => tap(tapper, :mouse("#hold")))
   expect tapped == held
+  if times[0] == 1800 {
+    expect tapped.last()
+      is some(["A full cup at the shelf", "Not a drop spilled", "Every lump of sugar"])
+  }
 }

@@ -55,7 +55,7 @@ fn sugar(attempt: Attempt) -> Text {
 }
 
 // What to go by for the leg that's being stretched.
-pub fn advice(climb: Climb) -> Text {
+pub fn advice(climb: Climb, is_tapping: Bool) -> Text {
   if climb.chair.set_count == 0 {
     if climb.place == climb.night.places.size - 1 {
       return "This is the last chair. Fit the shadow to the ring, or it may not reach the shelf."
@@ -65,10 +65,11 @@ pub fn advice(climb: Climb) -> Text {
   }
 
   first = climb.chair.first.label
+  stop = if is_tapping { "Set the leg" } else { "Let go" }
   match climb.night.help {
-    :rings => "The ring is the size of the first leg's shadow. Let go when this shadow fits it."
-    :motes => "Let go when this foot has as many motes under it as the {first} one has."
-    :shadows_only => "Let go when this foot's shadow is the same size as the {first} one's."
+    :rings => "The ring is the size of the first leg's shadow. {stop} when this shadow fits it."
+    :motes => "{stop} when this foot has as many motes under it as the {first} one has."
+    :shadows_only => "{stop} when this foot's shadow is the same size as the {first} one's."
   }
 }
 
