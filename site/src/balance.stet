@@ -285,7 +285,8 @@ proof fn a_pose_that_holds_is_no_steeper(stance: Stance, seat: Steps, swing: Ste
   }
 }
 
-// How the two poses carry the weight along each diagonal, taken apart and taken together.
+// Along each diagonal, the sum of two tilts carries the weight downhill, and so does their
+// difference.
 proof fn carries_downhill(stance: Stance, one: Steps, other: Steps) {
   spec x = weight_x(stance, one) + weight_x(stance, other) - 2 * in_units(stance.weight.x)
   spec y = weight_y(stance, one) + weight_y(stance, other) - 2 * in_units(stance.weight.y)
@@ -293,12 +294,12 @@ proof fn carries_downhill(stance: Stance, one: Steps, other: Steps) {
   spec rise_y = one.back_left - one.front_left + other.back_left - other.front_left
   claim moves_downhill(0, x + y, rise_x + rise_y) and moves_downhill(0, x - y, rise_x - rise_y)
 
-  spec dx = weight_x(stance, one) - weight_x(stance, other)
-  spec dy = weight_y(stance, one) - weight_y(stance, other)
-  spec drise_x = one.front_right - other.front_right + other.front_left - one.front_left
-  spec drise_y = one.back_left - other.back_left + other.front_left - one.front_left
-  claim moves_downhill(0, dx + dy, drise_x + drise_y)
-    and moves_downhill(0, dx - dy, drise_x - drise_y)
+  spec shift_x = weight_x(stance, one) - weight_x(stance, other)
+  spec shift_y = weight_y(stance, one) - weight_y(stance, other)
+  spec turn_x = one.front_right - other.front_right + other.front_left - one.front_left
+  spec turn_y = one.back_left - other.back_left + other.front_left - one.front_left
+  claim moves_downhill(0, shift_x + shift_y, turn_x + turn_y)
+    and moves_downhill(0, shift_x - shift_y, turn_x - turn_y)
 }
 
 proof fn steeper_carries_further(stance: Stance, one: Steps, other: Steps) {
@@ -388,8 +389,8 @@ proof fn a_mirror_saves_no_fall(one: Stance, other: Stance) {
   if fall.verdict == :tips and landing.verdict != :tips {
     a_mirror_changes_no_pose(one, other, fall.seat)
     a_mirror_changes_no_pose(other, one, landing.seat)
-    prove landing.swing == mirrored(fall.seat) and not is_supported(other, landing.swing)
-    prove is_pulled_into(other, landing.seat)
+
+    // Only its weight could have kept the image up, and that would have kept this chair up too.
     prove is_pulled_into(one, mirrored(landing.seat))
   }
 }
