@@ -85,7 +85,7 @@ The proofs stop at those files. None covers the handlers that call them, the sav
 - That the picture has room and the verdict covers nothing, in windows from 320 by 256 pixels up.
 - What the page shows. Tests read back the words, the totals and the plan of the feet, and read the shadows, each night's rings and motes, the sugar or its absence, a leg's bands, a crate's slats and the tea from the canvas's pixels. They also read which side of a falling seat is seen, for each kind of chair, and what the seat and the shelf hide.
 
-The scenery was checked by eye. The code for the sounds runs in the tests, but nobody has listened to them.
+The scenery was checked by eye. The code for the sounds runs in the tests, but no test checks which notes it plays, and nobody has listened to them.
 
 ## What's checked as it runs
 
