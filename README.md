@@ -1,6 +1,6 @@
 # Chairs After Closing
 
-When the café closes, the chairs stretch their legs and climb over stairs, crates and one another, to bring a full cup of tea to the cat on the top shelf. It's a one-button game on a 2D canvas, with seven nights to play.
+When the café closes, the chairs stretch their legs and climb over stairs, crates and one another, to bring a full cup of tea to the cat on the top shelf. It's a one-button game on a 2D canvas, with seven nights to play, and then a new special every day.
 
 **Hold** Space, the button or the picture, and one leg grows a step at a time. **Let go** to set it for good. If you'd rather tap twice, "How to play" has a checkbox for that. A foot's shadow shrinks as it nears the ground, so four shadows of one size make a level chair. The first nights give you a chalk ring to fit each shadow to, the next give you motes of dust to count, and the last give you only the shadows. Each night has three stars: for serving the tea, for spilling none, and for catching all the sugar. They're kept in the browser, from the moment that the winning chair's last leg is set.
 
@@ -26,7 +26,20 @@ It's written in Stet, whose pages are experimental. It has only been tried in Ch
 - **The tea** goes by tilt, which is the steps from the seat's lowest corner up to its highest. A chair that stands keeps 100%, less 20 for each step. One that rocks keeps 90%, less 20 for each step in its steeper pose. Neither keeps less than 10%, and one that tips keeps none. So only a chair that stands level keeps a full cup.
 - **Every chair becomes ground.** A crooked one is wedged as it is. A rocking one is wedged in the pose that holds it. If both do, it's wedged in the flatter, or in the one with a front foot in the air if they're equally steep. One that tips folds flat, and raises the cell that its weight is nearest to by a step, with a tie going to the left and the back. If it could go over in either of two poses, it takes the one with a front foot in the air.
 - **There are three spares** each night. A fall uses one, and so does a last chair that's crooked, rocking or too low, in which case the spare stands on top of it.
+- **A verdict** stays until the next leg is started, and once the next chair has come, the advice for its first leg is shown too. A fall whose weight is exactly on an edge, and beyond none, in the pose that it goes over in, reads "Its weight was right on the edge of its feet."
+- **The next foot** is plain to see, even when it's at the back and the seat is in front of its leg.
 - **A night that's under way isn't saved,** since it's short. A reload, starting again or choosing a night drops the climb without asking.
+
+## Specials
+
+- **Specials are numbered 1 to 99999.** Tonight's counts the days by the player's own calendar, with 1 January 2027, or anything earlier, as 1. Once the numbers run out, in the year 2300, it stays at 99999.
+- **The number alone decides the room, for good.** It has seven chairs, of all five kinds, starting with a stool, with Friday's speed and help. Fitted throughout, each chair's aim is its mark, its legs are 6 to 17 steps long and not all equal, and nothing hides a shadow. No two of the first thousand need the same legs. The week's rules of play and drawing all apply.
+- **The pot.** A special starts with a full cup, which is 100, and 150 more in a teapot. After every landing the pot tops the cup up as far as it can, and the verdict says what it gave, if any. So the tea in the pot, in the cup and spilled always adds up to 250. The totals and the picture show what's left. The week has no pot.
+- **A cup that's still short loses the night,** with "The pot is empty". That landing's sugar and spill count, but no other chair comes, and no spare is used. If it would have lost the night anyway, the heading is "No chairs left". An empty pot with a full cup plays on.
+- **Finding one.** "Choose a night" lists tonight's after Sunday, and Sunday's winning card offers it. Midnight changes the list, even while it's open, but never an open special or its "Climb again". "Another special", on the end card, is any of the others at random.
+- **The address** ends `?special=9` just while that special is open, and visiting it opens the opening card. Any other value, `09` and `+9` included, opens the page as usual, and its opening card says "There's no such special." Choosing a night adds nothing to the browser's history.
+- **A best** is kept for each special that's served: more stars, and then more left in the pot. It's saved when the week's stars would be, and apart from them. The list and both cards show it.
+- **"Copy result",** on the end card, copies four lines: the special's number, a mark for each landing (☕ for a full cup, 💧 for a spill and 💥 for a fall), the stars and the pot or else "Not served", and the page's address. If the browser refuses, the card shows them to copy by hand.
 
 ## Playing without holding
 
