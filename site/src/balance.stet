@@ -64,6 +64,19 @@ pub fn Stance.holds(self, seat: Steps) -> Bool {
   x.abs() < foot_offset and y.abs() < foot_offset
 }
 
+// Whether the weight is exactly over an outer edge, and beyond none.
+pub fn Stance.is_on_edge(self, seat: Steps) -> Bool {
+  spec across = 2 * weight_x(self, seat).abs()
+  spec along = 2 * weight_y(self, seat).abs()
+  claim result
+    == ((across == in_units(span) and along <= in_units(span))
+      or (along == in_units(span) and across <= in_units(span)))
+  claim if result { not is_supported(self, seat) }
+
+  Plumb { x, y } = @plumb(seat)
+  max(x.abs(), y.abs()) == foot_offset
+}
+
 // The spec functions below say what a verdict means. They share no sums with the code, and no
 // number but the span, which the picture is drawn to as well.
 

@@ -103,3 +103,11 @@ test "a chair seen in a mirror has the same fate" (
   mirrored = on_the_floor(Steps(b, a, d, c), Weight { x: -x, y })
   expect landing.verdict == mirrored.verdict and landing.tea() == mirrored.tea()
 }
+
+test "a weight that's on one edge and beyond the other isn't on the edge" {
+  // These legs add up to 32, so four steps of slope carry the weight exactly to the feet.
+  stance = Stance { ground: Steps.even(0), legs: Steps.even(8), weight: stool }
+  slopes = [(3, 3), (4, 0), (3, -4), (-4, 4), (4, 5), (-5, 4)]
+  expect slopes.map(((x, y)) => stance.is_on_edge(Steps(20, 20 + x, 20 + x + y, 20 + y)))
+    == [false, true, true, true, false, false]
+}

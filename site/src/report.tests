@@ -80,6 +80,18 @@ test "long left legs tip a chair to the right, which costs a spare" {
   expect totals(tab) == ["1 of 3", "0 of 3", "1", "2"]
 }
 
+test "a fall says whether its weight was on the edge of its feet, or beyond" {
+  (lengths, footing) = each(
+    ([10, 8, 12, 14], "Its weight was right on the edge of its feet."),
+    ([8, 6, 12, 9], "Its weight fell outside its feet."),
+  )
+
+  tab = open_cafe()
+  make_chair(tab, lengths)
+  expect said(tab)[0] == "It tips!" and said(tab)[1].starts_with(footing)
+  expect not tab.texts(css("footer"))[0].lower_ascii().contains("pot")
+}
+
 test "a spare isn't told of sugar that its place has already caught" {
   set_time_limit(120s)
   tab = open_cafe()

@@ -24,6 +24,8 @@ pub fn is_planted(attempt: Attempt, corner: Corner) -> Bool {
 pub fn footing(attempt: Attempt) -> Text {
   feet = Corner.all.count(corner => is_planted(attempt, corner))
   match attempt.landing.verdict {
+    :tips if attempt.stance.is_on_edge(attempt.landing.seat) =>
+      "Its weight was right on the edge of its feet."
     :tips => "Its weight fell outside its feet."
     :rocks => "It swings on {feet} feet."
     :stands => "Its weight is over {feet} feet."
