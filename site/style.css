@@ -30,9 +30,10 @@ canvas { position: absolute; inset: 0; width: 100%; height: 100% }
 .hold-area { touch-action: none; user-select: none; -webkit-user-select: none; -webkit-touch-callout: none }
 .picture { position: absolute; inset: 0; cursor: pointer }
 
+/* The report has room for a verdict and the advice, so the picture stays put as they come and go. */
 .cafe > footer {
   display: grid;
-  grid-template: "report controls tally" minmax(6rem, auto) / minmax(0, 1fr) 24rem minmax(0, 1fr);
+  grid-template: "report controls tally" minmax(7.4rem, auto) / minmax(0, 1fr) 24rem minmax(0, 1fr);
   align-items: center;
   gap: 1.5rem;
   padding: 0.6rem 1.25rem;
@@ -59,12 +60,13 @@ canvas { position: absolute; inset: 0; width: 100%; height: 100% }
 .legs li.set { border: 1px solid transparent; background: #2b3352; color: var(--cream) }
 .legs li[aria-current="true"] { border: 1px solid var(--gold); color: var(--gold) }
 
-.report { grid-area: report; display: flex; align-items: center; gap: 0.8rem }
+.report { grid-area: report; display: grid; grid-template-columns: auto minmax(0, 1fr); place-content: center start; align-items: center; gap: 0.2rem 0.8rem }
 .report h2 { margin: 0 0 0.1rem; font: italic bold 1.2rem var(--font-heading); color: var(--gold) }
 .report p { margin: 0; font-size: 0.85rem; line-height: 1.3; color: #c9cde0 }
-.report > p { max-width: 24rem; font: italic 1.05rem/1.35 var(--font-heading); color: var(--cream) }
+.report > p { grid-column: 1 / -1; max-width: 24rem; font: italic 1.05rem/1.35 var(--font-heading); color: var(--cream) }
+.report > div + p { font-size: 0.88rem; line-height: 1.15 }
 
-.plan { flex: none; width: 5rem; border-radius: 10px; background: #1c2340; --verdict: #7ddca4 }
+.plan { width: 5rem; border-radius: 10px; background: #1c2340; --verdict: #7ddca4 }
 .plan.rocks { --verdict: #f6c560 }
 .plan.tips { --verdict: #ff8a7a }
 .plan polygon { fill: var(--verdict); fill-opacity: 0.2; stroke: var(--verdict); stroke-width: 7; stroke-linejoin: round }
@@ -121,6 +123,18 @@ dialog h2 { margin: 0; outline: 0; font: italic bold 1.6rem var(--font-heading);
 .rules dt { margin-top: 0.7rem; font: bold 1.05rem var(--font-heading); color: var(--cream) }
 .rules dd { margin: 0.1rem 0 0; font-size: 0.9rem; color: #c9cde0 }
 
+/* A phone has smaller totals and verdicts, whichever way it's held. */
+@media (width < 62rem), (height < 32rem) {
+  .tally { justify-content: space-between; gap: 0.4rem }
+  .tally div { display: flex; align-items: baseline; gap: 0.3rem }
+  .tally dt { font-size: 0.62rem; letter-spacing: 0.03em }
+  .tally dd { font-size: 0.95rem }
+  .plan { width: 4.2rem }
+  .report { padding-bottom: 0.3rem }
+  .report h2 { font-size: 1.05rem }
+  .report div p { font-size: 0.78rem }
+}
+
 /* On a narrow screen the footer stacks, and a card pushes the picture up in place of covering it. */
 @media (width < 62rem) and (height >= 32rem), (width < 35rem) {
   /* A window that's shorter than this scrolls, so that the picture isn't squeezed out. */
@@ -131,19 +145,11 @@ dialog h2 { margin: 0; outline: 0; font: italic bold 1.6rem var(--font-heading);
   .cafe > header .icon { width: 2.1rem; min-width: 0 }
 
   .cafe > footer {
-    grid-template: "tally" auto "report" minmax(5.6rem, auto) "controls" auto / minmax(0, 28rem);
+    grid-template: "tally" auto "report" minmax(7.6rem, auto) "controls" auto / minmax(0, 28rem);
     justify-content: center;
     gap: 0.2rem;
     padding: 0.4rem 0.8rem 0.7rem;
   }
-
-  .tally { justify-content: space-between; gap: 0.4rem }
-  .tally div { display: flex; align-items: baseline; gap: 0.3rem }
-  .tally dt { font-size: 0.62rem; letter-spacing: 0.03em }
-  .tally dd { font-size: 0.95rem }
-  .plan { width: 4.2rem }
-  .report h2 { font-size: 1.05rem }
-  .report div p { font-size: 0.78rem }
 
   .stage { display: flex; flex-direction: column }
   .picture { position: relative; flex: 1; min-height: 0 }
@@ -159,7 +165,6 @@ dialog h2 { margin: 0; outline: 0; font: italic bold 1.6rem var(--font-heading);
   .cafe { grid-template: auto minmax(0, 1fr) / minmax(0, 1fr) 22rem }
   .cafe > header { grid-column: 1 / -1; padding-block: 0 }
   .cafe > footer { grid-template: "tally" auto "report" 1fr "controls" auto / minmax(0, 1fr); gap: 0.3rem; padding-inline: 0.7rem }
-  .tally { justify-content: space-around }
   .over { position: fixed; inset: 2.75rem 0 0 auto; width: 22rem; overflow: auto }
   .note { min-height: 100%; align-content: center; border: 0; border-radius: 0; background: var(--night); box-shadow: none }
 }

@@ -69,18 +69,31 @@ test "on a narrow phone, a long verdict stays clear of the button" {
   expect not tab.bounding_box(css(".report div")).overlaps(tab.bounding_box(css("#hold")))
 }
 
-test "in a window of any shape, the verdict is inside the footer and covers nothing" {
+test "in a window of any shape, the verdict and the advice are inside the footer and cover nothing" {
   set_time_limit(120s)
   tab = open_cafe()
   make_chair(tab, wordiest_chair)
   for width in widths {
     for height in heights {
       tab.resize(width, height)
-      (verdict, footer) = (tab.bounding_box(css(".report div")), tab.bounding_box(css("footer")))
-      expect verdict.y >= footer.y and verdict.y + verdict.height <= footer.y + footer.height
+      [verdict, advice, footer] =
+        [".report div", ".report > p", "footer"].map(part => tab.bounding_box(css(part))) else never
+      expect verdict.y >= footer.y and advice.y >= verdict.y + verdict.height
+      expect advice.y + advice.height <= footer.y + footer.height
       for part in ["canvas", ".tally", ".controls"] {
-        expect not verdict.overlaps(tab.bounding_box(css(part)))
+        box = tab.bounding_box(css(part))
+        expect not verdict.overlaps(box) and not advice.overlaps(box)
       }
     }
   }
+}
+
+test "the picture keeps its size when a verdict and its advice give way to the next leg" {
+  (width, height) = each((360, 640), (1280, 720))
+  tab = open_cafe()
+  tab.resize(width, height)
+  make_chair(tab, wordiest_chair)
+  picture = tab.bounding_box(css("canvas"))
+  tab.key_down("space")
+  expect tab.bounding_box(css("canvas")) == picture
 }

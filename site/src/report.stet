@@ -6,7 +6,8 @@ import ./game
 import ./words
 
 pub view Report() {
-  <section class="report" role="status">
+  // It isn't atomic, so that a screen reader doesn't repeat the verdict when the advice joins it.
+  <section class="report" role="status" aria-atomic="false">
     if game.reported is some(attempt) {
       <Plan attempt={attempt}/>
       <div>
@@ -14,9 +15,10 @@ pub view Report() {
         <p>"{words.footing(attempt)} {words.misses(attempt)}"</p>
         <p>{words.cup(attempt)}</p>
       </div>
-    } else if game.was_tapped and game.is_tapping.value {
+    }
+    if game.was_tapped and game.is_tapping.value {
       <p>"That was too quick to set it. Wait for the leg to grow before the second tap."</p>
-    } else {
+    } else if game.reported is none or game.can_hold {
       <p>{words.advice(game.climb, game.is_tapping.value)}</p>
     }
   </section>

@@ -6,7 +6,9 @@ with test_tabs
 // Monday's first chair has its right feet on a stair of two steps, and its sugar is at ten. Its
 // legs go front right, back right, back left and front left.
 
-fn said(tab: BrowserTab) -> List<Text> { tab.texts(css(".report h2, .report p")) }
+fn said(tab: BrowserTab) -> List<Text> { tab.texts(css(".report h2, .report div p")) }
+
+fn advice(tab: BrowserTab) -> List<Text> { tab.texts(css(".report > p")) }
 
 fn weight_mark(tab: BrowserTab) -> (Text?, Text?) {
   (tab.attribute(css(".weight"), "cx"), tab.attribute(css(".weight"), "cy"))
@@ -119,7 +121,24 @@ test "nor is one that tips, or the spare after that" {
 
 test "the advice follows the leg that's being made" {
   tab = open_cafe()
-  expect said(tab)[0].starts_with("The first leg decides how high the seat lands.")
+  expect advice(tab)[0].starts_with("The first leg decides how high the seat lands.")
   set_legs(tab, [8])
-  expect said(tab)[0].starts_with("The ring is the size of the first leg's shadow.")
+  expect advice(tab)[0].starts_with("The ring is the size of the first leg's shadow.")
+}
+
+test "a verdict is joined by the next chair's advice, once that chair has come" {
+  set_time_limit(120s)
+  tab = open_cafe()
+  make_chair(tab, [8, 8, 10, 10])
+  expect advice(tab) is [first] and first.starts_with("The first leg decides")
+  set_legs(tab, [8, 13, 9, 8])
+  wait(1s)
+  expect tab.is_visible("It stands level!") and advice(tab).is_empty()
+  wait(2s)
+  expect tab.is_visible("It stands level!") and tab.is_visible(css(".report > p"))
+  expect advice(tab) is [last] and last.starts_with("This is the last chair.")
+
+  // No chair comes after the one that serves the tea.
+  make_chair(tab, [8, 11, 8, 8])
+  expect tab.is_visible("It stands level!") and advice(tab).is_empty()
 }
