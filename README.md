@@ -27,7 +27,7 @@ It's written in Stet, whose pages are experimental. It has only been tried in Ch
 - **Every chair becomes ground.** A crooked one is wedged as it is. A rocking one is wedged in the pose that holds it. If both do, it's wedged in the flatter, or in the one with a front foot in the air if they're equally steep. One that tips folds flat, and raises the cell that its weight is nearest to by a step, with a tie going to the left and the back. If it could go over in either of two poses, it takes the one with a front foot in the air.
 - **There are three spares** each night. A fall uses one, and so does a last chair that's crooked, rocking or too low, in which case the spare stands on top of it.
 - **A verdict** stays until the next leg is started, and once the next chair has come, the advice for its first leg is shown too. A fall whose weight is exactly on an edge, and beyond none, in the pose that it goes over in, reads "Its weight was right on the edge of its feet."
-- **The next foot** is plain to see, even when it's at the back and the seat is in front of its leg.
+- **The next foot** has a gold arrow beside it, since the seat hides most of a short leg at the back. The shadows, rings and motes are painted over the arrow.
 - **A night that's under way isn't saved,** since it's short. A reload, starting again or choosing a night drops the climb without asking.
 
 ## Specials

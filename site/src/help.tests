@@ -1,7 +1,7 @@
 // Reads back what the player judges a leg by, on every night.
 import test_tabs { TestColor }
 import ./corners { Corner, Steps }
-import ./figure { shadow_radius }
+import ./figure { floating, shadow_radius }
 import ./play { Play, brightness, is_close }
 import ./player { set_legs }
 import ./space { point, under }
@@ -38,6 +38,28 @@ test "the first leg always has a ring, and the rest have just the night's help" 
   expect Corner.all.count(corner => play.has_ring(corner)) == Int(night.help == :rings)
   expect play.has_ring(first.next()) == (night.help == :rings)
   for corner in Corner.all { expect play.has_motes(corner) == (night.help == :motes) }
+}
+
+// Whether there's a gold arrow to the left of this back foot, or to the right of this front one.
+fn Play.has_arrow(self, corner: Corner) -> Bool {
+  foot = floating(@climb.place, @climb.chair).foot(corner)
+  [(1.6, -0.35), (2.1, 0.1), (2.1, -0.8), (3.1, -0.35)].all(((out, up)) => {
+    color = @color(foot + point(-F64(corner.y) * out, 0.0, up))
+    color.r > 230 and color.g > 180 and color.b < 100
+  })
+}
+
+test "an arrow points at the next foot and at no other, on a phone too" {
+  set_time_limit(120s)
+  (width, height) = each((320, 568), (1280, 720))
+  var play = Play("Friday")
+  play.tab.resize(width, height)
+  turns: List<Corner> = [:front_right, :back_right, :back_left, :front_left]
+  for next in turns {
+    play.look()
+    expect Corner.all.filter(corner => play.has_arrow(corner)) == [next]
+    play.drop([7])
+  }
 }
 
 test "the sugar hangs at the aim, even when the ground has pushed that above the mark" {

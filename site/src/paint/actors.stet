@@ -30,6 +30,8 @@ pub fn draw_floating(pen: Pen, climb: Climb, is_holding: Bool, timing: Timing) {
       tea.draw_sugar(pen, sugar_spot(climb))
     }
 
+    // The arrow goes under the shadows and their help, so that it never hides them.
+    if chair.current() is some(corner) { chairs.draw_arrow(pen, body, corner) }
     shadows.draw(pen, climb.place, chair.ground, body)
     shadows.draw_help(pen, climb.place, chair, climb.night.help)
     pen.translate(0, -5.0 * (1.0 - arrived))

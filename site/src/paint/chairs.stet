@@ -5,7 +5,9 @@ import ../corners { Corner, Steps }
 import ../figure { Figure, Side, half_seat }
 import ../night { Model, Night }
 import ../space { Point, point }
-import ./pen { Pen, Tint, box, curve, disc, line, on_plane, oval, plain_block, shape, upright }
+import ./pen {
+  Pen, Tint, box, curve, disc, glow, line, on_plane, oval, plain_block, shape, upright,
+}
 import ./shelf { around_board }
 
 pub type Mood = curious | straining | glad | worried | asleep
@@ -37,6 +39,7 @@ const paints = [
 pub fn paint_of(number: Int) -> Tint { paints[number % paints.size] }
 
 const ink = "#20182a"
+const gold = Tint(44.0, 96.0, 62.0)
 
 // Draws from far to near. The back is behind all the rest, and the seat comes between the things
 // on its two sides. `draw_loose` draws whatever is on one side and isn't part of the chair.
@@ -66,7 +69,7 @@ pub fn draw(pen: Pen, night: Night, figure: Figure, legs: Steps, look: Look, dra
 
 // Each band is one step long, so a leg's length can be read from it.
 fn draw_leg(pen: Pen, figure: Figure, corner: Corner, length: Int, look: Look) {
-  tint = if look.growing == corner { Tint(44.0, 96.0, 62.0) } else { look.tint }
+  tint = if look.growing == corner { gold } else { look.tint }
   shade = if corner.y > 0 and look.growing != corner { -9.0 } else { 0.0 }
   (hip, foot) = (figure.hip(corner), figure.foot(corner))
   (top, bottom) = (flatten(hip), flatten(foot))
@@ -81,6 +84,19 @@ fn draw_leg(pen: Pen, figure: Figure, corner: Corner, length: Int, look: Look) {
 
   pen.line_cap = :round
   oval(pen, ink, bottom.x, bottom.y - 0.08, 0.66, 0.26)
+}
+
+// An arrow beside the foot that's next, since the seat hides most of a short leg at the back. It's
+// on the side where there's no other leg close by, and a little low, which keeps it clear of the
+// seat.
+pub fn draw_arrow(pen: Pen, figure: Figure, corner: Corner) {
+  upright(pen, figure.foot(corner), () => {
+    glow(pen, "255 214 90", 0.7, 0.0, 0.0, 2.2)
+    pen.scale(-F64(corner.y), 1)
+    outline = "M 0.9 -0.35 L 2.3 0.75 V 0.1 H 3.5 V -0.8 H 2.3 V -1.45 Z"
+    curve(pen, ink, 0.4, outline)
+    shape(pen, gold.lit(0.0), outline)
+  })
 }
 
 // The seat is a stack of thin slices, which gives it a rounded edge at any tilt.
