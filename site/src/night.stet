@@ -48,8 +48,14 @@ pub data Place { column: Column, model: Model, mark: Int, drop: Int } where drop
 // each step of air under a foot, or nothing.
 pub type Help = rings | motes | shadows_only
 
+pub const last_special = 99999
+
+pub type SpecialNumber = Int where 1 <= it <= last_special
+
 pub data Night {
   day: Text,
+  // The week's nights have none.
+  special: SpecialNumber? = none,
   title: Text,
   story: Text,
   help: Help,
