@@ -1,7 +1,8 @@
 import ./camera { flatten }
 import ./climb { Climb }
 import ./figure { floating }
-import ./night { Night }
+import ./night { Night, SpecialNumber }
+import ./special
 import ./week
 
 type NightNumber = Int where 0 <= it < 7
@@ -592,20 +593,69 @@ test "a chair that tips straight into the next crate is seen to fall" {
   expect_readable(climb, climb.attempt() else panic("all four legs are set"))
 }
 
+fn expect_a_plain_fall(climb: Climb, attempt: Attempt) {
+  if attempt.landing.verdict != :tips { return }
+  poses = List.filled_by(36, frame => pose(climb, settled_at + 20.0 * F64(frame)))
+  expect poses[0].up.dot(poses[35].up) < 0.97
+  for frame in 1..poses.size {
+    expect (poses[frame].middle - poses[frame - 1].middle).length() < 1.6
+  }
+}
+
 test "all week, a near miss that tips turns by 14 degrees or more, and doesn't jump" {
   set_time_limit(120s)
   var climb = Climb(week.nights[each(0..7)])
   while climb.outcome == :climbing {
-    try_near_misses(climb, true, (tried, attempt) => {
-      if attempt.landing.verdict != :tips { return }
-      poses = List.filled_by(36, frame => pose(tried, settled_at + 20.0 * F64(frame)))
-      expect poses[0].up.dot(poses[35].up) < 0.97
-      for frame in 1..poses.size {
-        expect (poses[frame].middle - poses[frame - 1].middle).length() < 1.6
-      }
-    })
-
+    try_near_misses(climb, true, (tried, attempt) => expect_a_plain_fall(tried, attempt))
     stretch(edit climb, [0, 0, 0, 0])
+    climb.drop_chair()
+  }
+}
+
+fn expect_the_weeks_rules(climb: Climb, attempt: Attempt) {
+  expect not is_in_shelf(floating(climb.place, climb.chair), climb.night)
+  expect_legs_clear(climb)
+  expect_corners_clear(climb, 100)
+  expect_out_of_earlier_seats(climb)
+  expect_out_of_shelf(climb, 140)
+  expect_a_foot_down(climb)
+  expect_readable(climb, attempt)
+}
+
+fn special_at(number: SpecialNumber, place: Int) -> Climb {
+  var climb = Climb(special.night_of(number))
+  for _ in 0..place {
+    stretch(edit climb, [0, 0, 0, 0])
+    climb.drop_chair()
+  }
+
+  climb
+}
+
+type PlaceNumber = Int where 0 <= it < 7
+
+test "a special's near misses are drawn by the week's rules" (
+  number: SpecialNumber,
+  place: PlaceNumber,
+) {
+  set_time_limit(120s)
+  try_near_misses(special_at(number, place), true, (tried, attempt) => {
+    expect_the_weeks_rules(tried, attempt)
+    expect_a_fitting_swing(tried)
+    expect_a_plain_fall(tried, attempt)
+  })
+}
+
+test "so are its chairs whose legs are far off" (
+  number: SpecialNumber,
+  place: PlaceNumber,
+  chairs: List<[Miss; 4]>,
+) {
+  set_time_limit(120s)
+  var climb = special_at(number, place)
+  for misses in chairs {
+    stretch(edit climb, misses)
+    if climb.attempt() is some(attempt) { expect_the_weeks_rules(climb, attempt) }
     climb.drop_chair()
   }
 }
