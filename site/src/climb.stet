@@ -5,6 +5,7 @@ import ./corners { Corner, Steps }
 import ./night { Column, Night, seat_thickness }
 
 pub const spare_chairs = 3
+pub const full_pot = 150
 
 // A chair that has been dropped. Its `first` leg was meant to bring it to the height `aim`.
 pub data Attempt {
@@ -15,6 +16,8 @@ pub data Attempt {
   has_lump: Bool,
   stance: Stance,
   landing: Landing,
+  // The tea that the pot gave, to top the cup up afterward.
+  poured: Int,
 }
 
 pub fn Attempt.first_leg_miss(self) -> Int { @stance.reach().at(@first) - @aim }
@@ -67,7 +70,7 @@ pub fn Attempt.serves(self, night: Night) -> Bool {
     and @ground_after().lowest() >= night.shelf()
 }
 
-pub type Outcome = climbing | served | out_of_chairs
+pub type Outcome = climbing | served | out_of_chairs | out_of_tea
 
 pub type Climb {
   pub readonly night: Night,
@@ -75,6 +78,9 @@ pub type Climb {
   pub readonly chair: Chair,
   pub readonly attempts: List<Attempt> = [],
   pub readonly spares: Int = spare_chairs,
+  // The tea in each of these, once the cup has been topped up from the last landing.
+  pub readonly pot: Int,
+  pub readonly cup: Int = full_cup,
   pub readonly outcome: Outcome = :climbing,
 }
   claim 0 <= @place < @night.places.size and 0 <= @spares <= spare_chairs
@@ -101,6 +107,16 @@ pub type Climb {
     attempt.has_lump
       or (any other in @attempts { other.place == attempt.place and other.has_sugar() })
   }
+  // In a special, no tea is made or mislaid. The week has no pot, and never runs out of tea.
+  claim if @night.special is not none {
+    @pot + @cup + @attempts.sum(attempt => 100 - attempt.landing.tea()) == 250
+  } else {
+    @pot == 0 and @cup == 100 and @outcome != :out_of_tea
+  }
+  claim 0 <= @pot <= 150 and 0 <= @cup <= 100
+  // Only a full cup is carried on or served, and a cup is left short only by an empty pot.
+  claim if @outcome is :climbing | :served { @cup == 100 }
+  claim (if @cup < 100 { @pot == 0 }) and (if @outcome == :out_of_tea { @cup < 100 })
 
 spec fn Climb.left_column(self) -> Column {
   if @place == 0 { @night.start } else { @night.places[@place - 1].column }
@@ -125,6 +141,7 @@ spec fn Climb.has_new_chair(self) -> Bool {
 
 pub fn Climb.new(night: Night) -> Climb {
   claim result.night == night and result.place == 0 and result.has_new_chair()
+  claim result.cup == 100 and result.pot == if night.special is none { 0 } else { 150 }
   claim is_on(result.chair.ground.front_left, result.chair.ground.back_left, night.start)
   claim is_on(
     result.chair.ground.front_right,
@@ -134,7 +151,11 @@ pub fn Climb.new(night: Night) -> Climb {
 
   start = night.start
   ground = ground_beside(start.front_height(), start.back_height(), night.places[0].column)
-  Climb { night, chair: chair_for(night, 0, ground) }
+  Climb {
+    night,
+    chair: chair_for(night, 0, ground),
+    pot: if night.has_pot() { full_pot } else { 0 },
+  }
 }
 
 fn ground_beside(front_left: Int, back_left: Int, right: Column) -> Steps {
@@ -196,6 +217,7 @@ pub fn Climb.attempt(self) -> Attempt? {
       and attempt.stance.legs == @chair.legs
       and attempt.stance.weight == @night.places[@place].model.weight()
       and attempt.landing == attempt.stance.land()
+      and attempt.poured == min(@pot, 100 - attempt.landing.tea())
   }
 
   // Sugar that's seen, heard and said to be caught always counts.
@@ -204,13 +226,15 @@ pub fn Climb.attempt(self) -> Attempt? {
   if @outcome != :climbing or not @chair.is_ready() { return none }
   weight = @night.places[@place].model.weight()
   stance = Stance { ground: @chair.ground, legs: @chair.legs, weight }
+  landing = stance.land()
   Attempt {
     place: @place,
     first: @chair.first,
     aim: @chair.aim,
     has_lump: @has_lump(),
     stance,
-    landing: stance.land(),
+    landing,
+    poured: min(@pot, full_cup - landing.tea()),
   }
 }
 
@@ -221,7 +245,8 @@ pub proof fn legs_at_their_limits_spill(climb: Climb) {
 }
 
 // Makes the chair part of the ground, and brings on the next. If it tipped, or was the last and
-// didn't serve the tea, that's a spare in the same place.
+// didn't serve the tea, that's a spare in the same place. None comes for a cup that the pot can't
+// fill.
 pub fn Climb.drop_chair(edit self) {
   claim match old @attempt() {
     none => identical(self, old self)
@@ -235,9 +260,19 @@ pub fn Climb.drop_chair(edit self) {
   claim if old @attempt() is some(attempt) {
     is_last = old @place == @night.places.size - 1
     has_failed = attempt.landing.verdict == :tips or (is_last and not attempt.serves(@night))
-    @place == old @place + Int(not has_failed and not is_last)
-      and @spares == max(old @spares - Int(has_failed), 0)
+    is_short = @night.special is not none and attempt.landing.tea() + old @pot < 100
+    @place == old @place + Int(not has_failed and not is_last and not is_short)
+      and @spares == max(old @spares - Int(has_failed and not is_short), 0)
       and (@outcome == :out_of_chairs) == (has_failed and old @spares == 0)
+      and (@outcome == :out_of_tea) == (is_short and @outcome != :out_of_chairs)
+      and @pot == old @pot - attempt.poured
+      and (if @night.special is not none { @cup == attempt.landing.tea() + attempt.poured })
+  }
+
+  // A chair that spills nothing never costs any tea or ends the night for want of it, even when the
+  // pot is already empty.
+  claim if old @attempt() is some(attempt) and kept_its_tea(attempt) {
+    @pot == old @pot and @outcome != :out_of_tea
   }
 
   // A player who brings all four legs to the aim loses nothing, however the earlier chairs went.
@@ -258,18 +293,23 @@ pub fn Climb.drop_chair(edit self) {
 
   attempt = @attempt() else return
   @attempts.push(attempt)
+  @pot -= attempt.poured
+  if @night.has_pot() { @cup = attempt.landing.tea() + attempt.poured }
   ground = attempt.ground_after()
+  moves_on = attempt.landing.verdict != :tips and @place + 1 < @night.places.size
   if attempt.serves(@night) {
     @outcome = :served
-  } else if attempt.landing.verdict != :tips and @place + 1 < @night.places.size {
+  } else if not moves_on and @spares == 0 {
+    @outcome = :out_of_chairs
+  } else if @cup < full_cup {
+    @outcome = :out_of_tea
+  } else if moves_on {
     @place += 1
     next_ground = ground_beside(ground.front_right, ground.back_right, @night.places[@place].column)
     @chair = chair_for(@night, @place, next_ground)
-  } else if @spares > 0 {
+  } else {
     @spares -= 1
     @chair = chair_for(@night, @place, ground)
-  } else {
-    @outcome = :out_of_chairs
   }
 }
 

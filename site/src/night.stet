@@ -65,6 +65,8 @@ pub data Night {
   places: List<Place>,
 } where places.size > 0
 
+pub fn Night.has_pot(self) -> Bool { @special is not none }
+
 // The height of the top of the shelf, which the last seat has to come up to.
 pub fn Night.shelf(self) -> Int {
   claim @places.last() is some(last) and result == last.mark + 1

@@ -20,7 +20,7 @@ fn fitted_legs(number: Int) -> List<List<Int>> {
     climb.drop_chair()
   }
 
-  expect climb.stars() == 3
+  expect climb.stars() == 3 and climb.pot == 150
   legs
 }
 
