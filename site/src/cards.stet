@@ -2,13 +2,17 @@
 import icons { Icon }
 import ./game
 import ./week
+import ./words
 
 pub view Opening() {
   night = game.climb.night
   (start, stop) = if game.is_tapping.value { ("Tap", "tap again") } else { ("Hold", "let go") }
 
   <section class="note opening">
-    <hgroup><p>"{night.day} night"</p><h2>{night.title}</h2></hgroup>
+    if game.is_special_unknown {
+      <p class="notice" role="alert">"There's no such special."</p>
+    }
+    <hgroup><p>{words.occasion(night)}</p><h2>{night.title}</h2></hgroup>
     <p>{night.story}</p>
     <p class="how">
       <b>{start}</b>
@@ -23,11 +27,11 @@ pub view Opening() {
 pub view Ending() {
   climb = game.climb
   is_served = climb.outcome == :served
-  has_next = is_served and game.night_number + 1 < week.nights.size
+  has_next = is_served and climb.night.special is none
 
   <section class="note ending" aria-label="The end of the night">
     <hgroup>
-      <p>"{climb.night.day} night"</p>
+      <p>{words.occasion(climb.night)}</p>
       <h2>
         if is_served { "Tea is served" } else { "No chairs left" }
       </h2>
@@ -38,7 +42,7 @@ pub view Ending() {
         <Award is_won={climb.spill_count() == 0}>"Not a drop spilled"</Award>
         <Award is_won={climb.has_all_sugar()}>"Every lump of sugar"</Award>
       </ul>
-      if not has_next {
+      if has_next and week.after(climb.night) is none {
         <p>"That's the week. The chairs will be back in their places by morning."</p>
       }
     } else {
@@ -47,9 +51,13 @@ pub view Ending() {
       </p>
     }
     <div class="row">
-      if has_next {
-        <button class="primary" autofocus on.click={game.open_night(game.night_number + 1)}>
-          "On to {week.nights[game.night_number + 1].day}"
+      if has_next and week.after(climb.night) is some(next) {
+        <button class="primary" autofocus on.click={game.open_night(next)}>
+          "On to {next.day}"
+        </button>
+      } else if has_next {
+        <button class="primary" autofocus on.click={game.open_special(game.tonights_number())}>
+          "Tonight's special"
         </button>
       }
       <button class.primary={not has_next} autofocus={not has_next} on.click={game.start_again()}>

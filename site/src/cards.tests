@@ -84,5 +84,9 @@ test "Sunday ends the week, and one crooked chair costs just the star for spilli
   expect totals(tab) == ["7 of 7", "7 of 7", "1", "3"]
   expect tab.texts(css(".awards .won")) == ["A full cup at the shelf", "Every lump of sugar"]
   expect tab.has_text(css(".ending"), "That's the week.")
-  expect tab.texts(css(".ending button")) == ["Climb again"]
+  expect tab.texts(css(".ending button")) == ["Tonight's special", "Climb again"]
+
+  // A test's clock starts on 1 March 2027.
+  tab.press("space")
+  expect tab.texts(css(".opening hgroup p")) == ["Special 60"] and tab.address() == "/?special=60"
 }

@@ -1,9 +1,14 @@
 // The state of the night that's being played, and all that can change it.
+import router
 import storage
+import time
 import ./climb { Attempt, Climb }
 import ./motion
+import ./night { Night, SpecialNumber }
+import ./numbering
 import ./progress { Progress }
 import ./sound
+import ./special
 import ./week
 
 // What began a hold. Only letting go of that ends it, so a stray second finger sets no leg.
@@ -17,11 +22,10 @@ pub live progress = storage.slot("progress", Progress {})
 // With this on, a hold runs from one press to the next, and letting go does nothing.
 pub live is_tapping = storage.slot("tapping", false, on.outside_change: let_go())
 
-// A visit starts at the first night whose tea hasn't been served.
-pub var night_number =
-  week.nights.find_where(night => @progress.value.stars_on(night.day) == 0) else 0
+pub var climb = Climb(first_night())
 
-pub var climb = Climb(week.nights[@night_number])
+// Whether the visit's address asked for a special that doesn't exist.
+pub var is_special_unknown = router.query("special") is not none and @climb.night.special is none
 
 // A night opens on a view of the whole climb, which the first press dismisses.
 pub var is_opening = true
@@ -37,11 +41,27 @@ pub var changed_at = Clock.monotonic()
 pub live can_hold = @climb.chair.current() is not none
 pub live is_over = @climb.outcome != :climbing
 
-pub fn open_night(number: Int) {
+// A visit starts at the special in its address, or at the first night whose tea hasn't been served.
+fn first_night() -> Night {
+  if router.query("special") is some(text) and numbering.read(text) is some(number) {
+    return special.night_of(number)
+  }
+
+  week.nights.first_where(night => @progress.value.stars_on(night.day) == 0) else week.nights[0]
+}
+
+// This goes by the player's own calendar.
+pub fn tonights_number() -> SpecialNumber {
+  numbering.of_day(time.date(Clock.now() + 1m * Window.utc_offset_minutes()))
+}
+
+pub fn open_special(number: SpecialNumber) { open_night(special.night_of(number)) }
+
+pub fn open_night(night: Night) {
   stretch.stop()
   land.stop()
-  @night_number = number
-  @climb = Climb(week.nights[number])
+  @climb = Climb(night)
+  @is_special_unknown = false
   @is_opening = true
   @holder = none
   @was_tapped = false
@@ -50,7 +70,7 @@ pub fn open_night(number: Int) {
 }
 
 pub fn start_again() {
-  open_night(@night_number)
+  open_night(@climb.night)
   begin()
 }
 
@@ -123,6 +143,17 @@ action stretch() {
     sound.stretch(steps)
     await sleep(@climb.night.step_time(steps))
     steps += 1
+  }
+}
+
+// The address names a special just while it's open. A wrong one is left for the player to mend.
+task keep_address {
+  restart on @climb.night.special, @is_special_unknown, router.url
+
+  if @climb.night.special is some(number) {
+    if not router.url.ends_with("?special={number}") { router.replace("/?special={number}") }
+  } else if router.query("special") is not none and not @is_special_unknown {
+    router.replace("/")
   }
 }
 

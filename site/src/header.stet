@@ -4,7 +4,9 @@ import widgets/dialog { Dialog }
 import widgets/tooltips { Tooltips }
 import ./controls { ignore_held_space }
 import ./game
+import ./night { Night }
 import ./sound
+import ./special
 import ./week
 
 type Panel = nights | rules
@@ -61,29 +63,59 @@ view Nights() {
   >
     <h2>"Choose a night"</h2>
     <ul class="nights">
-      for number, night in week.nights key number {
+      for night in week.nights key night.day {
         stars = game.progress.value.stars_on(night.day)
-        <li>
-          <button
-            class="plain"
-            aria-label="{night.day}, {night.title}, {stars.with_noun("star", "stars")}"
-            aria-current={number == game.night_number}
-            autofocus={number == game.night_number}
-            on.click={
-              game.open_night(number)
-              @panel = none
-            }
-          >
-            <span><small>{night.day}</small>{night.title}</span>
-            for star in 1..=3 {
-              <i class.won={star <= stars}><Icon name={icons.star}/></i>
-            }
-          </button>
-        </li>
+        <Choice
+          night={night}
+          stars={stars}
+          aria-label="{night.day}, {night.title}, {stars.with_noun("star", "stars")}"
+        >
+          <small>{night.day}</small>{night.title}
+        </Choice>
       }
+      <TonightsSpecial/>
     </ul>
     <button on.click={@panel = none}>"Close"</button>
   </Dialog>
+}
+
+view TonightsSpecial() {
+  var number = game.tonights_number()
+  live night = special.night_of(@number)
+
+  // The list may be open at midnight.
+  task follow_the_calendar {
+    loop {
+      await sleep(1s)
+      @number = game.tonights_number()
+    }
+  }
+
+  <Choice night={@night} stars={0} aria-label="Tonight's special, number {@number}">
+    <small>{@night.day}</small>"Tonight's special"
+  </Choice>
+}
+
+view Choice(night: Night, stars: Int, children: view(), ...button) {
+  is_open = night.day == game.climb.night.day
+
+  <li>
+    <button
+      class="plain"
+      aria-current={is_open}
+      autofocus={is_open}
+      on.click={
+        game.open_night(night)
+        @panel = none
+      }
+      ...
+    >
+      <span>children()</span>
+      for star in 1..=3 {
+        <i class.won={star <= stars}><Icon name={icons.star}/></i>
+      }
+    </button>
+  </li>
 }
 
 view Rules() {

@@ -98,7 +98,8 @@ test "a Space that went down in the game presses no button, wherever the focus g
     (some("How to play"), ["dialog button", "dialog input"]),
     (
       some("Monday: choose a night"),
-      [1, 2, 3, 4, 5, 6, 7].map(row => ".nights li:nth-child({row}) button") + [".nights + button"],
+      [1, 2, 3, 4, 5, 6, 7, 8].map(row => ".nights li:nth-child({row}) button")
+        + [".nights + button"],
     ),
   )
 

@@ -2,10 +2,11 @@
 import test_tabs { BrowserTab, css, open_blank_tab, wait }
 
 // No rule depends on the frame rate, and a low one keeps a whole night quick to play.
-pub fn visit_cafe() -> BrowserTab {
+pub fn visit_cafe(address: Str = "/", zone: Str = "UTC") -> BrowserTab {
   tab = open_blank_tab()
   tab.set_frame_rate(2)
-  tab.visit("/")
+  tab.set_time_zone(zone)
+  tab.visit(address)
   tab
 }
 

@@ -11,6 +11,11 @@ fn place(model: Model, mark: Int, drop: Int, stair: Int, front: Pile, back: Pile
   Place { model, mark, drop, column: Column { stair, front, back } }
 }
 
+// The night that follows this one. None follows Sunday, or a special.
+pub fn after(night: Night) -> Night? {
+  nights.get((try nights.find_where(other => other.day == night.day)) + 1)
+}
+
 pub const nights: List<Night> = [
   Night {
     day: "Monday",

@@ -4,6 +4,10 @@ import ./climb { Attempt, Climb }
 import ./corners { Corner }
 import ./night { Night }
 
+pub fn occasion(night: Night) -> Text {
+  if night.special is none { "{night.day} night" } else { night.day }
+}
+
 pub fn headline(attempt: Attempt, night: Night) -> Str {
   match attempt.landing.verdict {
     :tips => "It tips!"
