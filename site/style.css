@@ -75,6 +75,7 @@ canvas { position: absolute; inset: 0; width: 100%; height: 100% }
 .plan .weight { fill: var(--verdict) }
 
 .tally { grid-area: tally; display: flex; justify-content: end; gap: clamp(0.8rem, 2.2vw, 2rem); margin: 0; text-align: center }
+.tally.crowded { flex-wrap: wrap; gap: 0 clamp(0.4rem, 5vw - 2.7rem, 2rem) }
 .tally dt { font-size: 0.7rem; letter-spacing: 0.08em; text-transform: uppercase; color: #a4abc6 }
 .tally dd { margin: 0; font: bold 1.3rem var(--font-heading); white-space: nowrap }
 
@@ -128,6 +129,8 @@ dialog h2 { margin: 0; outline: 0; font: italic bold 1.6rem var(--font-heading);
 @media (width < 62rem), (height < 32rem) {
   .tally { justify-content: space-between; gap: 0.4rem }
   .tally div { display: flex; align-items: baseline; gap: 0.3rem }
+  .tally.crowded { gap: 0.4rem; line-height: 1.2 }
+  .tally.crowded div { display: block }
   .tally dt { font-size: 0.62rem; letter-spacing: 0.03em }
   .tally dd { font-size: 0.95rem }
   .plan { width: 4.2rem }

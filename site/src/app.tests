@@ -1,4 +1,5 @@
 import test_tabs { BrowserTab, css }
+import ./play { Play }
 import ./player { choose_night, make_chair, open_cafe, start_night, visit_cafe }
 
 with test_tabs
@@ -83,6 +84,26 @@ test "in a window of any shape, the verdict and the advice are inside the footer
       for part in ["canvas", ".tally", ".controls"] {
         box = tab.bounding_box(css(part))
         expect not verdict.overlaps(box) and not advice.overlaps(box)
+      }
+    }
+  }
+}
+
+test "a special's five totals, and its longest name, fit in a window of any shape" {
+  set_time_limit(120s)
+  var play = Play.special(99999)
+  play.land([-1, -1, 0, -1])
+  tab = play.tab
+  for width in widths {
+    for height in heights {
+      tab.resize(width, height)
+      expect not tab.overflows_horizontally(css("html"))
+      expect tab.bounding_box(css("canvas")).height >= 130.0
+      for total in tab.bounding_boxes(css(".tally div")) {
+        expect total.x >= 0.0 and total.x + total.width <= F64(width)
+        for part in ["canvas", ".report", ".controls"] {
+          expect not total.overlaps(tab.bounding_box(css(part)))
+        }
       }
     }
   }

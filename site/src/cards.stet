@@ -33,7 +33,13 @@ pub view Ending() {
     <hgroup>
       <p>{words.occasion(climb.night)}</p>
       <h2>
-        if is_served { "Tea is served" } else { "No chairs left" }
+        if is_served {
+          "Tea is served"
+        } else if climb.outcome == :out_of_tea {
+          "The pot is empty"
+        } else {
+          "No chairs left"
+        }
       </h2>
     </hgroup>
     if is_served {
@@ -45,6 +51,8 @@ pub view Ending() {
       if has_next and week.after(climb.night) is none {
         <p>"That's the week. The chairs will be back in their places by morning."</p>
       }
+    } else if climb.outcome == :out_of_tea {
+      <p>"The cat will have to go without. There wasn't enough tea left to fill the cup."</p>
     } else {
       <p>
         "The cat will have to go without. The last chair has to stand level, as high as the shelf."

@@ -151,6 +151,10 @@ view Rules() {
       </dd>
       <dt>"Catch the sugar"</dt>
       <dd>"The first leg sets the seat's height. Stop it when its shadow fits the ring."</dd>
+      <dt>"Mind the pot"</dt>
+      <dd>
+        "There's a new special every day. It starts with a full cup, which is 100, and 150 more in a teapot. After every landing, the pot tops the cup up as far as it can. If the cup is still short, the night is lost. The week's nights have no pot."
+      </dd>
     </dl>
     <button class="primary" on.click={@panel = none}>"Back to the chairs"</button>
   </Dialog>

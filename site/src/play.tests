@@ -5,10 +5,12 @@ import ./climb { Climb }
 import ./corners { Steps }
 import ./figure { Figure }
 import ./motion
-import ./night { Night }
+import ./fitter { set_misses }
+import ./night { Night, SpecialNumber }
 import ./paint/chairs { paint_of }
 import ./player { choose_night, set_legs, start_night, visit_cafe }
 import ./space { Point }
+import ./special
 import ./week
 
 // A night that's played on the page and by the rules side by side, so that a test knows where in
@@ -27,6 +29,16 @@ pub fn Play.new(day: Str) -> Play {
   start_night(tab, day)
   night = week.nights.first_where(night => night.day == day) else panic("there's no such night")
   Play { tab, climb: Climb(night) }
+}
+
+// A special that's opened by its address. The window is small, since it has seven chairs to paint.
+pub fn Play.special(number: SpecialNumber) -> Play {
+  tab = visit_cafe(address: "/?special={number}")
+  tab.resize(360, 640)
+  tab.set_reduced_motion(true)
+  tab.set_frame_rate(1)
+  tab.press("space")
+  Play { tab, climb: Climb(special.night_of(number)) }
 }
 
 // The view of the whole climb that a night opens on, before its first chair has faded in.
@@ -88,6 +100,21 @@ pub fn Play.miss(edit self, misses: Steps) {
     miss = if corner == first { min(misses.at(corner), 2) } else { misses.at(corner) }
     max(chair.aim + miss - chair.ground.at(corner), 5)
   }))
+}
+
+// Sets the legs with these misses, which are counted as fitter.tests counts them.
+pub fn Play.drop_missing(edit self, misses: [Int]) {
+  var rehearsal = copy @climb
+  @drop(set_misses(edit rehearsal, misses))
+}
+
+pub fn Play.land(edit self, misses: [Int]) {
+  @drop_missing(misses)
+  @finish()
+}
+
+pub fn Play.fit(edit self, chairs: Int) {
+  for _ in 0..chairs { @land([0, 0, 0, 0]) }
 }
 
 // Waits until this time in the landing, and returns the chair as it then is.

@@ -68,10 +68,11 @@ fn support(attempt: Attempt, seat: Steps) -> Text {
 pub view Tally() {
   places = game.climb.night.places.size
 
-  <dl class="tally">
+  <dl class="tally" class.crowded={game.climb.night.has_pot()}>
     <div><dt>"Chair"</dt><dd>"{game.climb.place + 1} of {places}"</dd></div>
     <div><dt>"Sugar"</dt><dd>"{game.climb.sugar_count()} of {places}"</dd></div>
     <div><dt>"Spills"</dt><dd>{game.climb.spill_count()}</dd></div>
     <div><dt>"Spares"</dt><dd>{game.climb.spares}</dd></div>
+    if game.climb.night.has_pot() { <div><dt>"Pot"</dt><dd>{game.climb.pot}</dd></div> }
   </dl>
 }

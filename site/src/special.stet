@@ -72,7 +72,7 @@ pub fn night_of(number: SpecialNumber) -> Night {
     day: "Special {number}",
     special: number,
     title: "One Pot of Tea",
-    story: "The pot tops up the cup after a spill. If it can't fill the cup, the night is lost.",
+    story: "There's 100 in the cup, and 150 in the pot to top it up. If the pot can't fill the cup, the night is lost.",
     help: :shadows_only,
     step_ms: 400,
     start,

@@ -50,7 +50,8 @@ pub fn misses(attempt: Attempt) -> Text {
 
 pub fn cup(attempt: Attempt) -> Text {
   tea = "Cup {attempt.landing.tea()}% full"
-  if attempt.has_lump { "{tea}, {sugar(attempt)}." } else { "{tea}." }
+  kept = if attempt.has_lump { "{tea}, {sugar(attempt)}." } else { "{tea}." }
+  if attempt.poured > 0 { "{kept} {attempt.poured} from the pot." } else { kept }
 }
 
 fn sugar(attempt: Attempt) -> Text {

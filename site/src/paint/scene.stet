@@ -1,12 +1,15 @@
 // Puts the whole picture together, from the back to the front.
 import browser
 import ../camera { Camera }
-import ../climb { Climb }
+import ../climb { Climb, full_pot }
+import ../motion
+import ../space { progress }
 import ./actors { Timing }
 import ./pen { Pen, glow }
 import ./decor
 import ./room
 import ./shelf
+import ./teapot
 import ./terrain
 
 pub fn draw(pen: Pen, camera: Camera, climb: Climb, is_holding: Bool, timing: Timing) {
@@ -29,4 +32,12 @@ pub fn draw(pen: Pen, camera: Camera, climb: Climb, is_holding: Bool, timing: Ti
   }
 
   room.draw_darkness(pen, frame, camera.x, camera.y)
+  if climb.night.has_pot() { teapot.draw(pen, frame, tea_in_pot(climb, timing) / F64(full_pot)) }
+}
+
+// The level falls between the spill and the end of the landing.
+fn tea_in_pot(climb: Climb, timing: Timing) -> F64 {
+  attempt = climb.attempt() else return F64(climb.pot)
+  share = progress(timing.phase_ms, motion.fallen_at, motion.duration(attempt))
+  F64(climb.pot) - share * F64(attempt.poured)
 }
