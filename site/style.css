@@ -97,6 +97,7 @@ canvas { position: absolute; inset: 0; width: 100%; height: 100% }
 .note h2 { font: italic bold 1.9rem/1.15 var(--font-heading); color: var(--gold) }
 .note > p { font: 1.1rem/1.35 var(--font-heading) }
 .note .how { font: 0.9rem/1.4 var(--font-sans); color: #c9cde0 }
+.note .best { font: bold 0.9rem var(--font-sans); color: var(--gold) }
 .note .notice { font: bold 0.95rem var(--font-sans); color: #ff8a7a }
 .note .row { margin-top: 0.4rem }
 .note b { color: var(--gold) }

@@ -14,6 +14,7 @@ pub view Opening() {
     }
     <hgroup><p>{words.occasion(night)}</p><h2>{night.title}</h2></hgroup>
     <p>{night.story}</p>
+    <Best/>
     <p class="how">
       <b>{start}</b>
       " to stretch a leg, and "
@@ -58,6 +59,7 @@ pub view Ending() {
         "The cat will have to go without. The last chair has to stand level, as high as the shelf."
       </p>
     }
+    <Best/>
     <div class="row">
       if has_next and week.after(climb.night) is some(next) {
         <button class="primary" autofocus on.click={game.open_night(next)}>
@@ -73,6 +75,12 @@ pub view Ending() {
       </button>
     </div>
   </section>
+}
+
+view Best() {
+  number = game.climb.night.special else return
+
+  <p class="best">{words.best(game.bests.value.scores.get(number))}</p>
 }
 
 view Award(is_won: Bool, children: view()) {

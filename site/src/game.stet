@@ -6,7 +6,7 @@ import ./climb { Attempt, Climb }
 import ./motion
 import ./night { Night, SpecialNumber }
 import ./numbering
-import ./progress { Progress }
+import ./progress { Bests, Progress, Score }
 import ./sound
 import ./special
 import ./week
@@ -18,6 +18,10 @@ pub type Holder = key(Text) | pointer(Int) | click
 const tap_time = 200ms
 
 pub live progress = storage.slot("progress", Progress {})
+
+// These have a slot of their own, so that neither an older build's save nor an unreadable best can
+// cost the other its scores.
+pub live bests = storage.slot("bests", Bests {})
 
 // With this on, a hold runs from one press to the next, and letting go does nothing.
 pub live is_tapping = storage.slot("tapping", false, on.outside_change: let_go())
@@ -117,10 +121,7 @@ action land(attempt: Attempt) {
   // The stars are saved before the landing is acted out, since the player may not stay to watch.
   var landed = copy @climb
   landed.drop_chair()
-  if landed.outcome == :served {
-    (day, stars) = (landed.night.day, landed.stars())
-    @progress.change(it => it.record(day, stars))
-  }
+  if landed.outcome == :served { save(landed) }
 
   @changed_at = Clock.monotonic()
   await sleep(milliseconds(motion.settled_at))
@@ -130,6 +131,14 @@ action land(attempt: Attempt) {
   @climb = landed
   @changed_at = Clock.monotonic()
   if @climb.outcome == :served { sound.serve() }
+}
+
+fn save(served: Climb) {
+  (day, stars, pot) = (served.night.day, served.stars(), served.pot)
+  match served.night.special {
+    some(number) => @bests.change(it => it.record(number, Score { stars, pot }))
+    none => @progress.change(it => it.record(day, stars))
+  }
 }
 
 fn milliseconds(count: F64) -> Duration { Duration.from_ms(count.to_int_clamped()) }

@@ -8,6 +8,7 @@ import ./night { Night }
 import ./sound
 import ./special
 import ./week
+import ./words
 
 type Panel = nights | rules
 
@@ -91,8 +92,14 @@ view TonightsSpecial() {
     }
   }
 
-  <Choice night={@night} stars={0} aria-label="Tonight's special, number {@number}">
-    <small>{@night.day}</small>"Tonight's special"
+  best = game.bests.value.scores.get(@number)
+
+  <Choice
+    night={@night}
+    stars={best?.stars else 0}
+    aria-label="Tonight's special, number {@number}. {words.best(best)}"
+  >
+    <small>{@night.day}</small>"Tonight's special"<small>{words.best(best)}</small>
   </Choice>
 }
 

@@ -102,6 +102,12 @@ pub fn Play.miss(edit self, misses: Steps) {
   }))
 }
 
+// Follows the page back to this night's first chair.
+pub fn Play.climb_again(edit self) {
+  @tab.click("Climb again")
+  @climb = Climb(@climb.night)
+}
+
 // Sets the legs with these misses, which are counted as fitter.tests counts them.
 pub fn Play.drop_missing(edit self, misses: [Int]) {
   var rehearsal = copy @climb

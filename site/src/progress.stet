@@ -20,3 +20,35 @@ pub fn Progress.record(edit self, day: Str, stars: Stars) {
 
   if stars > @stars_on(day) { @best[day] = stars }
 }
+
+// How a special was served: its stars, and the tea that was left in the pot.
+pub data Score { stars: Int, pot: Int } where 1 <= stars <= 3 and 0 <= pot <= 150
+pub Score is Json
+
+// The best score of each special that has been served, by its number.
+pub data Bests { scores: Map<Int, Score> = Map() }
+pub Bests is Json
+
+spec fn beats(one: Score, other: Score) -> Bool {
+  one.stars > other.stars or (one.stars == other.stars and one.pot > other.pot)
+}
+
+pub fn Bests.record(edit self, number: Int, score: Score) {
+  claim match old @scores.get(number) {
+    some(best) if not beats(score, best) => identical(self, old self)
+    else => @scores.get(number) == score
+  }
+
+  claim every other: Int { other == number or @scores.get(other) == old @scores.get(other) }
+
+  // No star is ever taken away.
+  claim every other, earlier in old @scores {
+    @scores.get(other) is some(now) and now.stars >= earlier.stars
+  }
+
+  if @scores.get(number) is some(best) and (best.stars, best.pot) >= (score.stars, score.pot) {
+    return
+  }
+
+  @scores[number] = score
+}

@@ -3,9 +3,16 @@ import ./balance { full_cup }
 import ./climb { Attempt, Climb }
 import ./corners { Corner }
 import ./night { Night }
+import ./progress { Score }
 
 pub fn occasion(night: Night) -> Text {
   if night.special is none { "{night.day} night" } else { night.day }
+}
+
+pub fn score(stars: Int, pot: Int) -> Text { "{stars.with_noun("star", "stars")}, {pot} in the pot" }
+
+pub fn best(kept: Score?) -> Text {
+  if kept is some(it) { "Best: {score(it.stars, it.pot)}" } else { "No best yet" }
 }
 
 pub fn headline(attempt: Attempt, night: Night) -> Str {
