@@ -79,11 +79,12 @@ canvas { position: absolute; inset: 0; width: 100%; height: 100% }
 .tally dt { font-size: 0.7rem; letter-spacing: 0.08em; text-transform: uppercase; color: #a4abc6 }
 .tally dd { margin: 0; font: bold 1.3rem var(--font-heading); white-space: nowrap }
 
-.over { position: absolute; z-index: 1; right: 1.5rem; bottom: 1.5rem; width: 21rem }
+.over { position: absolute; z-index: 1; right: 1.5rem; bottom: 1.5rem; display: grid; grid-template-rows: minmax(0, 1fr); width: 21rem; max-height: calc(100% - 2rem) }
 
 .note {
   display: grid;
   gap: 0.7rem;
+  overflow: auto;
   padding: 1.2rem 1.35rem;
   border: 1px solid #f6c56055;
   border-radius: 14px;
@@ -100,6 +101,7 @@ canvas { position: absolute; inset: 0; width: 100%; height: 100% }
 .note .best { font: bold 0.9rem var(--font-sans); color: var(--gold) }
 .note .notice { font: bold 0.95rem var(--font-sans); color: #ff8a7a }
 .note .row { margin-top: 0.4rem }
+.by-hand, .by-hand textarea { width: 100% }
 .note b { color: var(--gold) }
 
 .awards { display: grid; gap: 0.35rem; margin: 0; padding: 0; list-style: none }
@@ -125,6 +127,11 @@ dialog h2 { margin: 0; outline: 0; font: italic bold 1.6rem var(--font-heading);
 .rules { display: block; margin: 1rem 0 }
 .rules dt { margin-top: 0.7rem; font: bold 1.05rem var(--font-heading); color: var(--cream) }
 .rules dd { margin: 0.1rem 0 0; font-size: 0.9rem; color: #c9cde0 }
+
+/* A special's cards have more to say, so in a short window they're wider. */
+@media (width >= 62rem) and (32rem <= height < 42rem) {
+  .over:has(.best) { width: 28rem }
+}
 
 /* A phone has smaller totals and verdicts, whichever way it's held. */
 @media (width < 62rem), (height < 32rem) {
@@ -157,8 +164,9 @@ dialog h2 { margin: 0; outline: 0; font: italic bold 1.6rem var(--font-heading);
   }
 
   .stage { display: flex; flex-direction: column }
-  .picture { position: relative; flex: 1; min-height: 0 }
-  .over { position: static; order: 1; width: auto }
+  .picture { position: relative; flex: 1; min-height: 8.2rem }
+  .over { position: static; order: 1; width: auto; max-height: none }
+  .cafe:has(.over) { height: auto; min-height: max(100dvh, 29rem) }
   .note { justify-content: center; grid-template-columns: minmax(0, 28rem); gap: 0.45rem; padding: 0.8rem; border: 0; border-radius: 0 }
   .note h2 { font-size: 1.5rem }
   .cafe:has(.over) > footer { grid-template: "controls" auto / minmax(0, 28rem) }
@@ -170,6 +178,7 @@ dialog h2 { margin: 0; outline: 0; font: italic bold 1.6rem var(--font-heading);
   .cafe { grid-template: auto minmax(0, 1fr) / minmax(0, 1fr) 22rem }
   .cafe > header { grid-column: 1 / -1; padding-block: 0 }
   .cafe > footer { grid-template: "tally" auto "report" 1fr "controls" auto / minmax(0, 1fr); gap: 0.3rem; padding-inline: 0.7rem }
-  .over { position: fixed; inset: 2.75rem 0 0 auto; width: 22rem; overflow: auto }
-  .note { min-height: 100%; align-content: center; border: 0; border-radius: 0; background: var(--night); box-shadow: none }
+  .over { position: fixed; inset: 2.75rem 0 0 auto; width: 22rem; max-height: none }
+  .note:has(.best) { gap: 0.35rem; padding-block: 0.4rem }
+  .note { align-content: safe center; border: 0; border-radius: 0; background: var(--night); box-shadow: none }
 }

@@ -1,10 +1,13 @@
 // Chairs After Closing, a game about stretching a chair's legs to meet an uneven floor.
 import ./cards { Ending, Opening }
 import ./controls { Controls, HoldArea, ignore_held_space, press_key }
+import ./copier { BrowserCopier, Copier }
 import ./game
 import ./header { Header }
 import ./report { Report, Tally }
 import ./stage { Stage }
+
+with Copier = BrowserCopier {}
 
 view Page() {
   <main

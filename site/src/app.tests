@@ -109,6 +109,32 @@ test "a special's five totals, and its longest name, fit in a window of any shap
   }
 }
 
+// The card may have to be scrolled, or the page may, but nothing cuts it off.
+fn expect_a_whole_card(tab: BrowserTab) {
+  // This saves painting the whole room at every size.
+  tab.hide()
+  for width in widths {
+    for height in heights {
+      tab.resize(width, height)
+      [picture, card, stage] =
+        ["canvas", ".note", ".stage"].map(part => tab.bounding_box(css(part))) else never
+      expect picture.width >= 200.0 and picture.height >= 130.0
+      expect card.y >= stage.y and card.y + card.height <= stage.y + stage.height + 0.5
+      expect not tab.overflows_horizontally(css("html"))
+      expect not tab.overflows_horizontally(css(".note"))
+    }
+  }
+}
+
+test "a special's cards leave room for the picture, in a window of any shape" {
+  set_time_limit(240s)
+  expect_a_whole_card(visit_cafe(address: "/?special=99999"))
+  var play = Play.special(99999)
+  play.fit(7)
+  play.tab.click("Copy result")
+  expect_a_whole_card(play.tab)
+}
+
 test "the picture keeps its size when a verdict and its advice give way to the next leg" {
   (width, height) = each((360, 640), (1280, 720))
   tab = open_cafe()

@@ -42,7 +42,7 @@ test "a special's best outlasts a worse climb, and a better one is saved by its 
   expect tab.texts(css(".tally dd"))[4] == "150"
   play.land([-1, 1, 1, 0])
   play.fit(6)
-  expect tab.count(css(".awards .won")) == 1 and best(tab) == "Best: 2 stars, 120 in the pot"
+  expect tab.is_visible("1 star, 130 in the pot") and best(tab) == "Best: 2 stars, 120 in the pot"
 
   play.climb_again()
   play.land([-1, 0, 0, 0])
@@ -72,6 +72,10 @@ test "a special that's finished after midnight keeps its own number" {
     tab.click("Close")
     play.fit(7)
     expect best(tab) == "Best: 3 stars, 150 in the pot" and best_of(9) == best(tab)
+    tab.click("Copy result")
+    expect tab.copied() is some(text)
+      and text.starts_with("Chairs After Closing, special 9\n")
+      and text.ends_with("/?special=9")
     tab.click("Special 9: choose a night")
     expect tab.is_visible("Tonight's special, number 10. No best yet")
     tab.click("Close")

@@ -1,6 +1,10 @@
 // The cards that open and close a night.
+import browser
 import icons { Icon }
+import ./copier { Copier }
 import ./game
+import ./night { last_special }
+import ./numbering
 import ./week
 import ./words
 
@@ -49,6 +53,7 @@ pub view Ending() {
         <Award is_won={climb.spill_count() == 0}>"Not a drop spilled"</Award>
         <Award is_won={climb.has_all_sugar()}>"Every lump of sugar"</Award>
       </ul>
+      if climb.night.has_pot() { <p>{words.score(climb.stars(), climb.pot)}</p> }
       if has_next and week.after(climb.night) is none {
         <p>"That's the week. The chairs will be back in their places by morning."</p>
       }
@@ -73,8 +78,36 @@ pub view Ending() {
       <button class.primary={not has_next} autofocus={not has_next} on.click={game.start_again()}>
         "Climb again"
       </button>
+      if climb.night.special is some(number) {
+        <button on.click={game.open_special(numbering.another(number, Random.below(last_special - 1)))}>
+          "Another special"
+        </button>
+        <Share/>
+      }
     </div>
   </section>
+}
+
+view Share() {
+  var was_copied = false
+  var refused: Text? = none
+
+  action copy_result() {
+    skip if running
+
+    text = words.result_of(game.climb, window.location.href)
+    @was_copied = await Copier.copy_text(text) is :copied
+    @refused = if @was_copied { none } else { text }
+  }
+
+  <button on.click={copy_result()}>"Copy result"</button>
+  <span class="how" role="status">if @was_copied { "Copied" }</span>
+  if @refused is some(text) {
+    <label class="how by-hand">
+      "The browser wouldn't copy it, so copy it from here:"
+      <textarea readonly autofocus rows="4" value={text} on.mount={element.select()}></textarea>
+    </label>
+  }
 }
 
 view Best() {

@@ -8,6 +8,12 @@ test "the specials count the days from 1 January 2027, until their numbers run o
     == [1, 1, 1, 1, 2, 9, 426, 99998, 99999, 99999]
 }
 
+test "another special can be any of the others" {
+  current = SpecialNumber(each(1, 9, 99999))
+  picked = Set.of(List.filled_by(99998, pick => another(current, pick)))
+  expect picked.size == 99998 and not picked.has(current)
+}
+
 test "only a number from 1 to 99999, plainly written, names a special" {
   expect read("1") == 1 and read("99999") == 99999
   for text in ["0", "100000", "-3", "9.5", "tea", "", "09", "+9", " 9", "9e0", "9".repeat(30)] {

@@ -68,6 +68,19 @@ fn sugar(attempt: Attempt) -> Text {
   "first leg {miss.abs()} {if miss > 0 { "over" } else { "under" }} the sugar"
 }
 
+// What a player shares of a special that's over.
+pub fn result_of(climb: Climb, address: Str) -> Text {
+  title = "Chairs After Closing, {climb.night.day.lower_ascii()}"
+  marks = climb.attempts.map(mark).join("")
+  ending: Text = if climb.outcome == :served { score(climb.stars(), climb.pot) } else { "Not served" }
+  "{title}\n{marks}\n{ending}\n{address}"
+}
+
+fn mark(attempt: Attempt) -> Text {
+  if attempt.landing.verdict == :tips { return "💥" }
+  if attempt.landing.tea() == full_cup { "☕" } else { "💧" }
+}
+
 // What to go by for the leg that's being stretched.
 pub fn advice(climb: Climb, is_tapping: Bool) -> Text {
   if climb.chair.set_count == 0 {
