@@ -30,7 +30,7 @@ canvas { position: absolute; inset: 0; width: 100%; height: 100% }
 .hold-area { touch-action: none; user-select: none; -webkit-user-select: none; -webkit-touch-callout: none }
 .picture { position: absolute; inset: 0; cursor: pointer }
 
-/* The report has room for a verdict and the advice, so the picture stays put as they come and go. */
+/* The report has room for most verdicts and the advice, so the picture seldom moves as they go. */
 .cafe > footer {
   display: grid;
   grid-template: "report controls tally" minmax(7.4rem, auto) / minmax(0, 1fr) 24rem minmax(0, 1fr);
@@ -75,7 +75,8 @@ canvas { position: absolute; inset: 0; width: 100%; height: 100% }
 .plan .weight { fill: var(--verdict) }
 
 .tally { grid-area: tally; display: flex; justify-content: end; gap: clamp(0.8rem, 2.2vw, 2rem); margin: 0; text-align: center }
-.tally.crowded { flex-wrap: wrap; gap: 0 clamp(0.4rem, 5vw - 2.7rem, 2rem) }
+.tally.crowded { flex-wrap: wrap; gap: 0 clamp(0.7rem, 5vw - 2.7rem, 2rem) }
+.tally.crowded dd { font-size: clamp(0.95rem, 1.65vw, 1.3rem) }
 .tally dt { font-size: 0.7rem; letter-spacing: 0.08em; text-transform: uppercase; color: #a4abc6 }
 .tally dd { margin: 0; font: bold 1.3rem var(--font-heading); white-space: nowrap }
 
