@@ -3,6 +3,7 @@ import test_tabs
 import ./corners { Steps }
 import ./play { Play, brightness, has_hue, is_cream }
 import ./space { Point, point }
+import ./special
 import ./week
 
 with test_tabs
@@ -17,9 +18,11 @@ fn expect_top(play: Play, middle: Point, hidden_steps: Int = 0) {
   }
 }
 
-test "every stair and pile of the week is drawn as high as the rules have it, and so is the shelf" {
+test "every stair and pile is drawn as high as the rules have it, and so is the shelf" {
   set_time_limit(120s)
-  night = week.nights[each(0..7)]
+
+  // These are the week's nights, and the special of the day that a test's clock starts on.
+  night = (week.nights + [special.night_of(60)])[each(0..8)]
   play = Play.opening(night)
   for index, column in night.columns() {
     (front, back) = (column.stair + column.front.height, column.stair + column.back.height)
