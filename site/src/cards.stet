@@ -3,7 +3,7 @@ import browser
 import icons { Icon }
 import ./copier { Copier }
 import ./game
-import ./night { last_special }
+import ./night { SpecialNumber, last_special }
 import ./numbering
 import ./week
 import ./words
@@ -79,13 +79,15 @@ pub view Ending() {
         "Climb again"
       </button>
       if climb.night.special is some(number) {
-        <button on.click={game.open_special(numbering.another(number, Random.below(last_special - 1)))}>
-          "Another special"
-        </button>
+        <button on.click={open_another(number)}>"Another special"</button>
         <Share/>
       }
     </div>
   </section>
+}
+
+fn open_another(current: SpecialNumber) {
+  game.open_special(numbering.another(current, Random.below(last_special - 1)))
 }
 
 view Share() {
@@ -101,7 +103,9 @@ view Share() {
   }
 
   <button on.click={copy_result()}>"Copy result"</button>
-  <span class="how" role="status">if @was_copied { "Copied" }</span>
+  <span class="how" role="status">
+    if @was_copied { "Copied" }
+  </span>
   if @refused is some(text) {
     <label class="how by-hand">
       "The browser wouldn't copy it, so copy it from here:"
