@@ -33,7 +33,7 @@ It's written in Stet, whose pages are experimental. It has only been tried in Ch
 ## Specials
 
 - **Specials are numbered 1 to 99999.** Tonight's counts the days by the player's own calendar, with 1 January 2027, or anything earlier, as 1. Once the numbers run out, in the year 2300, it stays at 99999.
-- **The number alone decides the room, for good.** It has seven chairs, of all five kinds, starting with a stool, with Friday's speed and help. Fitted throughout, each chair's aim is its mark, its legs are 6 to 17 steps long and not all equal, and nothing hides a shadow. No two of the first thousand need the same legs. The week's rules of play and drawing all apply.
+- **The number alone decides the room, for good.** It has seven chairs, of all five kinds, starting with a stool, with Friday's speed and help. Fitted throughout, each chair's aim is its mark, its legs are 6 to 17 steps long and not all equal, and no stair, pile, seat or shelf is in front of a shadow. No two of the first thousand need the same legs. The week's rules of play and drawing all apply.
 - **The pot.** A special starts with a full cup, which is 100, and 150 more in a teapot. After every landing the pot tops the cup up as far as it can, and the verdict says what it gave, if any. So the tea in the pot, in the cup and spilled always adds up to 250. The totals and the picture show what's left. The week has no pot.
 - **A cup that's still short loses the night,** with "The pot is empty". That landing's sugar and spill count, but no other chair comes, and no spare is used. If it would have lost the night anyway, the heading is "No chairs left". An empty pot with a full cup plays on.
 - **Finding one.** "Choose a night" lists tonight's after Sunday, and Sunday's winning card offers it. Midnight changes the list, even while it's open, but never an open special or its "Climb again". "Another special", on the end card, is any of the others at random.
@@ -76,33 +76,39 @@ These hold for every input, short of numbers that overflow 64 bits, where the co
 - **The tea** that each landing leaves is the amount given above. So the cup is full just when the chair stands level, and empty just when it tips. (balance.stet)
 - **The pose that a rocking chair is wedged in,** the pose that a chair goes over in, and the cell that it folds on are the ones given above, ties included. (balance.stet, climb.stet)
 - **The ground under a chair** is the night's stairs and piles, or what the chair before left under two of its feet or all four. A chair has no landing until all four legs are set. (climb.stet)
-- **A spare** is used just for a fall or a last chair that fails, and a night is lost just at the fourth of those. It's won just when a chair in the last place stands level, at least as high as the shelf. (climb.stet)
+- **A spare** is used just for a fall or a last chair that fails, unless a special's cup is left short. A night is lost just at the fourth of those, or by that short cup. It's won just when a chair in the last place stands level, at least as high as the shelf. (climb.stet)
+- **The pot** starts at 150, and gives just what the cup lacks, or all that it has if that's less. In a special, the tea in the pot, in the cup and spilled always adds up to 250, and only a full cup is carried on or served. A short cup ends the night at that chair, as "The pot is empty" unless it was out of chairs anyway. A chair that spills nothing takes nothing from the pot, and plays on even if it's empty. A night that isn't a special never runs out of tea. (climb.stet)
 - **A chair with all four legs at its aim** catches any sugar that's there, spills nothing and uses no spare, however the earlier ones went. A level last chair whose first leg fits always wins. (climb.stet)
 - **Sugar, spills and stars** are counted from the chairs that have landed, with one lump to a place. A chair is offered a lump just if its place's hasn't been caught. That the picture and the words follow this is only tested. (climb.stet)
-- **Recording a night's stars** keeps the better score, and changes no other day's. (progress.stet)
+- **Recording a night's stars** keeps the better score, and changes no other day's. Recording a special's score keeps the one with more stars, and then more in the pot, and changes no other special's. (progress.stet)
+- **A special's number** is read just from its plain spelling, and "Another special" is never the same one. (numbering.stet)
+- **A weight counts as on the edge** just when it's exactly over one and beyond none. That the verdict's words follow this is only tested. (balance.stet)
 
-The proofs stop at those files. None covers the handlers that call them, the saving, or anything that's drawn.
+The proofs stop at those files. None covers the making of a special's room, the handlers that call them, the saving, or anything that's drawn.
 
 ## What's only tested
 
 - That each of the seven nights can be won with three stars on its own marks, which help each gives, and how a leg speeds up.
-- That the ground that's drawn is the ground that the rules use. The top of every stair and pile of the week, and the shelf, are read from the canvas's pixels, and so are one wedged chair and one folded chair. The pose that a landing ends in is checked for near misses in each night's last two places.
+- That a special's room is as described above, and can be won with three stars and a full pot. That's tried on all 99999, as are the worked examples of the pot, and a checksum of them all fails if any room changes. That the ground only rises toward the right and the back is tried on all of them too, and a line of sight to the rim of each shadow on generated ones. As in the week, a chair's own front leg may cross the edge of a back shadow.
+- Which special is tonight's, in several time zones and across midnight, and that the list, the cards, the address and the copied result follow the one that's open. A browser's refusal to copy is faked.
+- That the ground that's drawn is the ground that the rules use. The top of every stair and pile of the week and of one special, and the shelf, are read from the canvas's pixels, and so are one wedged chair and one folded chair. The pose that a landing ends in is checked for near misses in each night's last two places.
 - That a coat or a handbag is drawn on the side that it pulls toward. That's read from the pixels and from the plan of the feet, for each kind of chair.
 - That no leg is drawn through the floor, a stair, a pile or an earlier chair's seat while a chair falls, rocks or topples. That's tried on generated climbs, along the middle of each leg. The four corners of the seat are tried in the same way, and on near misses in every place. The surface that stops them is compared with a plain grid of heights.
 - That no leg, seat, back or folded chair enters the shelf. That's tried on every last chair whose legs are up to two steps off, on such spares over a low or slanted last chair, and on generated climbs.
 - That a chair falls the way its weight went, by no more than 42 degrees, keeps a foot on the ground and its face toward the player, and still plainly falls beside the shelf or a pile. That last is tried on near misses, and a rare chair with worse legs is stopped within a few degrees.
 - That a rocking chair is seen to swing, and stops partway if its other pose wouldn't hold it. That's tried on near misses in every place.
+- That those rules of drawing hold in the specials, which is tried on generated numbers, with near misses and with legs that are far off.
 - That keys, the mouse and fingers drive the rules as described, even when a touch is canceled, a dialog opens, the tab is hidden or the window loses the focus.
 - That each kind of tap starts or sets a leg once, that the page then says nothing of holding, and that tapping and holding give the same legs and scores. That last is tried on times each side of a step, and on a whole night. No real screen reader or voice control has been tried.
-- That stars are saved under the right day and outlast a reload, even when the player leaves during the last landing, or several tabs finish together. A browser has no lock on its storage, so two saves within a few milliseconds could still lose one, and a browser that's killed can lose its last minute of saves.
-- That the picture has room and the verdict covers nothing, in windows from 320 by 256 pixels up.
-- What the page shows. Tests read back the words, the totals and the plan of the feet, and read the shadows, each night's rings and motes, the sugar or its absence, a leg's bands, a crate's slats and the tea from the canvas's pixels. They also read which side of a falling seat is seen, for each kind of chair, and what the seat and the shelf hide.
+- That stars and bests are saved under the right day or number and outlast a reload, even when the player leaves during the last landing, or several tabs finish together. A browser has no lock on its storage, so two saves within a few milliseconds could still lose one, and a browser that's killed can lose its last minute of saves.
+- That the picture has room and the verdict, the advice and the totals cover nothing, in windows from 320 by 256 pixels up.
+- What the page shows. Tests read back the words, the totals and the plan of the feet, and read the shadows, each night's rings and motes, the sugar or its absence, a leg's bands, the next foot's arrow, a crate's slats, the tea and the teapot's level from the canvas's pixels. They also read which side of a falling seat is seen, for each kind of chair, and what the seat and the shelf hide.
 
 The scenery was checked by eye. The code for the sounds runs in the tests, but no test checks which notes it plays, and nobody has listened to them.
 
 ## What's checked as it runs
 
-Saved stars have to be from 0 to 3 when they're read. Progress that can't be read counts as none.
+Saved stars have to be from 0 to 3 when they're read. A saved best has to have 1 to 3 stars, and 0 to 150 in the pot. Progress or bests that can't be read count as none, and neither affects the other.
 
 ## The code
 
@@ -110,10 +116,10 @@ It's all in site/src.
 
 | | |
 |-|-|
-| The rules | corners, chair, balance, night, climb and progress. The seven nights are in week |
+| The rules | corners, chair, balance, night, climb and progress. The seven nights are in week, and the specials in special and numbering |
 | From steps to the screen | space, surface, solid, figure, motion and camera |
 | The painting | paint/, starting from scene |
-| The state | game, and sound |
+| The state | game, sound, and copier for the clipboard |
 | The views | app, stage, controls, report, cards and header, with their sentences in words |
 
-The page uses Stet's look, icons, dialogs and tooltips. It leaves widgets/shortcuts, which runs a command when a key goes down, since the game's one key is usually held and let go. It leaves extra/gestures, since the picture is never panned or zoomed by hand.
+The page uses Stet's look, icons, dialogs and tooltips. It leaves widgets/shortcuts, which runs a command when a key goes down, since the game's one key is usually held and let go. It leaves extra/gestures, since the picture is never panned or zoomed by hand. It leaves widgets/toasts, since "Copied" and "There's no such special." belong on the card that they're about, and should stay as long as it does.

@@ -39,7 +39,9 @@ pub fn Bests.record(edit self, number: Int, score: Score) {
     else => @scores.get(number) == score
   }
 
-  claim every other: Int { other == number or @scores.get(other) == old @scores.get(other) }
+  claim every other: Int {
+    other == number or @scores.get(other) == old @scores.get(other)
+  }
 
   // No star is ever taken away.
   claim every other, earlier in old @scores {

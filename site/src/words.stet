@@ -9,7 +9,9 @@ pub fn occasion(night: Night) -> Text {
   if night.special is none { "{night.day} night" } else { night.day }
 }
 
-pub fn score(stars: Int, pot: Int) -> Text { "{stars.with_noun("star", "stars")}, {pot} in the pot" }
+pub fn score(stars: Int, pot: Int) -> Text {
+  "{stars.with_noun("star", "stars")}, {pot} in the pot"
+}
 
 pub fn best(kept: Score?) -> Text {
   if kept is some(it) { "Best: {score(it.stars, it.pot)}" } else { "No best yet" }
@@ -72,7 +74,12 @@ fn sugar(attempt: Attempt) -> Text {
 pub fn result_of(climb: Climb, address: Str) -> Text {
   title = "Chairs After Closing, {climb.night.day.lower_ascii()}"
   marks = climb.attempts.map(mark).join("")
-  ending: Text = if climb.outcome == :served { score(climb.stars(), climb.pot) } else { "Not served" }
+  ending: Text = if climb.outcome == :served {
+    score(climb.stars(), climb.pot)
+  } else {
+    "Not served"
+  }
+
   "{title}\n{marks}\n{ending}\n{address}"
 }
 

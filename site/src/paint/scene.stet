@@ -32,7 +32,9 @@ pub fn draw(pen: Pen, camera: Camera, climb: Climb, is_holding: Bool, timing: Ti
   }
 
   room.draw_darkness(pen, frame, camera.x, camera.y)
-  if climb.night.has_pot() { teapot.draw(pen, frame, tea_in_pot(climb, timing) / F64(full_pot)) }
+  if climb.night.has_pot() {
+    teapot.draw(pen, frame, tea_in_pot(climb, timing) / F64(full_pot))
+  }
 }
 
 // The level falls between the spill and the end of the landing.
