@@ -30,10 +30,21 @@ It's written in Stet, whose pages are experimental. It has only been tried in Ch
 - **The next foot** has a gold arrow beside it, since the seat hides most of a short leg at the back. The shadows, rings and motes are painted over the arrow.
 - **A night that's under way isn't saved,** since it's short. A reload, starting again or choosing a night drops the climb without asking.
 
+## Same again
+
+In the week, each leg that's set becomes a button in the row of lengths. The keys 1 to 4 press them, from left to right: back left, front left, back right and front right.
+
+- **A press** gives the leg whose turn it is that length at once, or its own limit if that's less, and sets it with the usual sound. It sets one leg at most, costs nothing, and can be used any number of times. Four lengths land and score the same, however they were set.
+- **It works while the leg is being stretched,** by a key, the mouse or a second finger, and ends that hold. Letting go afterward does nothing, and with "Tap to start, tap to set" the next tap starts the next leg.
+- **A leg that's already longer is set as it is,** since legs never shrink. The ticket asks for "that length" without an exception, but the brief's rule outranks it.
+- **Nothing happens** for a leg that isn't set, during a landing, or while a card or a dialog is open, and any hold goes on. A held key's repeats count for nothing, and nor does a key with Ctrl, Alt or Meta.
+- **Tab reaches the buttons and Enter presses them,** while Space plays wherever the focus is. A screen reader hears "Same as front right, 8".
+- **A special has no such buttons,** and the keys do nothing there, since its results are shared.
+
 ## Specials
 
 - **Specials are numbered 1 to 99999.** Tonight's counts the days by the player's own calendar, with 1 January 2027, or anything earlier, as 1. Once the numbers run out, in the year 2300, it stays at 99999.
-- **The number alone decides the room, for good.** It has seven chairs, of all five kinds, starting with a stool, with Friday's speed and help. Fitted throughout, each chair's aim is its mark, its legs are 6 to 17 steps long and not all equal, and no stair, pile, seat or shelf is in front of a shadow. No two of the first thousand need the same legs. The week's rules of play and drawing all apply.
+- **The number alone decides the room, for good.** It has seven chairs, of all five kinds, starting with a stool, with Friday's speed and help. Fitted throughout, each chair's aim is its mark, its legs are 6 to 17 steps long and not all equal, and no stair, pile, seat or shelf is in front of a shadow. No two of the first thousand need the same legs. The week's rules of play and drawing all apply, apart from "Same again".
 - **The pot.** A special starts with a full cup, which is 100, and 150 more in a teapot. After every landing the pot tops the cup up as far as it can, and the verdict says what it gave, if any. So the tea in the pot, in the cup and spilled always adds up to 250. The totals and the picture show what's left. The week has no pot.
 - **A cup that's still short loses the night,** with "The pot is empty". That landing's sugar and spill count, but no other chair comes, and no spare is used. If it would have lost the night anyway, the heading is "No chairs left". An empty pot with a full cup plays on.
 - **Finding one.** "Choose a night" lists tonight's after Sunday, and Sunday's winning card offers it. Midnight changes the list, even while it's open, but never an open special or its "Climb again". "Another special", on the end card, is any of the others at random.
