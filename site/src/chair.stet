@@ -139,3 +139,39 @@ pub fn Chair.release(edit self) -> Bool {
   @set_count += 1
   true
 }
+
+// Whether this leg is set, and there's another still to give its length to.
+pub fn Chair.can_repeat(self, source: Corner) -> Bool {
+  claim result == (@turn(source) < @set_count < 4)
+
+  @is_set(source) and not @is_ready()
+}
+
+// Sets the current leg at the length of `source`, or as near to that as it can get by growing.
+pub fn Chair.repeat(edit self, source: Corner) -> Bool {
+  claim result == old @can_repeat(source)
+  claim if not result { identical(self, old self) }
+  claim identical(self, Chair { ..old self, legs: @legs, hover: @hover, set_count: @set_count })
+  claim @set_count == old @set_count + Int(result)
+  claim every corner: Corner {
+    wanted = min(old @legs.at(source), @limit(corner) - @ground.at(corner))
+    is_given = result and old @current() == corner and old @legs.at(corner) < wanted
+    @legs.at(corner) == if is_given { wanted } else { old @legs.at(corner) }
+  }
+
+  claim @hover == max(old @hover, @ground.plus(@legs).highest())
+
+  // No leg shrinks, and none that was set is changed.
+  claim every corner: Corner {
+    @legs.at(corner) >= old @legs.at(corner)
+      and (if old @is_set(corner) { @is_set(corner) and @legs.at(corner) == old @legs.at(corner) })
+  }
+
+  if not @can_repeat(source) { return false }
+  corner = @current() else panic("a leg is still to be set")
+  while @legs.at(corner) < @legs.at(source) {
+    if not @grow() { break }
+  }
+
+  @release()
+}

@@ -47,3 +47,35 @@ test "holding every leg until it stops doesn't make a level chair" {
 test "the aim is raised if the ground has come too close to the mark" {
   expect Chair(Steps(9, 0, 0, 9), 10, 3).aim == 15
 }
+
+test "a leg takes the length of one that's set, unless it's already longer" {
+  (grown, length) = each((0, 7), (2, 7), (3, 7), (4, 8))
+  var chair = over_a_crate()
+  hold(edit chair, 3)
+  for _ in 0..grown { expect chair.grow() }
+  expect chair.repeat(:back_right)
+  expect chair.legs == Steps(4, 4, 7, length) and chair.current() == Corner.front_left
+}
+
+test "a length that's past a leg's limit gives the limit" {
+  var chair = over_a_crate()
+  hold(edit chair, 3)
+  hold(edit chair, 100)
+  expect chair.repeat(:back_left) and chair.repeat(:back_left)
+  expect chair.legs == Steps(18, 16, 7, 18) and chair.is_ready()
+}
+
+test "a repeated leg that meets the ground lifts the chair" {
+  var chair = over_a_crate()
+  for steps in [3, 9, 1] { hold(edit chair, steps) }
+  expect chair.hover == 13 and chair.repeat(:back_left)
+  expect chair.hover == 15 and chair.gap(:front_right) == 0
+}
+
+test "only a leg that's set can be repeated, and only until all four are" {
+  var chair = over_a_crate()
+  for expected in [0, 1, 2, 3, 0] {
+    expect Corner.all.count(corner => chair.can_repeat(corner)) == expected
+    hold(edit chair, 1)
+  }
+}

@@ -205,6 +205,32 @@ pub fn Climb.release(edit self) -> Bool {
   @chair.release()
 }
 
+// A special's results are shared, so each of its legs has to be timed.
+pub fn Climb.can_repeat(self, source: Corner) -> Bool {
+  claim result == (@night.special is none and @chair.is_set(source) and @chair.set_count < 4)
+
+  @night.special is none and @chair.can_repeat(source)
+}
+
+pub fn Climb.repeat(edit self, source: Corner) -> Bool {
+  claim result == old @can_repeat(source)
+  claim if not result { identical(self, old self) }
+  claim has_same_job(@chair, old @chair) and @chair.set_count == old @chair.set_count + Int(result)
+  claim every corner: Corner {
+    before = old @chair.legs.at(corner)
+    longest = @chair.limit(corner) - @chair.ground.at(corner)
+    is_its_turn = result and old @chair.current() == corner
+    @chair.legs.at(corner)
+      == if is_its_turn { max(before, min(old @chair.legs.at(source), longest)) } else { before }
+  }
+
+  // It costs nothing and leaves no trace in the score, and it's no help in a special.
+  claim identical(self, Climb { ..old self, chair: @chair })
+  claim if @night.special is not none or @outcome != :climbing { identical(self, old self) }
+
+  @can_repeat(source) and @chair.repeat(source)
+}
+
 // How the chair will land, by its own weight. There's no answer until all four of its legs are set.
 pub fn Climb.attempt(self) -> Attempt? {
   claim (result is not none) == (@outcome == :climbing and @chair.set_count == 4)

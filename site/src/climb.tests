@@ -1,5 +1,7 @@
 import ./balance { Verdict }
-import ./night { Model, Pile, Place }
+import ./night { Model, Pile, Place, SpecialNumber }
+import ./special
+import ./week
 
 fn two_stairs(second: Model = :stool) -> Climb {
   Climb(Night {
@@ -134,5 +136,40 @@ test "a chair tips sooner toward its load than away from it" {
     build(edit climb, Steps.even(9))
     build(edit climb, reach)
     expect climb.attempts[1].landing.verdict == verdict
+  }
+}
+
+fn stretch_to(edit climb: Climb, length: Int) {
+  corner = climb.chair.current() else return
+  for _ in climb.chair.legs.at(corner)..length { _ = climb.grow() }
+}
+
+// A leg is stretched to `length`, and then set as the same as `source`, if that's set.
+data Turn { length: Int, source: Corner } where 4 <= length <= 20
+
+test "a climb goes the same, whether its legs are repeated or stretched" (turns: List<Turn>) {
+  var repeated = Climb(week.nights[each(0..7)])
+  var stretched = copy repeated
+  for turn in turns {
+    stretch_to(edit repeated, turn.length)
+    if not repeated.repeat(turn.source) { _ = repeated.release() }
+    repeated.drop_chair()
+
+    stretch_to(edit stretched, turn.length)
+    if stretched.chair.is_set(turn.source) {
+      stretch_to(edit stretched, stretched.chair.legs.at(turn.source))
+    }
+
+    _ = stretched.release()
+    stretched.drop_chair()
+    expect repeated == stretched
+  }
+}
+
+test "no leg of a special can be repeated" (number: SpecialNumber, source: Corner) {
+  var climb = Climb(special.night_of(number))
+  for _ in 0..4 {
+    expect climb.grow() and climb.release()
+    expect not climb.repeat(source)
   }
 }
