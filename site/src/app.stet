@@ -1,6 +1,6 @@
 // Chairs After Closing, a game about stretching a chair's legs to meet an uneven floor.
 import ./cards { Ending, Opening }
-import ./controls { Controls, HoldArea, ignore_held_space, press_key }
+import ./controls { Controls, HoldArea, ignore_held_space, press_key, press_number }
 import ./copier { BrowserCopier, Copier }
 import ./game
 import ./header { Header }
@@ -12,7 +12,7 @@ with Copier = BrowserCopier {}
 view Page() {
   <main
     class="cafe dark"
-    on.keydown={if event.key == " " { press_space(event) }}
+    on.keydown={if event.key == " " { press_space(event) } else { press_number(event) }}
     on.keyup={game.release(:key(event.key))}
   >
     <Header/>

@@ -1,4 +1,5 @@
 // The one button that the game is played with, and the four legs beside it.
+import widgets/shortcuts { Command }
 import ./corners { Corner }
 import ./game
 
@@ -82,6 +83,23 @@ fn instruction() -> Text {
 
 // The legs are listed from left to right, as they are in the picture.
 const across: List<Corner> = [:back_left, :front_left, :back_right, :front_right]
+
+// The keys 1 to 4 go along the row.
+fn key_of(corner: Corner) -> Text {
+  "{(across.find(corner) else panic("the row has every corner")) + 1}"
+}
+
+live repeat_keys = across
+  .filter(corner => game.climb.can_repeat(corner))
+  .map(corner => Command { id: corner, label: corner.label, keys: key_of(corner) })
+
+var listener = shortcuts.Listener()
+
+pub fn press_number(event: KeyEvent) {
+  if not event.repeat and @listener.press(event, @repeat_keys) is some(source) {
+    game.repeat(source)
+  }
+}
 
 view Legs() {
   <ul class="legs" aria-label="Leg lengths">

@@ -3,6 +3,7 @@ import router
 import storage
 import time
 import ./climb { Attempt, Climb }
+import ./corners { Corner }
 import ./motion
 import ./night { Night, SpecialNumber }
 import ./numbering
@@ -107,11 +108,19 @@ pub fn interrupt(by: Holder) {
 
 // Ends the hold, whoever began it. An interrupted hold sets its leg like any other.
 pub fn let_go() {
-  if @holder is none { return }
+  if @holder is not none { end_turn(was_set: @climb.release()) }
+}
+
+// Sets the leg whose turn it is as the same as `source`, which ends any hold.
+pub fn repeat(source: Corner) {
+  if @climb.repeat(source) { end_turn(was_set: true) }
+}
+
+fn end_turn(was_set: Bool) {
   @holder = none
   stretch.stop()
-  @was_tapped = not @climb.release()
-  if not @was_tapped { sound.set_leg() }
+  @was_tapped = not was_set
+  if was_set { sound.set_leg() }
   if @climb.attempt() is some(attempt) { land(attempt) }
 }
 

@@ -32,6 +32,8 @@ pub fn leg_lengths(tab: BrowserTab) -> List<Int> {
   tab.texts(css(".legs b")).map(length => length.to_int() else panic("a length isn't a number"))
 }
 
+pub fn legs_set(tab: BrowserTab) -> List<Text> { tab.texts(css(".legs .set")) }
+
 pub fn prompt(tab: BrowserTab) -> Text { tab.texts(css("#hold"))[0] }
 
 // How long a hold has to be to bring a leg from four steps to this length, with a little to spare.

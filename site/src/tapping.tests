@@ -1,6 +1,8 @@
 // Plays with "Tap to start, tap to set" ticked.
 import test_tabs { BrowserTab, css, open_blank_tab, wait }
-import ./player { choose_night, leg_lengths, open_cafe, prompt, start_night, totals, visit_cafe }
+import ./player {
+  choose_night, leg_lengths, legs_set, open_cafe, prompt, start_night, totals, visit_cafe,
+}
 
 with test_tabs
 
@@ -29,8 +31,6 @@ fn open_tapping() -> BrowserTab {
   tab.press("space")
   tab
 }
-
-fn legs_set(tab: BrowserTab) -> List<Text> { tab.texts(css(".legs .set")) }
 
 type Tap = space | enter | mouse(Literal) | finger(Literal) | bare_click(Literal)
 
@@ -275,6 +275,22 @@ test "a tap does nothing while a chair lands" {
   wait(4s)
   expect totals(tab) == ["2 of 3", "1 of 3", "0", "3"] and leg_lengths(tab) == [4, 4, 4, 4]
   expect prompt(tab) == "Tap to stretch the front left leg"
+}
+
+test "Same again sets a tapped leg, and the next tap starts the next leg" {
+  tab = open_tapping()
+  tab.press("space")
+  wait(1800ms)
+  tab.press("space")
+  tab.press("space")
+  wait(900ms)
+  expect leg_lengths(tab) == [4, 4, 6, 8]
+  tab.press("4")
+  wait(1s)
+  expect leg_lengths(tab) == [4, 4, 8, 8] and prompt(tab) == "Tap to stretch the back left leg"
+  tab.press("space")
+  wait(900ms)
+  expect leg_lengths(tab) == [6, 4, 8, 8] and prompt(tab) == "Tap to set it"
 }
 
 // What the page shows after each hold, once any landing is over.
