@@ -60,6 +60,13 @@ canvas { position: absolute; inset: 0; width: 100%; height: 100% }
 .legs li.set { border: 1px solid transparent; background: #2b3352; color: var(--cream) }
 .legs li[aria-current="true"] { border: 1px solid var(--gold); color: var(--gold) }
 
+/* A button takes up just its leg's room, so the row stays still as the legs are set. */
+.legs li.set:has(button) { padding: 0; border: 0 }
+.legs button { display: block; width: 100%; height: 100%; min-height: 0; padding: 0.2rem 0; border: 1px solid var(--cream); border-radius: 6px; font: inherit; color: #2a1c08; background: var(--cream); box-shadow: 0 3px 0 #a3946f }
+.legs button:hover { background: #fff }
+.legs button:active { translate: 0 2px; box-shadow: 0 1px 0 #a3946f }
+.legs button[aria-disabled="true"] { translate: none; border-color: transparent; color: var(--cream); background: none; box-shadow: none; opacity: 1 }
+
 .report { grid-area: report; display: grid; grid-template-columns: auto minmax(0, 1fr); place-content: center start; align-items: center; gap: 0.2rem 0.8rem }
 .report h2 { margin: 0 0 0.1rem; font: italic bold 1.2rem var(--font-heading); color: var(--gold) }
 .report p { margin: 0; font-size: 0.85rem; line-height: 1.3; color: #c9cde0 }

@@ -1,4 +1,4 @@
-// The one button that the game is played with, and the four legs beside it.
+// The big button that stretches a leg, and the row of legs whose lengths can be repeated.
 import widgets/shortcuts { Command }
 import ./corners { Corner }
 import ./game
@@ -6,20 +6,21 @@ import ./game
 // A press's own click comes within this many milliseconds of its end, if it comes at all.
 const click_delay_ms = 300.0
 
+// When the last press ended, until its click has come. That may go to a neighboring control.
+var lifted_at: F64? = none
+
+// Runs `act` for a click that no press came before.
+fn on_bare_click(event: PointerEvent, act: fn()) {
+  had_press = @lifted_at is some(time) and event.time_stamp - time <= click_delay_ms
+  @lifted_at = none
+  if not had_press { act() }
+}
+
 // A surface that stretches a leg for as long as it's pressed, or from one tap to the next.
 pub view HoldArea(children: view(), ...div) {
-  // When the last press ended, until its click has come.
-  var lifted_at: F64? = none
-
   fn lift(event: PointerEvent) {
     @lifted_at = event.time_stamp
     game.release(:pointer(event.id))
-  }
-
-  fn click(event: PointerEvent) {
-    had_press = @lifted_at is some(time) and event.time_stamp - time <= click_delay_ms
-    @lifted_at = none
-    if not had_press { game.click() }
   }
 
   <div
@@ -29,7 +30,7 @@ pub view HoldArea(children: view(), ...div) {
     on.pointermove={}
     on.pointerup={lift(event)}
     on.pointercancel={game.interrupt(:pointer(event.id))}
-    on.click={click(event)}
+    on.click={on_bare_click(event, () => game.click())}
     on.contextmenu={event.prevent_default()}
     ...
   >
@@ -106,9 +107,42 @@ view Legs() {
     for corner in across {
       chair = game.climb.chair
       <li class.set={chair.is_set(corner)} aria-current={chair.current() == corner}>
-        "{corner.label} "
-        <b>{chair.legs.at(corner)}</b>
+        if chair.is_set(corner) and game.climb.night.special is none {
+          <SameAs source={corner}/>
+        } else {
+          <Length corner={corner}/>
+        }
       </li>
     }
   </ul>
+}
+
+view Length(corner: Corner) {
+  "{corner.label} "
+  <b>{game.climb.chair.legs.at(corner)}</b>
+}
+
+// It acts as soon as it's pressed, since a second finger sends no click.
+view SameAs(source: Corner) {
+  // Enter is taken here, so that it's never mistaken for the click of a press that has just ended.
+  fn press_enter(event: KeyEvent) {
+    event.prevent_default()
+    if not (event.repeat or event.ctrl or event.alt or event.meta) { game.repeat(source) }
+  }
+
+  <button
+    class="hold-area"
+    aria-label="Same as {source.label}, {game.climb.chair.legs.at(source)}"
+    aria-keyshortcuts={key_of(source)}
+    aria-disabled={not game.climb.can_repeat(source)}
+    on.pointerdown={if event.button == 0 { game.repeat(source) }}
+    on.pointerup={@lifted_at = event.time_stamp}
+    on.click={on_bare_click(event, () => game.repeat(source))}
+    on.contextmenu={event.prevent_default()}
+    on.keydown={if event.key == "Enter" { press_enter(event) }}
+    // The browser would click it if Space came up while the mouse was down on it.
+    on.keyup={if event.key == " " { event.prevent_default() }}
+  >
+    <Length corner={source}/>
+  </button>
 }

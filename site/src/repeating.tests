@@ -1,5 +1,5 @@
 // Plays with "Same again", which gives a leg the length of one that's already set.
-import test_tabs { BrowserTab, css, wait }
+import test_tabs { BrowserTab, css, open_blank_tab, wait }
 import ./player { leg_lengths, legs_set, open_cafe, prompt, set_legs, totals, visit_cafe }
 
 with test_tabs
@@ -9,6 +9,19 @@ with test_tabs
 
 fn with_first_leg() -> BrowserTab {
   tab = open_cafe()
+  set_legs(tab, [8])
+  tab
+}
+
+const same = "Same as front right, 8"
+
+fn with_first_leg_on_a_phone() -> BrowserTab {
+  tab = open_blank_tab()
+  tab.add_touch_screen()
+  tab.set_frame_rate(2)
+  tab.resize(360, 640)
+  tab.visit("/")
+  tab.press("space")
   set_legs(tab, [8])
   tab
 }
@@ -152,6 +165,121 @@ test "the keys neither restart a landing nor reach the next chair" {
   expect leg_lengths(tab) == [10, 10, 8, 8]
   wait(1s)
   expect totals(tab) == ["2 of 3", "1 of 3", "0", "3"] and leg_lengths(tab) == [4, 4, 4, 4]
+}
+
+test "each leg that's set is a button, and the row stays still as they come" {
+  tab = open_cafe()
+  places = tab.bounding_boxes(css(".legs li"))
+  expect tab.count(css(".legs button")) == 0
+  set_legs(tab, [8, 7, 6])
+  expect tab.texts(css(".legs button")) == ["back left 6", "back right 7", "front right 8"]
+  expect tab.bounding_boxes(css(".legs li")) == places
+  expect tab.is_enabled(same)
+  tab.click("Same as back right, 7")
+  expect leg_lengths(tab) == [6, 7, 7, 8] and tab.is_disabled(same)
+}
+
+type Press = mouse | slow_mouse | finger | slow_finger | enter | bare_click
+
+fn press_same(tab: BrowserTab, how: Press) {
+  match how {
+    :mouse => tab.click(same)
+    :finger => tab.tap(same)
+    :enter => tab.press_in(same, "enter")
+    :bare_click => tab.fire_event(same, "click")
+    :slow_mouse => {
+      tab.point_at(same, 20.0, 10.0)
+      tab.pointer_down()
+      wait(900ms)
+      tab.pointer_up()
+    }
+    :slow_finger => {
+      tab.finger_down(same, 20.0, 10.0)
+      wait(900ms)
+      tab.finger_up()
+    }
+  }
+}
+
+test "each kind of press on a button sets one leg, and the third drops the chair" {
+  set_time_limit(120s)
+  how = Press.all[each(0..Press.all.size)]
+  tab = with_first_leg_on_a_phone()
+  for count in 2..=4 {
+    press_same(tab, how)
+    expect legs_set(tab).size == count
+  }
+
+  expect leg_lengths(tab) == [8, 8, 8, 8]
+  wait(3s)
+  expect tab.is_visible("It stands, but crooked.") and tab.is_visible("Cup 60% full, sugar caught.")
+  expect tab.has_text(css(".report"), "Legs: front left 2 short, back left 2 short.")
+
+  // The button that had the focus has gone, and the keys still play.
+  set_legs(tab, [6])
+  expect legs_set(tab).size == 1
+}
+
+test "a second finger ends the first one's hold, whichever is lifted first" {
+  tab = with_first_leg_on_a_phone()
+  tab.finger_down(css("canvas"), 50.0, 50.0)
+  wait(900ms)
+  expect leg_lengths(tab) == [4, 4, 6, 8]
+  tab.finger_down(same, 20.0, 10.0, finger: 2)
+  for finger in each([1, 2], [2, 1]) {
+    expect_two_legs(tab)
+    tab.finger_up(finger: finger)
+    wait(2s)
+  }
+
+  expect_two_legs(tab)
+}
+
+test "letting go of Space while the mouse is down on a button sets no second leg" {
+  tab = with_first_leg()
+  tab.key_down("space")
+  wait(900ms)
+  tab.point_at(same, 20.0, 10.0)
+  tab.pointer_down()
+  tab.key_up("space")
+  tab.pointer_up()
+  expect_two_legs(tab)
+}
+
+test "the right mouse button, and Enter with Ctrl, Alt or Meta, press nothing" {
+  tab = with_first_leg()
+  tab.right_click(same)
+  for key in ["ctrl+enter", "alt+enter", "meta+enter"] { tab.press_in(same, key) }
+  expect_one_leg(tab)
+}
+
+test "Tab reaches a button, a held Enter presses it once, and Space plays on from there" {
+  tab = with_first_leg()
+  tab.press("tab")
+  expect tab.is_focused(same)
+  tab.key_down("enter")
+  for _ in 0..3 { tab.key_repeat("enter") }
+  tab.key_up("enter")
+  expect_two_legs(tab)
+  expect tab.is_focused(same)
+  set_legs(tab, [10])
+  expect legs_set(tab) == ["back left 10", "back right 8", "front right 8"]
+}
+
+test "an Enter that's still down from the last leg presses nothing on the end card" {
+  set_time_limit(120s)
+  tab = repeat_through_monday()
+  tab.focus("Same as front left, 8")
+  tab.key_down("enter")
+  wait(3s)
+  tab.key_repeat("enter")
+  tab.key_up("enter")
+  press_every_number(tab)
+  expect tab.is_visible("Tea is served")
+
+  // A fresh press still does.
+  tab.press("enter")
+  expect tab.is_visible("Delivery Day")
 }
 
 test "in a special, the row has no buttons, and neither it nor the keys do anything" {
