@@ -148,6 +148,10 @@ view Rules() {
       <dd>
         "A shadow shrinks as its foot nears the ground. Four shadows of the same size make a level chair. Each band on a leg is one step, and so is each slat of a crate."
       </dd>
+      <dt>"Same again"</dt>
+      <dd>
+        "Each leg that's set becomes a button under the big one. Press it, or the keys 1 to 4 from left to right, to set the gold leg at that length, even while it's growing. It costs nothing. A leg still stops at its limit, and never shrinks. This is for the week's nights, and not the specials."
+      </dd>
       <dt>"Stand, rock or tip"</dt>
       <dd>
         "A chair stands if its weight is over the feet that touch. If it could rest on either side of a diagonal, it comes down on the side where its weight is, and rocks. It tips if its weight falls outside the feet that it comes down on, which tall chairs do sooner. A weight that's right on the diagonal, as a stool's is, may take it to either side."

@@ -282,6 +282,12 @@ test "an Enter that's still down from the last leg presses nothing on the end ca
   expect tab.is_visible("Delivery Day")
 }
 
+test "How to play explains it" {
+  tab = visit_cafe()
+  tab.click("How to play")
+  expect tab.is_visible("Same again") and tab.has_text(css(".rules"), "the keys 1 to 4")
+}
+
 test "in a special, the row has no buttons, and neither it nor the keys do anything" {
   tab = visit_cafe(address: "/?special=9")
   tab.press("space")
