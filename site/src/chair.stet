@@ -170,6 +170,17 @@ pub fn Chair.repeat(edit self, source: Corner) -> Bool {
   if not @can_repeat(source) { return false }
   corner = @current() else panic("a leg is still to be set")
   while @legs.at(corner) < @legs.at(source) {
+    spec grown = @legs.at(corner) - old @legs.at(corner)
+
+    invariant grown == 0 or (grown > 0 and @legs.at(corner) <= @legs.at(source))
+    invariant identical(self, Chair {
+      ..old self,
+      legs: (old @legs).raised(corner, grown),
+      hover: @hover,
+    })
+
+    invariant @hover == max(old @hover, @ground.plus(@legs).highest())
+
     if not @grow() { break }
   }
 
