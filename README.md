@@ -2,7 +2,7 @@
 
 When the café closes, the chairs stretch their legs and climb over stairs, crates and one another, to bring a full cup of tea to the cat on the top shelf. It's a one-button game on a 2D canvas, with seven nights to play, and then a new special every day.
 
-**Hold** Space, the button or the picture, and one leg grows a step at a time. **Let go** to set it for good. If you'd rather tap twice, "How to play" has a checkbox for that. A foot's shadow shrinks as it nears the ground, so four shadows of one size make a level chair. The first nights give you a chalk ring to fit each shadow to, the next give you motes of dust to count, and the last give you only the shadows. Each night has three stars: for serving the tea, for spilling none, and for catching all the sugar. They're kept in the browser, from the moment that the winning chair's last leg is set.
+**Hold** Space, the button or the picture, and one leg grows a step at a time. **Let go** to set it for good. If you'd rather tap twice, "How to play" has a checkbox for that. In the week, a leg can also be given the length of one that's already set. A foot's shadow shrinks as it nears the ground, so four shadows of one size make a level chair. The first nights give you a chalk ring to fit each shadow to, the next give you motes of dust to count, and the last give you only the shadows. Each night has three stars: for serving the tea, for spilling none, and for catching all the sugar. They're kept in the browser, from the moment that the winning chair's last leg is set.
 
 It's written in Stet, whose pages are experimental. It has only been tried in Chromium.
 
@@ -79,6 +79,7 @@ The verdict is decided first, and the picture only acts it out, so nothing here 
 These hold for every input, short of numbers that overflow 64 bits, where the code would panic.
 
 - **Growing** adds exactly one step to the leg whose turn it is, unless that's at its limit, and changes no other leg. Letting go changes no length, and sets the leg just if it has grown. The legs take their turns in the order given above. (chair.stet, climb.stet)
+- **Repeating a leg** works just in the week, for a leg that's set, while another is still to be set. Then it sets exactly one leg, at that length or its limit, or as it is if it's already longer. No leg shrinks, no other leg changes, and nothing but the floating chair does, so it costs nothing. Otherwise it changes nothing at all. That one press repeats just once is only tested. (chair.stet, climb.stet)
 - **The aim and a leg's limits** are the numbers given above. The limit never stops the first leg short of the sugar, or a later leg short of matching the first. Four legs at their limits always spill some tea. (chair.stet, climb.stet)
 - **No foot is below the ground** under it, while a chair floats or in the poses that it lands in. (chair.stet, balance.stet)
 - **The verdict** is the one described above, and no pose is overlooked. A chair tips just when its own weight can bring it down in a pose that doesn't hold it, and never if it can land level with its weight inside its feet and off their diagonal. Four legs that match always stand level, no chair stands with its weight on the diagonal of three feet, and a chair's mirror image gets the same verdict. The formula for where the weight falls is part of that definition. It's proved to carry the weight downhill, but how far is only tested, against the geometry of the drawn seat and examples that were worked by hand. (balance.stet)
@@ -111,6 +112,7 @@ The proofs stop at those files. None covers the making of a special's room, the 
 - That those rules of drawing hold in the specials, which is tried on generated numbers, with near misses and with legs that are far off.
 - That keys, the mouse and fingers drive the rules as described, even when a touch is canceled, a dialog opens, the tab is hidden or the window loses the focus.
 - That each kind of tap starts or sets a leg once, that the page then says nothing of holding, and that tapping and holding give the same legs and scores. That last is tried on times each side of a step, and on a whole night. No real screen reader or voice control has been tried.
+- That each kind of press on a set leg, and each of the keys 1 to 4, repeats the right leg once and ends a hold, and does nothing during a landing, behind a card or a dialog, or in a special. Generated climbs go just the same whether their legs are repeated or stretched.
 - That stars and bests are saved under the right day or number and outlast a reload, even when the player leaves during the last landing, or several tabs finish together. A browser has no lock on its storage, so two saves within a few milliseconds could still lose one, and a browser that's killed can lose its last minute of saves.
 - That the picture has room and the verdict, the advice and the totals cover nothing, in windows from 320 by 256 pixels up.
 - What the page shows. Tests read back the words, the totals and the plan of the feet, and read the shadows, each night's rings and motes, the sugar or its absence, a leg's bands, the next foot's arrow, a crate's slats, the tea and the teapot's level from the canvas's pixels. They also read which side of a falling seat is seen, for each kind of chair, and what the seat and the shelf hide.
@@ -133,4 +135,4 @@ It's all in site/src.
 | The state | game, sound, and copier for the clipboard |
 | The views | app, stage, controls, report, cards and header, with their sentences in words |
 
-The page uses Stet's look, icons, dialogs and tooltips. It leaves widgets/shortcuts, which runs a command when a key goes down, since the game's one key is usually held and let go. It leaves extra/gestures, since the picture is never panned or zoomed by hand. It leaves widgets/toasts, since "Copied" and "There's no such special." belong on the card that they're about, and should stay as long as it does.
+The page uses Stet's look, icons, dialogs and tooltips, and widgets/shortcuts for the keys 1 to 4. Space isn't a shortcut, since it's usually held and let go. It leaves extra/gestures, since the picture is never panned or zoomed by hand. It leaves widgets/toasts, since "Copied" and "There's no such special." belong on the card that they're about, and should stay as long as it does.
