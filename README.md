@@ -76,27 +76,27 @@ The verdict is decided first, and the picture only acts it out, so nothing here 
 
 ## What's proved
 
-These hold for every input, short of numbers that overflow 64 bits, where the code would panic.
+The proofs cover the rules, in the files that are named below. They hold for every input, short of numbers that overflow 64 bits, where the code would panic.
 
-- **Growing** adds exactly one step to the leg whose turn it is, unless that's at its limit, and changes no other leg. Letting go changes no length, and sets the leg just if it has grown. The legs take their turns in the order given above. (chair.stet, climb.stet)
-- **Repeating a leg** works just in the week, for a leg that's set, while another is still to be set. Then it sets exactly one leg, at that length or its limit, or as it is if it's already longer. No leg shrinks, no other leg changes, and nothing but the floating chair does, so it costs nothing. Otherwise it changes nothing at all. That one press repeats just once is only tested. (chair.stet, climb.stet)
-- **The aim and a leg's limits** are the numbers given above. The limit never stops the first leg short of the sugar, or a later leg short of matching the first. Four legs at their limits always spill some tea. (chair.stet, climb.stet)
+Everything round the rules is only tested: making the rooms, turning presses into legs, saving, and all that the page draws or says. So it isn't proved that one press acts just once, or that the picture and the words agree with the verdict.
+
+- **Growing** adds exactly one step to the leg whose turn it is, unless that's at its limit, and changes no other leg. Letting go changes no length, and sets the leg only if it has grown. The legs take their turns in the order given above. (chair.stet, climb.stet)
+- **"Same again"** sets exactly one leg, and changes no other leg and no score. The leg gets the chosen length, or its own limit if that's less, but one that's already longer stays as it is. It does nothing in a special, for a leg that isn't set, or once all four are set. (chair.stet, climb.stet)
+- **The aim and a leg's limits** are the numbers given above. The limit never stops the first leg short of the sugar, or a later leg short of holding its corner as high as the first. Four legs at their limits always spill some tea. (chair.stet, climb.stet)
 - **No foot is below the ground** under it, while a chair floats or in the poses that it lands in. (chair.stet, balance.stet)
-- **The verdict** is the one described above, and no pose is overlooked. A chair tips just when its own weight can bring it down in a pose that doesn't hold it, and never if it can land level with its weight inside its feet and off their diagonal. Four legs that match always stand level, no chair stands with its weight on the diagonal of three feet, and a chair's mirror image gets the same verdict. The formula for where the weight falls is part of that definition. It's proved to carry the weight downhill, but how far is only tested, against the geometry of the drawn seat and examples that were worked by hand. (balance.stet)
-- **Each chair is judged by its own** legs, ground, first leg and aim, and by the weight of the kind of chair that belongs in its place. (climb.stet)
-- **A coat pulls left and a handbag pulls right,** and nothing else pulls sideways. A stool's weight is lower than a bistro chair's, and that's lower than a ladderback's, with or without a load. How far a load pulls, and where it's drawn, are only tested. (night.stet)
+- **The verdict** follows the rules above, and overlooks no pose. A chair tips just when its own weight can bring it down in a pose that doesn't hold it. A weight counts as "on the edge" just when it's exactly over an outer edge and beyond none. A tilt always carries the weight downhill, but how far is only tested, against the drawn seat and examples that were worked by hand. (balance.stet)
+- **The verdict is fair.** Four legs that hold their corners at one height always stand level, though on uneven ground their lengths differ. A chair never tips if it can land level with its weight inside its feet and off their diagonal. None stands with its weight on the diagonal of three feet, and a chair's mirror image gets the same verdict. (balance.stet)
+- **Each chair is judged by its own** legs, ground and aim, and by the weight of its own kind, and only once all four legs are set. (climb.stet)
+- **A coat pulls left and a handbag pulls right,** and nothing else pulls sideways. A stool's weight is lower than a bistro chair's, and that's lower than a ladderback's, with or without a load. How far a load pulls is only tested. (night.stet)
 - **The tea** that each landing leaves is the amount given above. So the cup is full just when the chair stands level, and empty just when it tips. (balance.stet)
-- **The pose that a rocking chair is wedged in,** the pose that a chair goes over in, and the cell that it folds on are the ones given above, ties included. (balance.stet, climb.stet)
-- **The ground under a chair** is the night's stairs and piles, or what the chair before left under two of its feet or all four. A chair has no landing until all four legs are set. (climb.stet)
-- **A spare** is used just for a fall or a last chair that fails, unless a special's cup is left short. A night is lost just at the fourth of those, or by that short cup. It's won just when a chair in the last place stands level, at least as high as the shelf. (climb.stet)
-- **The pot** starts at 150, and gives just what the cup lacks, or all that it has if that's less. In a special, the tea in the pot, in the cup and spilled always adds up to 250, and only a full cup is carried on or served. A short cup ends the night at that chair, as "The pot is empty" unless it was out of chairs anyway. A chair that spills nothing takes nothing from the pot, and plays on even if it's empty. A night that isn't a special never runs out of tea. (climb.stet)
-- **A chair with all four legs at its aim** catches any sugar that's there, spills nothing and uses no spare, however the earlier ones went. A level last chair whose first leg fits always wins. (climb.stet)
-- **Sugar, spills and stars** are counted from the chairs that have landed, with one lump to a place. A chair is offered a lump just if its place's hasn't been caught. That the picture and the words follow this is only tested. (climb.stet)
-- **Recording a night's stars** keeps the better score, and changes no other day's. Recording a special's score keeps the one with more stars, and then more in the pot, and changes no other special's. (progress.stet)
-- **A special's number** is read just from its plain spelling, and "Another special" is never the same one. (numbering.stet)
-- **A weight counts as on the edge** just when it's exactly over one and beyond none. That the verdict's words follow this is only tested. (balance.stet)
-
-The proofs stop at those files. None covers the making of a special's room, the handlers that call them, the saving, or anything that's drawn.
+- **Every chair becomes ground** as described above, ties included. That covers the pose that a rocking chair is wedged in, the pose that a chair goes over in, and the cell that it folds on. (balance.stet, climb.stet)
+- **Each chair stands on what came before.** The first stands on the night's stairs and piles. A later one has its left feet on the chair before, and its right feet on the next stair and its piles. A spare has all four feet on what the failed chair left. (climb.stet)
+- **A night is won** just when a chair in the last place stands level, at least as high as the shelf. It's lost just when a fourth chair fails, or when a special's pot can't fill the cup. A chair fails if it falls, or if it's in the last place and doesn't win. Each failure that doesn't end the night uses a spare, and nothing else does. (climb.stet)
+- **The pot** starts at 150, and gives just what the cup lacks, or all that it has if that's less. In a special, the tea in the pot, in the cup and spilled always adds up to 250, and only a full cup is carried on or served. A chair that spills nothing takes nothing from the pot, and plays on even if it's empty. The week's nights never run out of tea. (climb.stet)
+- **A chair that holds all four corners at its aim** catches any sugar that's there, spills nothing and uses no spare, however the earlier ones went. A last chair that stands level always wins if its first leg fits the ring. (climb.stet)
+- **Sugar, spills and stars** are counted from the chairs that have landed, with one lump to a place. A chair is offered that lump until it has been caught. (climb.stet)
+- **A new score** replaces the old one just when it's better, and changes no other night's. Better means more stars, or in a special, as many stars and more in the pot. (progress.stet)
+- **A special's number** is read only from its plain spelling, such as `9` and not `09`. "Another special" is never the same one. (numbering.stet)
 
 ## What's only tested
 
