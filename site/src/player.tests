@@ -10,6 +10,24 @@ pub fn visit_cafe(address: Str = "/", zone: Str = "UTC") -> BrowserTab {
   tab
 }
 
+// An opening card, on a device that has a finger as well as a mouse and keys.
+pub fn visit_by_touch(width: Int, height: Int, address: Str = "/") -> BrowserTab {
+  tab = open_blank_tab()
+  tab.add_touch_screen()
+  tab.set_frame_rate(1)
+  tab.resize(width, height)
+  tab.visit(address)
+  tab
+}
+
+pub const checkbox = "Tap to start, tap to set"
+
+pub fn tick(tab: BrowserTab) {
+  tab.click("How to play")
+  tab.click(checkbox)
+  tab.click("Back to the chairs")
+}
+
 // Goes on past the opening card, to Monday's first chair.
 pub fn open_cafe() -> BrowserTab {
   tab = visit_cafe()

@@ -1,20 +1,12 @@
 // Plays with "Tap to start, tap to set" ticked.
 import test_tabs { BrowserTab, css, open_blank_tab, wait }
 import ./player {
-  choose_night, leg_lengths, legs_set, open_cafe, prompt, start_night, totals, visit_cafe,
+  checkbox, choose_night, leg_lengths, legs_set, open_cafe, prompt, start_night, tick, totals, visit_cafe,
 }
 
 with test_tabs
 
 // On Monday, a hold's steps come after 200, 680, 1144, 1592 and 2024 milliseconds.
-
-const checkbox = "Tap to start, tap to set"
-
-fn tick(tab: BrowserTab) {
-  tab.click("How to play")
-  tab.click(checkbox)
-  tab.click("Back to the chairs")
-}
 
 // Monday's opening card, on a device that has a finger as well as a mouse and keys.
 fn visit_tapping() -> BrowserTab {
