@@ -62,11 +62,12 @@ fn hold_time(length: Int, step_ms: Int) -> Duration {
 }
 
 // Holds Space for each leg in turn. `step_ms` is the night's pace, which by default is Monday's.
-pub fn set_legs(tab: BrowserTab, lengths: [Int], step_ms: Int = 480) {
+pub fn set_legs(tab: BrowserTab, lengths: [Int], step_ms: Int = 480, is_tapping: Bool = false) {
   for length in lengths {
     tab.key_down("space")
     wait(hold_time(length, step_ms))
     tab.key_up("space")
+    if is_tapping { tab.press("space") }
   }
 }
 

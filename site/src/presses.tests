@@ -1,6 +1,6 @@
 // Presses that overlap each other, or that last while the page changes under them.
 import test_tabs { BrowserTab, becomes_true, css, wait }
-import ./player { make_chair, prompt, set_legs, totals, visit_by_touch }
+import ./player { choose_night, prompt, set_legs, tick, totals, visit_by_touch }
 
 with test_tabs
 
@@ -17,10 +17,10 @@ const winning_chairs = [
 const losing_chairs = [[9, 19, 22, 14], [8, 19, 22, 14]]
 
 // Plays special 9 until the last of these chairs begins to drop.
-fn drop_chairs(tab: BrowserTab, chairs: [[Int; 4]]) {
+fn drop_chairs(tab: BrowserTab, chairs: [[Int; 4]], is_tapping: Bool = false) {
   for index, chair in chairs {
     if index > 0 { wait(3s) }
-    set_legs(tab, chair, step_ms: 400)
+    set_legs(tab, chair, step_ms: 400, is_tapping: is_tapping)
   }
 }
 
@@ -61,5 +61,81 @@ test "one that begins during a losing landing leaves the card too, and a new tap
     tab.tap("Climb again")
     expect totals(tab) == ["1 of 7", "0 of 7", "0", "3", "150"] and tab.address() == "/?special=9"
     expect prompt(tab) == "Hold to stretch the back right leg"
+  }
+}
+
+// Each way that the page can put something new under a press, and what then can be pressed.
+table Change    | brings: Literal {
+  night_ends    | ".ending button"
+  card_opens    | ".opening"
+  card_closes   | "#hold, canvas"
+  dialog_opens  | "dialog button"
+  dialog_closes | "#hold, canvas"
+  leg_is_set    | ".legs button"
+}
+
+// Gets to just before the change, from a climb or its end.
+fn prepare(tab: BrowserTab, change: Change) {
+  match change {
+    :night_ends | :card_closes => {
+      tab.click("Start this night again")
+      drop_chairs(tab, losing_chairs, is_tapping: true)
+      if change == :card_closes { wait_for_the_end(tab) }
+    }
+    :card_opens | :dialog_closes => tab.click(css("header .end"))
+    :dialog_opens => if tab.count(css("dialog")) > 0 { tab.press("escape") }
+    :leg_is_set => {
+      choose_night(tab, "Monday")
+      tab.press("space")
+      tab.press("space")
+    }
+  }
+
+  // Otherwise the next press could be taken for half of a double click.
+  wait(600ms)
+}
+
+// Only keys and time are used, since a pointer is down.
+fn make(tab: BrowserTab, change: Change) {
+  match change {
+    :night_ends => wait_for_the_end(tab)
+    :card_opens => tab.press_in(css(".nights button", showing: "Monday"), "enter")
+    :card_closes => tab.press_in("Climb again", "enter")
+    :dialog_opens => tab.press_in(css("header .end"), "enter")
+    :dialog_closes => tab.press("escape")
+    :leg_is_set => tab.press("space")
+  }
+}
+
+fn screen_and_focus(tab: BrowserTab) -> (Text, List<Text>) {
+  (tab.screen(), tab.texts(css("button:focus")))
+}
+
+test "a press does nothing to whatever has come under it since it began" {
+  set_time_limit(120s)
+  (change, is_finger) = (Change.all[each(0..Change.all.size)], each(true, false))
+  tab = visit_by_touch(390, 660, address: "/?special=9")
+
+  // A click would then start a leg, so none can go unseen.
+  tick(tab)
+  tab.press("space")
+  prepare(tab, change)
+  make(tab, change)
+  for box in tab.bounding_boxes(css(change.brings)) {
+    prepare(tab, change)
+    top = css(if tab.count(css("dialog")) > 0 { "dialog" } else { "main" })
+    origin = tab.bounding_box(top)
+    (x, y) = (box.x + box.width / 2.0 - origin.x, box.y + box.height / 2.0 - origin.y)
+    if is_finger {
+      tab.finger_down(top, x, y)
+    } else {
+      tab.point_at(top, x, y)
+      tab.pointer_down()
+    }
+
+    make(tab, change)
+    before = screen_and_focus(tab)
+    if is_finger { tab.finger_up() } else { tab.pointer_up() }
+    expect screen_and_focus(tab) == before
   }
 }
