@@ -52,6 +52,10 @@ In the week, each leg that's set becomes a button in the row of lengths. The key
 - **A best** is kept for each special that's served: more stars, and then more left in the pot. It's saved when the week's stars would be, and apart from them. The list and both cards show it.
 - **"Copy result",** on the end card, copies four lines: the special's number, a mark for each landing (☕ for a full cup, 💧 for a spill and 💥 for a fall), the stars and the pot or else "Not served", and the page's address. If the browser refuses, the card shows them to copy by hand.
 
+## Presses
+
+- **A press works only the part of the page where it began,** however long it lasts. So it does nothing to a card, a dialog or a leg's button that has come under it since. One that begins on a card works at once.
+
 ## Playing without holding
 
 "How to play" has a checkbox, "Tap to start, tap to set". It's off at first, and is remembered as the sound is. While it's on:

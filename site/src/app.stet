@@ -1,9 +1,11 @@
 // Chairs After Closing, a game about stretching a chair's legs to meet an uneven floor.
+import browser
 import ./cards { Ending, Opening }
 import ./controls { Controls, HoldArea, ignore_held_space, press_key, press_number }
 import ./copier { BrowserCopier, Copier }
 import ./game
 import ./header { Header }
+import ./presses
 import ./report { Report, Tally }
 import ./stage { Stage }
 
@@ -12,6 +14,7 @@ with Copier = BrowserCopier {}
 view Page() {
   <main
     class="cafe dark"
+    on.mount={presses.watch(element)}
     on.keydown={if event.key == " " { press_space(event) } else { press_number(event) }}
     on.keyup={game.release(:key(event.key))}
   >

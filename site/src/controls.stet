@@ -3,34 +3,16 @@ import widgets/shortcuts { Command }
 import ./corners { Corner }
 import ./game
 
-// A press's own click comes within this many milliseconds of its end, if it comes at all.
-const click_delay_ms = 300.0
-
-// When the last press ended, until its click has come. That may go to a neighboring control.
-var lifted_at: F64? = none
-
-// Runs `act` for a click that no press came before.
-fn on_bare_click(event: PointerEvent, act: fn()) {
-  had_press = @lifted_at is some(time) and event.time_stamp - time <= click_delay_ms
-  @lifted_at = none
-  if not had_press { act() }
-}
-
 // A surface that stretches a leg for as long as it's pressed, or from one tap to the next.
 pub view HoldArea(children: view(), ...div) {
-  fn lift(event: PointerEvent) {
-    @lifted_at = event.time_stamp
-    game.release(:pointer(event.id))
-  }
-
   <div
     role="presentation"
     on.pointerdown={if event.button == 0 { game.press(:pointer(event.id)) }}
     // With this handler, the pointer is followed even if it slides off.
     on.pointermove={}
-    on.pointerup={lift(event)}
+    on.pointerup={game.release(:pointer(event.id))}
     on.pointercancel={game.interrupt(:pointer(event.id))}
-    on.click={on_bare_click(event, () => game.click())}
+    on.click={game.click()}
     on.contextmenu={event.prevent_default()}
     ...
   >
@@ -136,8 +118,7 @@ view SameAs(source: Corner) {
     aria-keyshortcuts={key_of(source)}
     aria-disabled={not game.climb.can_repeat(source)}
     on.pointerdown={if event.button == 0 { game.repeat(source) }}
-    on.pointerup={@lifted_at = event.time_stamp}
-    on.click={on_bare_click(event, () => game.repeat(source))}
+    on.click={game.repeat(source)}
     on.contextmenu={event.prevent_default()}
     on.keydown={if event.key == "Enter" { press_enter(event) }}
     // The browser would click it if Space came up while the mouse was down on it.

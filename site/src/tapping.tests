@@ -1,7 +1,8 @@
 // Plays with "Tap to start, tap to set" ticked.
 import test_tabs { BrowserTab, css, open_blank_tab, wait }
 import ./player {
-  checkbox, choose_night, leg_lengths, legs_set, open_cafe, prompt, start_night, tick, totals, visit_cafe,
+  checkbox, choose_night, leg_lengths, legs_set, open_cafe, prompt, start_night, tick, totals,
+  visit_cafe,
 }
 
 with test_tabs

@@ -1,0 +1,73 @@
+// Lets a press act once, on the part of the page where it began.
+//
+// A browser follows a press with a click, and a finger's goes to whatever is there by the time it's
+// lifted. These listeners hear each click first, and drop those that the player didn't ask for. So
+// the views can act on every click that reaches them.
+import browser
+
+// Each of these comes and goes with all of its buttons.
+const parts = "header, dialog, .ending, .hold-area"
+
+// A press's own click comes within this time of its end, if it comes at all.
+const click_delay = 300ms
+
+type Lift { part: Element?, heard_at: MonotonicTime, time_stamp: F64 }
+
+// The part that each pointer went down on, until it's lifted.
+var down = Map<Int, Element?>()
+
+// The presses that have ended and haven't had their clicks, with the latest last.
+var lifts = List<Lift>()
+
+pub fn watch(page: HTMLElement) {
+  page.on_pointerdown(event => begin(page, event), capture: true)
+  page.on_pointerup(event => end(event), capture: true)
+  page.on_pointercancel(event => _ = @down.swap_remove(event.pointer_id), capture: true)
+  page.on_mousedown(event => drop_stray_focus(page, event), capture: true)
+  page.on_click(event => drop_stray_click(page, event), capture: true)
+}
+
+fn part_of(page: HTMLElement, event: Event) -> Element? {
+  page.query_selector_all(parts).first_where(part => part.contains(event.target_element))
+}
+
+fn begin(page: HTMLElement, event: browser.PointerEvent) {
+  if event.button == 0 { @down[event.pointer_id] = part_of(page, event) }
+}
+
+fn end(event: browser.PointerEvent) {
+  part = @down.swap_remove(event.pointer_id) else return
+  @lifts.retain(lift => lift.leads_to(event))
+  @lifts.push(Lift { part, heard_at: Clock.monotonic(), time_stamp: event.time_stamp })
+}
+
+// A busy page may hear of the click late, but it's stamped with the time that the press ended.
+fn Lift.leads_to(self, later: Event) -> Bool {
+  Clock.monotonic() - @heard_at <= click_delay or later.time_stamp <= @time_stamp
+}
+
+// A finger moves the focus once it's lifted, by a mousedown that comes just before its click.
+fn drop_stray_focus(page: HTMLElement, event: MouseEvent) {
+  lift = @lifts.last() else return
+  if @down.is_empty() and lift.leads_to(event) and part_of(page, event) != lift.part {
+    event.prevent_default()
+  }
+}
+
+fn drop_stray_click(page: HTMLElement, click: MouseEvent) {
+  lift = @lifts.pop() else return
+  if not lift.leads_to(click) { return }
+
+  // A hold area has already acted, as the press began. Elsewhere, a click that counts no presses
+  // is a key's.
+  is_stray = if part_of(page, click) == lift.part {
+    lift.part?.matches(".hold-area") else false
+  } else {
+    click.detail > 0
+  }
+
+  if is_stray {
+    click.prevent_default()
+    click.stop_propagation()
+  }
+}
