@@ -1,6 +1,6 @@
 import test_tabs { BrowserTab, css }
 import ./play { Play }
-import ./player { choose_night, make_chair, open_cafe, start_night, visit_cafe }
+import ./player { choose_night, heights, make_chair, open_cafe, start_night, visit_cafe, widths }
 
 with test_tabs
 
@@ -35,10 +35,6 @@ test "a short upright window still shows the picture" {
   tab.resize(360, 500)
   expect tab.bounding_box(css("canvas")).width == 360.0
 }
-
-// These have each side of every size at which the layout changes.
-const widths = [320, 360, 480, 559, 560, 667, 991, 992, 1280]
-const heights = [256, 320, 454, 511, 512, 568, 800]
 
 test "a window of any shape has room for the picture, and cuts nothing off at its sides" {
   set_time_limit(120s)

@@ -1,6 +1,10 @@
 // What the page tests use to play the game as a person does.
 import test_tabs { BrowserTab, css, open_blank_tab, wait }
 
+// These have each side of every size at which the layout changes.
+pub const widths = [320, 360, 480, 559, 560, 667, 991, 992, 1280]
+pub const heights = [256, 320, 454, 511, 512, 568, 800]
+
 // No rule depends on the frame rate, and a low one keeps a whole night quick to play.
 pub fn visit_cafe(address: Str = "/", zone: Str = "UTC") -> BrowserTab {
   tab = open_blank_tab()
