@@ -10,11 +10,12 @@
   --gold: #f6c560;
 }
 
-body { margin: 0; background: var(--night) }
+/* The browser would otherwise scroll the page to follow a verdict, and move the controls. */
+body { margin: 0; background: var(--night); overflow-anchor: none }
 
 .cafe {
   display: grid;
-  grid-template: auto minmax(0, 1fr) auto / minmax(0, 1fr);
+  grid-template: auto minmax(8.2rem, 1fr) minmax(0, auto) / minmax(0, 1fr);
   height: 100dvh;
   padding: 0;
   background: var(--night);
@@ -30,7 +31,8 @@ canvas { position: absolute; inset: 0; width: 100%; height: 100% }
 .hold-area { touch-action: none; user-select: none; -webkit-user-select: none; -webkit-touch-callout: none }
 .picture { position: absolute; inset: 0; cursor: pointer }
 
-/* The report has room for most verdicts and the advice, so the picture seldom moves as they go. */
+/* The report has room for most verdicts and the advice, so the picture seldom moves as they go.
+   Longer ones take room from the picture, and then scroll. The controls keep to the bottom. */
 .cafe > footer {
   display: grid;
   grid-template: "report controls tally" minmax(7.4rem, auto) / minmax(0, 1fr) 24rem minmax(0, 1fr);
@@ -39,11 +41,12 @@ canvas { position: absolute; inset: 0; width: 100%; height: 100% }
   padding: 0.6rem 1.25rem;
 }
 
-.controls { grid-area: controls; display: grid; gap: 0.45rem }
+.controls { grid-area: controls; align-self: end; display: grid; grid-template-columns: minmax(0, 1fr); gap: 0.45rem; margin-bottom: 1rem }
 
 #hold {
   width: 100%;
   height: 3.2rem;
+  padding-inline: 0;
   border: 0;
   font: italic bold 1.15rem var(--font-heading);
   color: #2a1c08;
@@ -55,8 +58,8 @@ canvas { position: absolute; inset: 0; width: 100%; height: 100% }
 #hold.held { translate: 0 3px; box-shadow: 0 1px 0 #a87820; background: #ffdf94 }
 #hold[aria-disabled="true"] { background: #2b3352; color: #b4bad2; box-shadow: none; opacity: 1 }
 
-.legs { display: grid; grid-template-columns: repeat(4, 1fr); gap: 0.3rem; margin: 0.2rem 0 0; padding: 0; list-style: none }
-.legs li { margin: 0; padding: 0.2rem 0; border: 1px dashed #454e73; border-radius: 6px; font-size: 0.78rem; text-align: center; white-space: nowrap; color: #a4abc6 }
+.legs { display: grid; grid-template-columns: repeat(4, minmax(0, 1fr)); gap: 0.3rem; margin: 0.2rem 0 0; padding: 0; list-style: none }
+.legs li { margin: 0; padding: 0.2rem 0; border: 1px dashed #454e73; border-radius: 6px; font-size: min(0.78rem, 3.35vw); text-align: center; white-space: nowrap; color: #a4abc6 }
 .legs li.set { border: 1px solid transparent; background: #2b3352; color: var(--cream) }
 .legs li[aria-current="true"] { border: 1px solid var(--gold); color: var(--gold) }
 
@@ -67,7 +70,7 @@ canvas { position: absolute; inset: 0; width: 100%; height: 100% }
 .legs button:active { translate: 0 2px; box-shadow: 0 1px 0 #a3946f }
 .legs button[aria-disabled="true"] { translate: none; border-color: transparent; color: var(--cream); background: none; box-shadow: none; opacity: 1 }
 
-.report { grid-area: report; display: grid; grid-template-columns: auto minmax(0, 1fr); place-content: center start; align-items: center; gap: 0.2rem 0.8rem }
+.report { grid-area: report; display: grid; grid-template-columns: auto minmax(0, 1fr); place-content: safe center start; align-items: center; gap: 0.2rem 0.8rem; max-height: 100%; overflow-y: auto }
 .report h2 { margin: 0 0 0.1rem; font: italic bold 1.2rem var(--font-heading); color: var(--gold) }
 .report p { margin: 0; font-size: 0.85rem; line-height: 1.3; color: #c9cde0 }
 .report > p { grid-column: 1 / -1; max-width: 24rem; font: italic 1.05rem/1.35 var(--font-heading); color: var(--cream) }
@@ -149,6 +152,7 @@ dialog h2 { margin: 0; outline: 0; font: italic bold 1.6rem var(--font-heading);
   .tally.crowded div { display: block }
   .tally dt { font-size: 0.62rem; letter-spacing: 0.03em }
   .tally dd { font-size: 0.95rem }
+  .controls { margin-bottom: 0 }
   .plan { width: 4.2rem }
   .report { padding-bottom: 0.3rem }
   .report h2 { font-size: 1.05rem }
@@ -185,7 +189,7 @@ dialog h2 { margin: 0; outline: 0; font: italic bold 1.6rem var(--font-heading);
 @media (width >= 35rem) and (height < 32rem) {
   .cafe { grid-template: auto minmax(0, 1fr) / minmax(0, 1fr) 22rem }
   .cafe > header { grid-column: 1 / -1; padding-block: 0 }
-  .cafe > footer { grid-template: "tally" auto "report" 1fr "controls" auto / minmax(0, 1fr); gap: 0.3rem; padding-inline: 0.7rem }
+  .cafe > footer { grid-template: "tally" auto "report" minmax(0, 1fr) "controls" auto / minmax(0, 1fr); gap: 0.3rem; padding-inline: 0.7rem }
   .over { position: fixed; inset: 2.75rem 0 0 auto; width: 22rem; max-height: none }
   .note:has(.best) { gap: 0.35rem; padding-block: 0.4rem }
   .note { align-content: safe center; border: 0; border-radius: 0; background: var(--night); box-shadow: none }

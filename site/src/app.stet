@@ -1,7 +1,9 @@
 // Chairs After Closing, a game about stretching a chair's legs to meet an uneven floor.
 import browser
 import ./cards { Ending, Opening }
-import ./controls { Controls, HoldArea, ignore_held_space, press_key, press_number }
+import ./controls {
+  Controls, HoldArea, focus_big_button, ignore_held_space, press_key, press_number,
+}
 import ./copier { BrowserCopier, Copier }
 import ./game
 import ./header { Header }
@@ -32,6 +34,6 @@ view Page() {
 // buttons.
 fn press_space(event: KeyEvent) {
   if game.is_over { return ignore_held_space(event) }
-  Window.focus("hold")
+  if game.is_opening { Window.focus("hold") } else { focus_big_button() }
   press_key(event)
 }

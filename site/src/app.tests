@@ -1,4 +1,4 @@
-import test_tabs { BrowserTab, css }
+import test_tabs { BoundingBox, BrowserTab, css }
 import ./play { Play }
 import ./player { choose_night, heights, make_chair, open_cafe, start_night, visit_cafe, widths }
 
@@ -66,22 +66,50 @@ test "on a narrow phone, a long verdict stays clear of the button" {
   expect not tab.bounding_box(css(".report div")).overlaps(tab.bounding_box(css("#hold")))
 }
 
-test "in a window of any shape, the verdict and the advice are inside the footer and cover nothing" {
-  set_time_limit(120s)
-  tab = open_cafe()
-  make_chair(tab, wordiest_chair)
+fn bottom(box: BoundingBox) -> F64 { box.y + box.height }
+
+// Words that don't fit in the report can be scrolled to, and it cuts off the rest.
+fn expect_readable_report(tab: BrowserTab, may_scroll: Bool) {
+  [report, verdict, advice] =
+    tab.bounding_boxes(css(".report, .report > div, .report > p")) else never
+  footer = tab.bounding_box(css("footer"))
+  expect report.y >= footer.y and bottom(report) <= bottom(footer)
+  expect verdict.y >= report.y and advice.y >= bottom(verdict)
+  for box in tab.bounding_boxes(css("canvas, .tally, .controls")) {
+    expect not report.overlaps(box)
+  }
+
+  if bottom(advice) <= bottom(report) { return }
+
+  expect may_scroll and report.height >= 60.0
+  tab.scroll_by(css(".report"), 0.0, 1000.0)
+  expect bottom(tab.bounding_box(css(".report > p"))) <= bottom(report)
+  tab.scroll_by(css(".report"), 0.0, -1000.0)
+}
+
+test "in a window of any shape, the verdict and the advice can be read and cover nothing" {
+  set_time_limit(240s)
+  (address, step_ms, lengths) =
+    each(("/", 480, wordiest_chair), ("/?special=9", 400, [8, 11, 15, 14]))
+  tab = visit_cafe(address: address)
+  tab.press("space")
+  make_chair(tab, lengths, step_ms: step_ms)
   for width in widths {
     for height in heights {
       tab.resize(width, height)
-      [verdict, advice, footer] =
-        [".report div", ".report > p", "footer"].map(part => tab.bounding_box(css(part))) else never
-      expect verdict.y >= footer.y and advice.y >= verdict.y + verdict.height
-      expect advice.y + advice.height <= footer.y + footer.height
-      for part in ["canvas", ".tally", ".controls"] {
-        box = tab.bounding_box(css(part))
-        expect not verdict.overlaps(box) and not advice.overlaps(box)
-      }
+      expect_readable_report(tab, may_scroll: width >= 560 and height <= 320)
     }
+  }
+}
+
+test "a verdict starts at its heading, wherever the words before it were scrolled to" {
+  tab = visit_cafe(address: "/?special=9")
+  tab.resize(568, 256)
+  tab.press("space")
+  for lengths in [[8, 11, 15, 14], [8, 8, 8, 8]] {
+    make_chair(tab, lengths, step_ms: 400)
+    expect tab.bounding_box(css(".report h2")).y >= tab.bounding_box(css(".report")).y
+    tab.scroll_by(css(".report"), 0.0, 1000.0)
   }
 }
 

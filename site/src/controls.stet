@@ -1,4 +1,5 @@
 // The big button that stretches a leg, and the row of legs whose lengths can be repeated.
+import browser
 import widgets/shortcuts { Command }
 import ./corners { Corner }
 import ./game
@@ -30,6 +31,13 @@ pub fn ignore_held_space(event: KeyEvent) {
   if event.key == " " and event.repeat { event.prevent_default() }
 }
 
+var big_button: HTMLElement? = none
+
+// This never scrolls the page, which would move the controls.
+pub fn focus_big_button() {
+  if @big_button is some(button) { button.focus(prevent_scroll: true) }
+}
+
 pub view Controls() {
   <section class="controls" aria-label="Controls">
     <HoldArea class="hold-area">
@@ -38,6 +46,7 @@ pub view Controls() {
         class="primary"
         class.held={game.holder is not none}
         aria-disabled={not game.can_hold}
+        on.mount={@big_button = element}
         on.keydown.enter={press_key(event)}
       >
         {instruction()}

@@ -49,7 +49,9 @@ fn places_in_each_window(tab: BrowserTab, width: Int) -> List<List<BoundingBox>>
 
 test "in a window of any shape, no leg, verdict, advice or total moves the controls" {
   set_time_limit(120s)
-  width = widths[each(0..widths.size)]
+
+  // A test's window has no scroll bar, and one would leave 305 of the narrowest.
+  width = ([305] + widths.list())[each(0..=widths.size)]
 
   // A special has a fifth total and the longest verdicts, and the week has buttons in the row.
   (address, step_ms, lengths) =

@@ -6,8 +6,15 @@ import ./game
 import ./words
 
 pub view Report() {
+  // In a short window it scrolls, and each verdict should be read from its heading.
+  task start_at_the_top {
+    restart on game.reported is none
+
+    Window.scroll("report", 0, 0)
+  }
+
   // It isn't atomic, so that a screen reader doesn't repeat the verdict when the advice joins it.
-  <section class="report" role="status" aria-atomic="false">
+  <section id="report" class="report" role="status" aria-atomic="false">
     if game.reported is some(attempt) {
       <Plan attempt={attempt}/>
       <div>
