@@ -1,6 +1,8 @@
 // Presses that overlap each other, or that last while the page changes under them.
 import test_tabs { BrowserTab, becomes_true, css, wait }
-import ./player { choose_night, prompt, set_legs, tick, totals, visit_by_touch }
+import ./player {
+  choose_night, leg_lengths, legs_set, prompt, set_legs, tick, totals, visit_by_touch,
+}
 
 with test_tabs
 
@@ -138,4 +140,26 @@ test "a press does nothing to whatever has come under it since it began" {
     if is_finger { tab.finger_up() } else { tab.pointer_up() }
     expect screen_and_focus(tab) == before
   }
+}
+
+// Monday's first chair, with "Tap to start, tap to set" ticked.
+fn open_tapping() -> BrowserTab {
+  tab = visit_by_touch(360, 640)
+  tick(tab)
+  tab.press("space")
+  tab
+}
+
+test "a leg that's tapped by the mouse and Space together leaves the next one waiting" {
+  tab = open_tapping()
+  tab.hover(css("#hold"))
+  is_mouse_first = each(true, false)
+  if is_mouse_first { tab.pointer_down() } else { tab.key_down("space") }
+  wait(1800ms)
+  if is_mouse_first { tab.key_down("space") } else { tab.pointer_down() }
+  tab.key_up("space")
+  tab.pointer_up()
+  wait(9s)
+  expect legs_set(tab) == ["front right 8"] and leg_lengths(tab) == [4, 4, 4, 8]
+  expect prompt(tab) == "Tap to stretch the back right leg"
 }
