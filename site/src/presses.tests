@@ -163,3 +163,83 @@ test "a leg that's tapped by the mouse and Space together leaves the next one wa
   expect legs_set(tab) == ["front right 8"] and leg_lengths(tab) == [4, 4, 4, 8]
   expect prompt(tab) == "Tap to stretch the back right leg"
 }
+
+type Input = key(Literal) | mouse(Literal) | finger(Literal)
+
+const same_again = ".legs li:last-child button"
+const sound_button = "header [aria-label^='Turn sound']"
+
+const inputs: List<Input> = [
+  :key("space"),
+  :key("enter"),
+  :key("4"),
+  :mouse("#hold"),
+  :mouse("canvas"),
+  :mouse(same_again),
+  :mouse(sound_button),
+  :finger("#hold"),
+  :finger(same_again),
+]
+
+fn put_down(tab: BrowserTab, input: Input, finger: Int) {
+  match input {
+    :key(key) => {
+      if key == "enter" { tab.focus(css("#hold")) }
+      tab.key_down(key)
+    }
+    :mouse(part) => {
+      tab.hover(css(part))
+      tab.pointer_down()
+    }
+    :finger(part) => tab.finger_down(css(part), 20.0, 10.0, finger: finger)
+  }
+}
+
+fn lift(tab: BrowserTab, input: Input, finger: Int) {
+  match input {
+    :key(key) => tab.key_up(key)
+    :mouse(_) => tab.pointer_up()
+    :finger(_) => tab.finger_up(finger: finger)
+  }
+}
+
+// How many legs are set, and whether one is growing.
+type Turn { set_count: Int, is_growing: Bool }
+
+fn turn_of(tab: BrowserTab) -> Turn {
+  Turn { set_count: legs_set(tab).size, is_growing: prompt(tab) == "Tap to set it" }
+}
+
+fn Turn.after(self, input: Input) -> Turn {
+  if input == :mouse(sound_button) { return self }
+  is_repeat = input == :key("4") or input == :mouse(same_again) or input == :finger(same_again)
+  if is_repeat or @is_growing { return Turn { set_count: @set_count + 1, is_growing: false } }
+  Turn { ..self, is_growing: true }
+}
+
+test "any two presses act once each, in whichever order they come up" {
+  set_time_limit(120s)
+  (first, order) = (inputs[each(0..inputs.size)], each([0, 1], [1, 0]))
+  tab = open_tapping()
+  for second in inputs {
+    pair = [first, second]
+    if pair is [:mouse(_), :mouse(_)] or (first is :key(_) and first == second) { continue }
+    tab.click("Start this night again")
+    set_legs(tab, [5], is_tapping: true)
+    sound = tab.name_of(css(sound_button))
+    var turn = Turn { set_count: 1, is_growing: false }
+    for index, input in pair {
+      put_down(tab, input, index + 1)
+      turn = turn.after(input)
+      wait(400ms)
+    }
+
+    expect turn_of(tab) == turn
+    for index in order {
+      lift(tab, pair[index], index + 1)
+      expect turn_of(tab) == turn
+    }
+
+    expect (tab.name_of(css(sound_button)) != sound) == pair.has(:mouse(sound_button))
+  }
+}
