@@ -1,9 +1,7 @@
 // Chairs After Closing, a game about stretching a chair's legs to meet an uneven floor.
 import browser
 import ./cards { Ending, Opening }
-import ./controls {
-  Controls, HoldArea, focus_big_button, ignore_held_space, press_key, press_number,
-}
+import ./controls { Controls, HoldArea, focus_big_button, press_key, press_number }
 import ./copier { BrowserCopier, Copier }
 import ./game
 import ./header { Header }
@@ -33,7 +31,7 @@ view Page() {
 // Space plays wherever the focus is, until the night is over and it's needed for the card's
 // buttons.
 fn press_space(event: KeyEvent) {
-  if game.is_over { return ignore_held_space(event) }
+  if game.is_over { return }
   if game.is_opening { Window.focus("hold") } else { focus_big_button() }
   press_key(event)
 }

@@ -26,11 +26,6 @@ pub fn press_key(event: KeyEvent) {
   if not event.repeat { game.press(:key(event.key)) }
 }
 
-// A Space that's still down from the game mustn't press a button that has since taken the focus.
-pub fn ignore_held_space(event: KeyEvent) {
-  if event.key == " " and event.repeat { event.prevent_default() }
-}
-
 var big_button: HTMLElement? = none
 
 // This never scrolls the page, which would move the controls.
@@ -130,8 +125,6 @@ view SameAs(source: Corner) {
     on.click={game.repeat(source)}
     on.contextmenu={event.prevent_default()}
     on.keydown={if event.key == "Enter" { press_enter(event) }}
-    // The browser would click it if Space came up while the mouse was down on it.
-    on.keyup={if event.key == " " { event.prevent_default() }}
   >
     <Length corner={source}/>
   </button>

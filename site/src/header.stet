@@ -2,7 +2,6 @@
 import icons { Icon }
 import widgets/dialog { Dialog }
 import widgets/tooltips { Tooltips }
-import ./controls { ignore_held_space }
 import ./game
 import ./night { Night }
 import ./sound
@@ -57,11 +56,7 @@ view Tool(label: Str, children: view(), ...button) {
 }
 
 view Nights() {
-  <Dialog
-    aria-label="Choose a night"
-    on.close={@panel = none}
-    on.keydown={ignore_held_space(event)}
-  >
+  <Dialog aria-label="Choose a night" on.close={@panel = none}>
     <h2>"Choose a night"</h2>
     <ul class="nights">
       for night in week.nights key night.day {
@@ -126,7 +121,7 @@ view Choice(night: Night, stars: Int, children: view(), ...button) {
 }
 
 view Rules() {
-  <Dialog aria-label="How to play" on.close={@panel = none} on.keydown={ignore_held_space(event)}>
+  <Dialog aria-label="How to play" on.close={@panel = none}>
     <h2 tabindex="-1" autofocus>"How to play"</h2>
     <label class="choice">
       <input type="checkbox" checked={game.is_tapping.value} on.change={game.set_tapping(checked)}/>

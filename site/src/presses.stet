@@ -19,12 +19,17 @@ var down = Map<Int, Element?>()
 // The presses that have ended and haven't had their clicks, with the latest last.
 var lifts = List<Lift>()
 
+// The latest press of Space.
+var space: KeyboardEvent? = none
+
 pub fn watch(page: HTMLElement) {
   page.on_pointerdown(event => begin(page, event), capture: true)
   page.on_pointerup(event => end(event), capture: true)
   page.on_pointercancel(event => _ = @down.swap_remove(event.pointer_id), capture: true)
   page.on_mousedown(event => drop_stray_focus(page, event), capture: true)
   page.on_click(event => drop_stray_click(page, event), capture: true)
+  page.on_keydown(event => if event.key == " " { begin_space(event) }, capture: true)
+  page.on_keyup(event => if event.key == " " { end_space(event) }, capture: true)
 }
 
 fn part_of(page: HTMLElement, event: Event) -> Element? {
@@ -70,4 +75,18 @@ fn drop_stray_click(page: HTMLElement, click: MouseEvent) {
     click.prevent_default()
     click.stop_propagation()
   }
+}
+
+// A Space that's still down from the game mustn't press a button that has since taken the focus.
+fn begin_space(event: KeyboardEvent) {
+  if event.repeat { event.prevent_default() } else { @space = event }
+}
+
+// As Space comes up, the browser clicks the focused button, even if it's the mouse that's holding
+// it. That's only right if this press began there, and the game didn't take it.
+fn end_space(event: KeyboardEvent) {
+  is_its_own = @space.take() is some(press)
+    and press.target_element == event.target_element
+    and not press.default_prevented
+  if not is_its_own { event.prevent_default() }
 }

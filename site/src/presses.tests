@@ -240,6 +240,8 @@ test "any two presses act once each, in whichever order they come up" {
       expect turn_of(tab) == turn
     }
 
+    // Chromium sends no click for the mouse if a finger has tapped since it went down.
+    if pair[order[0]] is :finger(_) and pair.has(:mouse(sound_button)) { continue }
     expect (tab.name_of(css(sound_button)) != sound) == pair.has(:mouse(sound_button))
   }
 }
