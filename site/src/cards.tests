@@ -1,6 +1,7 @@
-import test_tabs { css, wait }
+import test_tabs { BrowserTab, css, wait }
 import ./player {
-  leg_lengths, make_chair, open_cafe, prompt, set_legs, start_night, totals, visit_cafe, win_monday,
+  leg_lengths, legs_set, make_chair, open_cafe, prompt, set_legs, start_night, totals,
+  visit_by_touch, visit_cafe, win_monday,
 }
 
 with test_tabs
@@ -14,6 +15,28 @@ test "the press that dismisses the opening card stretches nothing" {
   tab.pointer_up()
   expect not tab.is_visible("The Back Stairs") and leg_lengths(tab) == [4, 4, 4, 4]
   expect prompt(tab) == "Hold to stretch the front right leg"
+}
+
+fn shows_last_line(tab: BrowserTab, height: Int) -> Bool {
+  line = tab.bounding_box(css(".opening p", text: "Press Space, or anywhere, to start."))
+  line.y + line.height <= F64(height)
+}
+
+fn expect_a_fresh_night(tab: BrowserTab) {
+  wait(1s)
+  expect tab.count(css(".opening")) == 0
+  expect leg_lengths(tab) == [4, 4, 4, 4] and legs_set(tab).is_empty()
+}
+
+test "a swipe scrolls an opening card that's cut off, and a tap then starts the night" {
+  tab = visit_by_touch(568, 260, address: "/?special=9")
+  expect not shows_last_line(tab, 260)
+  tab.finger_down(css(".opening"), 150.0, 180.0)
+  tab.finger_move(css("header"), 300.0, 20.0)
+  tab.finger_up()
+  expect prompt(tab) == "Start the climb" and shows_last_line(tab, 260)
+  tab.tap(css(".opening p", text: "Press Space, or anywhere, to start."))
+  expect_a_fresh_night(tab)
 }
 
 test "a perfect Monday wins three stars, and Space goes on to Tuesday" {
