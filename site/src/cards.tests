@@ -1,7 +1,7 @@
 import test_tabs { BrowserTab, css, wait }
 import ./player {
-  leg_lengths, legs_set, make_chair, open_cafe, prompt, set_legs, start_night, totals,
-  visit_by_touch, visit_cafe, win_monday,
+  heights, leg_lengths, legs_set, make_chair, open_cafe, prompt, set_legs, start_night, totals,
+  visit_by_touch, visit_cafe, widths, win_monday,
 }
 
 with test_tabs
@@ -37,6 +37,60 @@ test "a swipe scrolls an opening card that's cut off, and a tap then starts the 
   expect prompt(tab) == "Start the climb" and shows_last_line(tab, 260)
   tab.tap(css(".opening p", text: "Press Space, or anywhere, to start."))
   expect_a_fresh_night(tab)
+}
+
+// Swipes from the bottom of the window to its top.
+fn swipe_up(tab: BrowserTab, height: Int) {
+  top = tab.bounding_box(css(".opening")).y
+  bottom = min(top + tab.bounding_box(css(".opening")).height, F64(height))
+  tab.finger_down(css(".opening"), 150.0, bottom - 10.0 - top)
+  tab.finger_move(css(".opening"), 150.0, 10.0 - top)
+  tab.finger_up()
+}
+
+test "in a window of any shape, swipes reach the end of the opening card and start nothing" {
+  set_time_limit(120s)
+  width = widths[each(0..widths.size)]
+  tab = visit_by_touch(width, 800, address: "/?special=9")
+  for height in heights {
+    tab.resize(width, height)
+    tab.reload()
+    for _ in 0..2 {
+      if not shows_last_line(tab, height) { swipe_up(tab, height) }
+      expect prompt(tab) == "Start the climb"
+    }
+
+    expect shows_last_line(tab, height)
+  }
+}
+
+type Start = click | tap | slow_tap | second_finger | bare_click
+
+test "each kind of tap on an opening card starts the night, whether or not the card fits" {
+  set_time_limit(120s)
+  (width, height) = each((568, 260), (390, 660))
+  tab = visit_by_touch(width, height, address: "/?special=9")
+  for how in Start.all {
+    tab.reload()
+    match how {
+      :click => tab.click(css(".opening h2"))
+      :tap => tab.tap(css(".opening h2"))
+      :bare_click => tab.fire_event(css(".opening h2"), "click")
+      :slow_tap => {
+        tab.finger_down(css(".opening"), 5.0, 5.0)
+        wait(2s)
+        tab.finger_up()
+      }
+      :second_finger => {
+        tab.finger_down(css("h1"), 5.0, 5.0)
+        tab.finger_down(css(".opening h2"), 5.0, 5.0, finger: 2)
+        tab.finger_up(finger: 2)
+        tab.finger_up()
+      }
+    }
+
+    expect_a_fresh_night(tab)
+  }
 }
 
 test "a perfect Monday wins three stars, and Space goes on to Tuesday" {
