@@ -56,6 +56,7 @@ In the week, each leg that's set becomes a button in the row of lengths. The key
 
 - **A press acts once at most,** whatever else is down, and in whichever order they come up.
 - **A press works only the part of the page where it began,** however long it lasts. So it does nothing to a card, a dialog or a leg's button that has come under it since. One that begins on a card works at once.
+- **The opening card scrolls** by a swipe or by its scroll bar, if it doesn't fit. Neither starts the night, and a tap or a click on the card does so as it ends. The picture and the big button start it as they're pressed.
 - **The big button and the row of legs keep their places** from a night's start to its end card, in any window from 320 by 256 up, though a button dips while it's pressed. A long verdict takes room from the picture, or scrolls if there's none to take. The game never scrolls the page during a climb.
 
 ## Playing without holding

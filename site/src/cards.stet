@@ -8,11 +8,24 @@ import ./numbering
 import ./week
 import ./words
 
+// A press on this may turn out to be a scroll, so the night starts only as a tap or a click ends.
 pub view Opening() {
+  // A slow finger or a second one may send no click. One that scrolls sends no pointerup either.
+  var finger: Int? = none
+
   night = game.climb.night
   (start, stop) = if game.is_tapping.value { ("Tap", "tap again") } else { ("Hold", "let go") }
 
-  <section class="note opening">
+  <section
+    class="note opening"
+    role="presentation"
+    on.pointerdown={
+      @finger = if event.touch and not is_on_scroll_bar(event) { event.id } else { none }
+    }
+    on.pointerup={if @finger == event.id { game.begin() }}
+    on.click={game.begin()}
+    on.contextmenu={event.prevent_default()}
+  >
     if game.is_special_unknown {
       <p class="notice" role="alert">"There's no such special."</p>
     }
@@ -27,6 +40,11 @@ pub view Opening() {
     </p>
     <p class="how">"Press Space, or anywhere, to start."</p>
   </section>
+}
+
+fn is_on_scroll_bar(event: PointerEvent) -> Bool {
+  card = browser.event_of(event.handle)?.target_element else return false
+  event.target_is_self and event.x > F64(card.client_left + card.client_width)
 }
 
 pub view Ending() {

@@ -39,12 +39,12 @@ test "a swipe scrolls an opening card that's cut off, and a tap then starts the 
   expect_a_fresh_night(tab)
 }
 
-// Swipes from the bottom of the window to its top.
+// Swipes from the lowest part of the card that shows to the top of the window.
 fn swipe_up(tab: BrowserTab, height: Int) {
-  top = tab.bounding_box(css(".opening")).y
-  bottom = min(top + tab.bounding_box(css(".opening")).height, F64(height))
-  tab.finger_down(css(".opening"), 150.0, bottom - 10.0 - top)
-  tab.finger_move(css(".opening"), 150.0, 10.0 - top)
+  [page, card] = tab.bounding_boxes(css("main, .opening")) else never
+  x = card.x + 150.0
+  tab.finger_down(css("main"), x, min(card.y + card.height, F64(height)) - 10.0 - page.y)
+  tab.finger_move(css("main"), x, 10.0 - page.y)
   tab.finger_up()
 }
 

@@ -79,7 +79,7 @@ pub fn start_again() {
   begin()
 }
 
-fn begin() { @is_opening = false }
+pub fn begin() { @is_opening = false }
 
 pub fn set_tapping(is_on: Bool) { @is_tapping.set(is_on) }
 

@@ -6,7 +6,7 @@
 import browser
 
 // Each of these comes and goes with all of its buttons.
-const parts = "header, dialog, .ending, .hold-area"
+const parts = "header, dialog, .note, .hold-area"
 
 // A press's own click comes within this time of its end, if it comes at all.
 const click_delay = 300ms
