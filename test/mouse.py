@@ -81,11 +81,38 @@ class Tab:
         self.x, self.y = x, y
         self.mouse("mouseMoved", "left" if self.buttons & BUTTON_BITS["left"] else "none")
 
+    def hover(self, selector):
+        box = self.box(selector)
+        self.point_at(box["left"] + box["width"] / 2, box["top"] + box["height"] / 2)
+
     def toggle(self, button):
         """Presses a button of the mouse if it's up, and lets go of it if it's down."""
         self.buttons ^= BUTTON_BITS[button]
         is_down = self.buttons & BUTTON_BITS[button]
         self.mouse("mousePressed" if is_down else "mouseReleased", button, clickCount=1)
+
+    def chord(self, buttons, pause=0):
+        """Toggles four buttons in turn, and keeps the first two down for `pause` seconds."""
+        for index, button in enumerate(buttons):
+            time.sleep(pause if index == 2 else 0)
+            self.toggle(button)
+
+    def space(self, kind):
+        self.send("Input.dispatchKeyEvent", type=kind, key=" ", code="Space",
+                  windowsVirtualKeyCode=32)
+
+    def click_without_pressing(self, selector):
+        self.ask(f"document.querySelector({selector!r}).click()")
+
+    def start_again(self):
+        self.click_without_pressing("[aria-label='Start this night again']")
+
+    def hold_first_leg(self, length):
+        """Returns the length that it's set at, which a busy machine may make longer."""
+        self.space("keyDown")
+        self.wait_until(f"document.querySelector('.legs li:last-child b').textContent >= {length}")
+        self.space("keyUp")
+        return self.texts(".legs b")[3]
 
 
 def expect(actual, expected, case):
@@ -112,7 +139,39 @@ def the_opening_card_scrolls_by_its_bar(tab):
     expect(tab.prompt(), "Hold to stretch the back right leg", "after a click on the words")
 
 
-CHECKS = [the_opening_card_scrolls_by_its_bar]
+def two_buttons_repeat_one_leg(tab):
+    tab.visit(640, 480)
+    for buttons, pause in [
+        (["left", "right", "left", "right"], 0),
+        (["left", "middle", "left", "middle"], 0),
+        (["left", "right", "right", "left"], 0),
+        (["left", "right", "left", "right"], 1),
+    ]:
+        tab.start_again()
+        length = tab.hold_first_leg(8)
+        tab.hover(".legs button")
+        tab.chord(buttons, pause)
+        expect(tab.texts(".legs b"), ["4", "4", length, length], buttons)
+        expect(len(tab.texts(".legs .set")), 2, buttons)
+
+
+def two_buttons_only_start_a_tapped_leg(tab):
+    tab.visit(640, 480, is_tapping=True)
+    for part in ["#hold", "canvas"]:
+        tab.start_again()
+        tab.hover(part)
+        tab.chord(["left", "right", "left", "right"], pause=1)
+        expect(tab.prompt(), "Tap to set it", part)
+        time.sleep(1)
+        tab.click_without_pressing(part)
+        expect(tab.prompt(), "Tap to stretch the back right leg", part)
+
+
+CHECKS = [
+    the_opening_card_scrolls_by_its_bar,
+    two_buttons_repeat_one_leg,
+    two_buttons_only_start_a_tapped_leg,
+]
 
 
 def main():
