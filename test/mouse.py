@@ -2,6 +2,7 @@
 """Tries on the built page what a page test's mouse can't do, in real time."""
 import functools
 import http.server
+import itertools
 import json
 import os
 import shutil
@@ -167,10 +168,39 @@ def two_buttons_only_start_a_tapped_leg(tab):
         expect(tab.prompt(), "Tap to stretch the back right leg", part)
 
 
+def any_two_buttons_act_once_at_most(tab):
+    def count_repeats():
+        return len(tab.texts(".legs .set")) - 1
+
+    def count_taps():
+        return 2 * len(tab.texts(".legs .set")) + (tab.prompt() == "Tap to set it")
+
+    controls = [
+        (".legs button", False, count_repeats),
+        ("#hold", True, count_taps),
+        ("canvas", True, count_taps),
+    ]
+    for selector, is_tapping, count_acts in controls:
+        tab.visit(640, 480, is_tapping=is_tapping)
+        for other in ["right", "middle"]:
+            orders = [["left", other], [other, "left"]]
+            for downs, ups in itertools.product(orders, orders):
+                tab.start_again()
+                if not is_tapping:
+                    tab.hold_first_leg(5)
+                tab.hover(selector)
+                tab.chord(downs + ups, pause=0.4)
+
+                # If the other button is first, the browser reports no press of the left.
+                acts = count_acts()
+                assert acts == 1 or (acts == 0 and downs[0] == other), (selector, downs + ups, acts)
+
+
 CHECKS = [
     the_opening_card_scrolls_by_its_bar,
     two_buttons_repeat_one_leg,
     two_buttons_only_start_a_tapped_leg,
+    any_two_buttons_act_once_at_most,
 ]
 
 
