@@ -20,7 +20,9 @@ view Page() {
   >
     <Header/>
     <div class="stage">
-      if game.is_opening { <div class="over"><Opening key={game.climb.night.day}/></div> }
+      if game.is_opening {
+        <div class="over"><Opening key={game.climb.night.day}/></div>
+      }
       if game.is_over { <div class="over"><Ending/></div> }
       <HoldArea class="hold-area picture"><Stage/></HoldArea>
     </div>

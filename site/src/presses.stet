@@ -25,6 +25,7 @@ var space: KeyboardEvent? = none
 pub fn watch(page: HTMLElement) {
   page.on_pointerdown(event => begin(page, event), capture: true)
   page.on_pointerup(event => end(event), capture: true)
+  page.on_pointermove(event => if is_main_button_lifted(event) { end(event) }, capture: true)
   page.on_pointercancel(event => _ = @down.swap_remove(event.pointer_id), capture: true)
   page.on_mousedown(event => drop_stray_focus(page, event), capture: true)
   page.on_click(event => drop_stray_click(page, event), capture: true)
@@ -38,6 +39,11 @@ fn part_of(page: HTMLElement, event: Event) -> Element? {
 
 fn begin(page: HTMLElement, event: browser.PointerEvent) {
   if event.button == 0 { @down[event.pointer_id] = part_of(page, event) }
+}
+
+// While another of the mouse's buttons is down, the browser reports this as a move.
+fn is_main_button_lifted(move: browser.PointerEvent) -> Bool {
+  move.button == 0 and (move.buttons & 1) == 0
 }
 
 fn end(event: browser.PointerEvent) {
