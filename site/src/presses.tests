@@ -1,5 +1,5 @@
 // Presses that overlap each other, or that last while the page changes under them.
-import test_tabs { BrowserTab, becomes_true, css, wait }
+import test_tabs { BoundingBox, BrowserTab, becomes_true, css, wait }
 import ./player {
   choose_night, leg_lengths, legs_set, prompt, set_legs, tick, totals, visit_by_touch,
 }
@@ -162,6 +162,30 @@ test "a leg that's tapped by the mouse and Space together leaves the next one wa
   wait(9s)
   expect legs_set(tab) == ["front right 8"] and leg_lengths(tab) == [4, 4, 4, 8]
   expect prompt(tab) == "Tap to stretch the back right leg"
+}
+
+test "the tap that sets the winning leg doesn't dismiss the warning that it couldn't be saved" {
+  set_time_limit(120s)
+  tab = open_tapping()
+  tab.set_storage_full(true)
+  for chair in [[8, 8, 10, 10], [8, 13, 9, 8]] {
+    set_legs(tab, chair, is_tapping: true)
+    wait(3s)
+  }
+
+  set_legs(tab, [8, 11, 8], is_tapping: true)
+  tab.press("space")
+  wait(1800ms)
+  (x, y) = (290.0, 45.0)
+  button = tab.bounding_box(css("#hold"))
+  tab.finger_down(css("#hold"), x, y)
+  wait(100ms)
+  finger = BoundingBox { x: button.x + x, y: button.y + y, width: 1.0, height: 1.0 }
+  expect tab.bounding_box("Dismiss").overlaps(finger)
+  tab.finger_up()
+  expect tab.is_visible("Your changes couldn't be saved on this device.")
+  tab.tap("Dismiss")
+  expect not tab.is_visible("Your changes couldn't be saved on this device.")
 }
 
 type Input = key(Literal) | mouse(Literal) | finger(Literal)
