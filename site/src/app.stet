@@ -1,5 +1,4 @@
 // Chairs After Closing, a game about stretching a chair's legs to meet an uneven floor.
-import browser
 import ./cards { Ending, Opening }
 import ./controls { Controls, HoldArea, focus_big_button, press_key, press_number }
 import ./copier { BrowserCopier, Copier }
@@ -14,7 +13,7 @@ with Copier = BrowserCopier {}
 view Page() {
   <main
     class="cafe dark"
-    on.mount={presses.watch(element)}
+    on.mount={presses.watch()}
     on.keydown={if event.key == " " { press_space(event) } else { press_number(event) }}
     on.keyup={game.release(:key(event.key))}
   >
@@ -34,6 +33,8 @@ view Page() {
 // buttons.
 fn press_space(event: KeyEvent) {
   if game.is_over { return }
+
+  // The page may scroll to the button as a night starts, but not after that.
   if game.is_opening { Window.focus("hold") } else { focus_big_button() }
   press_key(event)
 }

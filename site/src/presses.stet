@@ -6,7 +6,7 @@
 import browser
 
 // Each of these comes and goes with all of its buttons.
-const parts = "header, dialog, .note, .hold-area"
+const parts = "header, dialog, .note, .hold-area, #notices"
 
 // A press's own click comes within this time of its end, if it comes at all.
 const click_delay = 300ms
@@ -22,23 +22,22 @@ var lifts = List<Lift>()
 // The latest press of Space.
 var space: KeyboardEvent? = none
 
-pub fn watch(page: HTMLElement) {
-  page.on_pointerdown(event => begin(page, event), capture: true)
-  page.on_pointerup(event => end(event), capture: true)
-  page.on_pointermove(event => if is_main_button_lifted(event) { end(event) }, capture: true)
-  page.on_pointercancel(event => _ = @down.swap_remove(event.pointer_id), capture: true)
-  page.on_mousedown(event => drop_stray_focus(page, event), capture: true)
-  page.on_click(event => drop_stray_click(page, event), capture: true)
-  page.on_keydown(event => if event.key == " " { begin_space(event) }, capture: true)
-  page.on_keyup(event => if event.key == " " { end_space(event) }, capture: true)
+// These are on the document, since Stet draws its notices outside the page's views.
+pub fn watch() {
+  document.on_pointerdown(event => begin(event), capture: true)
+  document.on_pointerup(event => end(event), capture: true)
+  document.on_pointermove(event => if is_main_button_lifted(event) { end(event) }, capture: true)
+  document.on_pointercancel(event => _ = @down.swap_remove(event.pointer_id), capture: true)
+  document.on_mousedown(event => drop_stray_focus(event), capture: true)
+  document.on_click(event => drop_stray_click(event), capture: true)
+  document.on_keydown(event => if event.key == " " { begin_space(event) }, capture: true)
+  document.on_keyup(event => if event.key == " " { end_space(event) }, capture: true)
 }
 
-fn part_of(page: HTMLElement, event: Event) -> Element? {
-  page.query_selector_all(parts).first_where(part => part.contains(event.target_element))
-}
+fn part_of(event: Event) -> Element? { (try event.target_element).closest(parts) }
 
-fn begin(page: HTMLElement, event: browser.PointerEvent) {
-  if event.button == 0 { @down[event.pointer_id] = part_of(page, event) }
+fn begin(event: browser.PointerEvent) {
+  if event.button == 0 { @down[event.pointer_id] = part_of(event) }
 }
 
 // While another of the mouse's buttons is down, the browser reports this as a move.
@@ -58,20 +57,20 @@ fn Lift.leads_to(self, later: Event) -> Bool {
 }
 
 // A finger moves the focus once it's lifted, by a mousedown that comes just before its click.
-fn drop_stray_focus(page: HTMLElement, event: MouseEvent) {
+fn drop_stray_focus(event: MouseEvent) {
   lift = @lifts.last() else return
-  if @down.is_empty() and lift.leads_to(event) and part_of(page, event) != lift.part {
+  if @down.is_empty() and lift.leads_to(event) and part_of(event) != lift.part {
     event.prevent_default()
   }
 }
 
-fn drop_stray_click(page: HTMLElement, click: MouseEvent) {
+fn drop_stray_click(click: MouseEvent) {
   lift = @lifts.pop() else return
   if not lift.leads_to(click) { return }
 
   // A hold area has already acted, as the press began. Elsewhere, a click that counts no presses
   // is a key's.
-  is_stray = if part_of(page, click) == lift.part {
+  is_stray = if part_of(click) == lift.part {
     lift.part?.matches(".hold-area") else false
   } else {
     click.detail > 0
