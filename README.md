@@ -9,6 +9,7 @@ It's written in Stet, whose pages are experimental. It has only been tried in Ch
     stet run --watch    # serves it at http://127.0.0.1:8080, and needs Node 22.15 or later
     stet prove          # proves the claims
     stet test           # runs the tests, and those of the page need Chromium
+    stet test --scripts # also tries the built page with test/mouse.py, which needs Python 3
     stet release        # writes the site to site/dist
 
 ## How the brief was filled in
@@ -55,8 +56,8 @@ In the week, each leg that's set becomes a button in the row of lengths. The key
 ## Presses
 
 - **A press acts once at most,** whatever else is down, and in whichever order they come up.
-- **A press works only the part of the page where it began,** however long it lasts. So it does nothing to a card, a dialog or a leg's button that has come under it since. One that begins on a card works at once.
-- **The opening card scrolls** by a swipe or by its scroll bar, if it doesn't fit. Neither starts the night, and a tap or a click on the card does so as it ends. The picture and the big button start it as they're pressed.
+- **A press works only the part of the page where it began,** however long it lasts. So it does nothing to a card, a dialog, a warning or a leg's button that has come under it since. One that begins on a card works at once.
+- **The opening card scrolls** by a swipe or by its scroll bar, if it doesn't fit. Neither starts the night, even on a card that fits, and a tap or a click on the card does so as it ends. The picture and the big button start it as they're pressed.
 - **The big button and the row of legs keep their places** from a night's start to its end card, in any window from 320 by 256 up, though a button dips while it's pressed. A long verdict takes room from the picture, or scrolls if there's none to take. The game never scrolls the page during a climb.
 
 ## Playing without holding
@@ -80,6 +81,13 @@ The verdict is decided first, and the picture only acts it out, so nothing here 
 - **Beside the shelf** there's no room to lean, so the seat is held back. If the chair tips that way, its feet skid out from under it until it's 45 degrees from upright, and it stops against the board. One that comes down on top of the board rests there, unless it has hardly begun to fall. A chair that would fold flat into the board folds up against its end.
 - **A later chair's foot and shadow are painted over earlier chairs,** since the player judges by them. So a back leg can show through a seat that's wedged steeply backward.
 - **A seat shows the side that faces the player,** which is cream on top and the chair's own paint underneath, and hides whatever part of its own chair, cup and tea is behind it.
+
+## Limits
+
+- Two shadows can overlap on a seat that's wedged steeply, which makes one hard to judge.
+- A screen reader is told the air under each foot, but not when the first leg fits its ring.
+- Some keyboards, such as French and Czech ones, need Shift for the keys 1 to 4.
+- A browser that's killed may lose the stars that were just won, and a damaged save may lose them all.
 
 ## What's proved
 
@@ -118,10 +126,11 @@ Everything round the rules is only tested: making the rooms, turning presses int
 - That a rocking chair is seen to swing, and stops partway if its other pose wouldn't hold it. That's tried on near misses in every place.
 - That those rules of drawing hold in the specials, which is tried on generated numbers, with near misses and with legs that are far off.
 - That keys, the mouse and fingers drive the rules as described, even when a touch is canceled, a dialog opens, the tab is hidden or the window loses the focus.
+- That a press acts once at most. That's tried on pairs of keys, fingers and the mouse when tapping, and on two of the mouse's buttons, in each order. That it does nothing to what has come under it is tried with a finger and the mouse, as cards and dialogs come and go and as a leg is set. Touches were emulated, and no real phone has been tried.
 - That each kind of tap starts or sets a leg once, that the page then says nothing of holding, and that tapping and holding give the same legs and scores. That last is tried on times each side of a step, and on a whole night. No real screen reader or voice control has been tried.
 - That each kind of press on a set leg, and each of the keys 1 to 4, repeats the right leg once and ends a hold, and does nothing during a landing, behind a card or a dialog, or in a special. Generated climbs go just the same whether their legs are repeated or stretched.
 - That stars and bests are saved under the right day or number and outlast a reload, even when the player leaves during the last landing, or several tabs finish together. A browser has no lock on its storage, so two saves within a few milliseconds could still lose one, and a browser that's killed can lose its last minute of saves.
-- That the picture has room and the verdict, the advice and the totals cover nothing, in windows from 320 by 256 pixels up.
+- That the picture has room, the controls keep their places, the opening card can be swiped to its end, and the verdict, the advice and the totals can be read and cover nothing. That's tried in 63 windows from 320 by 256 pixels up, on each side of every size at which the layout changes.
 - What the page shows. Tests read back the words, the totals and the plan of the feet, and read the shadows, each night's rings and motes, the sugar or its absence, a leg's bands, the next foot's arrow, a crate's slats, the tea and the teapot's level from the canvas's pixels. They also read which side of a falling seat is seen, for each kind of chair, and what the seat and the shelf hide.
 
 The scenery was checked by eye. The code for the sounds runs in the tests, but no test checks which notes it plays, and nobody has listened to them.
@@ -139,7 +148,7 @@ It's all in site/src.
 | The rules | corners, chair, balance, night, climb and progress. The seven nights are in week, and the specials in special and numbering |
 | From steps to the screen | space, surface, solid, figure, motion and camera |
 | The painting | paint/, starting from scene |
-| The state | game, sound, and copier for the clipboard |
+| The state | game, sound, copier for the clipboard, and presses, which drops the clicks that the player didn't ask for |
 | The views | app, stage, controls, report, cards and header, with their sentences in words |
 
 The page uses Stet's look, icons, dialogs and tooltips, and widgets/shortcuts for the keys 1 to 4. Space isn't a shortcut, since it's usually held and let go. It leaves extra/gestures, since the picture is never panned or zoomed by hand. It leaves widgets/toasts, since "Copied" and "There's no such special." belong on the card that they're about, and should stay as long as it does.

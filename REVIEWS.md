@@ -1,5 +1,7 @@
 # Reviews
 
+The five bugs below have since been fixed. The owner's answers to the questions changed nothing in the game, and README.md has them under "Limits" and "Same again".
+
 ## 9 January 2027, at 205f3d8
 
 Two small bugs, both in how presses are counted, and both need two inputs to overlap. None was found in the verdicts, the scores, the drawing or the saving.
