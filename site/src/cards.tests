@@ -103,6 +103,18 @@ test "a perfect Monday wins three stars, and Space goes on to Tuesday" {
   expect tab.is_visible("Delivery Day") and totals(tab) == ["1 of 4", "0 of 4", "0", "3"]
 }
 
+test "a win that missed some sugar tells a screen reader so, and offers the next night first" {
+  set_time_limit(120s)
+  tab = open_cafe()
+  for lengths in [[9, 9, 11, 11], [7, 13, 9, 7], [8, 11, 8, 8]] { make_chair(tab, lengths) }
+  expect tab.texts(css(".ending h2")) == ["Tea is served"]
+  expect tab.texts(css(".awards .sr-only")) == [", missed"]
+  expect tab.texts(css(".awards li:has(.sr-only)"))[0].starts_with("Every lump of sugar")
+  expect tab.texts(css(".ending button")) == ["On to Tuesday", "Climb again"]
+  expect tab.is_focused("On to Tuesday")
+  expect tab.name_of(css("canvas")) == "The chairs, stacked up the café's stairs"
+}
+
 test "a last chair that's below the shelf takes a spare on top of it, which can still win" {
   set_time_limit(120s)
   tab = open_cafe()
@@ -127,6 +139,21 @@ test "four falls end the night, and it can be climbed again" {
   tab.click("Climb again")
   expect totals(tab) == ["1 of 3", "0 of 3", "0", "3"]
   expect prompt(tab) == "Hold to stretch the front right leg"
+}
+
+test "a night that's out of chairs has no awards, and Space starts it again at its first leg" {
+  set_time_limit(120s)
+  tab = open_cafe()
+  make_chair(tab, [5, 5, 14, 14])
+  for _ in 0..3 { make_chair(tab, [5, 15, 15, 10]) }
+  expect tab.texts(css(".ending h2, .ending > p")) == [
+    "No chairs left",
+    "The cat will have to go without. The last chair has to stand level, as high as the shelf.",
+  ]
+  expect tab.count(css(".awards")) == 0 and tab.texts(css(".ending button")) == ["Climb again"]
+  tab.press("space")
+  expect_a_fresh_night(tab)
+  expect tab.count(css(".ending")) == 0 and tab.texts(css("header .end")) == ["Monday"]
 }
 
 test "a Space that's held through the last landing doesn't skip the ending" {

@@ -70,6 +70,15 @@ test "any other value opens the page as usual, and says that there's no such spe
   expect not tab.is_visible("There's no such special.") and tab.address() == "/"
 }
 
+test "an address that names no special is kept until the night is started again" {
+  tab = visit_cafe(address: "/?special=09")
+  expect header(tab) == "Monday" and tab.has_text(css(".opening"), "There's no such special.")
+  expect tab.address() == "/?special=09"
+  tab.click("Start this night again")
+  expect tab.count(css(".opening")) == 0 and tab.address() == "/"
+  expect prompt(tab) == "Hold to stretch the front right leg"
+}
+
 test "a returning player with such an address gets their next night" {
   tab = visit_cafe(address: "/?special=tea")
   tab.store(:local, "progress", `{"best":{"Monday":1}}`)

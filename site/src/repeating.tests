@@ -1,6 +1,8 @@
 // Plays with "Same again", which gives a leg the length of one that's already set.
 import test_tabs { BrowserTab, css, open_blank_tab, wait }
-import ./player { leg_lengths, legs_set, open_cafe, prompt, set_legs, totals, visit_cafe }
+import ./player {
+  leg_lengths, legs_set, make_chair, open_cafe, prompt, set_legs, totals, visit_cafe,
+}
 
 with test_tabs
 
@@ -100,6 +102,21 @@ test "a leg that's been stretched past the length doesn't shrink, and is set as 
   tab.press("4")
   wait(2s)
   expect legs_set(tab) == ["back right 9", "front right 8"] and leg_lengths(tab) == [4, 4, 9, 8]
+}
+
+test "repeating a length that's past the next legs' limits sets each at its own limit" {
+  set_time_limit(120s)
+  tab = open_cafe()
+  make_chair(tab, [8, 8, 10, 10])
+  set_legs(tab, [8, 21])
+  for _ in 0..2 { tab.press("4") }
+  expect legs_set(tab) == ["back left 16", "front left 8", "back right 17", "front right 21"]
+  wait(3s)
+  expect tab.is_visible("It tips!") and totals(tab)[3] == "2"
+  expect tab.has_text(
+    css(".report"),
+    "Legs: front right 8 long, back right 8 long, back left 8 long.",
+  )
 }
 
 test "repeating a leg clears the word about a hold that was too short" {

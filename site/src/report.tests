@@ -1,5 +1,5 @@
 import test_tabs { BrowserTab, css, wait }
-import ./player { make_chair, open_cafe, set_legs, totals }
+import ./player { make_chair, open_cafe, set_legs, start_night, tick, totals, visit_cafe }
 
 with test_tabs
 
@@ -70,6 +70,18 @@ test "a short back leg leaves a chair standing crooked on three feet" {
   expect weight_mark(tab) == ("-35", "-67")
 }
 
+test "a coat holds a short front leg in the air, so its chair stands level on three feet" {
+  tab = visit_cafe()
+  start_night(tab, "Thursday")
+  make_chair(tab, [7, 8, 11, 9], step_ms: 340)
+  expect said(tab) == [
+    "It stands level!",
+    "Its weight is over 3 feet. Legs: front right 1 short.",
+    "Cup 100% full, sugar caught.",
+  ]
+  expect tab.count(css(".planted")) == 3 and totals(tab) == ["2 of 5", "1 of 5", "0", "3"]
+}
+
 test "long left legs tip a chair to the right, which costs a spare" {
   tab = open_cafe()
   make_chair(tab, [8, 8, 13, 13])
@@ -124,6 +136,17 @@ test "the advice follows the leg that's being made" {
   expect advice(tab)[0].starts_with("The first leg decides how high the seat lands.")
   set_legs(tab, [8])
   expect advice(tab)[0].starts_with("The ring is the size of the first leg's shadow.")
+}
+
+test "with only shadows to go by, the advice names the first foot, and follows the checkbox" {
+  tab = visit_cafe()
+  start_night(tab, "Friday")
+  set_legs(tab, [7], step_ms: 400)
+  expect advice(tab)
+    == ["Let go when this foot's shadow is the same size as the front right one's."]
+  tick(tab)
+  expect advice(tab)
+    == ["Set the leg when this foot's shadow is the same size as the front right one's."]
 }
 
 test "a verdict is joined by the next chair's advice, once that chair has come" {

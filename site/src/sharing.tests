@@ -4,6 +4,7 @@ import ./climb { Climb }
 import ./copier { Copier }
 import ./fitter { fit, land }
 import ./play { Play }
+import ./player { make_chair }
 import ./special
 import ./words
 
@@ -64,6 +65,22 @@ test "a lost special can be copied too, and leads on to another" {
   tab.click("Another special")
   number = tab.address().strip_prefix("/?special=") else panic("no special is open")
   expect number != "9" and tab.texts(css(".opening hgroup p")) == ["Special {number}"]
+}
+
+test "an empty pot's card offers to climb again, and the next card hasn't been copied" {
+  set_time_limit(120s)
+  tab = Play.special(9).tab
+  for _ in 0..2 {
+    for lengths in [[9, 19, 22, 14], [8, 19, 22, 14]] { make_chair(tab, lengths, step_ms: 400) }
+    expect tab.texts(css(".ending h2, .ending > p:not(.best)")) == [
+      "The pot is empty",
+      "The cat will have to go without. There wasn't enough tea left to fill the cup.",
+    ]
+    expect tab.is_focused("Climb again") and not tab.is_visible("Copied")
+    tab.click("Copy result")
+    expect tab.is_visible("Copied")
+    tab.click("Climb again")
+  }
 }
 
 type RefusingClipboard {}
