@@ -28,8 +28,8 @@ h1 { margin: 0; font-size: 1.35rem; font-style: italic; color: var(--gold); whit
 .stage { position: relative; overflow: hidden }
 canvas { position: absolute; inset: 0; width: 100%; height: 100% }
 
-.hold-area { touch-action: none }
-.hold-area, .opening { user-select: none; -webkit-user-select: none; -webkit-touch-callout: none }
+.hold-area, .legs button { touch-action: none }
+.hold-area, .legs button, .opening { user-select: none; -webkit-user-select: none; -webkit-touch-callout: none }
 .picture { position: absolute; inset: 0; cursor: pointer }
 
 /* The report has room for most verdicts and the advice, so the picture seldom moves as they go.

@@ -23,7 +23,7 @@ view Page() {
         <div class="over"><Opening key={game.climb.night.day}/></div>
       }
       if game.is_over { <div class="over"><Ending/></div> }
-      <HoldArea class="hold-area picture"><Stage/></HoldArea>
+      <HoldArea class="picture"><Stage/></HoldArea>
     </div>
     <footer><Report/><Controls/><Tally/></footer>
   </main>

@@ -5,6 +5,7 @@ import ./copier { Copier }
 import ./game
 import ./night { SpecialNumber, last_special }
 import ./numbering
+import ./presses { ActsOn }
 import ./week
 import ./words
 
@@ -19,6 +20,7 @@ pub view Opening() {
   <section
     class="note opening"
     role="presentation"
+    data-acts-on={ActsOn.click}
     on.pointerdown={
       @finger = if event.touch and not is_on_scroll_bar(event) { event.id } else { none }
     }
@@ -52,7 +54,7 @@ pub view Ending() {
   is_served = climb.outcome == :served
   has_next = is_served and climb.night.special is none
 
-  <section class="note ending" aria-label="The end of the night">
+  <section class="note ending" aria-label="The end of the night" data-acts-on={ActsOn.click}>
     <hgroup>
       <p>{words.occasion(climb.night)}</p>
       <h2>

@@ -3,11 +3,14 @@ import browser
 import widgets/shortcuts { Command }
 import ./corners { Corner }
 import ./game
+import ./presses { ActsOn }
 
 // A surface that stretches a leg for as long as it's pressed, or from one tap to the next.
 pub view HoldArea(children: view(), ...div) {
   <div
+    class="hold-area"
     role="presentation"
+    data-acts-on={ActsOn.press}
     on.pointerdown={if event.button == 0 { game.press(:pointer(event.id)) }}
     // With this handler, the pointer is followed even if it slides off.
     on.pointermove={}
@@ -35,7 +38,7 @@ pub fn focus_big_button() {
 
 pub view Controls() {
   <section class="controls" aria-label="Controls">
-    <HoldArea class="hold-area">
+    <HoldArea>
       <button
         id="hold"
         class="primary"
@@ -117,7 +120,7 @@ view SameAs(source: Corner) {
   }
 
   <button
-    class="hold-area"
+    data-acts-on={ActsOn.press}
     aria-label="Same as {source.label}, {game.climb.chair.legs.at(source)}"
     aria-keyshortcuts={key_of(source)}
     aria-disabled={not game.climb.can_repeat(source)}

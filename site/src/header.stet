@@ -4,6 +4,7 @@ import widgets/dialog { Dialog }
 import widgets/tooltips { Tooltips }
 import ./game
 import ./night { Night }
+import ./presses { ActsOn }
 import ./sound
 import ./special
 import ./week
@@ -22,7 +23,7 @@ fn open(which: Panel) {
 pub view Header() {
   is_muted = sound.is_muted.value
 
-  <header>
+  <header data-acts-on={ActsOn.click}>
     <h1>"Chairs After Closing"</h1>
     <button
       class="ghost end"

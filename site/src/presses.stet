@@ -5,8 +5,12 @@
 // the views can act on every click that reaches them.
 import browser
 
-// Each of these comes and goes with all of its buttons.
-const parts = "header, dialog, .note, .hold-area, #notices"
+// A part of the page comes and goes with all of its buttons. A view marks one by `data-acts-on`,
+// which says whether it acts as soon as a press begins, or waits for the click.
+pub type ActsOn = press | click
+
+// Stet draws the dialogs and the notices, and both wait for the click.
+const parts = "[data-acts-on], dialog, #notices"
 
 // A press's own click comes within this time of its end, if it comes at all.
 const click_delay = 300ms
@@ -35,6 +39,10 @@ pub fn watch() {
 }
 
 fn part_of(event: Event) -> Element? { (try event.target_element).closest(parts) }
+
+fn acts_on_press(part: Element?) -> Bool {
+  part?.get_attribute("data-acts-on") == ActsOn.press.name
+}
 
 fn begin(event: browser.PointerEvent) {
   if event.button == 0 { @down[event.pointer_id] = part_of(event) }
@@ -68,14 +76,9 @@ fn drop_stray_click(click: MouseEvent) {
   lift = @lifts.pop() else return
   if not lift.leads_to(click) { return }
 
-  // A hold area has already acted, as the press began. Elsewhere, a click that counts no presses
-  // is a key's.
-  is_stray = if part_of(click) == lift.part {
-    lift.part?.matches(".hold-area") else false
-  } else {
-    click.detail > 0
-  }
-
+  // The part where the press began may have acted already. On any other, a click that counts no
+  // presses is a key's.
+  is_stray = if part_of(click) == lift.part { acts_on_press(lift.part) } else { click.detail > 0 }
   if is_stray {
     click.prevent_default()
     click.stop_propagation()
