@@ -1,8 +1,8 @@
 // The big button that stretches a leg, and the row of legs whose lengths can be repeated.
 import browser
-import widgets/shortcuts { Command }
-import ./corners { Corner }
+import ./corners { Corner, left_to_right }
 import ./game
+import ./keys
 import ./presses { ActsOn }
 
 // A surface that stretches a leg for as long as it's pressed, or from one tap to the next.
@@ -24,18 +24,6 @@ pub view HoldArea(children: view(), ...div) {
   </div>
 }
 
-pub fn press_key(event: KeyEvent) {
-  event.prevent_default()
-  if not event.repeat { game.press(:key(event.key)) }
-}
-
-var big_button: HTMLElement? = none
-
-// This never scrolls the page, which would move the controls.
-pub fn focus_big_button() {
-  if @big_button is some(button) { button.focus(prevent_scroll: true) }
-}
-
 pub view Controls() {
   <section class="controls" aria-label="Controls">
     <HoldArea>
@@ -44,8 +32,8 @@ pub view Controls() {
         class="primary"
         class.held={game.holder is not none}
         aria-disabled={not game.can_hold}
-        on.mount={@big_button = element}
-        on.keydown.enter={press_key(event)}
+        on.mount={keys.set_big_button(element)}
+        on.keydown.enter={keys.hold(event)}
       >
         {instruction()}
       </button>
@@ -71,29 +59,9 @@ fn instruction() -> Text {
   "Hold to stretch the {corner.label} leg"
 }
 
-// The legs are listed from left to right, as they are in the picture.
-const across: List<Corner> = [:back_left, :front_left, :back_right, :front_right]
-
-// The keys 1 to 4 go along the row.
-fn key_of(corner: Corner) -> Text {
-  "{(across.find(corner) else panic("the row has every corner")) + 1}"
-}
-
-live repeat_keys = across
-  .filter(corner => game.climb.can_repeat(corner))
-  .map(corner => Command { id: corner, label: corner.label, keys: key_of(corner) })
-
-var listener = shortcuts.Listener()
-
-pub fn press_number(event: KeyEvent) {
-  if not event.repeat and @listener.press(event, @repeat_keys) is some(source) {
-    game.repeat(source)
-  }
-}
-
 view Legs() {
   <ul class="legs" aria-label="Leg lengths">
-    for corner in across {
+    for corner in left_to_right {
       chair = game.climb.chair
       <li class.set={chair.is_set(corner)} aria-current={chair.current() == corner}>
         if chair.is_set(corner) and game.climb.night.special is none {
@@ -113,21 +81,15 @@ view Length(corner: Corner) {
 
 // It acts as soon as it's pressed, since a second finger sends no click.
 view SameAs(source: Corner) {
-  // Enter is taken here, so that it's never mistaken for the click of a press that has just ended.
-  fn press_enter(event: KeyEvent) {
-    event.prevent_default()
-    if not (event.repeat or event.ctrl or event.alt or event.meta) { game.repeat(source) }
-  }
-
   <button
     data-acts-on={ActsOn.press}
     aria-label="Same as {source.label}, {game.climb.chair.legs.at(source)}"
-    aria-keyshortcuts={key_of(source)}
+    aria-keyshortcuts={keys.number_of(source)}
     aria-disabled={not game.climb.can_repeat(source)}
     on.pointerdown={if event.button == 0 { game.repeat(source) }}
     on.click={game.repeat(source)}
     on.contextmenu={event.prevent_default()}
-    on.keydown={if event.key == "Enter" { press_enter(event) }}
+    on.keydown={keys.press_on_leg(event, source)}
   >
     <Length corner={source}/>
   </button>

@@ -17,6 +17,9 @@ pub table Corner.next(self) -> Corner {
 
 pub fn Corner.opposite(self) -> Corner { @next().next() }
 
+// The order that the legs are seen in, across the picture.
+pub const left_to_right: List<Corner> = [:back_left, :front_left, :back_right, :front_right]
+
 // A height or a length at each corner.
 pub data Steps { front_left: Int, front_right: Int, back_right: Int, back_left: Int }
 

@@ -68,6 +68,15 @@ test "in a window of any shape, no leg, verdict, advice or total moves the contr
   expect places_in_each_window(tab, width) == at_first
 }
 
+test "in a window that scrolls, Space starts the night with the big button in sight" {
+  tab = visit_cafe()
+  tab.resize(320, 256)
+  expect tab.bounding_box(css("#hold")).y > 256.0
+  tab.press("space")
+  button = tab.bounding_box(css("#hold"))
+  expect button.y >= 0.0 and button.y + button.height <= 256.0 and tab.is_focused(css("#hold"))
+}
+
 test "in a window that scrolls, the game leaves it where the player has put it" {
   set_time_limit(120s)
   scroll = each(0.0, 100.0, 170.0, 300.0)
