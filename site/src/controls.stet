@@ -14,8 +14,8 @@ pub view HoldArea(children: view(), ...div) {
     on.pointerdown={if event.button == 0 { game.press(:pointer(event.id)) }}
     // With this handler, the pointer is followed even if it slides off.
     on.pointermove={}
-    on.pointerup={game.release(:pointer(event.id))}
-    on.pointercancel={game.interrupt(:pointer(event.id))}
+    on.pointerup={game.lift(:pointer(event.id))}
+    on.pointercancel={game.cancel_press(:pointer(event.id))}
     on.click={game.click()}
     on.contextmenu={event.prevent_default()}
     ...
@@ -55,7 +55,7 @@ fn instruction() -> Text {
   }
 
   if game.holder is not none { return "Let go to set it" }
-  if game.was_tapped { return "Hold a little longer" }
+  if game.was_too_short { return "Hold a little longer" }
   "Hold to stretch the {corner.label} leg"
 }
 

@@ -15,8 +15,8 @@ import ./week
 // What began a hold. Only letting go of that ends it, so a stray second finger sets no leg.
 pub type Holder = key(Text) | pointer(Int) | click
 
-// A press that's shorter than this is a tap, and grows nothing.
-const tap_time = 200ms
+// A hold that's shorter than this grows nothing.
+const first_step_delay = 200ms
 
 pub live progress = storage.slot("progress", Progress {})
 
@@ -25,7 +25,7 @@ pub live progress = storage.slot("progress", Progress {})
 pub live bests = storage.slot("bests", Bests {})
 
 // With this on, a hold runs from one press to the next, and letting go does nothing.
-pub live is_tapping = storage.slot("tapping", false, on.outside_change: let_go())
+pub live is_tapping = storage.slot("tapping", false, on.outside_change: end_hold())
 
 pub var climb = Climb(first_night())
 
@@ -35,7 +35,9 @@ pub var is_special_unknown = router.query("special") is not none and @climb.nigh
 // A night opens on a view of the whole climb, which the first press dismisses.
 pub var is_opening = true
 pub var holder: Holder? = none
-pub var was_tapped = false
+
+// Whether the latest hold ended before its leg grew, and so set nothing.
+pub var was_too_short = false
 
 // A verdict is shown from when its chair is down until the next chair's first hold.
 pub var reported: Attempt? = none
@@ -69,7 +71,7 @@ pub fn open_night(night: Night) {
   @is_special_unknown = false
   @is_opening = true
   @holder = none
-  @was_tapped = false
+  @was_too_short = false
   @reported = none
   @changed_at = Clock.monotonic()
 }
@@ -85,10 +87,10 @@ pub fn set_tapping(is_on: Bool) { @is_tapping.set(is_on) }
 
 pub fn press(by: Holder) {
   if @is_opening { return begin() }
-  if @holder is not none and @is_tapping.value { return let_go() }
+  if @holder is not none and @is_tapping.value { return end_hold() }
   if @holder is not none or not @can_hold { return }
   @holder = by
-  @was_tapped = false
+  @was_too_short = false
   @reported = none
   stretch()
 }
@@ -98,16 +100,18 @@ pub fn click() {
   if @is_tapping.value { press(:click) } else { begin() }
 }
 
-pub fn release(by: Holder) {
-  if not @is_tapping.value { interrupt(by) }
+// A key or a pointer has come up. That ends the hold that it began, unless the player is tapping.
+pub fn lift(by: Holder) {
+  if @holder == by and not @is_tapping.value { end_hold() }
 }
 
-pub fn interrupt(by: Holder) {
-  if @holder == by { let_go() }
+// The browser has taken a pointer away. That ends the hold that it began, even a tapped one.
+pub fn cancel_press(by: Holder) {
+  if @holder == by { end_hold() }
 }
 
 // Ends the hold, whoever began it. An interrupted hold sets its leg like any other.
-pub fn let_go() {
+pub fn end_hold() {
   if @holder is not none { end_turn(was_set: @climb.release()) }
 }
 
@@ -119,7 +123,7 @@ pub fn repeat(source: Corner) {
 fn end_turn(was_set: Bool) {
   @holder = none
   stretch.stop()
-  @was_tapped = not was_set
+  @was_too_short = not was_set
   if was_set { sound.set_leg() }
   if @climb.attempt() is some(attempt) { land(attempt) }
 }
@@ -155,7 +159,7 @@ fn milliseconds(count: F64) -> Duration { Duration.from_ms(count.to_int_clamped(
 action stretch() {
   restart if running
 
-  await sleep(tap_time)
+  await sleep(first_step_delay)
   var steps = 0
   while @climb.grow() {
     sound.stretch(steps)
@@ -176,9 +180,9 @@ task keep_address {
 }
 
 // A key that's let go in another window is never reported.
-task let_go_on_leaving {
+task end_hold_on_leaving {
   loop {
     await Window.wait_for(["blur", "visibilitychange"])
-    let_go()
+    end_hold()
   }
 }

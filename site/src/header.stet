@@ -16,7 +16,7 @@ var panel: Panel? = none
 
 // A key that's let go inside a dialog isn't heard outside it, so the hold ends here.
 fn open(which: Panel) {
-  game.let_go()
+  game.end_hold()
   @panel = which
 }
 

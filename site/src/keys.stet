@@ -9,7 +9,7 @@ pub fn press(event: KeyEvent) {
   if event.key == " " { press_space(event) } else { press_number(event) }
 }
 
-pub fn lift(event: KeyEvent) { game.release(:key(event.key)) }
+pub fn lift(event: KeyEvent) { game.lift(:key(event.key)) }
 
 // Once the night is over, Space is needed for the card's buttons.
 fn press_space(event: KeyEvent) {

@@ -23,7 +23,7 @@ pub view Report() {
         <p>{words.cup(attempt)}</p>
       </div>
     }
-    if game.was_tapped and game.is_tapping.value {
+    if game.was_too_short and game.is_tapping.value {
       <p>"That was too quick to set it. Wait for the leg to grow before the second tap."</p>
     } else if game.reported is none or game.can_hold {
       <p>{words.advice(game.climb, game.is_tapping.value)}</p>
