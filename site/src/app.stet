@@ -21,7 +21,7 @@ view Page() {
     <Header/>
     <div class="stage">
       if game.is_opening {
-        <div class="over"><Opening key={game.climb.night.day}/></div>
+        <div class="over"><Opening key={game.climb.night.id}/></div>
       }
       if game.is_over { <div class="over"><Ending/></div> }
       <HoldArea class="picture"><Stage/></HoldArea>

@@ -52,7 +52,7 @@ fn is_on_scroll_bar(event: PointerEvent) -> Bool {
 pub view Ending() {
   climb = game.climb
   is_served = climb.outcome == :served
-  has_next = is_served and climb.night.special is none
+  has_next = is_served and climb.night.id is :day(_)
 
   <section class="note ending" aria-label="The end of the night" data-acts-on={ActsOn.click}>
     <hgroup>
@@ -74,7 +74,7 @@ pub view Ending() {
         <Award is_won={climb.has_all_sugar()}>"Every lump of sugar"</Award>
       </ul>
       if climb.night.has_pot() { <p>{words.score(climb.stars(), climb.pot)}</p> }
-      if has_next and week.after(climb.night) is none {
+      if climb.night.id == :day(:sunday) {
         <p>"That's the week. The chairs will be back in their places by morning."</p>
       }
     } else if climb.outcome == :out_of_tea {
@@ -86,9 +86,9 @@ pub view Ending() {
     }
     <Best/>
     <div class="row">
-      if has_next and week.after(climb.night) is some(next) {
-        <button class="primary" autofocus on.click={game.open_night(next)}>
-          "On to {next.day}"
+      if has_next and climb.night.id is :day(day) and day.next() is some(next) {
+        <button class="primary" autofocus on.click={game.open_night(week.night_of(next))}>
+          "On to {next.label}"
         </button>
       } else if has_next {
         <button class="primary" autofocus on.click={game.open_special(game.tonights_number())}>
@@ -98,7 +98,7 @@ pub view Ending() {
       <button class.primary={not has_next} autofocus={not has_next} on.click={game.start_again()}>
         "Climb again"
       </button>
-      if climb.night.special is some(number) {
+      if climb.night.id is :special(number) {
         <button on.click={open_another(number)}>"Another special"</button>
         <Share/>
       }
@@ -135,7 +135,7 @@ view Share() {
 }
 
 view Best() {
-  number = game.climb.night.special else return
+  :special(number) = game.climb.night.id else return
 
   <p class="best">{words.best(game.bests.value.scores.get(number))}</p>
 }

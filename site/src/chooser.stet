@@ -2,7 +2,7 @@
 import icons { Icon }
 import widgets/dialog { Dialog }
 import ./game
-import ./night { Night }
+import ./night { Day, Night }
 import ./special
 import ./week
 import ./words
@@ -11,15 +11,15 @@ pub view Chooser(on.close) {
   <Dialog aria-label="Choose a night" on.close={on.close()}>
     <h2>"Choose a night"</h2>
     <ul class="nights">
-      for night in week.nights key night.day {
-        stars = game.progress.value.stars_on(night.day)
+      for day in Day.all {
+        (night, stars) = (week.night_of(day), game.progress.value.stars_on(day))
         <Choice
           night={night}
           stars={stars}
-          aria-label="{night.day}, {night.title}, {stars.with_noun("star", "stars")}"
+          aria-label="{day.label}, {night.title}, {stars.with_noun("star", "stars")}"
           on.choose={on.close()}
         >
-          <small>{night.day}</small>{night.title}
+          <small>{day.label}</small>{night.title}
         </Choice>
       }
       <TonightsSpecial on.choose={on.close()}/>
@@ -48,12 +48,12 @@ view TonightsSpecial(on.choose) {
     aria-label="Tonight's special, number {@number}. {words.best(best)}"
     on.choose={on.choose()}
   >
-    <small>{@night.day}</small>"Tonight's special"<small>{words.best(best)}</small>
+    <small>{@night.label()}</small>"Tonight's special"<small>{words.best(best)}</small>
   </Choice>
 }
 
 view Choice(night: Night, stars: Int, on.choose, children: view(), ...button) {
-  is_open = night.day == game.climb.night.day
+  is_open = night.id == game.climb.night.id
 
   <li>
     <button

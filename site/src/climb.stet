@@ -108,7 +108,7 @@ pub type Climb {
       or (any other in @attempts { other.place == attempt.place and other.has_sugar() })
   }
   // In a special, no tea is made or mislaid. The week has no pot, and never runs out of tea.
-  claim if @night.special is not none {
+  claim if @night.id is :special(_) {
     @pot + @cup + @attempts.sum(attempt => 100 - attempt.landing.tea()) == 250
   } else {
     @pot == 0 and @cup == 100 and @outcome != :out_of_tea
@@ -141,7 +141,7 @@ spec fn Climb.has_new_chair(self) -> Bool {
 
 pub fn Climb.new(night: Night) -> Climb {
   claim result.night == night and result.place == 0 and result.has_new_chair()
-  claim result.cup == 100 and result.pot == if night.special is none { 0 } else { 150 }
+  claim result.cup == 100 and result.pot == if night.id is :day(_) { 0 } else { 150 }
   claim is_on(result.chair.ground.front_left, result.chair.ground.back_left, night.start)
   claim is_on(
     result.chair.ground.front_right,
@@ -205,11 +205,10 @@ pub fn Climb.release(edit self) -> Bool {
   @chair.release()
 }
 
-// A special's results are shared, so each of its legs has to be timed.
 pub fn Climb.can_repeat(self, source: Corner) -> Bool {
-  claim result == (@night.special is none and @chair.is_set(source) and @chair.set_count < 4)
+  claim result == (@night.id is :day(_) and @chair.is_set(source) and @chair.set_count < 4)
 
-  @night.special is none and @chair.can_repeat(source)
+  @night.allows_same_again() and @chair.can_repeat(source)
 }
 
 pub fn Climb.repeat(edit self, source: Corner) -> Bool {
@@ -226,7 +225,7 @@ pub fn Climb.repeat(edit self, source: Corner) -> Bool {
 
   // It costs nothing and leaves no trace in the score, and it's no help in a special.
   claim identical(self, Climb { ..old self, chair: @chair })
-  claim if @night.special is not none or @outcome != :climbing { identical(self, old self) }
+  claim if @night.id is :special(_) or @outcome != :climbing { identical(self, old self) }
 
   @can_repeat(source) and @chair.repeat(source)
 }
@@ -286,13 +285,13 @@ pub fn Climb.drop_chair(edit self) {
   claim if old @attempt() is some(attempt) {
     is_last = old @place == @night.places.size - 1
     has_failed = attempt.landing.verdict == :tips or (is_last and not attempt.serves(@night))
-    is_short = @night.special is not none and attempt.landing.tea() + old @pot < 100
+    is_short = @night.id is :special(_) and attempt.landing.tea() + old @pot < 100
     @place == old @place + Int(not has_failed and not is_last and not is_short)
       and @spares == max(old @spares - Int(has_failed and not is_short), 0)
       and (@outcome == :out_of_chairs) == (has_failed and old @spares == 0)
       and (@outcome == :out_of_tea) == (is_short and @outcome != :out_of_chairs)
       and @pot == old @pot - attempt.poured
-      and (if @night.special is not none { @cup == attempt.landing.tea() + attempt.poured })
+      and (if @night.id is :special(_) { @cup == attempt.landing.tea() + attempt.poured })
   }
 
   // A chair that spills nothing never costs any tea or ends the night for want of it, even when the

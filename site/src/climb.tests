@@ -5,7 +5,7 @@ import ./week
 
 fn two_stairs(second: Model = :stool) -> Climb {
   Climb(Night {
-    day: "Someday",
+    id: :day(:monday),
     title: "Two stairs",
     story: "",
     help: :rings,

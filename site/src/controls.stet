@@ -64,7 +64,7 @@ view Legs() {
     for corner in left_to_right {
       chair = game.climb.chair
       <li class.set={chair.is_set(corner)} aria-current={chair.current() == corner}>
-        if chair.is_set(corner) and game.climb.night.special is none {
+        if chair.is_set(corner) and game.climb.night.allows_same_again() {
           <SameAs source={corner}/>
         } else {
           <Length corner={corner}/>

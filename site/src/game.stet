@@ -5,7 +5,7 @@ import time
 import ./climb { Attempt, Climb }
 import ./corners { Corner }
 import ./motion
-import ./night { Night, SpecialNumber }
+import ./night { Day, Night, SpecialNumber }
 import ./numbering
 import ./progress { Bests, Progress, Score }
 import ./sound
@@ -30,7 +30,7 @@ pub live is_tapping = storage.slot("tapping", false, on.outside_change: end_hold
 pub var climb = Climb(first_night())
 
 // Whether the visit's address asked for a special that doesn't exist.
-pub var is_special_unknown = router.query("special") is not none and @climb.night.special is none
+pub var is_special_unknown = router.query("special") is not none and @climb.night.id is :day(_)
 
 // A night opens on a view of the whole climb, which the first press dismisses.
 pub var is_opening = true
@@ -54,7 +54,7 @@ fn first_night() -> Night {
     return special.night_of(number)
   }
 
-  week.nights.first_where(night => @progress.value.stars_on(night.day) == 0) else week.nights[0]
+  week.night_of(Day.all.first_where(day => @progress.value.stars_on(day) == 0) else :monday)
 }
 
 // This goes by the player's own calendar.
@@ -147,10 +147,10 @@ action land(attempt: Attempt) {
 }
 
 fn save(served: Climb) {
-  (day, stars, pot) = (served.night.day, served.stars(), served.pot)
-  match served.night.special {
-    some(number) => @bests.change(it => it.record(number, Score { stars, pot }))
-    none => @progress.change(it => it.record(day, stars))
+  (stars, pot) = (served.stars(), served.pot)
+  match served.night.id {
+    :day(day) => @progress.change(it => it.record(day, stars))
+    :special(number) => @bests.change(it => it.record(number, Score { stars, pot }))
   }
 }
 
@@ -170,9 +170,9 @@ action stretch() {
 
 // The address names a special just while it's open. A wrong one is left for the player to mend.
 task keep_address {
-  restart on @climb.night.special, @is_special_unknown, router.url
+  restart on @climb.night.id, @is_special_unknown, router.url
 
-  if @climb.night.special is some(number) {
+  if @climb.night.id is :special(number) {
     if not router.url.ends_with("?special={number}") { router.replace("/?special={number}") }
   } else if router.query("special") is not none and not @is_special_unknown {
     router.replace("/")

@@ -24,10 +24,10 @@ pub view Header() {
     <h1>"Chairs After Closing"</h1>
     <button
       class="ghost end"
-      aria-label="{game.climb.night.day}: choose a night"
+      aria-label="{game.climb.night.label()}: choose a night"
       on.click={open(:chooser)}
     >
-      {game.climb.night.day}
+      {game.climb.night.label()}
       <Icon name={icons.chevron_down}/>
     </button>
     <Tool label="Start this night again" on.click={game.start_again()}>

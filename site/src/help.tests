@@ -27,7 +27,7 @@ fn Play.has_motes(self, corner: Corner) -> Bool {
 test "the first leg always has a ring, and the rest have just the night's help" {
   set_time_limit(120s)
   night = week.nights[each(0..7)]
-  var play = Play(night.day)
+  var play = Play(night.label())
   play.tab.resize(900, 1100)
   play.look()
   (first, chair) = (play.climb.chair.first, play.climb.chair)

@@ -52,10 +52,24 @@ pub const last_special = 99999
 
 pub type SpecialNumber = Int where 1 <= it <= last_special
 
+pub table Day | label: Str {
+  monday      | "Monday"
+  tuesday     | "Tuesday"
+  wednesday   | "Wednesday"
+  thursday    | "Thursday"
+  friday      | "Friday"
+  saturday    | "Saturday"
+  sunday      | "Sunday"
+}
+
+// None follows Sunday.
+pub fn Day.next(self) -> Day? { Day.all.get(Int(self) + 1) }
+
+// Which night this is: one of the week's, or a special.
+pub type NightId = day(Day) | special(SpecialNumber)
+
 pub data Night {
-  day: Text,
-  // The week's nights have none.
-  special: SpecialNumber? = none,
+  id: NightId,
   title: Text,
   story: Text,
   help: Help,
@@ -65,7 +79,18 @@ pub data Night {
   places: List<Place>,
 } where places.size > 0
 
-pub fn Night.has_pot(self) -> Bool { @special is not none }
+// What the page calls this night.
+pub fn Night.label(self) -> Text {
+  match @id {
+    :day(day) => day.label
+    :special(number) => "Special {number}"
+  }
+}
+
+pub fn Night.has_pot(self) -> Bool { @id is :special(_) }
+
+// A special's results are shared, so each of its legs has to be timed.
+pub fn Night.allows_same_again(self) -> Bool { @id is :day(_) }
 
 // The height of the top of the shelf, which the last seat has to come up to.
 pub fn Night.shelf(self) -> Int {

@@ -27,7 +27,7 @@ pub fn Play.new(day: Str) -> Play {
   tab.resize(640, 720)
   tab.set_reduced_motion(true)
   start_night(tab, day)
-  night = week.nights.first_where(night => night.day == day) else panic("there's no such night")
+  night = week.nights.first_where(night => night.label() == day) else panic("there's no such night")
   Play { tab, climb: Climb(night) }
 }
 
@@ -49,7 +49,7 @@ pub fn Play.opening(night: Night) -> Play {
   tab.hide()
   tab.set_frame_rate(100)
   tab.show()
-  choose_night(tab, night.day)
+  choose_night(tab, night.label())
   wait(20ms)
   (climb, canvas) = (Climb(night), tab.bounding_box(css("canvas")))
   Play { tab, frame: overview(night, climb.chair.hover).frame(canvas.width, canvas.height), climb }

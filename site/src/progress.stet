@@ -1,5 +1,6 @@
 // What's kept between visits.
 import json { Json }
+import ./night { Day }
 
 pub type Stars = Int where 0 <= it <= 3
 
@@ -7,18 +8,31 @@ pub type Stars = Int where 0 <= it <= 3
 pub data Progress { best: Map<Text, Stars> = Map() }
 pub Progress is Json
 
-pub fn Progress.stars_on(self, day: Str) -> Int {
-  claim if @best.has(day) { @best.get(day) == Stars.of(result) } else { result == 0 }
-
-  @best.get(day) else 0
+// Players' saves have these keys, so they stay the same whatever the page calls a day.
+table save_key(day: Day) -> Str {
+  :monday    => "Monday"
+  :tuesday   => "Tuesday"
+  :wednesday => "Wednesday"
+  :thursday  => "Thursday"
+  :friday    => "Friday"
+  :saturday  => "Saturday"
+  :sunday    => "Sunday"
 }
 
-pub fn Progress.record(edit self, day: Str, stars: Stars) {
-  claim @stars_on(day) == max(old @stars_on(day), stars)
-  claim every other, earlier in old @best { @stars_on(other) >= earlier }
-  claim every other, now in @best { other == day or old @best.get(other) == now }
+pub fn Progress.stars_on(self, day: Day) -> Int {
+  spec key = save_key(day)
+  claim if @best.has(key) { @best.get(key) == Stars.of(result) } else { result == 0 }
 
-  if stars > @stars_on(day) { @best[day] = stars }
+  @best.get(save_key(day)) else 0
+}
+
+pub fn Progress.record(edit self, day: Day, stars: Stars) {
+  claim @stars_on(day) == max(old @stars_on(day), stars)
+  claim every other: Day { other == day or @stars_on(other) == old @stars_on(other) }
+  claim every key, earlier in old @best { @best.get(key) is some(now) and now >= earlier }
+  claim every key, now in @best { key == save_key(day) or old @best.get(key) == now }
+
+  if stars > @stars_on(day) { @best[save_key(day)] = stars }
 }
 
 // How a special was served: its stars, and the tea that was left in the pot.

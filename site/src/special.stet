@@ -69,8 +69,7 @@ pub fn night_of(number: SpecialNumber) -> Night {
   }
 
   Night {
-    day: "Special {number}",
-    special: number,
+    id: :special(number),
     title: "One Pot of Tea",
     story: "There's 100 in the cup, and 150 in the pot to top it up. If the pot can't fill the cup, the night is lost.",
     help: :shadows_only,

@@ -1,5 +1,5 @@
 // The seven nights. No pile is more than a step higher than the one behind it, which it would hide.
-import ./night { Column, Model, Night, Pile, Place }
+import ./night { Column, Day, Model, Night, Pile, Place }
 
 const bare = Pile {}
 
@@ -11,14 +11,12 @@ fn place(model: Model, mark: Int, drop: Int, stair: Int, front: Pile, back: Pile
   Place { model, mark, drop, column: Column { stair, front, back } }
 }
 
-// The night that follows this one. None follows Sunday, or a special.
-pub fn after(night: Night) -> Night? {
-  nights.get((try nights.find_where(other => other.day == night.day)) + 1)
-}
+pub fn night_of(day: Day) -> Night { nights[Int(day)] }
 
+// These are in the order of `Day.all`.
 pub const nights: List<Night> = [
   Night {
-    day: "Monday",
+    id: :day(:monday),
     title: "The Back Stairs",
     story: "The café is shut, and the cat on the top shelf would like her tea.",
     help: :rings,
@@ -31,7 +29,7 @@ pub const nights: List<Night> = [
     ],
   },
   Night {
-    day: "Tuesday",
+    id: :day(:tuesday),
     title: "Delivery Day",
     story: "The crates came late, and nobody put them away.",
     help: :rings,
@@ -45,7 +43,7 @@ pub const nights: List<Night> = [
     ],
   },
   Night {
-    day: "Wednesday",
+    id: :day(:wednesday),
     title: "Book Club",
     story: "Someone has used up the chalk. Count the motes of dust under each foot.",
     help: :motes,
@@ -59,7 +57,7 @@ pub const nights: List<Night> = [
     ],
   },
   Night {
-    day: "Thursday",
+    id: :day(:thursday),
     title: "Lost Property",
     story: "A coat or a handbag pulls a chair's weight to one side.",
     help: :motes,
@@ -74,7 +72,7 @@ pub const nights: List<Night> = [
     ],
   },
   Night {
-    day: "Friday",
+    id: :day(:friday),
     title: "Spring Cleaning",
     story: "The dust has been swept. Now there are only shadows to go by.",
     help: :shadows_only,
@@ -88,7 +86,7 @@ pub const nights: List<Night> = [
     ],
   },
   Night {
-    day: "Saturday",
+    id: :day(:saturday),
     title: "Stocktaking",
     story: "The whole storeroom is out on the stairs, and the chairs are in a hurry.",
     help: :shadows_only,
@@ -103,7 +101,7 @@ pub const nights: List<Night> = [
     ],
   },
   Night {
-    day: "Sunday",
+    id: :day(:sunday),
     title: "The Highest Shelf",
     story: "The cat has gone up as far as a cat can go. Every chair in the café is coming.",
     help: :shadows_only,

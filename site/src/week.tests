@@ -30,8 +30,8 @@ test "a leg speeds up for ten steps, until a step takes two thirds of the time" 
   expect times == [480, 464, 400, 336, 320, 320, 320]
 }
 
-test "the help goes from rings to motes to shadows, and no two nights share a day's stars" {
+test "the help goes from rings to motes to shadows, and each day has its own night" {
   expect nights.map(night => night.help.name).join(" ")
     == "rings rings motes motes shadows_only shadows_only shadows_only"
-  expect Set.of(nights.map(night => night.day)).size == 7
+  expect nights.size == 7 and Day.all.all(day => night_of(day).id == :day(day))
 }

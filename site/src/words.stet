@@ -6,7 +6,7 @@ import ./night { Night }
 import ./progress { Score }
 
 pub fn occasion(night: Night) -> Text {
-  if night.special is none { "{night.day} night" } else { night.day }
+  if night.id is :day(day) { "{day.label} night" } else { night.label() }
 }
 
 pub fn score(stars: Int, pot: Int) -> Text {
@@ -72,7 +72,7 @@ fn sugar(attempt: Attempt) -> Text {
 
 // What a player shares of a special that's over.
 pub fn result_of(climb: Climb, address: Str) -> Text {
-  title = "Chairs After Closing, {climb.night.day.lower_ascii()}"
+  title = "Chairs After Closing, {climb.night.label().lower_ascii()}"
   marks = climb.attempts.map(mark).join("")
   ending: Text = if climb.outcome == :served {
     score(climb.stars(), climb.pot)
