@@ -31,7 +31,7 @@ pub view Opening() {
     if game.is_special_unknown {
       <p class="notice" role="alert">"There's no such special."</p>
     }
-    <hgroup><p>{words.occasion(night)}</p><h2>{night.title}</h2></hgroup>
+    <Heading title={night.title}/>
     <p>{night.story}</p>
     <Best/>
     <p class="how">
@@ -50,60 +50,69 @@ fn is_on_scroll_bar(event: PointerEvent) -> Bool {
 }
 
 pub view Ending() {
-  climb = game.climb
-  is_served = climb.outcome == :served
-  has_next = is_served and climb.night.id is :day(_)
-
   <section class="note ending" aria-label="The end of the night" data-acts-on={ActsOn.click}>
-    <hgroup>
-      <p>{words.occasion(climb.night)}</p>
-      <h2>
-        if is_served {
-          "Tea is served"
-        } else if climb.outcome == :out_of_tea {
-          "The pot is empty"
-        } else {
-          "No chairs left"
-        }
-      </h2>
-    </hgroup>
-    if is_served {
-      <ul class="awards">
-        <Award is_won={true}>"A full cup at the shelf"</Award>
-        <Award is_won={climb.spill_count() == 0}>"Not a drop spilled"</Award>
-        <Award is_won={climb.has_all_sugar()}>"Every lump of sugar"</Award>
-      </ul>
-      if climb.night.has_pot() { <p>{words.score(climb.stars(), climb.pot)}</p> }
-      if climb.night.id == :day(:sunday) {
-        <p>"That's the week. The chairs will be back in their places by morning."</p>
-      }
-    } else if climb.outcome == :out_of_tea {
-      <p>"The cat will have to go without. There wasn't enough tea left to fill the cup."</p>
-    } else {
-      <p>
-        "The cat will have to go without. The last chair has to stand level, as high as the shelf."
-      </p>
+    match game.climb.outcome {
+      :served => <Win/>
+      :out_of_tea => <Loss
+        title="The pot is empty"
+        reason="There wasn't enough tea left to fill the cup."
+      />
+      :out_of_chairs => <Loss
+        title="No chairs left"
+        reason="The last chair has to stand level, as high as the shelf."
+      />
+      :climbing => {}
     }
-    <Best/>
-    <div class="row">
-      if has_next and climb.night.id is :day(day) and day.next() is some(next) {
-        <button class="primary" autofocus on.click={game.open_night(week.night_of(next))}>
-          "On to {next.label}"
-        </button>
-      } else if has_next {
-        <button class="primary" autofocus on.click={game.open_special(game.tonights_number())}>
-          "Tonight's special"
-        </button>
-      }
-      <button class.primary={not has_next} autofocus={not has_next} on.click={game.start_again()}>
-        "Climb again"
-      </button>
-      if climb.night.id is :special(number) {
-        <button on.click={open_another(number)}>"Another special"</button>
-        <Share/>
-      }
-    </div>
   </section>
+}
+
+view Win() {
+  climb = game.climb
+
+  <Heading title="Tea is served"/>
+  <ul class="awards">
+    <Award is_won={true}>"A full cup at the shelf"</Award>
+    <Award is_won={climb.spill_count() == 0}>"Not a drop spilled"</Award>
+    <Award is_won={climb.has_all_sugar()}>"Every lump of sugar"</Award>
+  </ul>
+  match climb.night.id {
+    :day(day) => if day.next() is some(next) {
+      <Onward on.choose={game.open_night(week.night_of(next))}>"On to {next.label}"</Onward>
+    } else {
+      <p>"That's the week. The chairs will be back in their places by morning."</p>
+      <Onward on.choose={game.open_special(game.tonights_number())}>"Tonight's special"</Onward>
+    }
+    :special(_) => {
+      <p>{words.score(climb.stars(), climb.pot)}</p>
+      <Again/>
+    }
+  }
+}
+
+view Loss(title: Str, reason: Str) {
+  <Heading title={title}/>
+  <p>"The cat will have to go without. {reason}"</p>
+  <Again/>
+}
+
+// A win in the week leads on to another night.
+view Onward(on.choose, children: view()) {
+  <div class="row">
+    <button class="primary" autofocus on.click={on.choose()}>children()</button>
+    <button on.click={game.start_again()}>"Climb again"</button>
+  </div>
+}
+
+// Any other ending offers the same night first.
+view Again() {
+  <Best/>
+  <div class="row">
+    <button class="primary" autofocus on.click={game.start_again()}>"Climb again"</button>
+    if game.climb.night.id is :special(number) {
+      <button on.click={open_another(number)}>"Another special"</button>
+      <Share/>
+    }
+  </div>
 }
 
 fn open_another(current: SpecialNumber) {
@@ -132,6 +141,10 @@ view Share() {
       <textarea readonly autofocus rows="4" value={text} on.mount={element.select()}></textarea>
     </label>
   }
+}
+
+view Heading(title: Str) {
+  <hgroup><p>{words.occasion(game.climb.night)}</p><h2>{title}</h2></hgroup>
 }
 
 view Best() {
