@@ -7,7 +7,7 @@ import ./night { SpecialNumber, last_special }
 import ./numbering
 import ./presses { ActsOn }
 import ./week
-import ./words
+import ./words/scores
 
 // A press on this may turn out to be a scroll, so the night starts only as a tap or a click ends.
 pub view Opening() {
@@ -83,7 +83,7 @@ view Win() {
       <Onward on.choose={game.open_special(game.tonights_number())}>"Tonight's special"</Onward>
     }
     :special(_) => {
-      <p>{words.score(climb.stars(), climb.pot)}</p>
+      <p>{scores.describe(climb.stars(), climb.pot)}</p>
       <Again/>
     }
   }
@@ -126,7 +126,7 @@ view Share() {
   action copy_result() {
     skip if running
 
-    text = words.result_of(game.climb, window.location.href)
+    text = scores.result_of(game.climb, window.location.href)
     @was_copied = await Copier.copy_text(text) is :copied
     @refused = if @was_copied { none } else { text }
   }
@@ -144,13 +144,16 @@ view Share() {
 }
 
 view Heading(title: Str) {
-  <hgroup><p>{words.occasion(game.climb.night)}</p><h2>{title}</h2></hgroup>
+  night = game.climb.night
+  occasion = if night.id is :day(_) { "{night.label()} night" } else { night.label() }
+
+  <hgroup><p>{occasion}</p><h2>{title}</h2></hgroup>
 }
 
 view Best() {
   :special(number) = game.climb.night.id else return
 
-  <p class="best">{words.best(game.bests.value.scores.get(number))}</p>
+  <p class="best">{scores.best(game.bests.value.scores.get(number))}</p>
 }
 
 view Award(is_won: Bool, children: view()) {

@@ -5,7 +5,7 @@ import ./game
 import ./night { Day, Night }
 import ./special
 import ./week
-import ./words
+import ./words/scores
 
 pub view Chooser(on.close) {
   <Dialog aria-label="Choose a night" on.close={on.close()}>
@@ -45,10 +45,10 @@ view TonightsSpecial(on.choose) {
   <Choice
     night={@night}
     stars={best?.stars else 0}
-    aria-label="Tonight's special, number {@number}. {words.best(best)}"
+    aria-label="Tonight's special, number {@number}. {scores.best(best)}"
     on.choose={on.choose()}
   >
-    <small>{@night.label()}</small>"Tonight's special"<small>{words.best(best)}</small>
+    <small>{@night.label()}</small>"Tonight's special"<small>{scores.best(best)}</small>
   </Choice>
 }
 

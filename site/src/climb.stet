@@ -26,6 +26,11 @@ pub fn Attempt.has_sugar(self) -> Bool {
   @has_lump and @landing.verdict != :tips and @first_leg_miss() == 0
 }
 
+// Whether a foot is on the ground, and stays there if the chair rocks.
+pub fn Attempt.is_planted(self, corner: Corner) -> Bool {
+  @stance.touches(@landing.seat, corner) and @stance.touches(@landing.swing, corner)
+}
+
 // The corner that the weight is nearest to, which is where a fallen chair folds itself flat. A tie
 // goes to the left, and to the back.
 pub fn Attempt.low_corner(self) -> Corner {

@@ -6,7 +6,7 @@ import ./climb { Climb }
 import ./night { SpecialNumber }
 import ./player { choose_night, prompt, start_night, totals, visit_cafe }
 import ./special
-import ./words
+import ./words/guidance
 
 with test_tabs
 
@@ -53,7 +53,7 @@ test "midnight changes a list that's open, but not the special that's open" {
 
 test "an address opens its special's opening card, and a reload gives the same room" {
   number = each(1, 99999)
-  room = words.picture(Climb(special.night_of(SpecialNumber(number))))
+  room = guidance.picture(Climb(special.night_of(SpecialNumber(number))))
   tab = visit_cafe(address: "/?special={number}")
   for _ in 0..2 {
     expect header(tab) == "Special {number}" and prompt(tab) == "Start the climb"

@@ -3,7 +3,8 @@ import ./balance { foot_offset }
 import ./climb { Attempt }
 import ./corners { Corner, Steps }
 import ./game
-import ./words
+import ./words/guidance
+import ./words/verdicts
 
 pub view Report() {
   // In a short window it scrolls, and each verdict should be read from its heading.
@@ -18,15 +19,15 @@ pub view Report() {
     if game.reported is some(attempt) {
       <Plan attempt={attempt}/>
       <div>
-        <h2>{words.headline(attempt, game.climb.night)}</h2>
-        <p>"{words.footing(attempt)} {words.misses(attempt)}"</p>
-        <p>{words.cup(attempt)}</p>
+        <h2>{verdicts.headline(attempt, game.climb.night)}</h2>
+        <p>"{verdicts.footing(attempt)} {verdicts.misses(attempt)}"</p>
+        <p>{verdicts.cup(attempt)}</p>
       </div>
     }
     if game.was_too_short and game.is_tapping.value {
       <p>"That was too quick to set it. Wait for the leg to grow before the second tap."</p>
     } else if game.reported is none or game.can_hold {
-      <p>{words.advice(game.climb, game.is_tapping.value)}</p>
+      <p>{guidance.advice(game.climb, game.is_tapping.value)}</p>
     }
   </section>
 }
@@ -45,7 +46,7 @@ view Plan(attempt: Attempt) {
     for corner in Corner.all {
       <circle
         class="foot"
-        class.planted={words.is_planted(attempt, corner)}
+        class.planted={attempt.is_planted(corner)}
         cx={corner.x * foot_offset}
         cy={-corner.y * foot_offset}
         r="26"

@@ -6,7 +6,7 @@ import ./fitter { fit, land }
 import ./play { Play }
 import ./player { make_chair }
 import ./special
-import ./words
+import ./words/scores
 
 with test_tabs
 
@@ -23,7 +23,7 @@ test "a result has a mark for each landing, and then the stars and the pot" {
   var climb = Climb(special.night_of(426))
   for misses in first_chairs { land(edit climb, misses) }
   fit(edit climb, fitted)
-  expect words.result_of(climb, "there").lines()
+  expect scores.result_of(climb, "there").lines()
     == ["Chairs After Closing, special 426", marks, ending, "there"]
 }
 

@@ -4,12 +4,12 @@ import ./camera { Camera }
 import ./game
 import ./paint/actors { Timing }
 import ./paint/scene
-import ./words
+import ./words/guidance
 
 pub view Stage() {
   <canvas
     role="img"
-    aria-label={words.picture(game.climb)}
+    aria-label={guidance.picture(game.climb)}
     on.mount={await animate(element)}
   ></canvas>
 }
