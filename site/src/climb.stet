@@ -2,7 +2,7 @@
 import ./balance { Landing, Stance, full_cup }
 import ./chair { Chair, stub }
 import ./corners { Corner, Steps }
-import ./night { Column, Night, seat_thickness }
+import ./night { Column, Model, Night, seat_thickness }
 
 pub const spare_chairs = 3
 pub const full_pot = 150
@@ -176,6 +176,9 @@ fn chair_for(night: Night, place: Int, ground: Steps) -> Chair {
   Chair(ground, night.places[place].mark, night.places[place].drop)
 }
 
+// The kind of chair that belongs in this place.
+pub fn Climb.model(self) -> Model { @night.places[@place].model }
+
 spec fn has_same_job(one: Chair, other: Chair) -> Bool {
   one.ground == other.ground and one.aim == other.aim and one.first == other.first
 }
@@ -254,8 +257,7 @@ pub fn Climb.attempt(self) -> Attempt? {
   claim if result is some(attempt) and attempt.has_sugar() { not @caught_sugar_at(@place) }
 
   if @outcome != :climbing or not @chair.is_ready() { return none }
-  weight = @night.places[@place].model.weight()
-  stance = Stance { ground: @chair.ground, legs: @chair.legs, weight }
+  stance = Stance { ground: @chair.ground, legs: @chair.legs, weight: @model().weight() }
   landing = stance.land()
   Attempt {
     place: @place,

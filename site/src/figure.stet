@@ -40,6 +40,13 @@ pub fn Figure.at(self, x: F64, y: F64, z: F64) -> Point {
   @middle + @right * x + @back * y + @up * z
 }
 
+// Moves the chair up or down until one foot is at the height of its `ground`, and none is below.
+pub fn Figure.set_down(self, ground: fn(Corner) -> F64) -> Figure {
+  depths = Corner.all.map(corner => ground(corner) - @foot(corner).z)
+  lift = point(0.0, 0.0, depths.max() else panic("a chair has four feet"))
+  Figure { ..self, middle: @middle + lift, feet: @feet.map(foot => foot + lift) }
+}
+
 pub fn Figure.solid_seat(self) -> Solid {
   Solid { middle: @at(0.0, 0.0, 0.5), arms: [@right * half_seat, @back * half_seat, @up * 0.5] }
 }

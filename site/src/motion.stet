@@ -4,9 +4,9 @@ import ./balance { foot_offset, full_cup }
 import ./climb { Attempt, Climb }
 import ./corners { Corner, Steps }
 import ./figure { Cup, Figure, between, furthest_lean }
-import ./night { Model, Night }
-import ./solid
-import ./space { Point, cell, point, progress, smooth, under }
+import ./motion/leaning { held_back }
+import ./solid { nudge }
+import ./space { Point, next_column_edge, point, progress, smooth, under }
 import ./surface { Surface }
 
 const let_go_at = 300.0
@@ -17,9 +17,6 @@ pub const fallen_at = 1500.0
 // A chair spends its last moments pulling its legs upright, to be stood on.
 const bracing_time = 400.0
 
-// A chair is moved out of the shelf's way by this much at a time.
-const nudge = 0.05
-
 pub fn duration(attempt: Attempt) -> F64 {
   if attempt.landing.tea() == full_cup { 1900.0 } else { 2800.0 }
 }
@@ -28,18 +25,6 @@ pub fn duration(attempt: Attempt) -> F64 {
 pub fn braced(attempt: Attempt) -> Figure {
   seat = attempt.landing.seat
   between(attempt.place, attempt.stance.legs, seat, seat, 0.0, 0.0)
-}
-
-pub const folded_size = point(7.2, 7.2, 1.0)
-
-// The nearest bottom corner of a chair that has fallen and folded flat. It lies in the middle of
-// its cell, or up against the shelf's end if it would be in the shelf or behind it.
-pub fn folded_corner(night: Night, attempt: Attempt) -> Point {
-  corner = attempt.low_corner()
-  spot = under(attempt.place, corner, F64(attempt.stance.ground.at(corner)))
-  centered = spot - point(folded_size.x, folded_size.y, 0.0) * 0.5
-  if not solid.shelf(night).hides(solid.block(centered, folded_size)) { return centered }
-  Point { ..centered, x: solid.shelf_corner(night).x - folded_size.x - nudge }
 }
 
 // Where the chair of this `attempt` is, which is the one that's landing in `climb`.
@@ -79,59 +64,8 @@ fn settling(attempt: Attempt, share: F64) -> Figure {
   Attempt { place, stance, landing, .. } = attempt
   first_touch = Steps.even(stance.reach().highest())
   figure = between(place, stance.legs, first_touch, landing.seat, share, 1.0)
-  set_down(figure, corner => F64(stance.ground.at(corner)))
+  figure.set_down(corner => F64(stance.ground.at(corner)))
 }
-
-// Moves the chair up or down until one foot is at the height of its `ground`, and none is below.
-fn set_down(figure: Figure, ground: fn(Corner) -> F64) -> Figure {
-  depths = Corner.all.map(corner => ground(corner) - figure.foot(corner).z)
-  lift = point(0.0, 0.0, depths.max() else panic("a chair has four feet"))
-  Figure { ..figure, middle: figure.middle + lift, feet: figure.feet.map(foot => foot + lift) }
-}
-
-// `ends` are the poses that the chair leans between.
-fn held_back(climb: Climb, leaning: Figure, ends: [Figure]) -> Figure {
-  kept_off_shelf(climb, kept_off_next_column(climb, leaning, ends), ends)
-}
-
-// Slides a leaning seat back to the left until its corners are clear of the next stair and its
-// piles. A corner that has to get down past their top stays beside them all the way.
-fn kept_off_next_column(climb: Climb, leaning: Figure, ends: [Figure]) -> Figure {
-  next = climb.night.places.get(climb.place + 1) else return leaning
-  edge = F64(climb.place + 2) * cell - nudge
-  var figure = copy leaning
-  for (corner, top) in [
-    (Corner.front_right, next.column.front_height()),
-    (Corner.back_right, next.column.back_height()),
-  ] {
-    is_below = figure.seat_corner(corner).z < F64(top)
-      or ends.any(end => end.seat_corner(corner).z < F64(top))
-    if is_below {
-      figure.middle.x -= max(figure.seat_corner(corner).x - edge, 0.0)
-    }
-  }
-
-  figure
-}
-
-// Slides a leaning seat back to the left until the chair is clear of the shelf, with its feet where
-// they were.
-fn kept_off_shelf(climb: Climb, leaning: Figure, ends: [Figure]) -> Figure {
-  shelf = solid.shelf(climb.night)
-
-  // A seat that has to get down past the shelf's top stays beside it all the way, so that it
-  // doesn't lean over the shelf and then jump aside.
-  has_to_pass = ends.any(end => end.solid_seat().meets(shelf.swept(point(0.0, 0.0, -1.0))))
-  barrier = if has_to_pass { shelf.swept(point(0.0, 0.0, 1.0)) } else { copy shelf }
-  var figure = copy leaning
-  while barrier.meets(figure.solid_seat()) or figure.meets(model_in(climb), shelf) {
-    figure.middle.x -= nudge
-  }
-
-  figure
-}
-
-fn model_in(climb: Climb) -> Model { climb.night.places[climb.place].model }
 
 // The cup on a chair that's in the pose `body`. It only goes over if the chair does.
 pub fn cup_at(attempt: Attempt, body: Figure, time: F64) -> Cup {
@@ -180,7 +114,7 @@ const resting_degrees = 15
 
 // Turns the chair over, by a degree in each tick, until it's about to hit something.
 fn topple(climb: Climb, attempt: Attempt, start: Figure, share: F64) -> Figure {
-  (surface, shelf, model) = (Surface(climb), solid.shelf(climb.night), model_in(climb))
+  (surface, shelf, model) = (Surface(climb), solid.shelf(climb.night), climb.model())
   var last_clear = start, degrees = 0, skid = 0.0
   for _ in 0..(share * F64(furthest_degrees)).to_int_clamped(0, furthest_degrees) {
     var next = toppled(attempt, surface, start, degrees + 1, skid)
@@ -211,8 +145,8 @@ fn topple(climb: Climb, attempt: Attempt, start: Figure, share: F64) -> Figure {
 
 // Whether the chair has run into the shelf, or into the next stair or its piles.
 fn is_barred(climb: Climb, surface: Surface, figure: Figure) -> Bool {
-  figure.meets(model_in(climb), solid.shelf(climb.night))
-    or hits(figure, surface, right_of: F64(climb.place + 2) * cell - clearance)
+  figure.meets(climb.model(), solid.shelf(climb.night))
+    or hits(figure, surface, right_of: next_column_edge(climb.place) - clearance)
 }
 
 // The chair once it has turned this far the way that its weight went, and skidded this far left.
@@ -258,7 +192,7 @@ const hair = 0.01
 
 // Keeps the chair a hair above the ground that it stood on, so that no foot counts as buried.
 fn kept_on(surface: Surface, place: Int, figure: Figure) -> Figure {
-  set_down(figure, corner => {
+  figure.set_down(corner => {
     home = under(place, corner, 0.0)
     surface.height_at(home.x, home.y) + surface.rise(home, figure.foot(corner)) + hair
   })

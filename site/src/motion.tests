@@ -1,7 +1,9 @@
 import ./camera { flatten }
 import ./climb { Climb }
 import ./figure { floating }
+import ./motion/folding { folded_corner, folded_size }
 import ./night { Night, SpecialNumber }
+import ./space { cell }
 import ./special
 import ./week
 

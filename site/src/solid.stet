@@ -10,6 +10,9 @@ pub data Solid { middle: Point, arms: List<Point> }
 // This is longer than any way across the room.
 const far = 200.0
 
+// A chair is moved out of the way of something solid by this much at a time.
+pub const nudge = 0.05
+
 // An upright box, from its nearest bottom corner.
 pub fn block(corner: Point, size: Point) -> Solid {
   half = size * 0.5

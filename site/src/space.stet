@@ -19,6 +19,9 @@ pub fn under(place: Int, corner: Corner, z: F64) -> Point {
   middle_of(place, z) + point(F64(corner.x), F64(corner.y), 0.0) * (cell / 2.0)
 }
 
+// The `x` of the left side of the next stair and its piles, where that chair's own cells end.
+pub fn next_column_edge(place: Int) -> F64 { F64(place + 2) * cell }
+
 // How far `value` has got from `from` to `to`, as a share from 0 to 1.
 pub fn progress(value: F64, from: F64, to: F64) -> F64 {
   ((value - from) / (to - from)).clamp(0.0, 1.0)

@@ -5,6 +5,7 @@ import ../climb { Attempt, Climb }
 import ../corners { Corner }
 import ../figure { Cup, Figure, Side, floating }
 import ../motion { fallen_at, settled_at, touches_at }
+import ../motion/folding { folded_corner, folded_size }
 import ../space { Point, middle_of, mix, point, progress, scatter, smooth, under }
 import ./chairs { Look, Mood, paint_of }
 import ./pen { Pen, disc, faded, line, upright, upward }
@@ -162,8 +163,8 @@ pub fn draw_landed(pen: Pen, climb: Climb, timing: Timing) {
 }
 
 fn draw_folded(pen: Pen, climb: Climb, attempt: Attempt, number: Int) {
-  corner = motion.folded_corner(climb.night, attempt)
-  chairs.draw_folded(pen, corner, motion.folded_size, paint_of(number))
+  corner = folded_corner(climb.night, attempt)
+  chairs.draw_folded(pen, corner, folded_size, paint_of(number))
 }
 
 fn draw_napkins(pen: Pen, attempt: Attempt, body: Figure) {
