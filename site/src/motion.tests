@@ -1,10 +1,12 @@
 import ./camera { flatten }
 import ./climb { Climb }
+import ./corners { Corner }
 import ./figure { floating }
 import ./motion/folding { folded_corner, folded_size }
 import ./night { Night, SpecialNumber }
-import ./space { cell }
+import ./space { Point, cell, point, under }
 import ./special
+import ./surface { Surface }
 import ./week
 
 type NightNumber = Int where 0 <= it < 7

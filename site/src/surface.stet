@@ -43,3 +43,11 @@ pub fn Surface.rise(self, home: Point, at: Point) -> F64 {
   slant = @slants.get((2.0 * column + row).to_int_clamped()) else return 0.0
   max(slant.dot(at - point(column + 0.5, row + 0.5, 0.0) * cell), 0.0)
 }
+
+// The height of the cell round `home`, with all that its slant has climbed by `at`.
+pub fn Surface.top_from(self, home: Point, at: Point) -> F64 {
+  @height_at(home.x, home.y) + @rise(home, at)
+}
+
+// The same, for the cell that `at` is over.
+pub fn Surface.top_under(self, at: Point) -> F64 { @top_from(at, at) }
