@@ -1,8 +1,12 @@
 // A night in progress: the chairs that have landed, and the one that's being made.
+//
+// The words that its claims use are defined in specs/climb.stet.
 import ./balance { Landing, Stance, full_cup }
 import ./chair { Chair, stub }
 import ./corners { Corner, Steps }
 import ./night { Column, Model, Night, seat_thickness }
+
+part specs/climb
 
 pub const spare_chairs = 3
 pub const full_pot = 150
@@ -123,27 +127,6 @@ pub type Climb {
   claim if @outcome is :climbing | :served { @cup == 100 }
   claim (if @cup < 100 { @pot == 0 }) and (if @outcome == :out_of_tea { @cup < 100 })
 
-spec fn Climb.left_column(self) -> Column {
-  if @place == 0 { @night.start } else { @night.places[@place - 1].column }
-}
-
-spec fn Climb.right_column(self) -> Column { @night.places[@place].column }
-
-spec fn is_on(front: Int, back: Int, column: Column) -> Bool {
-  front == column.stair + column.front.height and back == column.stair + column.back.height
-}
-
-spec fn is_on_or_above(front: Int, back: Int, column: Column) -> Bool {
-  front >= column.stair + column.front.height and back >= column.stair + column.back.height
-}
-
-// Whether the chair has just arrived, and floats where its place says.
-spec fn Climb.has_new_chair(self) -> Bool {
-  @chair.set_count == 0
-    and @chair.legs == Steps.even(stub)
-    and @chair.hover == @chair.aim + @night.places[@place].drop
-}
-
 pub fn Climb.new(night: Night) -> Climb {
   claim result.night == night and result.place == 0 and result.has_new_chair()
   claim result.cup == 100 and result.pot == if night.id is :day(_) { 0 } else { 150 }
@@ -178,10 +161,6 @@ fn chair_for(night: Night, place: Int, ground: Steps) -> Chair {
 
 // The kind of chair that belongs in this place.
 pub fn Climb.model(self) -> Model { @night.places[@place].model }
-
-spec fn has_same_job(one: Chair, other: Chair) -> Bool {
-  one.ground == other.ground and one.aim == other.aim and one.first == other.first
-}
 
 pub fn Climb.grow(edit self) -> Bool {
   claim identical(self, Climb { ..old self, chair: @chair })
@@ -270,12 +249,6 @@ pub fn Climb.attempt(self) -> Attempt? {
   }
 }
 
-// A player can't get by without judging, by holding every leg until it stops.
-pub proof fn legs_at_their_limits_spill(climb: Climb) {
-  require every corner: Corner { climb.chair.reach(corner) == climb.chair.limit(corner) }
-  claim if climb.attempt() is some(attempt) { attempt.landing.tea() < full_cup }
-}
-
 // Makes the chair part of the ground, and brings on the next. If it tipped, or was the last and
 // didn't serve the tea, that's a spare in the same place. None comes for a cup that the pot can't
 // fill.
@@ -343,31 +316,6 @@ pub fn Climb.drop_chair(edit self) {
     @spares -= 1
     @chair = chair_for(@night, @place, ground)
   }
-}
-
-// Whether the floating chair has an earlier one under all four feet, or has it under its left two
-// and the next column under its right two.
-spec fn Climb.stands_on(self, earlier: Attempt) -> Bool {
-  below = earlier.ground_after()
-  if @place == earlier.place { return @chair.ground == below }
-  @place == earlier.place + 1
-    and @chair.ground.front_left == below.front_right
-    and @chair.ground.back_left == below.back_right
-    and is_on(@chair.ground.front_right, @chair.ground.back_right, @right_column())
-}
-
-// These two say what's scored, without the code's helpers.
-spec fn Climb.caught_sugar_at(self, place: Int) -> Bool {
-  any attempt in @attempts {
-    Stance { ground, legs, .. } = attempt.stance
-    attempt.place == place
-      and attempt.landing.verdict != :tips
-      and ground.at(attempt.first) + legs.at(attempt.first) == attempt.aim
-  }
-}
-
-spec fn kept_its_tea(attempt: Attempt) -> Bool {
-  attempt.landing.verdict == :stands and attempt.landing.seat.is_level()
 }
 
 pub fn Climb.has_sugar_at(self, place: Int) -> Bool {
