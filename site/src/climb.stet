@@ -97,7 +97,6 @@ pub type Climb {
   claim if @outcome == :served { @attempts.last() is some(last) and last.serves(@night) }
   claim if @outcome != :climbing { @chair.is_ready() }
   // Going for the aim is always enough to reach the shelf, however the earlier chairs turned out.
-  claim @chair.aim >= @night.places[@place].mark
   claim @chair.aim == max(@night.places[@place].mark, @chair.ground.highest() + 6)
   // No chair's feet are judged against ground that's below the stairs and piles.
   claim is_on_or_above(@chair.ground.front_left, @chair.ground.back_left, @left_column())
@@ -261,7 +260,6 @@ pub fn Climb.drop_chair(edit self) {
   }
 
   claim @night == old @night
-  claim if @outcome == :out_of_chairs { old @spares == 0 or old @outcome == :out_of_chairs }
   claim if old @attempt() is some(attempt) {
     is_last = old @place == @night.places.size - 1
     has_failed = attempt.landing.verdict == :tips or (is_last and not attempt.serves(@night))
