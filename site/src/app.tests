@@ -1,6 +1,8 @@
 import test_tabs { BoundingBox, BrowserTab, css }
-import ./play { Play }
-import ./player { choose_night, heights, make_chair, open_cafe, start_night, visit_cafe, widths }
+import ./helpers/on_canvas { Play }
+import ./helpers/on_page {
+  choose_night, heights, make_chair, open_cafe, start_night, visit_cafe, widths,
+}
 
 with test_tabs
 

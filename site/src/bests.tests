@@ -1,9 +1,9 @@
 // What the page keeps of the specials that have been served.
 import clock { FakeClock }
 import test_tabs { BrowserTab, css, wait }
+import ./helpers/on_canvas { Play }
+import ./helpers/on_page { visit_cafe }
 import ./night { SpecialNumber }
-import ./play { Play }
-import ./player { visit_cafe }
 import ./progress { Bests, Score }
 
 with test_tabs

@@ -1,5 +1,5 @@
 import test_tabs { BrowserTab, css, wait }
-import ./player {
+import ./helpers/on_page {
   heights, leg_lengths, legs_set, make_chair, open_cafe, prompt, set_legs, start_night, totals,
   visit_by_touch, visit_cafe, widths, win_monday,
 }

@@ -1,5 +1,5 @@
 import test_tabs { css, open_blank_tab, wait }
-import ./player { leg_lengths, open_cafe, prompt, set_legs }
+import ./helpers/on_page { leg_lengths, open_cafe, prompt, set_legs }
 
 with test_tabs
 

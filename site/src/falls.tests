@@ -3,8 +3,8 @@ import test_tabs { TestColor, css }
 import ./camera { flatten }
 import ./corners { Corner, Steps }
 import ./figure { Figure }
-import ./play { Play, brightness, has_hue, is_cream }
-import ./player { totals }
+import ./helpers/on_canvas { Play, brightness, has_hue, is_cream }
+import ./helpers/on_page { totals }
 import ./space { Point, point }
 
 with test_tabs

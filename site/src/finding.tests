@@ -3,8 +3,8 @@ import clock { FakeClock }
 import test_tabs { BrowserTab, css, wait }
 import time
 import ./climb { Climb }
+import ./helpers/on_page { choose_night, prompt, start_night, totals, visit_cafe }
 import ./night { SpecialNumber }
-import ./player { choose_night, prompt, start_night, totals, visit_cafe }
 import ./special
 import ./words/guidance
 

@@ -1,7 +1,7 @@
 // Checks that the ground that's drawn is the ground that the rules use.
 import test_tabs
 import ./corners { Steps }
-import ./play { Play, brightness, has_hue, is_cream }
+import ./helpers/on_canvas { Play, brightness, has_hue, is_cream }
 import ./space { Point, point }
 import ./special
 import ./week

@@ -1,5 +1,5 @@
 import test_tabs { css, role, wait }
-import ./player {
+import ./helpers/on_page {
   leg_lengths, make_chair, open_cafe, prompt, set_legs, totals, visit_cafe, win_monday,
 }
 

@@ -2,8 +2,8 @@
 import test_tabs { TestColor }
 import ./corners { Corner, Steps }
 import ./figure { floating, shadow_radius }
-import ./play { Play, brightness, is_close }
-import ./player { set_legs }
+import ./helpers/on_canvas { Play, brightness, is_close }
+import ./helpers/on_page { set_legs }
 import ./space { point, under }
 import ./week
 

@@ -1,6 +1,6 @@
 // The big button and the row of legs keep their places, whatever is said beside them.
 import test_tabs { BoundingBox, BrowserTab, css, wait }
-import ./player { heights, legs_set, set_legs, tick, visit_cafe, widths }
+import ./helpers/on_page { heights, legs_set, set_legs, tick, visit_cafe, widths }
 
 with test_tabs
 

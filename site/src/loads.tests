@@ -2,7 +2,7 @@
 import test_tabs { css }
 import ./corners { Steps }
 import ./figure { Figure }
-import ./play { Play, is_close }
+import ./helpers/on_canvas { Play, is_close }
 
 with test_tabs
 

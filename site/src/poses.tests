@@ -1,7 +1,7 @@
 // Plays chairs that could rest in two poses, and reads back the one that they come down in.
 import test_tabs { css }
-import ./play { Play }
-import ./player { totals }
+import ./helpers/on_canvas { Play }
+import ./helpers/on_page { totals }
 
 with test_tabs
 

@@ -1,7 +1,7 @@
 // Plays by the rules of the pot, which come out the same in every special.
 import ./balance { Verdict }
 import ./climb { Climb }
-import ./fitter { fit, land }
+import ./helpers/by_rules { fit, land }
 import ./night { SpecialNumber }
 import ./special
 import ./week

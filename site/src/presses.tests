@@ -1,6 +1,6 @@
 // Presses that overlap each other, or that last while the page changes under them.
 import test_tabs { BoundingBox, BrowserTab, becomes_true, css, wait }
-import ./player {
+import ./helpers/on_page {
   choose_night, leg_lengths, legs_set, prompt, set_legs, tick, totals, visit_by_touch,
 }
 

@@ -1,6 +1,6 @@
 // What the page keeps between visits, when it's shared with other tabs.
 import test_tabs { BrowserTab, css, wait }
-import ./player { make_chair, open_cafe, set_legs, start_night, visit_cafe, win_monday }
+import ./helpers/on_page { make_chair, open_cafe, set_legs, start_night, visit_cafe, win_monday }
 
 with test_tabs
 

@@ -1,6 +1,6 @@
 // Plays with "Same again", which gives a leg the length of one that's already set.
 import test_tabs { BrowserTab, css, open_blank_tab, wait }
-import ./player {
+import ./helpers/on_page {
   leg_lengths, legs_set, make_chair, open_cafe, prompt, set_legs, totals, visit_cafe,
 }
 

@@ -1,5 +1,5 @@
 import test_tabs { BrowserTab, css, wait }
-import ./player { make_chair, open_cafe, set_legs, start_night, tick, totals, visit_cafe }
+import ./helpers/on_page { make_chair, open_cafe, set_legs, start_night, tick, totals, visit_cafe }
 
 with test_tabs
 

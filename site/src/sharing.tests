@@ -2,9 +2,9 @@
 import test_tabs { BrowserTab, css }
 import ./climb { Climb }
 import ./copier { Copier }
-import ./fitter { fit, land }
-import ./play { Play }
-import ./player { make_chair }
+import ./helpers/by_rules { fit, land }
+import ./helpers/on_canvas { Play }
+import ./helpers/on_page { make_chair }
 import ./special
 import ./words/scores
 

@@ -2,7 +2,7 @@ import ./camera { toward_player }
 import ./climb { Climb }
 import ./corners { Corner }
 import ./figure { floating, shadow_radius }
-import ./fitter { fit, set_misses }
+import ./helpers/by_rules { fit, set_misses }
 import ./motion
 import ./night { last_special }
 import ./solid { Solid }

@@ -1,5 +1,5 @@
 import test_tabs { BrowserTab, TestColor, css, wait }
-import ./player { make_chair, set_legs, start_night, visit_cafe }
+import ./helpers/on_page { make_chair, set_legs, start_night, visit_cafe }
 
 with test_tabs
 

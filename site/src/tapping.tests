@@ -1,6 +1,6 @@
 // Plays with "Tap to start, tap to set" ticked.
 import test_tabs { BrowserTab, css, open_blank_tab, wait }
-import ./player {
+import ./helpers/on_page {
   checkbox, choose_night, leg_lengths, legs_set, open_cafe, prompt, start_night, tick, totals,
   visit_cafe,
 }

@@ -1,7 +1,7 @@
 // Plays special 9, and reads back what the page says and shows of its pot.
 import test_tabs { BrowserTab, css, wait }
-import ./play { Play, is_close }
-import ./player { choose_night, totals, visit_cafe }
+import ./helpers/on_canvas { Play, is_close }
+import ./helpers/on_page { choose_night, totals, visit_cafe }
 
 with test_tabs
 

@@ -41,7 +41,9 @@ pub fn Obstacles.has_no_foot_down(self, figure: Figure) -> Bool {
 
 // Keeps the chair a hair above the ground that it stood on, so that no foot counts as buried.
 pub fn Obstacles.put_on_the_ground(self, figure: Figure) -> Figure {
-  figure.set_down(corner => @surface.top_from(under(@place, corner, 0.0), figure.foot(corner)) + hair)
+  figure.set_down(
+    corner => @surface.top_from(under(@place, corner, 0.0), figure.foot(corner)) + hair
+  )
 }
 
 fn Obstacles.is_buried(self, at: Point) -> Bool {

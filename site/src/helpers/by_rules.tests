@@ -1,5 +1,5 @@
 // What the tests use to play a night by its rules alone, with no page.
-import ./climb { Climb }
+import ../climb { Climb }
 
 // Sets the legs with these misses, in the order of their turns, and returns their lengths. The
 // first is from the ring, and the others are from matching the first leg.

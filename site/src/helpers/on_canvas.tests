@@ -1,17 +1,17 @@
 // What the page tests use to read the room back from the canvas.
 import test_tabs { BrowserTab, TestColor, css, wait }
-import ./camera { Frame, close_up, flatten, overview }
-import ./climb { Climb }
-import ./corners { Steps }
-import ./figure { Figure }
-import ./motion
-import ./fitter { set_misses }
-import ./night { Night, SpecialNumber }
-import ./paint/chairs { paint_of }
-import ./player { choose_night, set_legs, start_night, visit_cafe }
-import ./space { Point }
-import ./special
-import ./week
+import ../camera { Frame, close_up, flatten, overview }
+import ../climb { Climb }
+import ../corners { Steps }
+import ../figure { Figure }
+import ../motion
+import ../night { Night, SpecialNumber }
+import ../paint/chairs { paint_of }
+import ../space { Point }
+import ../special
+import ../week
+import ./by_rules { set_misses }
+import ./on_page { choose_night, set_legs, start_night, visit_cafe }
 
 // A night that's played on the page and by the rules side by side, so that a test knows where in
 // the picture to look. `time` counts the milliseconds since the last leg was set.
@@ -108,7 +108,7 @@ pub fn Play.climb_again(edit self) {
   @climb = Climb(@climb.night)
 }
 
-// Sets the legs with these misses, which are counted as fitter.tests counts them.
+// Sets the legs with these misses, which are counted as by_rules.tests counts them.
 pub fn Play.drop_missing(edit self, misses: [Int]) {
   var rehearsal = copy @climb
   @drop(set_misses(edit rehearsal, misses))
