@@ -1,4 +1,5 @@
 import ./balance { Verdict }
+import ./helpers/by_rules { grow_to, lengths_to_reach, set_lengths }
 import ./night { Model, Pile, Place, SpecialNumber }
 import ./special
 import ./week
@@ -23,13 +24,9 @@ fn two_stairs(second: Model = :stool) -> Climb {
   })
 }
 
-// Stretches each leg until it would hold its corner at the given height, and drops the chair.
-fn build(edit climb: Climb, reach: Steps) {
-  while climb.chair.current() is some(corner) {
-    while climb.chair.reach(corner) < reach.at(corner) { expect climb.grow() }
-    expect climb.release()
-  }
-
+// Drops a chair whose legs would hold its corners at these heights.
+fn build(edit climb: Climb, heights: Steps) {
+  set_lengths(edit climb, lengths_to_reach(climb.chair, heights))
   climb.drop_chair()
 }
 
@@ -139,11 +136,6 @@ test "a chair tips sooner toward its load than away from it" {
   }
 }
 
-fn stretch_to(edit climb: Climb, length: Int) {
-  corner = climb.chair.current() else return
-  for _ in climb.chair.legs.at(corner)..length { _ = climb.grow() }
-}
-
 // A leg is stretched to `length`, and then set as the same as `source`, if that's set.
 data Turn { length: Int, source: Corner } where 4 <= length <= 20
 
@@ -151,13 +143,13 @@ test "a climb goes the same, whether its legs are repeated or stretched" (turns:
   var repeated = Climb(week.nights[each(0..7)])
   var stretched = copy repeated
   for turn in turns {
-    stretch_to(edit repeated, turn.length)
+    grow_to(edit repeated, turn.length)
     if not repeated.repeat(turn.source) { _ = repeated.release() }
     repeated.drop_chair()
 
-    stretch_to(edit stretched, turn.length)
+    grow_to(edit stretched, turn.length)
     if stretched.chair.is_set(turn.source) {
-      stretch_to(edit stretched, stretched.chair.legs.at(turn.source))
+      grow_to(edit stretched, stretched.chair.legs.at(turn.source))
     }
 
     _ = stretched.release()

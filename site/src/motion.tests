@@ -2,25 +2,17 @@ import ./camera { flatten }
 import ./climb { Climb }
 import ./corners { Corner }
 import ./figure { floating }
+import ./helpers/by_rules {
+  fitted_to, landing_on, near_the_top, set_nearest, try_near_misses, try_near_misses_all_night,
+}
 import ./motion/folding { folded_corner, folded_size }
-import ./night { Night, SpecialNumber }
+import ./night { Day, Night, SpecialNumber }
 import ./space { Point, cell, point, under }
 import ./special
 import ./surface { Surface }
 import ./week
 
-type NightNumber = Int where 0 <= it < 7
 type Miss = Int where -9 <= it <= 9
-
-// Sets each leg this many steps off its target, or as near to that as it will go.
-fn stretch(edit climb: Climb, misses: [Miss]) {
-  for miss in misses {
-    corner = climb.chair.current() else return
-    _ = climb.grow()
-    while climb.chair.reach(corner) < climb.chair.target() + miss and climb.grow() {}
-    expect climb.release()
-  }
-}
 
 fn expect_legs_clear(climb: Climb) {
   attempt = climb.attempt() else return
@@ -36,28 +28,16 @@ fn expect_legs_clear(climb: Climb) {
   }
 }
 
-test "no leg is ever drawn through a surface" (night: NightNumber, chairs: List<[Miss; 4]>) {
+test "no leg is ever drawn through a surface" (day: Day, chairs: List<[Miss; 4]>) {
   set_time_limit(120s)
-  var climb = Climb(week.nights[night])
+  var climb = Climb(week.night_of(day))
   for misses in chairs {
     // A chair that fits is put in first, so that the later places get tried too.
-    stretch(edit climb, [0, 0, 0, 0])
+    set_nearest(edit climb, [0, 0, 0, 0])
     climb.drop_chair()
-    stretch(edit climb, misses)
+    set_nearest(edit climb, misses)
     expect_legs_clear(climb)
     climb.drop_chair()
-  }
-}
-
-// Shows `look` each chair that can be made next with every leg up to two steps off. If
-// `is_first_exact`, the first leg fits.
-fn try_near_misses(climb: Climb, is_first_exact: Bool, look: fn(Climb, Attempt)) {
-  for code in 0..625 {
-    misses = [125, 25, 5, 1].map(unit => Miss.of(code / unit % 5 - 2) else panic("it's within two"))
-    if is_first_exact and misses[0] != 0 { continue }
-    var tried = copy climb
-    stretch(edit tried, misses)
-    look(tried, tried.attempt() else panic("all four legs are set"))
   }
 }
 
@@ -65,17 +45,11 @@ test "of the week's chairs whose later legs are up to two steps off, 1,230 fall"
   // Another 157 have a pose that's too far, but their weight keeps them out of it.
   var falls = 0, saved = 0
   for night in week.nights {
-    var climb = Climb(night)
-    while climb.outcome == :climbing {
-      try_near_misses(climb, true, (_, attempt) => {
-        Attempt { stance, landing, .. } = attempt
-        falls += Int(landing.verdict == :tips)
-        saved += Int(landing.verdict == :rocks and not stance.holds(landing.swing))
-      })
-
-      stretch(edit climb, [0, 0, 0, 0])
-      climb.drop_chair()
-    }
+    try_near_misses_all_night(night, (_, attempt) => {
+      Attempt { stance, landing, .. } = attempt
+      falls += Int(landing.verdict == :tips)
+      saved += Int(landing.verdict == :rocks and not stance.holds(landing.swing))
+    })
   }
 
   expect (falls, saved) == (1230, 157)
@@ -115,19 +89,17 @@ fn expect_readable(climb: Climb, attempt: Attempt) {
 
 test "all week, a chair keeps its face in sight, and falls the way that its weight went" {
   set_time_limit(120s)
-  var climb = Climb(week.nights[each(0..7)])
-  while climb.outcome == :climbing {
-    try_near_misses(climb, true, (tried, attempt) => expect_readable(tried, attempt))
-    stretch(edit climb, [0, 0, 0, 0])
-    climb.drop_chair()
-  }
+  try_near_misses_all_night(
+    week.nights[each(0..7)],
+    (tried, attempt) => expect_readable(tried, attempt),
+  )
 }
 
-test "so does a chair whose legs are far off" (night: NightNumber, chairs: List<[Miss; 4]>) {
+test "so does a chair whose legs are far off" (day: Day, chairs: List<[Miss; 4]>) {
   set_time_limit(120s)
-  var climb = Climb(week.nights[night])
+  var climb = Climb(week.night_of(day))
   for misses in chairs {
-    stretch(edit climb, misses)
+    set_nearest(edit climb, misses)
     if climb.attempt() is some(attempt) { expect_readable(climb, attempt) }
     climb.drop_chair()
   }
@@ -198,24 +170,13 @@ fn expect_out_of_shelf(climb: Climb, every_ms: Int) {
   }
 }
 
-// A night whose chairs all fit, up to this many places before the last.
-fn near_the_top(night: Int, places_short: Int) -> Climb {
-  var climb = Climb(week.nights[night])
-  while climb.place + places_short < climb.night.places.size - 1 {
-    stretch(edit climb, [0, 0, 0, 0])
-    climb.drop_chair()
-  }
-
-  climb
-}
-
 test "no last chair enters the shelf, and nor does a spare on top of one" {
   set_time_limit(120s)
-  var climb = near_the_top(each(0..7), 0)
+  var climb = near_the_top(week.nights[each(0..7)], 0)
 
   // The earlier last chair is too low, or it's wedged at a slant.
   if each(none, some([-1, 0, 0, 0]), some([-2, 0, 0, 0]), some([0, 0, -1, 0])) is some(misses) {
-    stretch(edit climb, misses.map(it => Miss(it)))
+    set_nearest(edit climb, misses)
     climb.drop_chair()
   }
 
@@ -227,7 +188,7 @@ test "no last chair enters the shelf, and nor does a spare on top of one" {
 
 test "the shelf keeps no last chair from falling, and makes none jump" {
   set_time_limit(120s)
-  try_near_misses(near_the_top(each(0..7), 0), false, (tried, attempt) => {
+  try_near_misses(near_the_top(week.nights[each(0..7)], 0), false, (tried, attempt) => {
     expect_readable(tried, attempt)
     poses = List.filled_by(36, frame => pose(tried, settled_at + 20.0 * F64(frame)))
     for frame in 1..poses.size {
@@ -261,31 +222,31 @@ fn expect_out_of_earlier_seats(climb: Climb) {
 }
 
 test "a chair that falls off a slanted seat keeps its legs out of it" {
-  var climb = near_the_top(0, 0)
-  stretch(edit climb, [0, 0, 2, 1])
+  var climb = near_the_top(week.night_of(:monday), 0)
+  set_nearest(edit climb, [0, 0, 2, 1])
   climb.drop_chair()
-  stretch(edit climb, [0, 0, 0, 3])
+  set_nearest(edit climb, [0, 0, 0, 3])
   expect_out_of_earlier_seats(climb)
 }
 
 test "no leg enters the seat of a chair that's wedged at a slant" {
   set_time_limit(120s)
-  var climb = near_the_top(each(0, 3), each(0, 1))
+  var climb = near_the_top(week.night_of(each(Day.monday, Day.thursday)), each(0, 1))
   misses = each([0, 0, 2, 1], [0, 1, 1, 0], [0, -1, -1, 0], [0, 1, 0, -1], [0, -1, -2, -1])
-  stretch(edit climb, misses.map(it => Miss(it)))
+  set_nearest(edit climb, misses)
   climb.drop_chair()
   try_near_misses(climb, true, (tried, _) => expect_out_of_earlier_seats(tried))
 }
 
 test "near the shelf, no chair goes through anything, however far off its legs are" (
-  night: NightNumber,
+  day: Day,
   is_last: Bool,
   chairs: List<[Miss; 4]>,
 ) {
   set_time_limit(120s)
-  var climb = near_the_top(night, if is_last { 0 } else { 1 })
+  var climb = near_the_top(week.night_of(day), if is_last { 0 } else { 1 })
   for misses in chairs {
-    stretch(edit climb, misses)
+    set_nearest(edit climb, misses)
     expect_out_of_shelf(climb, 50)
     expect_legs_clear(climb)
     expect_out_of_earlier_seats(climb)
@@ -293,30 +254,14 @@ test "near the shelf, no chair goes through anything, however far off its legs a
   }
 }
 
-// Drops each chair but the last, whose legs are only set. The lengths are in the order of the
-// turns.
-fn play(night: Int, chairs: List<[Int; 4]>) -> Climb {
-  var climb = Climb(week.nights[night])
-  for lengths in chairs {
-    climb.drop_chair()
-    for length in lengths {
-      corner = climb.chair.current() else panic("a chair has four legs")
-      while climb.chair.legs.at(corner) < length { expect climb.grow() }
-      expect climb.release()
-    }
-  }
-
-  climb
-}
-
 const mondays_first_two: List<[Int; 4]> = [[8, 8, 10, 10], [8, 13, 9, 8]]
 
 test "a last chair that tips or rocks toward the shelf stays out of it" {
   climb = each(
-    play(0, mondays_first_two + [[8, 9, 6, 10]]),
-    play(0, mondays_first_two + [[8, 11, 5, 8]]),
-    play(0, mondays_first_two + [[8, 11, 8, 11]]),
-    play(2, [[7, 9, 10, 9], [8, 11, 8, 8], [9, 11, 12, 9], [8, 15, 7, 8]]),
+    landing_on(:monday, mondays_first_two + [[8, 9, 6, 10]]),
+    landing_on(:monday, mondays_first_two + [[8, 11, 5, 8]]),
+    landing_on(:monday, mondays_first_two + [[8, 11, 8, 11]]),
+    landing_on(:wednesday, [[7, 9, 10, 9], [8, 11, 8, 8], [9, 11, 12, 9], [8, 15, 7, 8]]),
   )
 
   expect_out_of_shelf(climb, 10)
@@ -329,25 +274,25 @@ fn edge_from_shelf(climb: Climb, time: F64) -> (F64, F64) {
 }
 
 test "a winning chair ends up right beside the shelf" {
-  (x, z) = edge_from_shelf(play(0, mondays_first_two + [[8, 11, 8, 8]]), 1900.0)
+  (x, z) = edge_from_shelf(landing_on(:monday, mondays_first_two + [[8, 11, 8, 8]]), 1900.0)
   expect x.is_near(-0.6, 0.001) and z.is_near(-0.5, 0.001)
 }
 
 test "a chair can lean under the shelf" {
-  (x, z) = edge_from_shelf(play(0, mondays_first_two + [[8, 9, 7, 8]]), settled_at)
+  (x, z) = edge_from_shelf(landing_on(:monday, mondays_first_two + [[8, 9, 7, 8]]), settled_at)
   expect x > 0.5 and z < -1.5
 }
 
 test "a spare can topple over the shelf, and comes to rest on it" {
-  climb = play(0, mondays_first_two + [[7, 10, 7, 7], [8, 5, 5, 11]])
+  climb = landing_on(:monday, mondays_first_two + [[7, 10, 7, 7], [8, 5, 5, 11]])
   (x, z) = edge_from_shelf(climb, fallen_at)
   expect x > 2.0 and 0.0 < z < 1.0
   expect is_in_shelf(pose(climb, fallen_at), climb.night, margin: 0.3)
 }
 
-fn first_chair(misses: [Miss], time: F64) -> Figure {
-  var climb = Climb(week.nights[0])
-  stretch(edit climb, misses)
+fn first_chair(misses: [Int], time: F64) -> Figure {
+  var climb = Climb(week.night_of(:monday))
+  set_nearest(edit climb, misses)
   pose(climb, time)
 }
 
@@ -389,16 +334,11 @@ fn expect_a_fitting_swing(climb: Climb) {
 
 test "all week, a rocking chair swings all the way just if its other pose holds it" {
   set_time_limit(120s)
-  var climb = Climb(week.nights[each(0..7)])
-  while climb.outcome == :climbing {
-    try_near_misses(climb, true, (tried, _) => expect_a_fitting_swing(tried))
-    stretch(edit climb, [0, 0, 0, 0])
-    climb.drop_chair()
-  }
+  try_near_misses_all_night(week.nights[each(0..7)], (tried, _) => expect_a_fitting_swing(tried))
 }
 
 test "a chair whose weight is all but over an edge is still seen to swing" {
-  expect_a_fitting_swing(play(3, [[9, 8, 7, 7]]))
+  expect_a_fitting_swing(landing_on(:thursday, [[9, 8, 7, 7]]))
 }
 
 test "a chair whose left legs are far too short falls to the left" {
@@ -408,16 +348,13 @@ test "a chair whose left legs are far too short falls to the left" {
 
 test "a chair with nothing in its way turns by the whole 42 degrees" {
   // Friday's first chair is a stool, so it goes straight over to the left.
-  climb = play(4, [[9, 9, 6, 6]])
+  climb = landing_on(:friday, [[9, 9, 6, 6]])
   (start, end) = (pose(climb, settled_at), pose(climb, fallen_at))
   expect start.up.dot(end.up).acos().to_degrees().is_near(42.0, 0.01)
 }
 
 test "the surface takes in the stairs, the piles and the chairs that have landed" {
-  var climb = Climb(week.nights[0])
-  stretch(edit climb, [0, 0, 0, 0])
-  climb.drop_chair()
-  surface = Surface(climb)
+  surface = Surface(fitted_to(week.night_of(:monday), 1))
   heights = [-4.0, 4.0, 12.0, 20.0, 28.0, 36.0].map(x => surface.height_at(x, 12.0))
   expect heights == [0.0, 11.0, 11.0, 10.0, 20.0, 10.0]
   expect surface.height_at(20.0, 4.0) == 6.0 and surface.height_at(20.0, -1.0) == 0.0
@@ -425,15 +362,15 @@ test "the surface takes in the stairs, the piles and the chairs that have landed
 
 // The tests above go by Surface, as the falls do. This one checks it against a plain grid.
 test "the surface that stops a fall is the ground that the rules use" (
-  night: NightNumber,
+  day: Day,
   chairs: List<[Miss; 4]>,
 ) {
-  var climb = Climb(week.nights[night])
+  var climb = Climb(week.night_of(day))
   var grid =
     climb.night.columns().map(it => [it.stair + it.front.height, it.stair + it.back.height])
   for misses in chairs {
     // Most chairs are near misses, so that they stay up and the later places get tried too.
-    stretch(edit climb, misses.map(miss => Miss(if misses[0] > 4 { miss } else { miss / 5 })))
+    set_nearest(edit climb, misses.map(miss => if misses[0] > 4 { miss } else { miss / 5 }))
     attempt = climb.attempt() else return
     for corner in Corner.all {
       edit height = grid[climb.place + (corner.x + 1) / 2][(corner.y + 1) / 2]
@@ -461,7 +398,7 @@ fn is_at(one: Point, other: Point) -> Bool { (one - other).length() < 0.001 }
 
 test "a chair that stays up ends its landing in the pose that the rules wedge it in" {
   set_time_limit(120s)
-  try_near_misses(near_the_top(each(0..7), each(0, 1)), true, (tried, attempt) => {
+  try_near_misses(near_the_top(week.nights[each(0..7)], each(0, 1)), true, (tried, attempt) => {
     if attempt.landing.verdict == :tips { return }
     for body in [pose(tried, duration(attempt)), braced(attempt)] {
       for corner in Corner.all {
@@ -506,14 +443,14 @@ fn expect_corners_clear(climb: Climb, every_ms: Int) {
 }
 
 test "a chair that leans back over a sloping seat keeps its corners above that" {
-  expect_corners_clear(play(0, [[8, 8, 10, 10], [7, 8, 7, 7], [7, 5, 5, 6]]), 10)
+  expect_corners_clear(landing_on(:monday, [[8, 8, 10, 10], [7, 8, 7, 7], [7, 5, 5, 6]]), 10)
 }
 
 test "a chair that leans toward the next stair keeps its seat out of the crates on it" {
   climb = each(
-    play(0, [[10, 8, 12, 14]]),
-    play(0, [[8, 8, 10, 10], [10, 16, 10, 11]]),
-    play(1, [[7, 11, 12, 8]]),
+    landing_on(:monday, [[10, 8, 12, 14]]),
+    landing_on(:monday, [[8, 8, 10, 10], [10, 16, 10, 11]]),
+    landing_on(:tuesday, [[7, 11, 12, 8]]),
   )
 
   expect_corners_clear(climb, 10)
@@ -526,32 +463,27 @@ test "a chair that leans toward the next stair keeps its seat out of the crates 
 
 test "all week, a seat's corners stay out of the stairs and piles" {
   set_time_limit(120s)
-  var climb = Climb(week.nights[each(0..7)])
-  while climb.outcome == :climbing {
-    try_near_misses(climb, true, (tried, _) => expect_corners_clear(tried, 100))
-    stretch(edit climb, [0, 0, 0, 0])
-    climb.drop_chair()
-  }
+  try_near_misses_all_night(week.nights[each(0..7)], (tried, _) => expect_corners_clear(tried, 100))
 }
 
 type PlacesShort = Int where 0 <= it < 7
 
 test "so do those of a chair whose legs are far off" (
-  night: NightNumber,
+  day: Day,
   places_short: PlacesShort,
   chairs: List<[Miss; 4]>,
 ) {
   set_time_limit(120s)
-  var climb = near_the_top(night, places_short)
+  var climb = near_the_top(week.night_of(day), places_short)
   for misses in chairs {
-    stretch(edit climb, misses)
+    set_nearest(edit climb, misses)
     expect_corners_clear(climb, 100)
     climb.drop_chair()
   }
 }
 
 test "a chair with one very short leg falls on the ground, and not in the air" {
-  climb = play(0, [[8, 14, 12, 5]])
+  climb = landing_on(:monday, [[8, 14, 12, 5]])
   body = pose(climb, fallen_at)
   air = Corner.all.map(corner => body.foot(corner).z - F64(climb.chair.ground.at(corner)))
   expect air.any(steps => steps < 0.05)
@@ -569,30 +501,25 @@ fn expect_a_foot_down(climb: Climb) {
 
 test "all week, a chair that has come down keeps a foot on the ground" {
   set_time_limit(120s)
-  var climb = Climb(week.nights[each(0..7)])
-  while climb.outcome == :climbing {
-    try_near_misses(climb, true, (tried, _) => expect_a_foot_down(tried))
-    stretch(edit climb, [0, 0, 0, 0])
-    climb.drop_chair()
-  }
+  try_near_misses_all_night(week.nights[each(0..7)], (tried, _) => expect_a_foot_down(tried))
 }
 
 test "a chair whose legs are far off keeps a foot on the ground too" (
-  night: NightNumber,
+  day: Day,
   places_short: PlacesShort,
   chairs: List<[Miss; 4]>,
 ) {
   set_time_limit(120s)
-  var climb = near_the_top(night, places_short)
+  var climb = near_the_top(week.night_of(day), places_short)
   for misses in chairs {
-    stretch(edit climb, misses)
+    set_nearest(edit climb, misses)
     expect_a_foot_down(climb)
     climb.drop_chair()
   }
 }
 
 test "a chair that tips straight into the next crate is seen to fall" {
-  climb = play(3, [[7, 8, 11, 10], [6, 8, 8, 7]])
+  climb = landing_on(:thursday, [[7, 8, 11, 10], [6, 8, 8, 7]])
   expect pose(climb, settled_at).up.dot(pose(climb, fallen_at).up) < 0.97
   expect_readable(climb, climb.attempt() else panic("all four legs are set"))
 }
@@ -608,12 +535,10 @@ fn expect_a_plain_fall(climb: Climb, attempt: Attempt) {
 
 test "all week, a near miss that tips turns by 14 degrees or more, and doesn't jump" {
   set_time_limit(120s)
-  var climb = Climb(week.nights[each(0..7)])
-  while climb.outcome == :climbing {
-    try_near_misses(climb, true, (tried, attempt) => expect_a_plain_fall(tried, attempt))
-    stretch(edit climb, [0, 0, 0, 0])
-    climb.drop_chair()
-  }
+  try_near_misses_all_night(
+    week.nights[each(0..7)],
+    (tried, attempt) => expect_a_plain_fall(tried, attempt),
+  )
 }
 
 fn expect_the_weeks_rules(climb: Climb, attempt: Attempt) {
@@ -626,16 +551,6 @@ fn expect_the_weeks_rules(climb: Climb, attempt: Attempt) {
   expect_readable(climb, attempt)
 }
 
-fn special_at(number: SpecialNumber, place: Int) -> Climb {
-  var climb = Climb(special.night_of(number))
-  for _ in 0..place {
-    stretch(edit climb, [0, 0, 0, 0])
-    climb.drop_chair()
-  }
-
-  climb
-}
-
 type PlaceNumber = Int where 0 <= it < 7
 
 test "a special's near misses are drawn by the week's rules" (
@@ -643,7 +558,7 @@ test "a special's near misses are drawn by the week's rules" (
   place: PlaceNumber,
 ) {
   set_time_limit(120s)
-  try_near_misses(special_at(number, place), true, (tried, attempt) => {
+  try_near_misses(fitted_to(special.night_of(number), place), true, (tried, attempt) => {
     expect_the_weeks_rules(tried, attempt)
     expect_a_fitting_swing(tried)
     expect_a_plain_fall(tried, attempt)
@@ -656,9 +571,9 @@ test "so are its chairs whose legs are far off" (
   chairs: List<[Miss; 4]>,
 ) {
   set_time_limit(120s)
-  var climb = special_at(number, place)
+  var climb = fitted_to(special.night_of(number), place)
   for misses in chairs {
-    stretch(edit climb, misses)
+    set_nearest(edit climb, misses)
     if climb.attempt() is some(attempt) { expect_the_weeks_rules(climb, attempt) }
     climb.drop_chair()
   }

@@ -1,4 +1,5 @@
 import ./climb { Climb }
+import ./helpers/by_rules { fit }
 
 test "every night can be won with three stars" {
   night = nights[each(0..7)]
@@ -6,12 +7,7 @@ test "every night can be won with three stars" {
   for place in night.places {
     // The sugar hangs where it was planned, over ground that isn't flat.
     expect climb.chair.aim == place.mark and not climb.chair.ground.is_level()
-    while climb.chair.current() is some(corner) {
-      while climb.chair.reach(corner) < climb.chair.target() { expect climb.grow() }
-      expect climb.release()
-    }
-
-    climb.drop_chair()
+    fit(edit climb, 1)
   }
 
   expect climb.stars() == 3

@@ -10,7 +10,7 @@ import ../paint/chairs { paint_of }
 import ../space { Point }
 import ../special
 import ../week
-import ./by_rules { set_misses }
+import ./by_rules { set_lengths, set_misses }
 import ./on_page { choose_night, set_legs, start_night, visit_cafe }
 
 // A night that's played on the page and by the rules side by side, so that a test knows where in
@@ -69,12 +69,7 @@ pub fn Play.at_place(day: Str, place: Int) -> Play {
 // Sets the legs to these lengths, in the order that they take their turns.
 pub fn Play.drop(edit self, lengths: [Int]) {
   set_legs(@tab, lengths, step_ms: @climb.night.step_ms)
-  for length in lengths {
-    corner = @climb.chair.current() else panic("a chair has four legs")
-    while @climb.chair.legs.at(corner) < length { expect @climb.grow() }
-    expect @climb.release()
-  }
-
+  set_lengths(edit @climb, lengths)
   @follow_camera()
   @time = 0
 }
