@@ -3,8 +3,10 @@ import test_tabs { TestColor, css }
 import ./camera { flatten }
 import ./corners { Corner, Steps }
 import ./figure { Figure }
+import ./helpers/by_rules { lengths_to_reach, set_leg }
 import ./helpers/on_canvas { Play, brightness, has_hue, is_cream }
 import ./helpers/on_page { totals }
+import ./night { Day }
 import ./space { Point, point }
 
 with test_tabs
@@ -17,7 +19,7 @@ fn gap(one: Point, other: Point) -> F64 {
 
 test "a chair that tips backward shows its underside, with its front legs in front of that" {
   set_time_limit(120s)
-  var play = Play("Monday")
+  var play = Play(:monday)
   play.drop([8, 5, 7, 10])
   body = play.watch(1600)
   expect play.says("It tips!") and play.says("Cup 0% full")
@@ -43,7 +45,7 @@ fn is_china(color: TestColor) -> Bool { color.b > 210 and color.b >= color.r }
 
 test "a chair that tips forward keeps its back in sight, and its cup goes over" {
   set_time_limit(120s)
-  var play = Play("Monday")
+  var play = Play(:monday)
   play.drop([8, 13, 15, 10])
   body = play.watch(1600)
   expect play.says("It tips!") and body.up.y < -0.6
@@ -63,12 +65,7 @@ test "a chair that tips forward keeps its back in sight, and its cup goes over" 
 }
 
 fn mondays_last_chair(lengths: [Int]) -> Play {
-  var play = Play("Monday")
-  for earlier in [[8, 8, 10, 10], [8, 13, 9, 8]] {
-    play.drop(earlier)
-    play.finish()
-  }
-
+  var play = Play.fitted_to(:monday, 2)
   play.drop(lengths)
   play
 }
@@ -139,20 +136,32 @@ fn Play.expect_underside(self, body: Figure) {
   }
 }
 
+// Holds each corner this many steps above the aim, or as near to that as its leg will go.
+fn Play.drop_sloping(edit self, slope: Steps) {
+  var rehearsal = copy @climb
+  lengths = lengths_to_reach(@climb.chair, Steps.even(@climb.chair.aim).plus(slope))
+  @drop(lengths.map(length => set_leg(edit rehearsal, length)))
+}
+
 test "every kind of chair is seen from the side that faces the player, all through a fall" {
   set_time_limit(120s)
 
   // These are a bistro chair, a stool, a ladderback, and chairs with a coat and a handbag.
-  (day, place) =
-    each(("Monday", 0), ("Tuesday", 0), ("Wednesday", 0), ("Thursday", 0), ("Thursday", 1))
-  var play = Play.at_place(day, place)
+  (day, place) = each(
+    (Day.monday, 0),
+    (Day.tuesday, 0),
+    (Day.wednesday, 0),
+    (Day.thursday, 0),
+    (Day.thursday, 1),
+  )
+  var play = Play.fitted_to(day, place)
 
   // It goes backward, to the left, to the right, and forward.
   var tops = 0, undersides = 0
-  for misses in [
+  for slope in [
     Steps(4, 4, -2, -2), Steps(-3, 4, 4, -3), Steps(4, -3, -3, 4), Steps(-4, -4, 4, 4),
   ] {
-    play.miss(misses)
+    play.drop_sloping(slope)
     for time in [860, 1100, 1300, 1600] {
       body = play.watch(time)
       if top_area(body) > 0.25 {
@@ -173,7 +182,7 @@ test "every kind of chair is seen from the side that faces the player, all throu
 
 test "a seat that's seen edge on is solid, and a step thick" {
   set_time_limit(120s)
-  var play = Play("Monday")
+  var play = Play(:monday)
   play.drop([8, 6, 10, 12])
   body = play.watch(860)
   expect top_area(body).abs() < 0.01
@@ -193,13 +202,8 @@ test "Monday's last chair shows its underside as it tips back against the shelf"
 
 test "so does Wednesday's" {
   set_time_limit(120s)
-  var play = Play("Wednesday")
-  for earlier in [[7, 9, 10, 9], [8, 11, 8, 8], [9, 11, 12, 9]] {
-    play.drop(earlier)
-    play.finish()
-  }
-
-  play.drop([8, 15, 7, 8])
+  var play =
+    Play.landing_on(:wednesday, [[7, 9, 10, 9], [8, 11, 8, 8], [9, 11, 12, 9], [8, 15, 7, 8]])
   body = play.watch(1600)
   expect play.says("It tips!") and play.says("Legs: front right 1 long, back right 1 short.")
   play.expect_underside(body)

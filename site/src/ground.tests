@@ -1,6 +1,5 @@
 // Checks that the ground that's drawn is the ground that the rules use.
 import test_tabs
-import ./corners { Steps }
 import ./helpers/on_canvas { Play, brightness, has_hue, is_cream }
 import ./space { Point, point }
 import ./special
@@ -48,10 +47,9 @@ test "a crate has a slat for each step of its height" {
 }
 
 // Drops Monday's first chair, and looks at the room once the next chair has come.
-fn after_first_chair(misses: Steps) -> Play {
-  var play = Play("Monday")
-  play.miss(misses)
-  play.finish()
+fn after_first_chair(misses: [Int]) -> Play {
+  var play = Play(:monday)
+  play.land(misses)
   play.look()
   play
 }
@@ -60,7 +58,7 @@ test "a rocking chair is drawn wedged in the pose that the next chair stands on"
   set_time_limit(120s)
 
   // It's wedged level with its top at 11. Its other pose has this corner a step lower.
-  play = after_first_chair(Steps(-1, 0, 0, 0))
+  play = after_first_chair([0, 0, 0, -1])
   expect play.says("It rocks.")
     and play.has_air("front left 7, front right 12, back right 8, back left 7")
   expect is_cream(play.color(point(4.0, 3.2, 11.0)))
@@ -69,7 +67,7 @@ test "a rocking chair is drawn wedged in the pose that the next chair stands on"
 
 test "a fallen chair is drawn folded on the cell that the rules raise" {
   set_time_limit(120s)
-  play = after_first_chair(Steps(-4, 0, 4, 0))
+  play = after_first_chair([0, 4, 0, -4])
   expect play.says("It tips!")
   expect play.has_air("front left 8, front right 7, back right 7, back left 9")
 

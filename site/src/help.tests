@@ -1,9 +1,10 @@
 // Reads back what the player judges a leg by, on every night.
 import test_tabs { TestColor }
-import ./corners { Corner, Steps }
+import ./corners { Corner }
 import ./figure { floating, shadow_radius }
 import ./helpers/on_canvas { Play, brightness, is_close }
 import ./helpers/on_page { set_legs }
+import ./night { Day }
 import ./space { point, under }
 import ./week
 
@@ -26,8 +27,9 @@ fn Play.has_motes(self, corner: Corner) -> Bool {
 
 test "the first leg always has a ring, and the rest have just the night's help" {
   set_time_limit(120s)
-  night = week.nights[each(0..7)]
-  var play = Play(night.label())
+  day = Day.all[each(0..7)]
+  night = week.night_of(day)
+  var play = Play(day)
   play.tab.resize(900, 1100)
   play.look()
   (first, chair) = (play.climb.chair.first, play.climb.chair)
@@ -52,7 +54,7 @@ fn Play.has_arrow(self, corner: Corner) -> Bool {
 test "an arrow points at the next foot and at no other, on a phone too" {
   set_time_limit(120s)
   (width, height) = each((320, 568), (1280, 720))
-  var play = Play("Friday")
+  var play = Play(:friday)
   play.tab.resize(width, height)
   turns: List<Corner> = [:front_right, :back_right, :back_left, :front_left]
   for next in turns {
@@ -66,10 +68,9 @@ test "the sugar hangs at the aim, even when the ground has pushed that above the
   set_time_limit(120s)
 
   // Monday's second mark is 19. The second of these first chairs has its back right corner at 14.
-  (misses, aim) = each((Steps.even(0), 19.0), (Steps(2, 2, 3, 3), 20.0))
-  var play = Play("Monday")
-  play.miss(misses)
-  play.finish()
+  (misses, aim) = each(([0, 0, 0, 0], 19.0), ([2, 1, 1, 0], 20.0))
+  var play = Play(:monday)
+  play.land(misses)
   play.look()
 
   // The lump is 1.3 steps high, and has a dark outline.
@@ -85,7 +86,7 @@ test "a spare keeps its ring, and has a lump just if its place's sugar was misse
 
   // The first of these last chairs rocks and catches the sugar. The others tip, and land too low.
   (lengths, has_lump) = each(([8, 11, 8, 11], false), ([8, 9, 6, 10], true), ([7, 10, 7, 7], true))
-  var play = Play.at_place("Monday", 2)
+  var play = Play.fitted_to(:monday, 2)
   play.drop(lengths)
   play.finish()
   play.tab.resize(900, 1100)
@@ -94,7 +95,7 @@ test "a spare keeps its ring, and has a lump just if its place's sugar was misse
   expect play.has_ring(play.climb.chair.first) and play.shows_lump(aim) == has_lump
 
   // Nor does one turn up as the spare drops.
-  play.miss(Steps.even(0))
+  play.drop_missing([0, 0, 0, 0])
   _ = play.watch(400)
   expect play.shows_lump(aim) == has_lump
 }

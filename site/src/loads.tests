@@ -1,8 +1,8 @@
 // Checks that a chair's weight is where its picture says.
 import test_tabs { css }
-import ./corners { Steps }
 import ./figure { Figure }
 import ./helpers/on_canvas { Play, is_close }
+import ./night { Day }
 
 with test_tabs
 
@@ -24,15 +24,15 @@ test "a level chair's weight is toward its back, and toward the side where a loa
 
   // These are a stool, a bistro chair, a ladderback, and chairs with a coat and a handbag.
   (day, place, right, back) = each(
-    ("Tuesday", 0, 0, 0),
-    ("Monday", 0, 0, 1),
-    ("Wednesday", 0, 0, 1),
-    ("Thursday", 0, -1, 2),
-    ("Thursday", 1, 2, 1),
+    (Day.tuesday, 0, 0, 0),
+    (Day.monday, 0, 0, 1),
+    (Day.wednesday, 0, 0, 1),
+    (Day.thursday, 0, -1, 2),
+    (Day.thursday, 1, 2, 1),
   )
 
-  var play = Play.at_place(day, place)
-  play.miss(Steps.even(0))
+  var play = Play.fitted_to(day, place)
+  play.drop_missing([0, 0, 0, 0])
 
   // By now the sugar is in the cup, and its glow has gone from over the handbag.
   body = play.watch(1600)

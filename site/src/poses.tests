@@ -5,17 +5,6 @@ import ./helpers/on_page { totals }
 
 with test_tabs
 
-// Drops each chair but the last, which is left landing.
-fn landing(day: Str, chairs: List<[Int; 4]>) -> Play {
-  var play = Play(day)
-  for number, lengths in chairs {
-    if number > 0 { play.finish() }
-    play.drop(lengths)
-  }
-
-  play
-}
-
 fn Play.spares(self) -> Text { totals(@tab)[3] }
 
 // How far the plan marks each weight to the right, and toward the back. The feet are at 128.
@@ -32,7 +21,7 @@ test "a chair that only one pose holds swings part of the way, and its plan has 
   set_time_limit(120s)
 
   // The front left foot is four steps up, and the weight a step toward the back.
-  var play = landing("Monday", [[8, 8, 10, 6]])
+  var play = Play.landing_on(:monday, [[8, 8, 10, 6]])
   body = play.watch(1000)
   expect 2.0 < body.foot(:front_left).z < 3.0 and 3.0 < body.foot(:back_right).z < 4.0
   expect play.is_paint(play.color(body.foot(:front_left).mix(body.hip(:front_left), 0.1)))
@@ -42,7 +31,7 @@ test "a chair that only one pose holds swings part of the way, and its plan has 
 
 test "a chair that only one pose holds is wedged in that one" {
   set_time_limit(120s)
-  var play = landing("Thursday", [[7, 8, 10, 11]])
+  var play = Play.landing_on(:thursday, [[7, 8, 10, 11]])
   body = play.watch(2790)
   expect body.foot(:front_left).z > 0.5 and body.foot(:back_right).z.is_near(4.0, 0.001)
   play.finish()
@@ -52,7 +41,7 @@ test "a chair that only one pose holds is wedged in that one" {
 
 test "a chair tips from the pose that its weight takes it to, though its other would hold it" {
   set_time_limit(120s)
-  var play = landing("Monday", [[8, 6, 12, 9]])
+  var play = Play.landing_on(:monday, [[8, 6, 12, 9]])
   body = play.watch(1600)
   expect play.says("It tips!") and body.up.x > 0.2 and body.up.y > 0.2
   play.finish()
@@ -62,7 +51,7 @@ test "a chair tips from the pose that its weight takes it to, though its other w
 
 test "a handbag keeps a chair out of a pose that wouldn't hold it" {
   set_time_limit(120s)
-  var play = landing("Thursday", [[7, 8, 11, 10], [7, 8, 11, 11]])
+  var play = Play.landing_on(:thursday, [[7, 8, 11, 10], [7, 8, 11, 11]])
   play.finish()
   expect play.says("It rocks.") and play.says("Cup 10% full") and play.spares() == "3"
   expect play.has_air("front left 8, front right 15, back right 9, back left 9")
@@ -70,7 +59,7 @@ test "a handbag keeps a chair out of a pose that wouldn't hold it" {
 
 test "a chair that neither pose holds goes over on the side of its handbag" {
   set_time_limit(120s)
-  var play = landing("Thursday", [[7, 8, 11, 10], [7, 8, 11, 10]])
+  var play = Play.landing_on(:thursday, [[7, 8, 11, 10], [7, 8, 11, 10]])
   body = play.watch(1600)
   expect play.says("It tips!") and body.up.x > 2.0 * body.up.y.abs()
   expect play.weights() is [(x, y)] and x >= 128 and y.abs() < 128
@@ -81,7 +70,7 @@ test "a chair that neither pose holds goes over on the side of its handbag" {
 
 test "a stool may come down in either pose, so it tips if either is too far" {
   set_time_limit(120s)
-  var play = landing("Friday", [[7, 7, 10, 5]])
+  var play = Play.landing_on(:friday, [[7, 7, 10, 5]])
   play.finish()
   expect play.says("It tips!")
   expect play.has_air("front left 8, front right 6, back right 6, back left 9")

@@ -2,10 +2,9 @@
 import test_tabs { BrowserTab, TestColor, css, wait }
 import ../camera { Frame, close_up, flatten, overview }
 import ../climb { Climb }
-import ../corners { Steps }
 import ../figure { Figure }
 import ../motion
-import ../night { Night, SpecialNumber }
+import ../night { Day, Night, SpecialNumber }
 import ../paint/chairs { paint_of }
 import ../space { Point }
 import ../special
@@ -22,13 +21,12 @@ pub type Play {
   time: Int = 0,
 }
 
-pub fn Play.new(day: Str) -> Play {
+pub fn Play.new(day: Day) -> Play {
   tab = visit_cafe()
   tab.resize(640, 720)
   tab.set_reduced_motion(true)
-  start_night(tab, day)
-  night = week.nights.first_where(night => night.label() == day) else panic("there's no such night")
-  Play { tab, climb: Climb(night) }
+  start_night(tab, day.label)
+  Play { tab, climb: Climb(week.night_of(day)) }
 }
 
 // A special that's opened by its address. The window is small, since it has seven chairs to paint.
@@ -56,11 +54,18 @@ pub fn Play.opening(night: Night) -> Play {
 }
 
 // A night whose chairs have all fitted, up to this place.
-pub fn Play.at_place(day: Str, place: Int) -> Play {
+pub fn Play.fitted_to(day: Day, place: Int) -> Play {
   var play = Play(day)
-  for _ in 0..place {
-    play.miss(Steps.even(0))
-    play.finish()
+  play.fit(place)
+  play
+}
+
+// Drops each of these chairs but the last, which is left landing.
+pub fn Play.landing_on(day: Day, chairs: [[Int; 4]]) -> Play {
+  var play = Play(day)
+  for number, lengths in chairs {
+    if number > 0 { play.finish() }
+    play.drop(lengths)
   }
 
   play
@@ -84,17 +89,6 @@ fn Play.follow_camera(edit self) {
 pub fn Play.look(edit self) {
   wait(1500ms)
   @follow_camera()
-}
-
-// Sets each corner's leg this many steps off the aim, or as near to that as it will go.
-pub fn Play.miss(edit self, misses: Steps) {
-  chair = @climb.chair
-  first = chair.first
-  turns = [first, first.next(), first.opposite(), first.opposite().next()]
-  @drop(turns.map(corner => {
-    miss = if corner == first { min(misses.at(corner), 2) } else { misses.at(corner) }
-    max(chair.aim + miss - chair.ground.at(corner), 5)
-  }))
 }
 
 // Follows the page back to this night's first chair.
