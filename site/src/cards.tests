@@ -3,6 +3,7 @@ import ./helpers/on_page {
   heights, leg_lengths, legs_set, make_chair, open_cafe, prompt, set_legs, start_night, totals,
   visit_by_touch, visit_cafe, widths, win_monday,
 }
+import ./helpers/pressing { Press, press }
 
 with test_tabs
 
@@ -64,31 +65,22 @@ test "in a window of any shape, swipes reach the end of the opening card and sta
   }
 }
 
-type Start = click | tap | slow_tap | second_finger | bare_click
-
 test "each kind of tap on an opening card starts the night, whether or not the card fits" {
   set_time_limit(120s)
   (width, height) = each((568, 260), (390, 660))
   tab = visit_by_touch(width, height, address: "/?special=9")
-  for how in Start.all {
-    tab.reload()
-    match how {
-      :click => tab.click(css(".opening h2"))
-      :tap => tab.tap(css(".opening h2"))
-      :bare_click => tab.fire_event(css(".opening h2"), "click")
-      :slow_tap => {
-        tab.finger_down(css(".opening"), 5.0, 5.0)
-        wait(2s)
-        tab.finger_up()
-      }
-      :second_finger => {
-        tab.finger_down(css("h1"), 5.0, 5.0)
-        tab.finger_down(css(".opening h2"), 5.0, 5.0, finger: 2)
-        tab.finger_up(finger: 2)
-        tab.finger_up()
-      }
-    }
+  title = css(".opening h2")
+  presses: List<Press> = [
+    :mouse(title),
+    :finger(title),
+    :slow_finger(css(".opening"), 2s),
+    :second_finger(title),
+    :bare_click(title),
+  ]
 
+  for how in presses {
+    tab.reload()
+    press(tab, how)
     expect_a_fresh_night(tab)
   }
 }

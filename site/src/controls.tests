@@ -1,5 +1,5 @@
-import test_tabs { css, open_blank_tab, wait }
-import ./helpers/on_page { leg_lengths, open_cafe, prompt, set_legs }
+import test_tabs { css, wait }
+import ./helpers/on_page { leg_lengths, open_cafe, prompt, set_legs, visit_by_touch }
 
 with test_tabs
 
@@ -62,10 +62,7 @@ test "a key's repeats and a click don't disturb a hold" {
 }
 
 test "a second finger sets no leg, but an interrupted touch does" {
-  tab = open_blank_tab()
-  tab.add_touch_screen()
-  tab.set_frame_rate(2)
-  tab.visit("/")
+  tab = visit_by_touch()
   tab.tap(css("canvas"))
   tab.finger_down(css("canvas"), 50.0, 50.0)
   wait(400ms)

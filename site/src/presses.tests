@@ -1,8 +1,9 @@
 // Presses that overlap each other, or that last while the page changes under them.
 import test_tabs { BoundingBox, BrowserTab, becomes_true, css, wait }
 import ./helpers/on_page {
-  choose_night, leg_lengths, legs_set, prompt, set_legs, tick, totals, visit_by_touch,
+  choose_night, leg_lengths, legs_set, open_tapping, prompt, set_legs, tick, totals, visit_by_touch,
 }
+import ./helpers/pressing { Press, lift, put_down }
 
 with test_tabs
 
@@ -142,16 +143,8 @@ test "a press does nothing to whatever has come under it since it began" {
   }
 }
 
-// Monday's first chair, with "Tap to start, tap to set" ticked.
-fn open_tapping() -> BrowserTab {
-  tab = visit_by_touch(360, 640)
-  tick(tab)
-  tab.press("space")
-  tab
-}
-
 test "a leg that's tapped by the mouse and Space together leaves the next one waiting" {
-  tab = open_tapping()
+  tab = open_tapping(360, 640)
   tab.hover(css("#hold"))
   is_mouse_first = each(true, false)
   if is_mouse_first { tab.pointer_down() } else { tab.key_down("space") }
@@ -166,7 +159,7 @@ test "a leg that's tapped by the mouse and Space together leaves the next one wa
 
 test "the tap that sets the winning leg doesn't dismiss the warning that it couldn't be saved" {
   set_time_limit(120s)
-  tab = open_tapping()
+  tab = open_tapping(360, 640)
   tab.set_storage_full(true)
   for chair in [[8, 8, 10, 10], [8, 13, 9, 8]] {
     set_legs(tab, chair, is_tapping: true)
@@ -188,44 +181,20 @@ test "the tap that sets the winning leg doesn't dismiss the warning that it coul
   expect not tab.is_visible("Your changes couldn't be saved on this device.")
 }
 
-type Input = key(Literal) | mouse(Literal) | finger(Literal)
+const same_again = css(".legs li:last-child button")
+const sound_button = css("header [aria-label^='Turn sound']")
 
-const same_again = ".legs li:last-child button"
-const sound_button = "header [aria-label^='Turn sound']"
-
-const inputs: List<Input> = [
+const inputs: List<Press> = [
   :key("space"),
-  :key("enter"),
+  :enter(css("#hold")),
   :key("4"),
-  :mouse("#hold"),
-  :mouse("canvas"),
+  :mouse(css("#hold")),
+  :mouse(css("canvas")),
   :mouse(same_again),
   :mouse(sound_button),
-  :finger("#hold"),
+  :finger(css("#hold")),
   :finger(same_again),
 ]
-
-fn put_down(tab: BrowserTab, input: Input, finger: Int) {
-  match input {
-    :key(key) => {
-      if key == "enter" { tab.focus(css("#hold")) }
-      tab.key_down(key)
-    }
-    :mouse(part) => {
-      tab.hover(css(part))
-      tab.pointer_down()
-    }
-    :finger(part) => tab.finger_down(css(part), 20.0, 10.0, finger: finger)
-  }
-}
-
-fn lift(tab: BrowserTab, input: Input, finger: Int) {
-  match input {
-    :key(key) => tab.key_up(key)
-    :mouse(_) => tab.pointer_up()
-    :finger(_) => tab.finger_up(finger: finger)
-  }
-}
 
 // How many legs are set, and whether one is growing.
 type Turn { set_count: Int, is_growing: Bool }
@@ -234,7 +203,7 @@ fn turn_of(tab: BrowserTab) -> Turn {
   Turn { set_count: legs_set(tab).size, is_growing: prompt(tab) == "Tap to set it" }
 }
 
-fn Turn.after(self, input: Input) -> Turn {
+fn Turn.after(self, input: Press) -> Turn {
   if input == :mouse(sound_button) { return self }
   is_repeat = input == :key("4") or input == :mouse(same_again) or input == :finger(same_again)
   if is_repeat or @is_growing { return Turn { set_count: @set_count + 1, is_growing: false } }
@@ -244,28 +213,31 @@ fn Turn.after(self, input: Input) -> Turn {
 test "any two presses act once each, in whichever order they come up" {
   set_time_limit(120s)
   (first, order) = (inputs[each(0..inputs.size)], each([0, 1], [1, 0]))
-  tab = open_tapping()
+  tab = open_tapping(360, 640)
   for second in inputs {
     pair = [first, second]
-    if pair is [:mouse(_), :mouse(_)] or (first is :key(_) and first == second) { continue }
+    if pair is [:mouse(_), :mouse(_)] or (first is :key(_) | :enter(_) and first == second) {
+      continue
+    }
+
     tab.click("Start this night again")
     set_legs(tab, [5], is_tapping: true)
-    sound = tab.name_of(css(sound_button))
+    sound = tab.name_of(sound_button)
     var turn = Turn { set_count: 1, is_growing: false }
     for index, input in pair {
-      put_down(tab, input, index + 1)
+      put_down(tab, input, finger: index + 1)
       turn = turn.after(input)
       wait(400ms)
     }
 
     expect turn_of(tab) == turn
     for index in order {
-      lift(tab, pair[index], index + 1)
+      lift(tab, pair[index], finger: index + 1)
       expect turn_of(tab) == turn
     }
 
     // Chromium sends no click for the mouse if a finger has tapped since it went down.
     if pair[order[0]] is :finger(_) and pair.has(:mouse(sound_button)) { continue }
-    expect (tab.name_of(css(sound_button)) != sound) == pair.has(:mouse(sound_button))
+    expect (tab.name_of(sound_button) != sound) == pair.has(:mouse(sound_button))
   }
 }

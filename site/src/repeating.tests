@@ -1,8 +1,10 @@
 // Plays with "Same again", which gives a leg the length of one that's already set.
-import test_tabs { BrowserTab, css, open_blank_tab, wait }
+import test_tabs { BrowserTab, css, wait }
 import ./helpers/on_page {
-  leg_lengths, legs_set, make_chair, open_cafe, prompt, set_legs, totals, visit_cafe,
+  leg_lengths, legs_set, make_chair, open_cafe, prompt, set_legs, totals, visit_by_touch,
+  visit_cafe,
 }
+import ./helpers/pressing { Press, press }
 
 with test_tabs
 
@@ -18,11 +20,7 @@ fn with_first_leg() -> BrowserTab {
 const same = "Same as front right, 8"
 
 fn with_first_leg_on_a_phone() -> BrowserTab {
-  tab = open_blank_tab()
-  tab.add_touch_screen()
-  tab.set_frame_rate(2)
-  tab.resize(360, 640)
-  tab.visit("/")
+  tab = visit_by_touch(360, 640)
   tab.press("space")
   set_legs(tab, [8])
   tab
@@ -196,34 +194,20 @@ test "each leg that's set is a button, and the row stays still as they come" {
   expect leg_lengths(tab) == [6, 7, 7, 8] and tab.is_disabled(same)
 }
 
-type Press = mouse | slow_mouse | finger | slow_finger | enter | bare_click
-
-fn press_same(tab: BrowserTab, how: Press) {
-  match how {
-    :mouse => tab.click(same)
-    :finger => tab.tap(same)
-    :enter => tab.press_in(same, "enter")
-    :bare_click => tab.fire_event(same, "click")
-    :slow_mouse => {
-      tab.point_at(same, 20.0, 10.0)
-      tab.pointer_down()
-      wait(900ms)
-      tab.pointer_up()
-    }
-    :slow_finger => {
-      tab.finger_down(same, 20.0, 10.0)
-      wait(900ms)
-      tab.finger_up()
-    }
-  }
-}
-
 test "each kind of press on a button sets one leg, and the third drops the chair" {
   set_time_limit(120s)
-  how = Press.all[each(0..Press.all.size)]
+  how = each<Press>(
+    :mouse(same),
+    :slow_mouse(same, 900ms),
+    :finger(same),
+    :slow_finger(same, 900ms),
+    :enter(same),
+    :bare_click(same),
+  )
+
   tab = with_first_leg_on_a_phone()
   for count in 2..=4 {
-    press_same(tab, how)
+    press(tab, how)
     expect legs_set(tab).size == count
   }
 

@@ -1,52 +1,25 @@
 // Plays with "Tap to start, tap to set" ticked.
-import test_tabs { BrowserTab, css, open_blank_tab, wait }
+import test_tabs { BrowserTab, css, wait }
 import ./helpers/on_page {
-  checkbox, choose_night, leg_lengths, legs_set, open_cafe, prompt, start_night, tick, totals,
-  visit_cafe,
+  checkbox, choose_night, leg_lengths, legs_set, open_cafe, open_tapping, prompt, start_night, tick,
+  totals, visit_cafe, visit_tapping,
 }
+import ./helpers/pressing { Press, press }
 
 with test_tabs
 
 // On Monday, a hold's steps come after 200, 680, 1144, 1592 and 2024 milliseconds.
 
-// Monday's opening card, on a device that has a finger as well as a mouse and keys.
-fn visit_tapping() -> BrowserTab {
-  tab = open_blank_tab()
-  tab.add_touch_screen()
-  tab.set_frame_rate(2)
-  tab.visit("/")
-  tick(tab)
-  tab
-}
-
-fn open_tapping() -> BrowserTab {
-  tab = visit_tapping()
-  tab.press("space")
-  tab
-}
-
-type Tap = space | enter | mouse(Literal) | finger(Literal) | bare_click(Literal)
-
-const taps: List<Tap> = [
-  :space,
-  :enter,
-  :mouse("#hold"),
-  :mouse("canvas"),
-  :finger("#hold"),
-  :finger("canvas"),
-  :bare_click("#hold"),
-  :bare_click("canvas"),
+const taps: List<Press> = [
+  :key("space"),
+  :enter(css("#hold")),
+  :mouse(css("#hold")),
+  :mouse(css("canvas")),
+  :finger(css("#hold")),
+  :finger(css("canvas")),
+  :bare_click(css("#hold")),
+  :bare_click(css("canvas")),
 ]
-
-fn tap(tab: BrowserTab, how: Tap) {
-  match how {
-    :space => tab.press("space")
-    :enter => tab.press_in(css("#hold"), "enter")
-    :mouse(part) => tab.click(css(part))
-    :finger(part) => tab.tap(css(part))
-    :bare_click(part) => tab.fire_event(css(part), "click")
-  }
-}
 
 test "the checkbox is off at first, outlasts a reload, and can be unticked" {
   tab = visit_cafe()
@@ -89,13 +62,12 @@ test "one tap starts a leg, and the next sets it" {
 test "any kind of tap starts a leg, and any kind sets it" {
   set_time_limit(120s)
   first = taps[each(0..taps.size)]
-  tab = open_tapping()
-  tab.resize(360, 640)
+  tab = open_tapping(360, 640)
   for second in taps {
     tab.click("Start this night again")
-    tap(tab, first)
+    press(tab, first)
     wait(900ms)
-    tap(tab, second)
+    press(tab, second)
     expect legs_set(tab) == ["front right 6"]
     expect prompt(tab) == "Tap to stretch the back right leg"
   }
@@ -112,8 +84,9 @@ fn expect_just_started(tab: BrowserTab) {
 test "the tap that dismisses the opening card starts no leg, and the next one does" {
   set_time_limit(120s)
   tab = visit_tapping()
-  for how in taps + [:mouse(".opening"), :finger(".opening"), :bare_click(".opening")] {
-    tap(tab, how)
+  card = css(".opening")
+  for how in taps + [:mouse(card), :finger(card), :bare_click(card)] {
+    press(tab, how)
     expect_just_started(tab)
   }
 }
@@ -121,8 +94,7 @@ test "the tap that dismisses the opening card starts no leg, and the next one do
 test "nor does one on a phone, where the picture or the button moves in under the press" {
   set_time_limit(120s)
   (width, height, part) = each((360, 640, ".opening"), (360, 640, "#hold"), (844, 390, ".opening"))
-  tab = visit_tapping()
-  tab.resize(width, height)
+  tab = visit_tapping(width, height)
   for share in [0.1, 0.8] {
     y = share * tab.bounding_box(css(part)).height
     tab.point_at(css(part), 150.0, y)
@@ -317,7 +289,12 @@ test "tapping and holding for the same times give the same legs and scores" {
   // A win would have the next visit start on Tuesday.
   tapper = visit_tapping()
   start_night(tapper, "Monday")
-  tapped = play_times(tapper, times, () => tap(tapper, :space), () => tap(tapper, :mouse("#hold")))
+  tapped = play_times(
+    tapper,
+    times,
+    () => press(tapper, :key("space")),
+    () => press(tapper, :mouse(css("#hold"))),
+  )
   expect tapped == held
   if times[0] == 1800 {
     expect tapped.last()

@@ -15,7 +15,7 @@ pub fn visit_cafe(address: Str = "/", zone: Str = "UTC") -> BrowserTab {
 }
 
 // An opening card, on a device that has a finger as well as a mouse and keys.
-pub fn visit_by_touch(width: Int, height: Int, address: Str = "/") -> BrowserTab {
+pub fn visit_by_touch(width: Int = 1280, height: Int = 800, address: Str = "/") -> BrowserTab {
   tab = open_blank_tab()
   tab.add_touch_screen()
   tab.set_frame_rate(1)
@@ -35,6 +35,20 @@ pub fn tick(tab: BrowserTab) {
 // Goes on past the opening card, to Monday's first chair.
 pub fn open_cafe() -> BrowserTab {
   tab = visit_cafe()
+  tab.press("space")
+  tab
+}
+
+// Monday's opening card on a touch screen, with "Tap to start, tap to set" ticked.
+pub fn visit_tapping(width: Int = 1280, height: Int = 800) -> BrowserTab {
+  tab = visit_by_touch(width, height)
+  tick(tab)
+  tab
+}
+
+// Goes on from there to the first chair.
+pub fn open_tapping(width: Int = 1280, height: Int = 800) -> BrowserTab {
+  tab = visit_tapping(width, height)
   tab.press("space")
   tab
 }
