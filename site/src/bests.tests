@@ -1,6 +1,7 @@
 // What the page keeps of the specials that have been served.
 import clock { FakeClock }
 import test_tabs { BrowserTab, css, wait }
+import ./helpers/known_chairs { fall }
 import ./helpers/on_canvas { Play }
 import ./helpers/on_page { visit_cafe }
 import ./night { SpecialNumber }
@@ -56,7 +57,7 @@ test "a special's best outlasts a worse climb, and a better one is saved by its 
 test "a special that's lost saves no best" {
   set_time_limit(120s)
   var play = Play.special(9)
-  for _ in 0..2 { play.land([0, 8, 8, 0]) }
+  for _ in 0..2 { play.land(fall) }
   expect best(play.tab) == "No best yet" and play.tab.stored_keys(:local).is_empty()
 }
 

@@ -1,7 +1,8 @@
 import test_tabs { BrowserTab, css, wait }
+import ./helpers/known_chairs { monday_fits, monday_misses_sugar }
 import ./helpers/on_page {
-  heights, leg_lengths, legs_set, make_chair, open_cafe, prompt, set_legs, start_night, totals,
-  visit_by_touch, visit_cafe, widths, win_monday,
+  drop_chairs, heights, leg_lengths, legs_set, make_chair, make_chairs, open_cafe, prompt,
+  start_night, totals, visit_by_touch, visit_cafe, widths,
 }
 import ./helpers/pressing { Press, press }
 
@@ -88,7 +89,7 @@ test "each kind of tap on an opening card starts the night, whether or not the c
 test "a perfect Monday wins three stars, and Space goes on to Tuesday" {
   set_time_limit(120s)
   tab = open_cafe()
-  win_monday(tab)
+  make_chairs(tab, monday_fits)
   expect tab.is_visible("Tea is served") and tab.count(css(".awards .won")) == 3
   expect totals(tab) == ["3 of 3", "3 of 3", "0", "3"]
   tab.press("space")
@@ -98,7 +99,7 @@ test "a perfect Monday wins three stars, and Space goes on to Tuesday" {
 test "a win that missed some sugar tells a screen reader so, and offers the next night first" {
   set_time_limit(120s)
   tab = open_cafe()
-  for lengths in [[9, 9, 11, 11], [7, 13, 9, 7], [8, 11, 8, 8]] { make_chair(tab, lengths) }
+  make_chairs(tab, monday_misses_sugar)
   expect tab.texts(css(".ending h2")) == ["Tea is served"]
   expect tab.texts(css(".awards .sr-only")) == [", missed"]
   expect tab.texts(css(".awards li:has(.sr-only)"))[0].starts_with("Every lump of sugar")
@@ -110,8 +111,7 @@ test "a win that missed some sugar tells a screen reader so, and offers the next
 test "a last chair that's below the shelf takes a spare on top of it, which can still win" {
   set_time_limit(120s)
   tab = open_cafe()
-  make_chair(tab, [9, 9, 11, 11])
-  make_chair(tab, [7, 13, 9, 7])
+  make_chairs(tab, monday_misses_sugar[..2])
   make_chair(tab, [7, 10, 7, 7])
   expect tab.is_visible("It stands, but below the shelf.") and not tab.is_visible("Tea is served")
   expect totals(tab) == ["3 of 3", "1 of 3", "0", "2"]
@@ -119,13 +119,13 @@ test "a last chair that's below the shelf takes a spare on top of it, which can 
   expect tab.texts(css(".awards .won")) == ["A full cup at the shelf", "Not a drop spilled"]
 }
 
+// Two legs of each chair are far too long, wherever the one before it fell.
+const four_falls = [[5, 5, 14, 14], [5, 15, 15, 10], [5, 15, 15, 10], [5, 15, 15, 10]]
+
 test "four falls end the night, and it can be climbed again" {
   set_time_limit(120s)
   tab = open_cafe()
-
-  // Two legs of each chair are far too long, wherever the one before it fell.
-  make_chair(tab, [5, 5, 14, 14])
-  for _ in 0..3 { make_chair(tab, [5, 15, 15, 10]) }
+  make_chairs(tab, four_falls)
   expect tab.is_visible("No chairs left") and not tab.is_visible("On to Tuesday")
   expect prompt(tab) == "The night is over"
   tab.click("Climb again")
@@ -136,8 +136,7 @@ test "four falls end the night, and it can be climbed again" {
 test "a night that's out of chairs has no awards, and Space starts it again at its first leg" {
   set_time_limit(120s)
   tab = open_cafe()
-  make_chair(tab, [5, 5, 14, 14])
-  for _ in 0..3 { make_chair(tab, [5, 15, 15, 10]) }
+  make_chairs(tab, four_falls)
   expect tab.texts(css(".ending h2, .ending > p")) == [
     "No chairs left",
     "The cat will have to go without. The last chair has to stand level, as high as the shelf.",
@@ -151,9 +150,7 @@ test "a night that's out of chairs has no awards, and Space starts it again at i
 test "a Space that's held through the last landing doesn't skip the ending" {
   set_time_limit(120s)
   tab = open_cafe()
-  make_chair(tab, [8, 8, 10, 10])
-  make_chair(tab, [8, 13, 9, 8])
-  set_legs(tab, [8, 11, 8, 8])
+  drop_chairs(tab, monday_fits)
   tab.key_down("space")
   wait(3s)
   tab.key_repeat("space")

@@ -1,4 +1,5 @@
 import test_tabs { css, wait }
+import ./helpers/known_chairs { monday_fits }
 import ./helpers/on_page { leg_lengths, open_cafe, prompt, set_legs, visit_by_touch }
 
 with test_tabs
@@ -107,7 +108,7 @@ test "a leg that's held too long stops growing, and waits to be let go" {
 
 test "a hold does nothing while a chair lands, and the next chair starts afresh" {
   tab = open_cafe()
-  set_legs(tab, [8, 8, 10, 10])
+  set_legs(tab, monday_fits[0])
   expect prompt(tab) == "All four legs are set"
   tab.key_down("space")
   wait(1s)

@@ -1,6 +1,7 @@
 import test_tabs { css, role, wait }
+import ./helpers/known_chairs { monday_fits, monday_misses_sugar }
 import ./helpers/on_page {
-  leg_lengths, make_chair, open_cafe, prompt, set_legs, totals, visit_cafe, win_monday,
+  leg_lengths, make_chair, make_chairs, open_cafe, prompt, set_legs, totals, visit_cafe,
 }
 
 with test_tabs
@@ -8,11 +9,9 @@ with test_tabs
 test "stars outlast a reload and a worse climb, and the next visit starts on Tuesday" {
   set_time_limit(120s)
   tab = open_cafe()
-  win_monday(tab)
+  make_chairs(tab, monday_fits)
   tab.click("Climb again")
-  make_chair(tab, [9, 9, 11, 11])
-  make_chair(tab, [7, 13, 9, 7])
-  make_chair(tab, [8, 11, 8, 8])
+  make_chairs(tab, monday_misses_sugar)
   expect tab.count(css(".awards .won")) == 2
 
   tab.reload()
@@ -78,7 +77,7 @@ test "the choice of silence outlasts a reload" {
 
 test "a Space that's still down when the list of nights opens doesn't wipe out the climb" {
   tab = open_cafe()
-  make_chair(tab, [8, 8, 10, 10])
+  make_chair(tab, monday_fits[0])
   tab.key_down("space")
   wait(900ms)
   tab.click("Monday: choose a night")

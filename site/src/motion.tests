@@ -5,6 +5,7 @@ import ./figure { floating }
 import ./helpers/by_rules {
   fitted_to, landing_on, near_the_top, set_nearest, try_near_misses, try_near_misses_all_night,
 }
+import ./helpers/known_chairs { monday_fits }
 import ./motion/folding { folded_corner, folded_size }
 import ./night { Day, Night, SpecialNumber }
 import ./space { Point, cell, point, under }
@@ -254,13 +255,11 @@ test "near the shelf, no chair goes through anything, however far off its legs a
   }
 }
 
-const mondays_first_two: List<[Int; 4]> = [[8, 8, 10, 10], [8, 13, 9, 8]]
-
 test "a last chair that tips or rocks toward the shelf stays out of it" {
   climb = each(
-    landing_on(:monday, mondays_first_two + [[8, 9, 6, 10]]),
-    landing_on(:monday, mondays_first_two + [[8, 11, 5, 8]]),
-    landing_on(:monday, mondays_first_two + [[8, 11, 8, 11]]),
+    landing_on(:monday, monday_fits[..2] + [[8, 9, 6, 10]]),
+    landing_on(:monday, monday_fits[..2] + [[8, 11, 5, 8]]),
+    landing_on(:monday, monday_fits[..2] + [[8, 11, 8, 11]]),
     landing_on(:wednesday, [[7, 9, 10, 9], [8, 11, 8, 8], [9, 11, 12, 9], [8, 15, 7, 8]]),
   )
 
@@ -274,17 +273,17 @@ fn edge_from_shelf(climb: Climb, time: F64) -> (F64, F64) {
 }
 
 test "a winning chair ends up right beside the shelf" {
-  (x, z) = edge_from_shelf(landing_on(:monday, mondays_first_two + [[8, 11, 8, 8]]), 1900.0)
+  (x, z) = edge_from_shelf(landing_on(:monday, monday_fits), 1900.0)
   expect x.is_near(-0.6, 0.001) and z.is_near(-0.5, 0.001)
 }
 
 test "a chair can lean under the shelf" {
-  (x, z) = edge_from_shelf(landing_on(:monday, mondays_first_two + [[8, 9, 7, 8]]), settled_at)
+  (x, z) = edge_from_shelf(landing_on(:monday, monday_fits[..2] + [[8, 9, 7, 8]]), settled_at)
   expect x > 0.5 and z < -1.5
 }
 
 test "a spare can topple over the shelf, and comes to rest on it" {
-  climb = landing_on(:monday, mondays_first_two + [[7, 10, 7, 7], [8, 5, 5, 11]])
+  climb = landing_on(:monday, monday_fits[..2] + [[7, 10, 7, 7], [8, 5, 5, 11]])
   (x, z) = edge_from_shelf(climb, fallen_at)
   expect x > 2.0 and 0.0 < z < 1.0
   expect is_in_shelf(pose(climb, fallen_at), climb.night, margin: 0.3)
@@ -443,13 +442,13 @@ fn expect_corners_clear(climb: Climb, every_ms: Int) {
 }
 
 test "a chair that leans back over a sloping seat keeps its corners above that" {
-  expect_corners_clear(landing_on(:monday, [[8, 8, 10, 10], [7, 8, 7, 7], [7, 5, 5, 6]]), 10)
+  expect_corners_clear(landing_on(:monday, [monday_fits[0], [7, 8, 7, 7], [7, 5, 5, 6]]), 10)
 }
 
 test "a chair that leans toward the next stair keeps its seat out of the crates on it" {
   climb = each(
     landing_on(:monday, [[10, 8, 12, 14]]),
-    landing_on(:monday, [[8, 8, 10, 10], [10, 16, 10, 11]]),
+    landing_on(:monday, [monday_fits[0], [10, 16, 10, 11]]),
     landing_on(:tuesday, [[7, 11, 12, 8]]),
   )
 

@@ -2,6 +2,7 @@
 import ./balance { Verdict }
 import ./climb { Climb }
 import ./helpers/by_rules { fit, land }
+import ./helpers/known_chairs { fall, slant }
 import ./night { SpecialNumber }
 import ./special
 import ./week
@@ -20,9 +21,6 @@ fn landed(edit climb: Climb, misses: [Int]) -> (Verdict, Int, Int) {
   attempt = climb.attempts.last() else panic("a chair has landed")
   (attempt.landing.verdict, attempt.landing.tea(), attempt.poured)
 }
-
-const fall = [0, 8, 8, 0]
-const slant = [0, 1, 1, 0]
 
 test "the pot makes up for a spill, and a level chair that's off its mark costs it nothing" {
   set_time_limit(120s)

@@ -1,13 +1,15 @@
 // Presses that overlap each other, or that last while the page changes under them.
 import test_tabs { BoundingBox, BrowserTab, becomes_true, css, wait }
+import ./helpers/known_chairs { monday_fits, special_9_falls }
 import ./helpers/on_page {
-  choose_night, leg_lengths, legs_set, open_tapping, prompt, set_legs, tick, totals, visit_by_touch,
+  choose_night, drop_chairs, leg_lengths, legs_set, make_chairs, open_tapping, prompt, set_legs,
+  tick, totals, visit_by_touch,
 }
 import ./helpers/pressing { Press, lift, put_down }
 
 with test_tabs
 
-const winning_chairs = [
+const special_9_fits = [
   [9, 11, 14, 14],
   [10, 11, 11, 17],
   [6, 9, 9, 7],
@@ -16,16 +18,6 @@ const winning_chairs = [
   [11, 16, 11, 11],
   [8, 11, 11, 10],
 ]
-
-const losing_chairs = [[9, 19, 22, 14], [8, 19, 22, 14]]
-
-// Plays special 9 until the last of these chairs begins to drop.
-fn drop_chairs(tab: BrowserTab, chairs: [[Int; 4]], is_tapping: Bool = false) {
-  for index, chair in chairs {
-    if index > 0 { wait(3s) }
-    set_legs(tab, chair, step_ms: 400, is_tapping: is_tapping)
-  }
-}
 
 fn wait_for_the_end(tab: BrowserTab) {
   expect becomes_true(3s, () => tab.count(css(".ending")) == 1)
@@ -44,7 +36,7 @@ test "a touch that begins during the winning landing leaves the result, which a 
   set_time_limit(120s)
   tab = visit_by_touch(390, 660, address: "/?special=9")
   tab.press("space")
-  drop_chairs(tab, winning_chairs)
+  drop_chairs(tab, special_9_fits, step_ms: 400)
   touch_through_the_landing(tab, 0.5)
   expect tab.is_visible("Tea is served") and tab.is_visible("3 stars, 150 in the pot")
   expect tab.address() == "/?special=9"
@@ -58,7 +50,7 @@ test "one that begins during a losing landing leaves the card too, and a new tap
   tab = visit_by_touch(width, height, address: "/?special=9")
   tab.press("space")
   for share in [0.5, 0.2] {
-    drop_chairs(tab, losing_chairs)
+    drop_chairs(tab, special_9_falls, step_ms: 400)
     touch_through_the_landing(tab, share)
     expect tab.is_visible("The pot is empty")
     tab.tap("Climb again")
@@ -82,7 +74,7 @@ fn prepare(tab: BrowserTab, change: Change) {
   match change {
     :night_ends | :card_closes => {
       tab.click("Start this night again")
-      drop_chairs(tab, losing_chairs, is_tapping: true)
+      drop_chairs(tab, special_9_falls, step_ms: 400, is_tapping: true)
       if change == :card_closes { wait_for_the_end(tab) }
     }
     :card_opens | :dialog_closes => tab.click(css("header .end"))
@@ -161,12 +153,8 @@ test "the tap that sets the winning leg doesn't dismiss the warning that it coul
   set_time_limit(120s)
   tab = open_tapping(360, 640)
   tab.set_storage_full(true)
-  for chair in [[8, 8, 10, 10], [8, 13, 9, 8]] {
-    set_legs(tab, chair, is_tapping: true)
-    wait(3s)
-  }
-
-  set_legs(tab, [8, 11, 8], is_tapping: true)
+  make_chairs(tab, monday_fits[..2], is_tapping: true)
+  set_legs(tab, monday_fits[2][..3], is_tapping: true)
   tab.press("space")
   wait(1800ms)
   (x, y) = (290.0, 45.0)

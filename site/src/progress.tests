@@ -1,6 +1,7 @@
 // What the page keeps between visits, when it's shared with other tabs.
 import test_tabs { BrowserTab, css, wait }
-import ./helpers/on_page { make_chair, open_cafe, set_legs, start_night, visit_cafe, win_monday }
+import ./helpers/known_chairs { monday_fits, monday_misses_sugar }
+import ./helpers/on_page { drop_chairs, make_chairs, open_cafe, set_legs, start_night, visit_cafe }
 
 with test_tabs
 
@@ -10,13 +11,14 @@ fn stars_of_the_week(tab: BrowserTab) -> List<Int> {
 }
 
 // Plays a night up to its very last leg, and then hides the tab, which saves painting it.
-fn nearly_won(day: Str, step_ms: Int, chairs: List<[Int; 4]>, last_chair: [Int; 3]) -> BrowserTab {
+fn nearly_won(day: Str, step_ms: Int, chairs: [[Int; 4]]) -> BrowserTab {
   tab = visit_cafe()
   tab.resize(360, 640)
   tab.set_frame_rate(1)
   start_night(tab, day)
-  for lengths in chairs { make_chair(tab, lengths, step_ms: step_ms) }
-  set_legs(tab, last_chair, step_ms: step_ms)
+  last = chairs.size - 1
+  make_chairs(tab, chairs[..last], step_ms: step_ms)
+  set_legs(tab, chairs[last][..3], step_ms: step_ms)
   tab.hide()
   tab
 }
@@ -26,9 +28,9 @@ test "tabs that finish together keep each other's stars, each under its own day"
 
   // Tuesday's first chair is a step over its sugar, and so is the worse Monday's.
   tuesday =
-    nearly_won("Tuesday", 380, [[8, 10, 13, 9], [7, 13, 8, 7], [8, 10, 10, 12]], [8, 13, 10])
-  monday = nearly_won("Monday", 480, [[8, 8, 10, 10], [8, 13, 9, 8]], [8, 11, 8])
-  worse_monday = nearly_won("Monday", 480, [[9, 9, 11, 11], [7, 13, 9, 7]], [8, 11, 8])
+    nearly_won("Tuesday", 380, [[8, 10, 13, 9], [7, 13, 8, 7], [8, 10, 10, 12], [8, 13, 10, 8]])
+  monday = nearly_won("Monday", 480, monday_fits)
+  worse_monday = nearly_won("Monday", 480, monday_misses_sugar)
   tabs = [tuesday, monday, worse_monday]
   for tab in tabs { tab.show() }
 
@@ -47,7 +49,7 @@ test "a win doesn't wipe out stars that the tab never heard of" {
   set_time_limit(120s)
   tab = open_cafe()
   tab.store(:local, "progress", `{"best":{"Friday":2}}`, is_heard: false)
-  win_monday(tab)
+  make_chairs(tab, monday_fits)
   tab.reload()
   expect stars_of_the_week(tab) == [3, 0, 0, 0, 2, 0, 0]
 }
@@ -64,9 +66,7 @@ test "a visit starts at the first night that isn't won, or on Monday if they all
 test "starting again as soon as the last chair stands level keeps the night's stars" {
   set_time_limit(120s)
   tab = open_cafe()
-  make_chair(tab, [8, 8, 10, 10])
-  make_chair(tab, [8, 13, 9, 8])
-  set_legs(tab, [8, 11, 8, 8])
+  drop_chairs(tab, monday_fits)
   wait(1500ms)
   expect tab.is_visible("It stands level!")
   tab.click("Start this night again")
@@ -80,7 +80,7 @@ test "a night's stars are settled by its last leg, however soon the player leave
 
   // The shorter of these holds leaves the last leg two steps short, which wins nothing.
   (hold, stay, stars) = each((1700ms, 0ms, 3), (1700ms, 1800ms, 3), (800ms, 0ms, 0))
-  var tab = nearly_won("Monday", 480, [[8, 8, 10, 10], [8, 13, 9, 8]], [8, 11, 8])
+  var tab = nearly_won("Monday", 480, monday_fits)
   tab.show()
   tab.key_down("space")
   wait(hold)

@@ -1,5 +1,6 @@
 // Plays with "Same again", which gives a leg the length of one that's already set.
 import test_tabs { BrowserTab, css, wait }
+import ./helpers/known_chairs { monday_fits }
 import ./helpers/on_page {
   leg_lengths, legs_set, make_chair, open_cafe, prompt, set_legs, totals, visit_by_touch,
   visit_cafe,
@@ -44,10 +45,10 @@ fn repeat_through_monday() -> BrowserTab {
   expect leg_lengths(tab) == [10, 10, 8, 8]
   wait(3s)
   expect tab.is_visible("It stands level!") and tab.is_visible("Cup 100% full, sugar caught.")
-  set_legs(tab, [8, 13, 9])
+  set_legs(tab, monday_fits[1][..3])
   tab.press("2")
   wait(3s)
-  set_legs(tab, [8, 11])
+  set_legs(tab, monday_fits[2][..2])
   tab.press("2")
   tab.press("2")
   tab
@@ -72,9 +73,9 @@ test "the keys 1 to 4 go along the row from left to right" {
   // The second chair starts from the front left, so that its last leg is the back left.
   (key, length) = each(("2", 8), ("3", 9), ("4", 13))
   tab = open_cafe()
-  set_legs(tab, [8, 8, 10, 10])
+  set_legs(tab, monday_fits[0])
   wait(3s)
-  set_legs(tab, [8, 13, 9])
+  set_legs(tab, monday_fits[1][..3])
   tab.press(key)
   expect leg_lengths(tab) == [length, 8, 9, 13]
 }
@@ -105,7 +106,7 @@ test "a leg that's been stretched past the length doesn't shrink, and is set as 
 test "repeating a length that's past the next legs' limits sets each at its own limit" {
   set_time_limit(120s)
   tab = open_cafe()
-  make_chair(tab, [8, 8, 10, 10])
+  make_chair(tab, monday_fits[0])
   set_legs(tab, [8, 21])
   for _ in 0..2 { tab.press("4") }
   expect legs_set(tab) == ["back left 16", "front left 8", "back right 17", "front right 21"]
@@ -174,7 +175,7 @@ test "a number that's kept down sets one leg" {
 
 test "the keys neither restart a landing nor reach the next chair" {
   tab = open_cafe()
-  set_legs(tab, [8, 8, 10, 10])
+  set_legs(tab, monday_fits[0])
   wait(1s)
   press_every_number(tab)
   expect leg_lengths(tab) == [10, 10, 8, 8]

@@ -1,5 +1,8 @@
 import test_tabs { BrowserTab, css, wait }
-import ./helpers/on_page { make_chair, open_cafe, set_legs, start_night, tick, totals, visit_cafe }
+import ./helpers/known_chairs { monday_fits }
+import ./helpers/on_page {
+  make_chair, make_chairs, open_cafe, set_legs, start_night, tick, totals, visit_cafe,
+}
 
 with test_tabs
 
@@ -17,7 +20,7 @@ fn weight_mark(tab: BrowserTab) -> (Text?, Text?) {
 test "a chair that fits stands level, and the verdict waits until it's down" {
   tab = open_cafe()
   expect totals(tab) == ["1 of 3", "0 of 3", "0", "3"]
-  set_legs(tab, [8, 8, 10, 10])
+  set_legs(tab, monday_fits[0])
   wait(500ms)
   expect tab.count(css(".report h2")) == 0
   wait(3s)
@@ -106,10 +109,13 @@ test "a fall says whether its weight was on the edge of its feet, or beyond" {
   expect not tab.texts(css("footer"))[0].lower_ascii().contains("pot")
 }
 
+// The last of these catches its sugar, and then rocks.
+const rocks_at_the_shelf = monday_fits[..2] + [[8, 11, 8, 11]]
+
 test "a spare isn't told of sugar that its place has already caught" {
   set_time_limit(120s)
   tab = open_cafe()
-  for lengths in [[8, 8, 10, 10], [8, 13, 9, 8], [8, 11, 8, 11]] { make_chair(tab, lengths) }
+  make_chairs(tab, rocks_at_the_shelf)
   expect said(tab)[2] == "Cup 30% full, sugar caught." and totals(tab)[1] == "3 of 3"
 
   // The first of these is at its aim, and the second is a step over.
@@ -121,7 +127,7 @@ test "a spare isn't told of sugar that its place has already caught" {
 test "nor is one that tips, or the spare after that" {
   set_time_limit(120s)
   tab = open_cafe()
-  for lengths in [[8, 8, 10, 10], [8, 13, 9, 8], [8, 11, 8, 11]] { make_chair(tab, lengths) }
+  make_chairs(tab, rocks_at_the_shelf)
   for _ in 0..2 {
     make_chair(tab, [5, 5, 14, 14])
     expect said(tab)[2] == "Cup 0% full."
@@ -152,9 +158,9 @@ test "with only shadows to go by, the advice names the first foot, and follows t
 test "a verdict is joined by the next chair's advice, once that chair has come" {
   set_time_limit(120s)
   tab = open_cafe()
-  make_chair(tab, [8, 8, 10, 10])
+  make_chair(tab, monday_fits[0])
   expect advice(tab) is [first] and first.starts_with("The first leg decides")
-  set_legs(tab, [8, 13, 9, 8])
+  set_legs(tab, monday_fits[1])
   wait(1s)
   expect tab.is_visible("It stands level!") and advice(tab).is_empty()
   wait(2s)
@@ -162,6 +168,6 @@ test "a verdict is joined by the next chair's advice, once that chair has come" 
   expect advice(tab) is [last] and last.starts_with("This is the last chair.")
 
   // No chair comes after the one that serves the tea.
-  make_chair(tab, [8, 11, 8, 8])
+  make_chair(tab, monday_fits[2])
   expect tab.is_visible("It stands level!") and advice(tab).is_empty()
 }

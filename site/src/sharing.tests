@@ -3,21 +3,20 @@ import test_tabs { BrowserTab, css }
 import ./climb { Climb }
 import ./copier { Copier }
 import ./helpers/by_rules { fit, land }
+import ./helpers/known_chairs { fall, slant, special_9_falls }
 import ./helpers/on_canvas { Play }
-import ./helpers/on_page { make_chair }
+import ./helpers/on_page { make_chairs }
 import ./special
 import ./words/scores
 
 with test_tabs
-
-const fall = [0, 8, 8, 0]
 
 test "a result has a mark for each landing, and then the stars and the pot" {
   (first_chairs, fitted, marks, ending) = each<(List<[Int; 4]>, Int, Text, Text)>(
     ([[-1, 1, 1, 0]], 6, "💧☕☕☕☕☕☕", "1 star, 130 in the pot"),
     ([[-1, 0, 0, 0]], 6, "☕☕☕☕☕☕☕", "2 stars, 150 in the pot"),
     ([fall, [0, -1, 0, 0]], 6, "💥💧☕☕☕☕☕☕", "2 stars, 0 in the pot"),
-    ([fall, [0, -1, 0, 0], [0, 1, 1, 0]], 0, "💥💧💧", "Not served"),
+    ([fall, [0, -1, 0, 0], slant], 0, "💥💧💧", "Not served"),
   )
 
   var climb = Climb(special.night_of(426))
@@ -71,7 +70,7 @@ test "an empty pot's card offers to climb again, and the next card hasn't been c
   set_time_limit(120s)
   tab = Play.special(9).tab
   for _ in 0..2 {
-    for lengths in [[9, 19, 22, 14], [8, 19, 22, 14]] { make_chair(tab, lengths, step_ms: 400) }
+    make_chairs(tab, special_9_falls, step_ms: 400)
     expect tab.texts(css(".ending h2, .ending > p:not(.best)")) == [
       "The pot is empty",
       "The cat will have to go without. There wasn't enough tea left to fill the cup.",

@@ -1,4 +1,5 @@
 import test_tabs { BrowserTab, TestColor, css, wait }
+import ./helpers/known_chairs { monday_fits }
 import ./helpers/on_page { make_chair, set_legs, start_night, visit_cafe }
 
 with test_tabs
@@ -112,7 +113,7 @@ test "the cup comes down with its chair" {
 
   // The tea is 3.7 steps above the underside of the seat.
   expect is_tea(shot.color(8.0, 7.4, 16.7)) and not is_tea(shot.color(8.0, 7.4, 13.7))
-  set_legs(shot.tab, [8, 8, 10, 10])
+  set_legs(shot.tab, monday_fits[0])
   shot.tab.set_frame_rate(10)
   wait(1s)
   expect is_tea(shot.color(8.0, 7.4, 13.7)) and not is_tea(shot.color(8.0, 7.4, 16.7))

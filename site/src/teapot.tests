@@ -1,12 +1,10 @@
 // Plays special 9, and reads back what the page says and shows of its pot.
 import test_tabs { BrowserTab, css, wait }
+import ./helpers/known_chairs { fall, slant }
 import ./helpers/on_canvas { Play, is_close }
 import ./helpers/on_page { choose_night, totals, visit_cafe }
 
 with test_tabs
-
-const fall = [0, 8, 8, 0]
-const slant = [0, 1, 1, 0]
 
 // The tea that's drawn in the pot, to the nearest ten. A full one's is from 4.3 to 8.5 sixtieths of
 // the way down the picture's shorter side.

@@ -95,11 +95,27 @@ pub fn make_chair(tab: BrowserTab, lengths: [Int], step_ms: Int = 480) {
   wait(3s)
 }
 
-// These are Monday's three chairs, each level and on its mark.
-pub fn win_monday(tab: BrowserTab) {
-  make_chair(tab, [8, 8, 10, 10])
-  make_chair(tab, [8, 13, 9, 8])
-  make_chair(tab, [8, 11, 8, 8])
+// Makes each of these chairs but the last, which is left landing.
+pub fn drop_chairs(
+  tab: BrowserTab,
+  chairs: [[Int; 4]],
+  step_ms: Int = 480,
+  is_tapping: Bool = false,
+) {
+  for index, lengths in chairs {
+    if index > 0 { wait(3s) }
+    set_legs(tab, lengths, step_ms: step_ms, is_tapping: is_tapping)
+  }
+}
+
+pub fn make_chairs(
+  tab: BrowserTab,
+  chairs: [[Int; 4]],
+  step_ms: Int = 480,
+  is_tapping: Bool = false,
+) {
+  drop_chairs(tab, chairs, step_ms: step_ms, is_tapping: is_tapping)
+  wait(3s)
 }
 
 // The chair, the sugar, the spills and the spares.
