@@ -1,8 +1,8 @@
 import test_tabs { BrowserTab, css, wait }
 import ./helpers/known_chairs { monday_fits, monday_misses_sugar }
 import ./helpers/on_page {
-  drop_chairs, heights, leg_lengths, legs_set, make_chair, make_chairs, open_cafe, prompt,
-  start_night, totals, visit_by_touch, visit_cafe, widths,
+  heights, leg_lengths, legs_set, make_chair, make_chairs, open_cafe, prompt, start_night, totals,
+  visit_by_touch, visit_cafe, widths,
 }
 import ./helpers/pressing { Press, press }
 
@@ -145,17 +145,6 @@ test "a night that's out of chairs has no awards, and Space starts it again at i
   tab.press("space")
   expect_a_fresh_night(tab)
   expect tab.count(css(".ending")) == 0 and tab.texts(css("header .end")) == ["Monday"]
-}
-
-test "a Space that's held through the last landing doesn't skip the ending" {
-  set_time_limit(120s)
-  tab = open_cafe()
-  drop_chairs(tab, monday_fits)
-  tab.key_down("space")
-  wait(3s)
-  tab.key_repeat("space")
-  tab.key_up("space")
-  expect tab.is_visible("Tea is served")
 }
 
 test "Sunday ends the week, and one crooked chair costs just the star for spilling" {

@@ -44,6 +44,13 @@ test "Enter holds the button when it has the focus" {
   expect tab.texts(css(".legs .set")) == ["front right 6"]
 }
 
+test "Space plays after a button has been clicked, and doesn't press that button" {
+  tab = open_cafe()
+  tab.click("Start this night again")
+  set_legs(tab, [6, 7])
+  expect leg_lengths(tab) == [4, 4, 7, 6]
+}
+
 test "a tap sets nothing, and says why" {
   tab = open_cafe()
   tab.click(css("canvas"))

@@ -1,9 +1,9 @@
 // Presses that overlap each other, or that last while the page changes under them.
-import test_tabs { BoundingBox, BrowserTab, becomes_true, css, wait }
+import test_tabs { BoundingBox, BrowserTab, becomes_true, css, role, wait }
 import ./helpers/known_chairs { monday_fits, special_9_falls }
 import ./helpers/on_page {
-  choose_night, drop_chairs, leg_lengths, legs_set, make_chairs, open_tapping, prompt, set_legs,
-  tick, totals, visit_by_touch,
+  choose_night, drop_chairs, leg_lengths, legs_set, make_chair, make_chairs, open_cafe,
+  open_tapping, prompt, set_legs, tick, totals, visit_by_touch,
 }
 import ./helpers/pressing { Press, lift, put_down }
 
@@ -132,6 +132,58 @@ test "a press does nothing to whatever has come under it since it began" {
     before = screen_and_focus(tab)
     if is_finger { tab.finger_up() } else { tab.pointer_up() }
     expect screen_and_focus(tab) == before
+  }
+}
+
+test "a Space that's held through the last landing doesn't skip the ending" {
+  set_time_limit(120s)
+  tab = open_cafe()
+  drop_chairs(tab, monday_fits)
+  tab.key_down("space")
+  wait(3s)
+  tab.key_repeat("space")
+  tab.key_up("space")
+  expect tab.is_visible("Tea is served")
+}
+
+test "a Space that's still down when the list of nights opens doesn't wipe out the climb" {
+  tab = open_cafe()
+  make_chair(tab, monday_fits[0])
+  tab.key_down("space")
+  wait(900ms)
+  tab.click("Monday: choose a night")
+  tab.key_repeat("space")
+  tab.key_up("space")
+  expect totals(tab) == ["2 of 3", "1 of 3", "0", "3"]
+
+  // A fresh press still chooses a night.
+  tab.press_in("Friday, Spring Cleaning, 0 stars", "space")
+  expect totals(tab) == ["1 of 4", "0 of 4", "0", "3"]
+}
+
+test "a Space that went down in the game presses no button, wherever the focus goes" {
+  set_time_limit(120s)
+  (opener, buttons) = each<(Text?, List<Text>)>(
+    (none, [2, 3, 4, 5].map(child => "header button:nth-child({child})")),
+    (some("How to play"), ["dialog button", "dialog input"]),
+    (
+      some("Monday: choose a night"),
+      [1, 2, 3, 4, 5, 6, 7, 8].map(row => ".nights li:nth-child({row}) button")
+        + [".nights + button"],
+    ),
+  )
+
+  tab = open_cafe()
+  for button in buttons {
+    tab.key_down("space")
+    if opener is some(label) { tab.click(label) }
+    tab.focus(css(button))
+    tab.key_repeat("space")
+    tab.key_up("space")
+    expect tab.stored(:local, "muted") is none and prompt(tab) == "Hold a little longer"
+    expect tab.stored(:local, "tapping") is none
+    expect tab.is_visible(role(:dialog)) == (opener is not none)
+    tab.press("escape")
   }
 }
 

@@ -1,9 +1,30 @@
-// What the page keeps between visits, when it's shared with other tabs.
+// What the page keeps of the week between visits, even when it's shared with other tabs.
 import test_tabs { BrowserTab, css, wait }
 import ./helpers/known_chairs { monday_fits, monday_misses_sugar }
 import ./helpers/on_page { drop_chairs, make_chairs, open_cafe, set_legs, start_night, visit_cafe }
 
 with test_tabs
+
+test "stars outlast a reload and a worse climb, and the next visit starts on Tuesday" {
+  set_time_limit(120s)
+  tab = open_cafe()
+  make_chairs(tab, monday_fits)
+  tab.click("Climb again")
+  make_chairs(tab, monday_misses_sugar)
+  expect tab.count(css(".awards .won")) == 2
+
+  tab.reload()
+  expect tab.is_visible("Delivery Day")
+  tab.click("Tuesday: choose a night")
+  expect tab.is_visible("Monday, The Back Stairs, 3 stars") and tab.count(css(".nights .won")) == 3
+}
+
+test "saved progress that can't be read is treated as none" {
+  tab = visit_cafe()
+  tab.store(:local, "progress", `{"best":{"Monday":9}}`)
+  tab.reload()
+  expect tab.is_visible("The Back Stairs")
+}
 
 fn stars_of_the_week(tab: BrowserTab) -> List<Int> {
   tab.click(css("header .end"))
