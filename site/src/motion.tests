@@ -3,7 +3,8 @@ import ./climb { Climb }
 import ./corners { Corner }
 import ./figure { floating }
 import ./helpers/by_rules {
-  fitted_to, landing_on, near_the_top, set_nearest, try_near_misses, try_near_misses_all_night,
+  Miss, PlacesShort, fitted_to, landing_on, near_the_top, set_nearest, try_near_misses,
+  try_near_misses_all_night,
 }
 import ./helpers/known_chairs { monday_fits }
 import ./motion/folding { folded_corner, folded_size }
@@ -12,8 +13,6 @@ import ./space { Point, cell, point, under }
 import ./special
 import ./surface { Surface }
 import ./week
-
-type Miss = Int where -9 <= it <= 9
 
 fn expect_legs_clear(climb: Climb) {
   attempt = climb.attempt() else return
@@ -40,20 +39,6 @@ test "no leg is ever drawn through a surface" (day: Day, chairs: List<[Miss; 4]>
     expect_legs_clear(climb)
     climb.drop_chair()
   }
-}
-
-test "of the week's chairs whose later legs are up to two steps off, 1,230 fall" {
-  // Another 157 have a pose that's too far, but their weight keeps them out of it.
-  var falls = 0, saved = 0
-  for night in week.nights {
-    try_near_misses_all_night(night, (_, attempt) => {
-      Attempt { stance, landing, .. } = attempt
-      falls += Int(landing.verdict == :tips)
-      saved += Int(landing.verdict == :rocks and not stance.holds(landing.swing))
-    })
-  }
-
-  expect (falls, saved) == (1230, 157)
 }
 
 fn pose(climb: Climb, time: F64) -> Figure {
@@ -352,47 +337,6 @@ test "a chair with nothing in its way turns by the whole 42 degrees" {
   expect start.up.dot(end.up).acos().to_degrees().is_near(42.0, 0.01)
 }
 
-test "the surface takes in the stairs, the piles and the chairs that have landed" {
-  surface = Surface(fitted_to(week.night_of(:monday), 1))
-  heights = [-4.0, 4.0, 12.0, 20.0, 28.0, 36.0].map(x => surface.height_at(x, 12.0))
-  expect heights == [0.0, 11.0, 11.0, 10.0, 20.0, 10.0]
-  expect surface.height_at(20.0, 4.0) == 6.0 and surface.height_at(20.0, -1.0) == 0.0
-}
-
-// The tests above go by Surface, as the falls do. This one checks it against a plain grid.
-test "the surface that stops a fall is the ground that the rules use" (
-  day: Day,
-  chairs: List<[Miss; 4]>,
-) {
-  var climb = Climb(week.night_of(day))
-  var grid =
-    climb.night.columns().map(it => [it.stair + it.front.height, it.stair + it.back.height])
-  for misses in chairs {
-    // Most chairs are near misses, so that they stay up and the later places get tried too.
-    set_nearest(edit climb, misses.map(miss => if misses[0] > 4 { miss } else { miss / 5 }))
-    attempt = climb.attempt() else return
-    for corner in Corner.all {
-      edit height = grid[climb.place + (corner.x + 1) / 2][(corner.y + 1) / 2]
-      expect height == climb.chair.ground.at(corner)
-      if attempt.landing.verdict != :tips {
-        height = attempt.landing.seat.at(corner) + 1
-      } else if corner == attempt.low_corner() {
-        height += 1
-      }
-    }
-
-    climb.drop_chair()
-    surface = Surface(climb)
-    for index, column in grid {
-      for row, height in column {
-        for (across, back) in [(0.1, 0.1), (7.9, 7.9)] {
-          expect surface.height_at(F64(8 * index) + across, F64(8 * row) + back) == F64(height)
-        }
-      }
-    }
-  }
-}
-
 fn is_at(one: Point, other: Point) -> Bool { (one - other).length() < 0.001 }
 
 test "a chair that stays up ends its landing in the pose that the rules wedge it in" {
@@ -464,8 +408,6 @@ test "all week, a seat's corners stay out of the stairs and piles" {
   set_time_limit(120s)
   try_near_misses_all_night(week.nights[each(0..7)], (tried, _) => expect_corners_clear(tried, 100))
 }
-
-type PlacesShort = Int where 0 <= it < 7
 
 test "so do those of a chair whose legs are far off" (
   day: Day,

@@ -1,5 +1,5 @@
-import ./climb { Climb }
-import ./helpers/by_rules { fit }
+import ./climb { Attempt, Climb }
+import ./helpers/by_rules { fit, try_near_misses_all_night }
 
 test "every night can be won with three stars" {
   night = nights[each(0..7)]
@@ -30,4 +30,18 @@ test "the help goes from rings to motes to shadows, and each day has its own nig
   expect nights.map(night => night.help.name).join(" ")
     == "rings rings motes motes shadows_only shadows_only shadows_only"
   expect nights.size == 7 and Day.all.all(day => night_of(day).id == :day(day))
+}
+
+test "of the week's chairs whose later legs are up to two steps off, 1,230 fall" {
+  // Another 157 have a pose that's too far, but their weight keeps them out of it.
+  var falls = 0, saved = 0
+  for night in nights {
+    try_near_misses_all_night(night, (_, attempt) => {
+      Attempt { stance, landing, .. } = attempt
+      falls += Int(landing.verdict == :tips)
+      saved += Int(landing.verdict == :rocks and not stance.holds(landing.swing))
+    })
+  }
+
+  expect (falls, saved) == (1230, 157)
 }

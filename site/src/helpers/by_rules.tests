@@ -8,6 +8,10 @@ import ../corners { Steps }
 import ../night { Day, Night }
 import ../week
 
+// These are for generated tests.
+pub type Miss = Int where -9 <= it <= 9
+pub type PlacesShort = Int where 0 <= it < 7
+
 // Stretches the leg whose turn it is, until it's this long or at its limit.
 pub fn grow_to(edit climb: Climb, length: Int) {
   corner = climb.chair.current() else return
