@@ -5,6 +5,8 @@
 import ../chair { Chair, stub }
 import ../climb { Attempt, Climb }
 import ../corners { Steps }
+import ../figure { Figure }
+import ../motion
 import ../night { Day, Night }
 import ../week
 
@@ -91,6 +93,12 @@ pub fn landing_on(day: Day, chairs: [[Int; 4]]) -> Climb {
   }
 
   climb
+}
+
+// The chair that's landing, as it's drawn at this time.
+pub fn pose(climb: Climb, time: F64) -> Figure {
+  attempt = climb.attempt() else panic("all four legs are set")
+  motion.figure_at(climb, attempt, time)
 }
 
 // Shows `look` each chair that can be made next with every leg up to two steps off. If
