@@ -51,7 +51,7 @@ test "Space plays after a button has been clicked, and doesn't press that button
   expect leg_lengths(tab) == [4, 4, 7, 6]
 }
 
-test "a tap sets nothing, and says why" {
+test "a hold that's too short sets nothing, and says why" {
   tab = open_cafe()
   tab.click(css("canvas"))
   wait(1s)

@@ -200,7 +200,7 @@ test "Monday's last chair shows its underside as it tips back against the shelf"
   play.expect_underside(body)
 }
 
-test "so does Wednesday's" {
+test "Wednesday's last chair shows its underside as it tips back against the shelf" {
   set_time_limit(120s)
   var play =
     Play.landing_on(:wednesday, [[7, 9, 10, 9], [8, 11, 8, 8], [9, 11, 12, 9], [8, 15, 7, 8]])

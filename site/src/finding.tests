@@ -63,7 +63,7 @@ test "an address opens its special's opening card, and a reload gives the same r
   }
 }
 
-test "any other value opens the page as usual, and says that there's no such special" {
+test "an address that names no special opens the page as usual, and says so" {
   tab = visit_cafe(address: "/?special={each("0", "100000", "-3", "9.5", "tea", "", "%ff")}")
   expect tab.is_visible("The Back Stairs") and tab.is_visible("There's no such special.")
   choose_night(tab, "Monday")
@@ -79,7 +79,7 @@ test "an address that names no special is kept until the night is started again"
   expect prompt(tab) == "Hold to stretch the front right leg"
 }
 
-test "a returning player with such an address gets their next night" {
+test "a returning player whose address names no special gets their next night" {
   tab = visit_cafe(address: "/?special=tea")
   tab.store(:local, "progress", `{"best":{"Monday":1}}`)
   tab.reload()

@@ -107,7 +107,7 @@ test "a special's near misses are drawn by the week's rules" (
   })
 }
 
-test "so are its chairs whose legs are far off" (
+test "a special's chairs whose legs are far off are drawn by the week's rules" (
   number: SpecialNumber,
   place: PlaceNumber,
   chairs: List<[Miss; 4]>,

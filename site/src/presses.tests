@@ -44,7 +44,7 @@ test "a touch that begins during the winning landing leaves the result, which a 
   expect (tab.copied() else "").contains("☕☕☕☕☕☕☕\n3 stars, 150 in the pot")
 }
 
-test "one that begins during a losing landing leaves the card too, and a new tap climbs again" {
+test "a touch that begins during a losing landing leaves the card, and a new tap climbs again" {
   set_time_limit(120s)
   (width, height) = each((390, 660), (375, 553))
   tab = visit_by_touch(width, height, address: "/?special=9")

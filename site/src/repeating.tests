@@ -80,7 +80,7 @@ test "the keys 1 to 4 go along the row from left to right" {
   expect leg_lengths(tab) == [length, 8, 9, 13]
 }
 
-test "a key ends a hold, and letting go afterward does nothing" {
+test "a number key ends a hold, and letting go afterward does nothing" {
   held = each("space", "enter")
   tab = with_first_leg()
   tab.key_down(held)
@@ -130,7 +130,7 @@ fn press_every_number(tab: BrowserTab) {
   for key in 1..=4 { tab.press("{key}") }
 }
 
-test "the keys do nothing on the opening card, or for a leg that isn't set" {
+test "the keys 1 to 4 do nothing on the opening card, or for a leg that isn't set" {
   tab = visit_cafe()
   press_every_number(tab)
   expect prompt(tab) == "Start the climb"
@@ -149,7 +149,7 @@ test "the keys do nothing on the opening card, or for a leg that isn't set" {
   expect legs_set(tab) == ["front right 8"] and prompt(tab) == "Let go to set it"
 }
 
-test "the keys do nothing behind a dialog, wherever the focus goes" {
+test "the keys 1 to 4 do nothing behind a dialog, wherever the focus goes" {
   set_time_limit(120s)
   tab = with_first_leg()
   tab.click(each("How to play", "Monday: choose a night"))
@@ -173,7 +173,7 @@ test "a number that's kept down sets one leg" {
   expect_two_legs(tab)
 }
 
-test "the keys neither restart a landing nor reach the next chair" {
+test "the keys 1 to 4 neither restart a landing nor reach the next chair" {
   tab = open_cafe()
   set_legs(tab, monday_fits[0])
   wait(1s)
@@ -195,7 +195,7 @@ test "each leg that's set is a button, and the row stays still as they come" {
   expect leg_lengths(tab) == [6, 7, 7, 8] and tab.is_disabled(same)
 }
 
-test "each kind of press on a button sets one leg, and the third drops the chair" {
+test "each kind of press on a leg's button sets one leg, and the third drops the chair" {
   set_time_limit(120s)
   how = each<Press>(
     :mouse(same),
@@ -222,7 +222,7 @@ test "each kind of press on a button sets one leg, and the third drops the chair
   expect legs_set(tab).size == 1
 }
 
-test "a second finger ends the first one's hold, whichever is lifted first" {
+test "a second finger on a leg's button ends the first one's hold, whichever is lifted first" {
   tab = with_first_leg_on_a_phone()
   tab.finger_down(css("canvas"), 50.0, 50.0)
   wait(900ms)
@@ -237,7 +237,7 @@ test "a second finger ends the first one's hold, whichever is lifted first" {
   expect_two_legs(tab)
 }
 
-test "letting go of Space while the mouse is down on a button sets no second leg" {
+test "letting go of Space while the mouse is down on a leg's button sets no second leg" {
   tab = with_first_leg()
   tab.key_down("space")
   wait(900ms)
@@ -248,14 +248,14 @@ test "letting go of Space while the mouse is down on a button sets no second leg
   expect_two_legs(tab)
 }
 
-test "the right mouse button, and Enter with Ctrl, Alt or Meta, press nothing" {
+test "the right mouse button, and Enter with Ctrl, Alt or Meta, repeat no leg" {
   tab = with_first_leg()
   tab.right_click(same)
   for key in ["ctrl+enter", "alt+enter", "meta+enter"] { tab.press_in(same, key) }
   expect_one_leg(tab)
 }
 
-test "Tab reaches a button, a held Enter presses it once, and Space plays on from there" {
+test "Tab reaches a leg's button, a held Enter presses it once, and Space plays on from there" {
   tab = with_first_leg()
   tab.press("tab")
   expect tab.is_focused(same)
@@ -284,7 +284,7 @@ test "an Enter that's still down from the last leg presses nothing on the end ca
   expect tab.is_visible("Delivery Day")
 }
 
-test "How to play explains it" {
+test "How to play explains Same again" {
   tab = visit_cafe()
   tab.click("How to play")
   expect tab.is_visible("Same again") and tab.has_text(css(".rules"), "the keys 1 to 4")

@@ -124,7 +124,7 @@ test "a spare isn't told of sugar that its place has already caught" {
   expect tab.texts(css(".awards .won")) == ["A full cup at the shelf", "Every lump of sugar"]
 }
 
-test "nor is one that tips, or the spare after that" {
+test "a spare that tips isn't told of sugar that's already caught, and nor is the next" {
   set_time_limit(120s)
   tab = open_cafe()
   make_chairs(tab, rocks_at_the_shelf)

@@ -56,7 +56,7 @@ fn lose_special() -> BrowserTab {
   play.tab
 }
 
-test "a lost special can be copied too, and leads on to another" {
+test "a lost special can be copied, and leads on to another" {
   set_time_limit(120s)
   tab = lose_special()
   tab.click("Copy result")
@@ -88,7 +88,7 @@ RefusingClipboard is Copier {
   fn copy_text(self, _text: Str) -> Copier.copy_text { :refused }
 }
 
-test "if the browser refuses, the result is shown to copy by hand"
+test "if the browser refuses to copy it, the result is shown to copy by hand"
     with Copier = RefusingClipboard {} {
   set_time_limit(120s)
   tab = lose_special()

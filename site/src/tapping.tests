@@ -21,7 +21,7 @@ const taps: List<Press> = [
   :bare_click(css("canvas")),
 ]
 
-test "the checkbox is off at first, outlasts a reload, and can be unticked" {
+test "the checkbox for tapping is off at first, outlasts a reload, and can be unticked" {
   tab = visit_cafe()
   for is_on in [false, true, false] {
     tab.reload()
@@ -91,7 +91,7 @@ test "the tap that dismisses the opening card starts no leg, and the next one do
   }
 }
 
-test "nor does one on a phone, where the picture or the button moves in under the press" {
+test "a phone's opening tap starts no leg, though the picture or the button moves in under it" {
   set_time_limit(120s)
   (width, height, part) = each((360, 640, ".opening"), (360, 640, "#hold"), (844, 390, ".opening"))
   tab = visit_tapping(width, height)
@@ -153,7 +153,7 @@ test "a held key's repeats neither set a leg nor start one" {
 
 type Interruption = nights | rules | hide | blur | canceled_touch | unticked_elsewhere
 
-test "whatever interrupts a hold sets a tapped leg too" {
+test "whatever interrupts a hold sets a tapped leg" {
   set_time_limit(120s)
   by = Interruption.all[each(0..Interruption.all.size)]
   tab = open_tapping()
@@ -178,7 +178,7 @@ test "whatever interrupts a hold sets a tapped leg too" {
   expect legs_set(tab) == ["front right 8"] and leg_lengths(tab) == [4, 4, 4, 8]
 }
 
-test "unticked, a tap sets nothing, and nor does a click with no press" {
+test "with tapping turned off again, a tap sets nothing, and nor does a click with no press" {
   tab = open_tapping()
   tick(tab)
   tab.fire_event(css("#hold"), "click")

@@ -64,7 +64,7 @@ test "all week, a seat's corners stay out of the stairs and piles" {
   try_near_misses_all_night(week.nights[each(0..7)], (tried, _) => expect_corners_clear(tried, 100))
 }
 
-test "so do those of a chair whose legs are far off" (
+test "a chair whose legs are far off keeps its seat's corners out of the stairs and piles" (
   day: Day,
   places_short: PlacesShort,
   chairs: List<[Miss; 4]>,

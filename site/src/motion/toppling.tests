@@ -44,7 +44,10 @@ test "all week, a chair keeps its face in sight, and falls the way that its weig
   )
 }
 
-test "so does a chair whose legs are far off" (day: Day, chairs: List<[Miss; 4]>) {
+test "a chair whose legs are far off keeps its face in sight, and falls the way its weight went" (
+  day: Day,
+  chairs: List<[Miss; 4]>,
+) {
   set_time_limit(120s)
   var climb = Climb(week.night_of(day))
   for misses in chairs {
@@ -127,7 +130,7 @@ test "all week, a chair that has come down keeps a foot on the ground" {
   try_near_misses_all_night(week.nights[each(0..7)], (tried, _) => expect_a_foot_down(tried))
 }
 
-test "a chair whose legs are far off keeps a foot on the ground too" (
+test "a chair whose legs are far off keeps a foot on the ground" (
   day: Day,
   places_short: PlacesShort,
   chairs: List<[Miss; 4]>,
